@@ -1,0 +1,54 @@
+// Plane geometry in whole meters, so that no answer depends on rounding.
+
+// A spot on the land, or the way from one spot to another. x runs east, and y runs south.
+pub data Point { x: Int, y: Int }
+
+pub fn Point.new(x: Int, y: Int) -> Point { Point { x, y } }
+
+pub fn Point.plus(self, other: Point) -> Point { Point(@x + other.x, @y + other.y) }
+
+pub fn Point.minus(self, other: Point) -> Point { Point(@x - other.x, @y - other.y) }
+
+pub fn Point.times(self, factor: Int) -> Point { Point(@x * factor, @y * factor) }
+
+pub fn dot(a: Point, b: Point) -> Int { a.x * b.x + a.y * b.y }
+
+// This is positive if `b` is less than half a turn clockwise of `a`.
+pub fn cross(a: Point, b: Point) -> Int { a.x * b.y - a.y * b.x }
+
+pub fn distance_squared(a: Point, b: Point) -> Int {
+  (a.x - b.x) * (a.x - b.x) + (a.y - b.y) * (a.y - b.y)
+}
+
+pub fn distance(a: Point, b: Point) -> F64 { F64(distance_squared(a, b)).sqrt() }
+
+pub data Segment { from: Point, to: Point }
+
+// A direction at right angles to the segment. It points out of a shape that's outlined clockwise.
+pub fn Segment.normal(self) -> Point { Point(@to.y - @from.y, @from.x - @to.x) }
+
+// Whether some part of the segment is no further than `reach` from `spot`.
+pub fn Segment.passes_within(self, reach: Int, spot: Point) -> Bool {
+  way = @to.minus(@from)
+  offset = spot.minus(@from)
+  if dot(way, offset) <= 0 { return distance_squared(spot, @from) <= reach * reach }
+  if dot(way, offset) >= dot(way, way) { return distance_squared(spot, @to) <= reach * reach }
+
+  // A float is used because the square of this product could be too large for a page's Int.
+  F64(cross(way, offset).abs()) <= F64(reach) * distance(@from, @to)
+}
+
+// Whether a straight strip, more than `gap` wide and at right angles to `axis`, has all of `behind`
+// on one side of it and all of `ahead` on the other. If so, it also parts the convex shapes that
+// have those corners.
+pub fn separates(axis: Point, gap: Int, behind: [Point], ahead: [Point]) -> Bool {
+  width = gap * generous_length(axis)
+  behind.all(near => ahead.all(far => dot(axis, far) - dot(axis, near) > width))
+}
+
+// A length that needs no square root. It's never too short, and is at most 12% too long.
+pub fn generous_length(way: Point) -> Int {
+  claim result >= 0 and result * result >= way.x * way.x + way.y * way.y
+
+  max(way.x.abs(), way.y.abs()) + (min(way.x.abs(), way.y.abs()) + 1) / 2
+}

@@ -1,0 +1,127 @@
+// The circle or pie slice that one sprinkler arm waters, and the checks that keep it off roads and
+// off its neighbors. spacing.stet proves that those checks are enough.
+import ./geometry { Point, Segment, cross, distance_squared, separates }
+
+// These are the only arms that there are, from the longest to the shortest.
+pub table Arm | meters: Int {
+  m600        | 600
+  m400        | 400
+  m300        | 300
+  m200        | 200
+  m150        | 150
+  m100        | 100
+}
+
+// No water falls within this many meters of the middle of a road.
+pub const road_half_width = 40
+
+// A turn is divided into wedges of about 15°, which are numbered clockwise from the east.
+pub const wedges_per_turn = 24
+
+pub type Wedge = Int where 0 <= it < wedges_per_turn
+pub type WedgeCount = Int where 1 <= it <= wedges_per_turn
+
+// The side at which each wedge begins. Each spoke is a shade longer than `spoke_meters`, so that
+// the triangle between two of them holds the whole wedge, curved rim and all.
+const spoke_meters = 50
+
+const spokes = [
+  Point(51, 0), Point(49, 13), Point(44, 25), Point(36, 36), Point(25, 44), Point(13, 49),
+  Point(0, 51), Point(-13, 49), Point(-25, 44), Point(-36, 36), Point(-44, 25), Point(-49, 13),
+  Point(-51, 0), Point(-49, -13), Point(-44, -25), Point(-36, -36), Point(-25, -44),
+  Point(-13, -49), Point(0, -51), Point(13, -49), Point(25, -44), Point(36, -36), Point(44, -25),
+  Point(49, -13),
+]
+
+// The numbers go on round, so spoke 24 is spoke 0.
+pub fn spoke(number: Int) -> Point { spokes[number.floor_mod(wedges_per_turn)] }
+
+// The wedges that an arm turns through: `count` of them, clockwise from `first`.
+pub data Sweep { first: Wedge, count: WedgeCount }
+
+pub const full_turn = Sweep { first: 0, count: wedges_per_turn }
+
+pub fn Sweep.is_full(self) -> Bool { @count == wedges_per_turn }
+
+// The number of the spoke at which the sweep stops.
+pub fn Sweep.end(self) -> Int { @first + @count }
+
+pub data Sector { center: Point, arm: Arm, sweep: Sweep }
+
+// Whether water falls on this spot. The rim itself is dry, so two circles may touch.
+pub fn Sector.waters(self, spot: Point) -> Bool {
+  if distance_squared(spot, @center) >= @arm.meters * @arm.meters { return false }
+
+  offset = spot.minus(@center)
+  for wedge in @sweep.first..@sweep.end() {
+    if cross(spoke(wedge), offset) >= 0 and cross(offset, spoke(wedge + 1)) >= 0 { return true }
+  }
+
+  false
+}
+
+// The corners of the triangle that holds one wedge, in clockwise order.
+pub fn Sector.triangle(self, wedge: Int) -> [Point; 3] {
+  scale = @arm.meters / spoke_meters
+  [@center, @center.plus(spoke(wedge).times(scale)), @center.plus(spoke(wedge + 1).times(scale))]
+}
+
+pub fn circles_are_apart(a: Sector, b: Sector) -> Bool {
+  reach = a.arm.meters + b.arm.meters
+  distance_squared(a.center, b.center) >= reach * reach
+}
+
+// Two slices can be apart though their circles aren't, as when they stand back to back.
+pub fn are_apart(a: Sector, b: Sector) -> Bool {
+  if circles_are_apart(a, b) { return true }
+  if a.sweep.is_full() and b.sweep.is_full() { return false }
+
+  for i in a.sweep.first..a.sweep.end() {
+    ours = a.triangle(i)
+    for j in b.sweep.first..b.sweep.end() {
+      theirs = b.triangle(j)
+      if not (is_beyond_a_side(ours, 0, theirs) or is_beyond_a_side(theirs, 0, ours)) {
+        return false
+      }
+    }
+  }
+
+  true
+}
+
+pub fn is_beyond_a_side(triangle: [Point; 3], gap: Int, corners: [Point]) -> Bool {
+  [a, b, c] = triangle
+  separates(Segment { from: a, to: b }.normal(), gap, triangle, corners)
+    or separates(Segment { from: b, to: c }.normal(), gap, triangle, corners)
+    or separates(Segment { from: c, to: a }.normal(), gap, triangle, corners)
+}
+
+// A quick test that settles most roads: the whole circle is off to one side of this one.
+pub fn Sector.is_far_from(self, road: Segment) -> Bool {
+  reach = @arm.meters + road_half_width
+  @center.x + reach < min(road.from.x, road.to.x)
+    or @center.x - reach > max(road.from.x, road.to.x)
+    or @center.y + reach < min(road.from.y, road.to.y)
+    or @center.y - reach > max(road.from.y, road.to.y)
+}
+
+pub fn Sector.clears(self, road: Segment) -> Bool {
+  if @is_far_from(road) { return true }
+
+  for wedge in @sweep.first..@sweep.end() {
+    if not triangle_clears(@triangle(wedge), road) { return false }
+  }
+
+  true
+}
+
+// The widest gap is along a side of one shape, or else between a corner of each.
+pub fn triangle_clears(triangle: [Point; 3], road: Segment) -> Bool {
+  ends = [road.from, road.to]
+  separates(road.normal(), road_half_width, triangle, ends)
+    or separates(road.normal().times(-1), road_half_width, triangle, ends)
+    or is_beyond_a_side(triangle, road_half_width, ends)
+    or triangle.any(
+      corner => ends.any(end => separates(end.minus(corner), road_half_width, triangle, ends))
+    )
+}
