@@ -38,17 +38,45 @@ pub fn Segment.passes_within(self, reach: Int, spot: Point) -> Bool {
   F64(cross(way, offset).abs()) <= F64(reach) * distance(@from, @to)
 }
 
+// A straight strip at right angles to `axis`, whose length is taken to be `length`.
+pub data Strip { axis: Point, length: Int }
+
+pub spec fn along(axis: Point, spot: Point) -> Int { axis.x * spot.x + axis.y * spot.y }
+
+pub spec fn is_at_most(way: Point, length: Int) -> Bool {
+  length >= 0 and way.x * way.x + way.y * way.y <= length * length
+}
+
+pub spec fn lies_between(strip: Strip, gap: Int, behind: [Point], ahead: [Point]) -> Bool {
+  is_at_most(strip.axis, strip.length) and every near in behind {
+    every far in ahead {
+      along(strip.axis, far) - along(strip.axis, near) > gap * strip.length
+    }
+  }
+}
+
 // Whether a straight strip, more than `gap` wide and at right angles to `axis`, has all of `behind`
 // on one side of it and all of `ahead` on the other. If so, it also parts the convex shapes that
 // have those corners.
 pub fn separates(axis: Point, gap: Int, behind: [Point], ahead: [Point]) -> Bool {
-  width = gap * generous_length(axis)
-  behind.all(near => ahead.all(far => dot(axis, far) - dot(axis, near) > width))
+  claim if result {
+    any strip: Strip { lies_between(strip, gap, behind, ahead) }
+  }
+
+  length = generous_length(axis)
+  for near in behind {
+    for far in ahead {
+      if dot(axis, far) - dot(axis, near) <= gap * length { return false }
+    }
+  }
+
+  prove lies_between(Strip { axis, length }, gap, behind, ahead)
+  true
 }
 
-// A length that needs no square root. It's never too short, and is at most 12% too long.
-pub fn generous_length(way: Point) -> Int {
-  claim result >= 0 and result * result >= way.x * way.x + way.y * way.y
+// A length that needs no square root. It's never too short, and is at most about 12% too long.
+fn generous_length(way: Point) -> Int {
+  claim is_at_most(way, result)
 
   max(way.x.abs(), way.y.abs()) + (min(way.x.abs(), way.y.abs()) + 1) / 2
 }
