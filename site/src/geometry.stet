@@ -38,6 +38,23 @@ pub fn Segment.passes_within(self, reach: Int, spot: Point) -> Bool {
   F64(cross(way, offset).abs()) <= F64(reach) * distance(@from, @to)
 }
 
+pub fn Segment.comes_within(self, reach: Int, other: Segment) -> Bool {
+  (@parts_the_ends_of(other) and other.parts_the_ends_of(self))
+    or [other.from, other.to].any(end => @passes_within(reach, end))
+    or [@from, @to].any(end => other.passes_within(reach, end))
+}
+
+fn Segment.parts_the_ends_of(self, other: Segment) -> Bool {
+  way = @to.minus(@from)
+  (cross(way, other.from.minus(@from)) > 0) != (cross(way, other.to.minus(@from)) > 0)
+}
+
+// The point that's `gone` parts out of `parts` along the segment.
+pub fn Segment.point_at(self, gone: Int, parts: Int) -> Point {
+  way = @to.minus(@from)
+  @from.plus(Point(way.x * gone / parts, way.y * gone / parts))
+}
+
 // A straight strip at right angles to `axis`, whose length is taken to be `length`.
 pub data Strip { axis: Point, length: Int }
 

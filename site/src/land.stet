@@ -1,0 +1,52 @@
+// The stretch of desert that's painted on. It's a grid of square plots, numbered row by row.
+import ./geometry { Point, Segment }
+
+pub const plot_meters = 50
+pub const columns = 240
+pub const rows = 160
+pub const plot_count: Int = columns * rows
+pub const width: Int = columns * plot_meters
+pub const height: Int = rows * plot_meters
+
+pub type Plot = Int where 0 <= it < plot_count
+
+pub fn middle_of(plot: Plot) -> Point {
+  Point(
+    plot % columns * plot_meters + plot_meters / 2,
+    plot / columns * plot_meters + plot_meters / 2,
+  )
+}
+
+pub fn contains(spot: Point) -> Bool { 0 <= spot.x < width and 0 <= spot.y < height }
+
+pub fn plot_at(spot: Point) -> Plot? {
+  if not contains(spot) { return none }
+  spot.y / plot_meters * columns + spot.x / plot_meters
+}
+
+// The plots whose middles are no further than `reach` from the segment.
+pub fn plots_along(segment: Segment, reach: Int) -> List<Plot> {
+  (left, right) = span(segment.from.x, segment.to.x, reach, columns)
+  (top, bottom) = span(segment.from.y, segment.to.y, reach, rows)
+  var plots = List<Plot>()
+  for row in top..bottom {
+    for column in left..right {
+      plot = row * columns + column
+      if segment.passes_within(reach, middle_of(plot)) { plots.push(plot) }
+    }
+  }
+
+  plots
+}
+
+// The columns or rows, out of `count`, that come within `reach` of the stretch from `a` to `b`.
+fn span(a: Int, b: Int, reach: Int, count: Int) -> (Int, Int) {
+  (max((min(a, b) - reach) / plot_meters, 0), min((max(a, b) + reach) / plot_meters + 1, count))
+}
+
+test "a plot is found at its own middle" (plot: Plot) { expect plot_at(middle_of(plot)) == plot }
+
+expect middle_of(241) == Point(75, 75)
+expect plot_at(Point(-1, 0)) is none and plot_at(Point(0, 8000)) is none
+expect plots_along(Segment { from: Point(25, 25), to: Point(25, 25) }, 50) == [0, 1, 240]
+expect plots_along(Segment { from: Point(-900, 25), to: Point(-300, 25) }, 50).is_empty()

@@ -1,0 +1,58 @@
+// What a person has made: the crop that's painted on each plot, and the roads.
+import ./crop { Crop }
+import ./geometry { Point, Segment, distance }
+import ./land
+
+// Roads are kept in short pieces, so that an eraser can take out part of one.
+const longest_road_piece = 300
+
+pub type Ink = crop(Crop) | road | eraser
+
+// One drag of the pointer. `radius` is the brush's, and doesn't apply to a road.
+pub data Stroke { ink: Ink, radius: Int, points: List<Point> }
+
+// A stroke of one point is a dot.
+pub fn Stroke.segments(self) -> List<Segment> {
+  if @points is [only] { return [Segment { from: only, to: only }] }
+
+  var segments = List<Segment>()
+  for i in 1..@points.size {
+    segments.push(Segment { from: @points[i - 1], to: @points[i] })
+  }
+
+  segments
+}
+
+pub type Plots = List<Crop?> where it.size == land.plot_count
+
+pub data Painting { plots: Plots = List.filled(land.plot_count, none), roads: List<Segment> = [] }
+
+// Bare desert gives none, and so does a spot that's off the land.
+pub fn Painting.crop_at(self, spot: Point) -> Crop? { @plots[try land.plot_at(spot)] }
+
+pub fn Painting.is_blank(self) -> Bool { @roads.is_empty() and @plots.all(paint => paint is none) }
+
+pub fn Painting.apply(edit self, stroke: Stroke) {
+  for segment in stroke.segments() {
+    match stroke.ink {
+      :crop(chosen) => @cover(segment, stroke.radius, chosen)
+      :road => @lay_road(segment)
+      :eraser => {
+        @cover(segment, stroke.radius, none)
+        @roads.retain(road => not road.comes_within(stroke.radius, segment))
+      }
+    }
+  }
+}
+
+fn Painting.cover(edit self, segment: Segment, radius: Int, paint: Crop?) {
+  for plot in land.plots_along(segment, radius) { @plots[plot] = paint }
+}
+
+fn Painting.lay_road(edit self, segment: Segment) {
+  pieces = (distance(segment.from, segment.to) / F64(longest_road_piece)).ceil().to_int_clamped()
+  for i in 0..pieces {
+    piece = Segment { from: segment.point_at(i, pieces), to: segment.point_at(i + 1, pieces) }
+    if land.contains(piece.from) or land.contains(piece.to) { @roads.push(piece) }
+  }
+}

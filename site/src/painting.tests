@@ -1,0 +1,41 @@
+fn line(ink: Ink, radius: Int, from: Point, to: Point) -> Stroke {
+  Stroke { ink, radius, points: [from, to] }
+}
+
+test "a dab paints the plots whose middles it covers" {
+  var painting = Painting {}
+  painting.apply(Stroke { ink: :crop(:flax), radius: 100, points: [Point(1025, 1025)] })
+  expect painting.plots.count(paint => paint == :flax) == 13
+  expect painting.crop_at(Point(1125, 1025)) == :flax
+  expect painting.crop_at(Point(1125, 1075)) is none
+}
+
+test "a fast stroke leaves no gaps, and later paint hides earlier paint" {
+  var painting = Painting {}
+  painting.apply(line(:crop(:flax), 100, Point(-500, 1000), Point(13_000, 1000)))
+  expect painting.plots.count(paint => paint == :flax) == 4 * 240
+  painting.apply(line(:crop(:chile), 100, Point(1000, 0), Point(1000, 8000)))
+  expect painting.plots.count(paint => paint == :flax) == 4 * 236
+}
+
+test "an eraser that crosses a road takes out only the piece that it touches" {
+  var painting = Painting {}
+  painting.apply(line(:road, 0, Point(0, 1000), Point(900, 1000)))
+  painting.apply(line(:eraser, 100, Point(450, 0), Point(450, 2000)))
+  expect painting.roads.map(road => (road.from.x, road.to.x)) == [(0, 300), (600, 900)]
+}
+
+test "an eraser brings back the desert" {
+  var painting = Painting {}
+  painting.apply(line(:crop(:flax), 300, Point(500, 500), Point(3000, 2000)))
+  expect not painting.is_blank()
+  painting.apply(line(:eraser, 300, Point(500, 500), Point(3000, 2000)))
+  expect painting.is_blank()
+}
+
+test "no road is laid by a click, or off the land" {
+  var painting = Painting {}
+  painting.apply(Stroke { ink: :road, radius: 0, points: [Point(500, 500)] })
+  painting.apply(line(:road, 0, Point(-100, 0), Point(-100, 5000)))
+  expect painting.is_blank()
+}
