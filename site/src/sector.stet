@@ -49,7 +49,32 @@ pub fn Sweep.end(self) -> Int { @first + @count }
 pub data Sector { center: Point, arm: Arm, sweep: Sweep }
 
 // Whether water falls on this spot. The rim itself is dry, so two circles may touch.
+pub spec fn is_watered(area: Sector, spot: Point) -> Bool {
+  any wedge in area.sweep.first..area.sweep.end() { is_in_wedge(area, wedge, spot) }
+}
+
+pub spec fn is_in_circle(area: Sector, spot: Point) -> Bool {
+  (x, y) = (spot.x - area.center.x, spot.y - area.center.y)
+  x * x + y * y < area.arm.meters * area.arm.meters
+}
+
+pub spec fn is_in_wedge(area: Sector, wedge: Int, spot: Point) -> Bool {
+  require 0 <= wedge < 48
+
+  (x, y) = (spot.x - area.center.x, spot.y - area.center.y)
+  (start, stop) = (spoke(wedge), spoke(wedge + 1))
+  is_in_circle(area, spot) and start.x * y - start.y * x >= 0 and x * stop.y - y * stop.x >= 0
+}
+
+pub proof fn circle_is_in_its_square(area: Sector, spot: Point) {
+  require is_in_circle(area, spot)
+  claim (spot.x - area.center.x).abs() <= area.arm.meters
+  claim (spot.y - area.center.y).abs() <= area.arm.meters
+}
+
 pub fn Sector.waters(self, spot: Point) -> Bool {
+  claim result == is_watered(self, spot)
+
   if distance_squared(spot, @center) >= @arm.meters * @arm.meters { return false }
 
   offset = spot.minus(@center)

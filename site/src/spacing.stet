@@ -1,7 +1,10 @@
 // Proves that the checks in sector.stet are enough: that sectors which pass them never water the
 // same spot, or a spot on a road. Nothing in this file runs.
 import ./geometry { Point, Segment, Strip, along, is_at_most, lies_between }
-import ./sector { Sector, are_apart, circles_are_apart, road_half_width, spoke, triangle_clears }
+import ./sector {
+  Sector, are_apart, circles_are_apart, is_in_circle, is_in_wedge, is_watered, road_half_width,
+  spoke, triangle_clears,
+}
 
 // A place along a segment, which is `gone` parts from its start and has `left` parts to go.
 pub data Share { gone: u32, left: u32 } where gone > 0 or left > 0
@@ -17,7 +20,7 @@ pub spec fn is_on_road(road: Segment, share: Share, spot: Point) -> Bool {
 
 pub proof fn no_spot_is_shared(a: Sector, b: Sector, spot: Point) {
   require are_apart(a, b)
-  claim not (a.waters(spot) and b.waters(spot))
+  claim not (is_watered(a, spot) and is_watered(b, spot))
 
   if is_in_circle(a, spot) and is_in_circle(b, spot) {
     circles_meet(a, b, spot)
@@ -36,7 +39,7 @@ pub proof fn no_spot_is_shared(a: Sector, b: Sector, spot: Point) {
 
 pub proof fn road_stays_dry(area: Sector, road: Segment, share: Share, spot: Point) {
   require area.clears(road) and is_on_road(road, share, spot)
-  claim not area.waters(spot)
+  claim not is_watered(area, spot)
 
   if is_in_circle(area, spot) {
     circle_meets_road(area, road, share, spot)
@@ -46,19 +49,6 @@ pub proof fn road_stays_dry(area: Sector, road: Segment, share: Share, spot: Poi
       if is_in_wedge(area, wedge, spot) { wedge_meets_road(area, wedge, road, share, spot) }
     }
   }
-}
-
-spec fn is_in_circle(area: Sector, spot: Point) -> Bool {
-  (x, y) = (spot.x - area.center.x, spot.y - area.center.y)
-  x * x + y * y < area.arm.meters * area.arm.meters
-}
-
-spec fn is_in_wedge(area: Sector, wedge: Int, spot: Point) -> Bool {
-  require 0 <= wedge < 48
-
-  (x, y) = (spot.x - area.center.x, spot.y - area.center.y)
-  (start, stop) = (spoke(wedge), spoke(wedge + 1))
-  is_in_circle(area, spot) and start.x * y - start.y * x >= 0 and x * stop.y - y * stop.x >= 0
 }
 
 proof fn circles_meet(a: Sector, b: Sector, spot: Point) {
@@ -92,8 +82,7 @@ proof fn circle_meets_road(area: Sector, road: Segment, share: Share, spot: Poin
   road_is_near_its_ends(road, share, spot, Point(-1, 0), 1)
   road_is_near_its_ends(road, share, spot, Point(0, 1), 1)
   road_is_near_its_ends(road, share, spot, Point(0, -1), 1)
-  prove (spot.x - area.center.x).abs() <= area.arm.meters
-  prove (spot.y - area.center.y).abs() <= area.arm.meters
+  sector.circle_is_in_its_square(area, spot)
 }
 
 proof fn wedge_meets_road(area: Sector, wedge: Int, road: Segment, share: Share, spot: Point) {

@@ -1,0 +1,77 @@
+// Which crop is painted most beneath a sector.
+import ./crop { Crop }
+import ./land { Plot }
+import ./painting { Painting }
+import ./sector { Sector, is_watered }
+
+// How many plots of the whole land have this paint, and have their middles in the sector.
+pub spec fn amount_beneath(canvas: Painting, area: Sector, paint: Crop) -> Int {
+  amount_before(land.plot_count, canvas, area, paint)
+}
+
+spec fn amount_before(end: Int, canvas: Painting, area: Sector, paint: Crop) -> Int {
+  range_list(0, end).count(plot => is_beneath(canvas, area, paint, plot))
+}
+
+spec fn is_beneath(canvas: Painting, area: Sector, paint: Crop, plot: Int) -> Bool {
+  0 <= plot < land.plot_count
+    and canvas.plots[plot] == paint
+    and is_watered(area, land.middle_of(plot))
+}
+
+// A tie goes to the crop that's listed first.
+pub fn most_painted(canvas: Painting, area: Sector) -> Crop {
+  claim every other: Crop {
+    amount_beneath(canvas, area, other) <= amount_beneath(canvas, area, result)
+  }
+
+  amounts = tally(canvas, area)
+  Crop.all.max_by(paint => amounts[Int(paint)]) else panic("there are no crops")
+}
+
+fn tally(canvas: Painting, area: Sector) -> List<Int> {
+  claim result.size == Crop.all.size
+  claim every paint: Crop { result[Int(paint)] == amount_beneath(canvas, area, paint) }
+
+  (first, end) = rows_across(area)
+  proof dry_plots_add_nothing(canvas, area, 0, first)
+  proof dry_plots_add_nothing(canvas, area, end, land.plot_count)
+
+  var amounts = List.filled(Crop.all.size, 0)
+  for plot in first..end {
+    invariant amounts.size == Crop.all.size
+    invariant every paint: Crop {
+      amounts[Int(paint)] == amount_before(plot, canvas, area, paint)
+    }
+
+    if canvas.plots[plot] is some(found) and area.waters(land.middle_of(plot)) {
+      amounts[Int(found)] += 1
+    }
+  }
+
+  amounts
+}
+
+// The first plot of the rows that the sector's circle crosses, and the plot after their last.
+fn rows_across(area: Sector) -> (Int, Int) {
+  claim 0 <= result.0 <= result.1 <= land.plot_count
+  claim every plot in 0..land.plot_count {
+    if is_watered(area, land.middle_of(plot)) { result.0 <= plot < result.1 }
+  } by {
+    sector.circle_is_in_its_square(area, land.middle_of(plot))
+  }
+
+  top = ((area.center.y - area.arm.meters) / land.plot_meters).clamp(0, land.rows)
+  bottom = ((area.center.y + area.arm.meters) / land.plot_meters + 1).clamp(0, land.rows)
+  (top * land.columns, bottom * land.columns)
+}
+
+proof fn dry_plots_add_nothing(canvas: Painting, area: Sector, from: Int, to: Int) {
+  require 0 <= from <= to <= land.plot_count
+  require every plot in from..to { not is_watered(area, land.middle_of(plot)) }
+  claim every paint: Crop {
+    amount_before(to, canvas, area, paint) == amount_before(from, canvas, area, paint)
+  }
+
+  if from < to { dry_plots_add_nothing(canvas, area, from, to - 1) }
+}
