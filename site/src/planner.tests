@@ -1,0 +1,70 @@
+import ./crop { Crop }
+import ./geometry { Point }
+import ./helpers { painted_box }
+import ./painting { Ink, Painting, Stroke }
+
+test "bare desert gets no pivots" {
+  expect plan(Survey { painting: Painting {} }).fields.is_empty()
+}
+
+test "a square gets one great circle, and smaller fields in its corners" {
+  fields = plan(Survey { painting: painted_box(:flax, 1000, 1000, 2250, 2250) }).fields
+  expect fields[0].area == Sector { center: Point(1625, 1625), arm: :m600, sweep: sector.full_turn }
+  expect fields.size >= 5 and fields[1..].all(field => field.area.arm.meters <= 200)
+}
+
+// A stroke in the north-west corner, in units of 10 m.
+data Dab { ink: Ink, radius: u8, from: (u8, u8), to: (u8, u8) }
+
+fn dabbed(dabs: [Dab]) -> Painting {
+  var canvas = painted_box(:lettuce, 0, 0, 1500, 1300)
+  for dab in dabs {
+    points = [dab.from, dab.to].map(((x, y)) => Point(x, y).times(10))
+    canvas.apply(Stroke { ink: dab.ink, radius: 50 + Int(dab.radius), points })
+  }
+
+  canvas
+}
+
+test "the longest arms go in first, and no room is left over" (
+  dabs: [Dab; 4],
+  stops_at_colors: Bool,
+  unlisted: Arm?,
+) {
+  set_time_limit(2m)
+  arms = Arm.all.filter(arm => arm != unlisted)
+  planned = plan(Survey { painting: dabbed(dabs), arms, stops_at_colors })
+  lengths = planned.fields.map(field => field.area.arm.meters)
+  expect lengths == lengths.sorted().reversed()
+  for plot in 0..land.plot_count {
+    expect arms.all(arm => farm.fit(planned.survey, planned.fields, plot, arm) is none)
+  }
+}
+
+// This goes by angles, and so shares no geometry with the code. It leaves out half a degree at each
+// side of a slice, since the spokes are only that near to multiples of 15°.
+fn is_plainly_inside(area: Sector, spot: Point) -> Bool {
+  (x, y) = (F64(spot.x - area.center.x), F64(spot.y - area.center.y))
+  if x * x + y * y >= F64(area.arm.meters * area.arm.meters) { return false }
+
+  turned = (y.atan2(x).to_degrees() - 15.0 * F64(area.sweep.first)).floor_mod(360.0)
+  area.sweep.is_full() or 0.5 < turned < 15.0 * F64(area.sweep.count) - 0.5
+}
+
+test "by protractor, fields keep off each other, the roads and the border" (
+  dabs: [Dab; 4],
+  stops_at_colors: Bool,
+) {
+  set_time_limit(2m)
+  canvas = dabbed(dabs)
+  fields = plan(Survey { painting: canvas, stops_at_colors }).fields
+  for y in -100..3000 by 23 {
+    for x in -100..3000 by 23 {
+      spot = Point(x, y)
+      wettings = fields.count(field => is_plainly_inside(field.area, spot))
+      if wettings == 0 { continue }
+      expect wettings == 1 and land.contains(spot)
+      expect not canvas.roads.any(road => road.passes_within(40, spot))
+    }
+  }
+}
