@@ -1,13 +1,15 @@
+import colors { Color, rgb }
+
 // The crops that there are to paint with. `color` is how one looks when it's ripe.
-pub table Crop | label: Str  | color: Int {
-  alfalfa      | "Alfalfa"   | 0x24683c
-  lettuce      | "Lettuce"   | 0x7fb544
-  sunflower    | "Sunflower" | 0xf3c623
-  marigold     | "Marigold"  | 0xe8822a
-  chile        | "Chile"     | 0xc2372b
-  clover       | "Clover"    | 0xe28aa4
-  lavender     | "Lavender"  | 0x7d5eb0
-  flax         | "Flax"      | 0x4a90c8
-  cotton       | "Cotton"    | 0xf8f5ea
-  sorghum      | "Sorghum"   | 0x48302b
+pub table Crop | label: Str  | color: Color {
+  alfalfa      | "Alfalfa"   | rgb(36, 104, 60)
+  lettuce      | "Lettuce"   | rgb(127, 181, 68)
+  sunflower    | "Sunflower" | rgb(243, 198, 35)
+  marigold     | "Marigold"  | rgb(232, 130, 42)
+  chile        | "Chile"     | rgb(194, 55, 43)
+  clover       | "Clover"    | rgb(226, 138, 164)
+  lavender     | "Lavender"  | rgb(125, 94, 176)
+  flax         | "Flax"      | rgb(74, 144, 200)
+  cotton       | "Cotton"    | rgb(248, 245, 234)
+  sorghum      | "Sorghum"   | rgb(72, 48, 43)
 }

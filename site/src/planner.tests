@@ -1,4 +1,3 @@
-import ./crop { Crop }
 import ./geometry { Point }
 import ./helpers { painted_box }
 import ./painting { Ink, Painting, Stroke }

@@ -1,0 +1,61 @@
+// The outlines that the map is drawn with, as SVG path data in meters.
+import math { pi, tau }
+import ./geometry { Point, Segment }
+import ./sector { Sector, Sweep, spoke }
+
+// Angles are in radians, clockwise from the east. They come from the spokes, so what's drawn is the
+// very shape that was checked.
+pub fn start_angle(sweep: Sweep) -> F64 { angle_of(spoke(sweep.first)) }
+
+pub fn swept_angle(sweep: Sweep) -> F64 {
+  if sweep.is_full() { return tau }
+  (angle_of(spoke(sweep.end())) - start_angle(sweep)).floor_mod(tau)
+}
+
+fn angle_of(way: Point) -> F64 { F64(way.y).atan2(F64(way.x)) }
+
+// The part of a sector that its arm has passed over, after that share of its sweep.
+pub fn slice(area: Sector, share: F64) -> Text {
+  if share <= 0.0 { return "" }
+
+  rim = arc(area, area.arm.meters, share)
+  if area.sweep.is_full() and share >= 1.0 {
+    "{rim}Z"
+  } else {
+    "{rim}L{area.center.x} {area.center.y}Z"
+  }
+}
+
+// SVG finds an arc's center from its ends, which goes wrong as they near opposite sides of the
+// circle. So this draws at most a third of a turn at a time.
+fn arc(area: Sector, radius: Int, share: F64) -> Text {
+  (start, turn) = (start_angle(area.sweep), swept_angle(area.sweep) * share)
+  pieces = (turn / (0.67 * pi)).ceil().to_int_clamped()
+  var path = "M{place(area.center, radius, start)}"
+  for piece in 1..=pieces {
+    end = place(area.center, radius, start + turn * F64(piece) / F64(pieces))
+    path.add("A{radius} {radius} 0 0 1 {end}")
+  }
+
+  path
+}
+
+fn place(center: Point, radius: Int, angle: F64) -> Text {
+  x = F64(center.x) + F64(radius) * angle.cos()
+  y = F64(center.y) + F64(radius) * angle.sin()
+  "{x.round().to_int_clamped()} {y.round().to_int_clamped()}"
+}
+
+// Segments that follow on from each other make one unbroken line.
+pub fn lines(segments: [Segment]) -> Text {
+  var path = ""
+  for i, segment in segments {
+    if i == 0 or segments[i - 1].to != segment.from {
+      path.add("M{segment.from.x} {segment.from.y}")
+    }
+
+    path.add("L{segment.to.x} {segment.to.y}")
+  }
+
+  path
+}
