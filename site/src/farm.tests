@@ -10,18 +10,18 @@ fn build(edit farm: Farm, x: Int, y: Int) -> Arm? {
 
 test "a pivot gets the longest arm that its neighbors leave room for" {
   var farm = open_farm(Arm.all)
-  expect build(edit farm, 3000, 3000) == :m600
-  expect build(edit farm, 4200, 3000) == :m600
-  expect build(edit farm, 1850, 3000) == :m400
-  expect build(edit farm, 3000, 3700) == :m100
-  expect build(edit farm, 3000, 2350) is none
+  expect build(edit farm, 3000, 3000) == :m400
+  expect build(edit farm, 3800, 3000) == :m400
+  expect build(edit farm, 2250, 3000) == :m300
+  expect build(edit farm, 3000, 3500) == :m100
+  expect build(edit farm, 3000, 2600) is none
   expect build(edit farm, 3000, 3000) is none
   expect farm.fields.size == 4
 }
 
 test "a long arm that can only sweep a slice is chosen over a short one that could turn fully" {
   var farm = open_farm(Arm.all)
-  expect build(edit farm, 3000, 300) == :m600
+  expect build(edit farm, 3000, 200) == :m400
   expect farm.fields[0].area.sweep.count == 16
 }
 

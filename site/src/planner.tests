@@ -7,9 +7,9 @@ test "bare desert gets no pivots" {
 }
 
 test "a square gets one great circle, and smaller fields in its corners" {
-  fields = plan(Survey { painting: painted_box(:flax, 1000, 1000, 2250, 2250) }).fields
-  expect fields[0].area == Sector { center: Point(1625, 1625), arm: :m600, sweep: sector.full_turn }
-  expect fields.size >= 5 and fields[1..].all(field => field.area.arm.meters <= 200)
+  fields = plan(Survey { painting: painted_box(:flax, 1000, 1000, 1850, 1850) }).fields
+  expect fields[0].area == Sector { center: Point(1425, 1425), arm: :m400, sweep: sector.full_turn }
+  expect fields.size >= 5 and fields[1..].all(field => field.area.arm.meters <= 100)
 }
 
 // A stroke in the north-west corner, in units of 10 m.

@@ -2,14 +2,15 @@
 // off its neighbors. spacing.stet proves that those checks are enough.
 import ./geometry { Point, Segment, cross, distance_squared, separates }
 
-// These are the only arms that there are, from the longest to the shortest.
-pub table Arm | meters: Int {
-  m600        | 600
-  m400        | 400
-  m300        | 300
-  m200        | 200
-  m150        | 150
-  m100        | 100
+// These are the only arms that there are, from the longest to the shortest. A short arm isn't worth
+// building for a thin slice, so each has to be able to sweep `fewest_wedges`, out of a turn's 24.
+pub table Arm | meters: Int | fewest_wedges: WedgeCount {
+  m400        | 400         | 6
+  m300        | 300         | 6
+  m200        | 200         | 12
+  m150        | 150         | 12
+  m100        | 100         | 24
+  m50         | 50          | 24
 }
 
 // No water falls within this many meters of the middle of a road.

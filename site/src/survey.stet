@@ -5,9 +5,6 @@ import ./land { Plot }
 import ./painting { Painting }
 import ./sector { Arm, Sector, Sweep, full_turn, spoke, triangle_clears, wedges_per_turn }
 
-// An arm that can't make a quarter turn isn't worth building.
-const fewest_wedges = wedges_per_turn / 4
-
 // All that a farm is laid out from. `arms` lists the lengths that may be used. If
 // `stops_at_colors`, each color is a painted area of its own, and otherwise only the desert bounds
 // one.
@@ -20,7 +17,9 @@ pub fn Survey.widest_sector(self, plot: Plot, arm: Arm) -> Sector? {
 
   home = try @painting.plots[plot]
   circle = Sector { center: land.middle_of(plot), arm, sweep: full_turn }
-  Sector { ..circle, sweep: try widest_run(@open_wedges(circle, home)) }
+  sweep = try widest_run(@open_wedges(circle, home))
+  if sweep.count < arm.fewest_wedges { return none }
+  Sector { ..circle, sweep }
 }
 
 // A wedge is open if the arm lies on the paint at both its sides, and no road runs through it.
@@ -64,6 +63,6 @@ fn widest_run(open: [Bool; wedges_per_turn]) -> Sweep? {
     if length > best_length { (best_length, best_end) = (length, wedge + 1) }
   }
 
-  if best_length < fewest_wedges { return none }
+  if best_length == 0 { return none }
   Sweep { first: (best_end - best_length) % wedges_per_turn, count: best_length }
 }

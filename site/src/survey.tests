@@ -16,6 +16,17 @@ test "an arm turns fully in the open, halfway at an edge, and a quarter in a cor
   expect sweep_at(square(), 2999, 2999) == Sweep { first: 12, count: 6 }
 }
 
+test "a shorter arm needs a wider sweep" {
+  expect arms_at(1000, 1000) == [:m400, :m300]
+  expect arms_at(2000, 1000) == [:m400, :m300, :m200, :m150]
+  expect arms_at(2000, 2000) == Arm.all
+}
+
+fn arms_at(x: Int, y: Int) -> List<Arm> {
+  plot = land.plot_at(Point(x, y)) else panic("that's off the land")
+  Arm.all.filter(arm => square().widest_sector(plot, arm) is not none)
+}
+
 test "no arm stands on the desert, or on a stripe that's too thin for it" {
   expect sweep_at(square(), 999, 2000) is none
   expect sweep_at(Survey { painting: painted_box(:flax, 0, 1000, 5000, 1300) }, 2000, 1150) is none
@@ -52,10 +63,10 @@ test "the widest run is the one found by trying every sweep" (closed: List<secto
   }
 
   run = widest_run(open) else {
-    expect widest < 6
+    expect widest == 0
     return
   }
 
-  expect run.count == widest and widest >= 6
+  expect run.count == widest
   for wedge in run.first..run.end() { expect open[wedge % 24] }
 }
