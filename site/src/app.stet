@@ -1,8 +1,43 @@
-import ./map { AerialView }
+import icons { Icon }
+import widgets/menus
+import ./easel { Easel }
+import ./painting { Painting }
+import ./samples { Sample }
+import ./studio
+import ./toolbox { Toolbox }
 
 view Page() {
-  <main>
-    <h1>"Painting with Irrigation Circles"</h1>
-    <AerialView/>
+  <main class="dark">
+    <header>
+      <hgroup>
+        <h1>"Painting with Irrigation Circles"</h1>
+        <p>"Paint on the desert, and sprinklers will grow your picture."</p>
+      </hgroup>
+      <Actions/>
+    </header>
+    <div class="stage">
+      <Easel/>
+      <p class="hint">{studio.tool.hint}</p>
+    </div>
+    <Toolbox/>
   </main>
+}
+
+view Actions() {
+  <div class="actions">
+    <menus.Menu class="ghost">
+      view label() { <Icon name={icons.images}/> "Examples" }
+      for sample in Sample.all {
+        <menus.MenuItem on.click={studio.start_from(sample.paint())}>{sample.label}</menus.MenuItem>
+      }
+    </menus.Menu>
+    <button
+      class="ghost"
+      disabled={studio.canvas.is_blank()}
+      on.click={studio.start_from(Painting {})}
+    >
+      <Icon name={icons.wind}/>
+      "Clear"
+    </button>
+  </div>
 }

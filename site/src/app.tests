@@ -1,9 +1,65 @@
-import test_tabs { css, open_tab, wait }
+import test_tabs { css }
+import ./visitor {
+  click, drag, field_count, let_it_plan, open_desert, open_page, pixels, point_at, the_land,
+}
 
 with test_tabs
 
-test "the page opens on a farm" {
-  tab = open_tab("/")
-  wait(1s)
-  expect tab.count(css(".field")) > 100
+test "the page opens on a farm, which can be cleared or swapped for another example" {
+  tab = open_page()
+  expect tab.count(css(".field.sunflower")) > 10 and tab.count(css(".field.lavender")) == 0
+  click(tab, "Clear")
+  expect field_count(tab) == 0 and tab.is_disabled("Clear")
+  tab.click("Examples")
+  click(tab, "Butterfly")
+  expect tab.count(css(".field.lavender")) > 10
+}
+
+test "a stroke shows as wet paint, and turns into fields of its crop when it's let go" {
+  tab = open_desert()
+  tab.click("Eraser")
+  tab.click("Flax")
+  point_at(tab, 2000, 2000)
+  tab.pointer_down()
+  point_at(tab, 6000, 2000)
+  expect tab.count(css(".wet-stroke")) == 1 and field_count(tab) == 0
+  tab.pointer_up()
+  let_it_plan()
+  expect tab.count(css(".wet-stroke")) == 0 and field_count(tab) > 5
+  expect tab.count(css(".field.flax")) == field_count(tab)
+}
+
+test "a road can be laid past the edge of the land, and erased along with the crops" {
+  tab = open_desert()
+  drag(tab, [(1000, 2000)])
+  tab.click("Road")
+  drag(tab, [(2000, 2000), (-200, 2000)])
+  expect tab.attribute(css(".roads"), "d") != ""
+  tab.click("Eraser")
+  tab.type("Brush width", "3000")
+  drag(tab, [(1000, 2000)])
+  expect tab.count(css(".roads[d='']")) == 1 and tab.is_disabled("Clear")
+}
+
+test "Shift takes the bends out of a stroke" {
+  tab = open_desert()
+  tab.key_down("shift")
+  point_at(tab, 2000, 2000)
+  tab.pointer_down()
+  point_at(tab, 4000, 5000)
+  point_at(tab, 6000, 3000)
+  expect tab.attribute(css(".wet-stroke"), "d")?.bytes.count(letter => letter == 'L') == 1
+}
+
+test "a second finger neither bends a stroke nor ends it, and a canceled touch paints nothing" {
+  tab = open_desert()
+  tab.finger_down(the_land(), pixels(tab, 2000), pixels(tab, 2000))
+  tab.finger_move(the_land(), pixels(tab, 4000), pixels(tab, 3000))
+  drawn = tab.attribute(css(".wet-stroke"), "d")
+  tab.finger_down(the_land(), pixels(tab, 8000), pixels(tab, 6000), finger: 2)
+  tab.finger_move(the_land(), pixels(tab, 9000), pixels(tab, 6000), finger: 2)
+  tab.finger_up(finger: 2)
+  expect tab.attribute(css(".wet-stroke"), "d") == drawn
+  tab.cancel_touch()
+  expect tab.count(css(".wet-stroke")) == 0 and tab.is_disabled("Clear")
 }

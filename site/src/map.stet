@@ -3,19 +3,40 @@ import ./farmland
 import ./land
 import ./sector { road_half_width }
 import ./shapes
-import ./studio
 
 pub view AerialView() {
-  <svg viewBox="0 0 {land.width} {land.height}" role="img" aria-label="The land">
-    <rect width={land.width} height={land.height} fill="#d9b98a"/>
-    for field in farmland.fields key field.plot {
-      <path class="field" d={shapes.slice(field.area, 1.0)} fill="{field.crop.color}"/>
+  <Layer><rect width={land.width} height={land.height} fill="#d9b98a"/></Layer>
+  <Layer>
+    for field in farmland.built.fields key field.plot {
+      <path
+        class="field {field.crop.name}"
+        d={shapes.slice(field.area, 1.0)}
+        fill="{field.crop.color}"
+      />
     }
-    <path
-      d={shapes.lines(studio.canvas.roads)}
-      fill="none"
-      stroke="#4d4742"
-      stroke-width={2 * road_half_width}
-    />
+    <Roads/>
+  </Layer>
+}
+
+// The map is a stack of drawings, so that a change to one doesn't make the browser repaint the
+// rest.
+pub view Layer(children: view()) {
+  <svg
+    class="layer"
+    viewBox="0 0 {land.width} {land.height}"
+    fill="none"
+    stroke-linecap="round"
+    stroke-linejoin="round"
+    aria-hidden="true"
+  >
+    children()
   </svg>
+}
+
+view Roads() {
+  live route = shapes.lines(farmland.built.survey.painting.roads)
+
+  <path d={@route} stroke="#efe0c0" stroke-width={2 * road_half_width}/>
+  <path class="roads" d={@route} stroke="#4a4542" stroke-width="58"/>
+  <path d={@route} stroke="#f2d377" stroke-width="7" stroke-dasharray="50 60"/>
 }

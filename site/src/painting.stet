@@ -6,10 +6,23 @@ import ./land
 // Roads are kept in short pieces, so that an eraser can take out part of one.
 const longest_road_piece = 300
 
+// A stroke keeps a point about this often, which smooths out the shakes of a hand.
+const point_spacing = 150
+
 pub type Ink = crop(Crop) | road | eraser
 
 // One drag of the pointer. `radius` is the brush's, and doesn't apply to a road.
 pub data Stroke { ink: Ink, radius: Int, points: List<Point> }
+
+// The last point follows the pointer, until it's far enough from the one before to be left behind.
+pub fn Stroke.extend_to(edit self, spot: Point) {
+  count = @points.size
+  if count >= 2 and distance(@points[count - 2], @points[count - 1]) < F64(point_spacing) {
+    @points.truncate(count - 1)
+  }
+
+  @points.push(spot)
+}
 
 // A stroke of one point is a dot.
 pub fn Stroke.segments(self) -> List<Segment> {

@@ -39,3 +39,10 @@ test "no road is laid by a click, or off the land" {
   painting.apply(line(:road, 0, Point(-100, 0), Point(-100, 5000)))
   expect painting.is_blank()
 }
+
+test "a slow drag keeps few points, but still ends where the pointer is" {
+  var stroke = Stroke { ink: :road, radius: 0, points: [Point(0, 0)] }
+  for x in 1..=400 { stroke.extend_to(Point(x, 0)) }
+
+  expect stroke.points.map(point => point.x) == [0, 150, 300, 400]
+}

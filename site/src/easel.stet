@@ -1,0 +1,88 @@
+// The map as something to paint on. It turns pointer events into strokes, and shows the brush.
+import colors { Color, rgb }
+import ./geometry { Point }
+import ./land
+import ./map { AerialView, Layer }
+import ./painting { Ink, Stroke }
+import ./sector { road_half_width }
+import ./shapes
+import ./studio
+
+// Where the brush is, while it's over the land.
+pub var aim: Point? = none
+
+// Only the pointer that began a stroke can go on with it, so a second finger does no harm.
+var painting_pointer: Int? = none
+
+fn spot_under(event: PointerEvent) -> Point {
+  // A drag may leave the land, but not so far that the arithmetic on it could overflow.
+  Point(
+    (event.x / event.width * F64(land.width)).round().to_int_clamped(-land.width, 2 * land.width),
+    (event.y / event.height * F64(land.height)).round()
+      .to_int_clamped(-land.height, 2 * land.height),
+  )
+}
+
+fn is_bystander(event: PointerEvent) -> Bool {
+  studio.stroke is not none and @painting_pointer != event.id
+}
+
+fn press(event: PointerEvent) {
+  if event.button != 0 or is_bystander(event) { return }
+  @painting_pointer = event.id
+  @aim = spot_under(event)
+  studio.press(spot_under(event))
+}
+
+fn move(event: PointerEvent) {
+  if is_bystander(event) { return }
+  @aim = spot_under(event)
+  studio.drag(spot_under(event), event.shift)
+}
+
+pub view Easel() {
+  <div
+    class="easel"
+    role="application"
+    aria-label="The land"
+    on.pointerdown={press(event)}
+    on.pointermove={move(event)}
+    on.pointerup={if not is_bystander(event) { studio.release() }}
+    on.pointercancel={if not is_bystander(event) { studio.cancel() }}
+    on.pointerleave={@aim = none}
+  >
+    <AerialView/>
+    <Layer>
+      for i, wet in studio.wet_strokes key i { <WetStroke stroke={wet}/> }
+      if studio.stroke is some(drawn) { <WetStroke stroke={drawn}/> }
+      if @aim is some(spot) { <BrushOutline spot={spot}/> }
+    </Layer>
+  </div>
+}
+
+fn color_of(ink: Ink) -> Color {
+  match ink {
+    :crop(chosen) => chosen.color
+    :road => rgb(255, 255, 255)
+    :eraser => rgb(226, 198, 154)
+  }
+}
+
+// A road is only a row of survey pegs until the fields have been moved out of its way.
+view WetStroke(stroke: Stroke) {
+  <path
+    class="wet-stroke"
+    d={shapes.lines(stroke.segments())}
+    stroke="{color_of(stroke.ink)}"
+    stroke-width={2 * if stroke.ink == :road { road_half_width } else { stroke.radius }}
+    stroke-dasharray={if stroke.ink == :road { "0 130" } else { "none" }}
+    stroke-opacity="0.8"
+  />
+}
+
+view BrushOutline(spot: Point) {
+  live radius = if studio.tool == :road { road_half_width } else { studio.brush_meters / 2 }
+
+  <circle cx={spot.x} cy={spot.y} r={@radius} stroke="#0006" stroke-width="36"/>
+  <circle class="brush" cx={spot.x} cy={spot.y} r={@radius} stroke="white" stroke-width="16"/>
+}
