@@ -63,3 +63,9 @@ test "a second finger neither bends a stroke nor ends it, and a canceled touch p
   tab.cancel_touch()
   expect tab.count(css(".wet-stroke")) == 0 and tab.is_disabled("Clear")
 }
+
+test "a service track leads to every pivot but the first" {
+  tab = open_page()
+  route = tab.attribute(css(".tracks"), "d") else ""
+  expect route.bytes.count(letter => letter == 'L') == field_count(tab) - 1
+}

@@ -5,10 +5,13 @@ import ./painting { Painting }
 import ./planner
 import ./studio
 import ./survey { Survey }
+import ./tracks
 
 // The map takes its roads and its fields from this one value, so it keeps the rules even while a
 // newer painting is being planned.
 pub var built = Farm(Survey { painting: Painting {} })
+
+pub live service_tracks = tracks.link(@built.fields.map(field => field.area.center))
 
 live ground = Survey { painting: studio.canvas }
 

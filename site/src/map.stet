@@ -14,6 +14,7 @@ pub view AerialView() {
         fill="{field.crop.color}"
       />
     }
+    <ServiceTracks/>
     <Roads/>
   </Layer>
 }
@@ -31,6 +32,16 @@ pub view Layer(children: view()) {
   >
     children()
   </svg>
+}
+
+view ServiceTracks() {
+  <path
+    class="tracks"
+    d={shapes.lines(farmland.service_tracks)}
+    stroke="#f3e2bd"
+    stroke-opacity="0.6"
+    stroke-width="10"
+  />
 }
 
 view Roads() {
