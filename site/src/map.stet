@@ -1,11 +1,14 @@
 // The land, as it's seen from the air.
+import ./crop { Crop }
+import ./desert { Desert }
 import ./farmland
 import ./land
 import ./sector { road_half_width }
 import ./shapes
 
 pub view AerialView() {
-  <Layer><rect width={land.width} height={land.height} fill="#d9b98a"/></Layer>
+  <Layer><Desert/></Layer>
+  <Layer><Soil/></Layer>
   <Layer>
     for field in farmland.built.fields key field.plot {
       <path
@@ -32,6 +35,18 @@ pub view Layer(children: view()) {
   >
     children()
   </svg>
+}
+
+// The paint stays as a stain on the ground, which holds the picture together between the fields.
+view Soil() {
+  <filter id="soft-edge"><feGaussianBlur stdDeviation="32"/></filter>
+  <g filter="url(#soft-edge)">
+    for paint in Crop.all {
+      outline = shapes.patches(farmland.built.survey.painting, paint)
+      <path d={outline} fill="#5c3d1e" fill-opacity="0.13"/>
+      <path d={outline} fill="{paint.color}" fill-opacity="0.22"/>
+    }
+  </g>
 }
 
 view ServiceTracks() {

@@ -1,7 +1,10 @@
 // The outlines that the map is drawn with, as SVG path data in meters.
 import math { pi, tau }
+import ./crop { Crop }
+import ./painting { Painting }
 import ./geometry { Point, Segment }
 import ./sector { Sector, Sweep, spoke }
+import ./land
 
 // Angles are in radians, clockwise from the east. They come from the spokes, so what's drawn is the
 // very shape that was checked.
@@ -41,9 +44,32 @@ fn arc(area: Sector, radius: Int, share: F64) -> Text {
 }
 
 fn place(center: Point, radius: Int, angle: F64) -> Text {
-  x = F64(center.x) + F64(radius) * angle.cos()
-  y = F64(center.y) + F64(radius) * angle.sin()
-  "{x.round().to_int_clamped()} {y.round().to_int_clamped()}"
+  spot = toward(center, radius, angle)
+  "{spot.x} {spot.y}"
+}
+
+pub fn toward(start: Point, meters: Int, angle: F64) -> Point {
+  (x, y) = (F64(meters) * angle.cos(), F64(meters) * angle.sin())
+  start.plus(Point(x.round().to_int_clamped(), y.round().to_int_clamped()))
+}
+
+// The plots that have this paint, as a rectangle for each run of them in a row.
+pub fn patches(canvas: Painting, paint: Crop) -> Text {
+  side = land.plot_meters
+  var path = ""
+  for row in 0..land.rows {
+    var run = 0
+    for column in 0..=land.columns {
+      if column < land.columns and canvas.plots[row * land.columns + column] == paint {
+        run += side
+      } else if run > 0 {
+        path.add("M{column * side - run} {row * side}h{run}v{side}h-{run}z")
+        run = 0
+      }
+    }
+  }
+
+  path
 }
 
 // Segments that follow on from each other make one unbroken line.

@@ -1,3 +1,5 @@
+import ./helpers { painted_box }
+
 const north_half = Sector {
   center: Point(1000, 2000),
   arm: :m400,
@@ -21,4 +23,10 @@ test "a line breaks only where its segments don't meet" {
   segments =
     [(0, 1), (1, 2), (5, 6)].map(((a, b)) => Segment { from: Point(a, 9), to: Point(b, 9) })
   expect lines(segments) == "M0 9L1 9L2 9M5 9L6 9"
+}
+
+test "a patch that reaches the east edge is closed there" {
+  canvas = painted_box(:flax, 11_850, 100, 12_000, 200)
+  expect patches(canvas, :flax) == "M11850 100h150v50h-150zM11850 150h150v50h-150z"
+  expect patches(canvas, :chile) == ""
 }
