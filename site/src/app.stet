@@ -4,6 +4,7 @@ import ./easel { Easel }
 import ./painting { Painting }
 import ./samples { Sample }
 import ./studio
+import ./timebar { TimeBar }
 import ./toolbox { Toolbox }
 
 view Page() {
@@ -17,6 +18,7 @@ view Page() {
     </header>
     <div class="stage">
       <Easel/>
+      <TimeBar/>
       <p class="hint">{studio.tool.hint}</p>
     </div>
     <Toolbox/>

@@ -1,4 +1,4 @@
-import test_tabs { css }
+import test_tabs { css, wait }
 import ./visitor {
   click, drag, field_count, let_it_plan, open_desert, open_page, pixels, point_at, the_land,
 }
@@ -68,4 +68,33 @@ test "a service track leads to every pivot but the first" {
   tab = open_page()
   route = tab.attribute(css(".tracks"), "d") else ""
   expect route.bytes.count(letter => letter == 'L') == field_count(tab) - 1
+}
+
+test "the arms water the picture into view, and can do it again" {
+  tab = open_page()
+  dry = css(".field[d='']")
+  expect tab.count(dry) == field_count(tab)
+  wait(2s)
+  expect 0 < tab.count(dry) < field_count(tab)
+  wait(7s)
+  expect tab.count(dry) == 0
+  tab.click("Pause")
+  tab.click("Water again")
+  expect tab.count(dry) == field_count(tab)
+  wait(9s)
+  expect tab.count(dry) == 0
+}
+
+test "Pause holds the arms still, and what's planted meanwhile shows at once" {
+  tab = open_page()
+  tab.click("Pause")
+  tab.click("Examples")
+  click(tab, "Butterfly")
+  expect tab.count(css(".field[d='']")) == 0
+  held = tab.attribute(css(".arms"), "d")
+  wait(2s)
+  expect tab.attribute(css(".arms"), "d") == held
+  tab.click("Play")
+  wait(1s)
+  expect tab.attribute(css(".arms"), "d") != held
 }

@@ -1,15 +1,19 @@
 // The farm that's on the land now, which is planned afresh whenever the painting changes.
 import worker
+import ./clock
 import ./farm { Farm }
 import ./painting { Painting }
 import ./planner
 import ./studio
 import ./survey { Survey }
 import ./tracks
+import ./watering { Pivot, reveal_seconds }
 
 // The map takes its roads and its fields from this one value, so it keeps the rules even while a
 // newer painting is being planned.
 pub var built = Farm(Survey { painting: Painting {} })
+pub var pivots: List<Pivot> = []
+pub var all_watered_at = 0.0
 
 pub live service_tracks = tracks.link(@built.fields.map(field => field.area.center))
 
@@ -23,4 +27,15 @@ task replan {
   surveyed = @ground
   @built = await worker.run(() => planner.plan(surveyed)) else planner.plan(surveyed)
   studio.dry()
+
+  // While time stands still no arm would water the new fields, so they arrive ready grown.
+  start = clock.seconds - if clock.is_paused { reveal_seconds } else { 0.0 }
+  @pivots = watering.schedule(@built.fields, @pivots, start)
+  @all_watered_at = clock.seconds + reveal_seconds
+}
+
+pub fn water_again() {
+  if clock.is_paused { clock.toggle_pause() }
+  @pivots = watering.schedule(@built.fields, [], clock.seconds)
+  @all_watered_at = clock.seconds + reveal_seconds
 }

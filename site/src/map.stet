@@ -2,6 +2,7 @@
 import ./crop { Crop }
 import ./desert { Desert }
 import ./farmland
+import ./irrigation { Arms, Fields, Pads }
 import ./land
 import ./sector { road_half_width }
 import ./shapes
@@ -10,16 +11,10 @@ pub view AerialView() {
   <Layer><Desert/></Layer>
   <Layer><Soil/></Layer>
   <Layer>
-    for field in farmland.built.fields key field.plot {
-      <path
-        class="field {field.crop.name}"
-        d={shapes.slice(field.area, 1.0)}
-        fill="{field.crop.color}"
-      />
-    }
-    <ServiceTracks/>
-    <Roads/>
+    <Fields/>
   </Layer>
+  <Layer><ServiceTracks/><Roads/><Pads/></Layer>
+  <Layer><Arms/></Layer>
 }
 
 // The map is a stack of drawings, so that a change to one doesn't make the browser repaint the

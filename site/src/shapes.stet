@@ -29,6 +29,13 @@ pub fn slice(area: Sector, share: F64) -> Text {
   }
 }
 
+// The arm itself, at that share of its sweep. It creeps, so whole meters would make it judder.
+pub fn boom(area: Sector, share: F64) -> Text {
+  angle = start_angle(area.sweep) + swept_angle(area.sweep) * share
+  (x, y) = (F64(area.arm.meters) * angle.cos(), F64(area.arm.meters) * angle.sin())
+  "M{area.center.x} {area.center.y}l{x.to_fixed(1)} {y.to_fixed(1)}"
+}
+
 // SVG finds an arc's center from its ends, which goes wrong as they near opposite sides of the
 // circle. So this draws at most a third of a turn at a time.
 fn arc(area: Sector, radius: Int, share: F64) -> Text {

@@ -1,10 +1,9 @@
 // What the page tests do as a visitor. Places on the land are in meters.
-import test_tabs { BrowserTab, css, open_blank_tab, role, wait }
+import test_tabs { BrowserTab, css, open_tab, role, wait }
 
 pub fn open_page() -> BrowserTab {
-  tab = open_blank_tab()
+  tab = open_tab("/")
   tab.set_frame_rate(4)
-  tab.visit("/")
   let_it_plan()
   tab
 }
