@@ -98,3 +98,17 @@ test "Pause holds the arms still, and what's planted meanwhile shows at once" {
   wait(1s)
   expect tab.attribute(css(".arms"), "d") != held
 }
+
+test "the year turns by itself, and a season's button skips to it" {
+  tab = open_page()
+  current = css("[aria-label=Season] [aria-pressed=true]")
+  expect tab.texts(current) == ["Spring"]
+  young = tab.attribute(css(".field:first-child"), "fill")
+  wait(16s)
+  expect tab.texts(current) == ["Summer"]
+  expect tab.attribute(css(".field:first-child"), "fill") != young
+  tab.click("Winter")
+  tab.click("Pause")
+  wait(1m)
+  expect tab.texts(current) == ["Winter"] and tab.attribute(css(".snow"), "fill-opacity") == "0.72"
+}

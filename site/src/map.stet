@@ -6,9 +6,11 @@ import ./irrigation { Arms, Fields, Pads }
 import ./land
 import ./sector { road_half_width }
 import ./shapes
+import ./clock
 
 pub view AerialView() {
   <Layer><Desert/></Layer>
+  <Layer><Snow/></Layer>
   <Layer><Soil/></Layer>
   <Layer>
     <Fields/>
@@ -30,6 +32,16 @@ pub view Layer(children: view()) {
   >
     children()
   </svg>
+}
+
+view Snow() {
+  <rect
+    class="snow"
+    width={land.width}
+    height={land.height}
+    fill="#f1f5fb"
+    fill-opacity={clock.time_of_year.snow()}
+  />
 }
 
 // The paint stays as a stain on the ground, which holds the picture together between the fields.

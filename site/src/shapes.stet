@@ -6,11 +6,13 @@ import ./geometry { Point, Segment }
 import ./sector { Sector, Sweep, spoke }
 import ./land
 
+const span_meters = 50
+
 // Angles are in radians, clockwise from the east. They come from the spokes, so what's drawn is the
 // very shape that was checked.
-pub fn start_angle(sweep: Sweep) -> F64 { angle_of(spoke(sweep.first)) }
+fn start_angle(sweep: Sweep) -> F64 { angle_of(spoke(sweep.first)) }
 
-pub fn swept_angle(sweep: Sweep) -> F64 {
+fn swept_angle(sweep: Sweep) -> F64 {
   if sweep.is_full() { return tau }
   (angle_of(spoke(sweep.end())) - start_angle(sweep)).floor_mod(tau)
 }
@@ -19,14 +21,26 @@ fn angle_of(way: Point) -> F64 { F64(way.y).atan2(F64(way.x)) }
 
 // The part of a sector that its arm has passed over, after that share of its sweep.
 pub fn slice(area: Sector, share: F64) -> Text {
+  if area.sweep.is_full() and share >= 1.0 { return "{arc(area, area.arm.meters, 0.0, 1.0)}Z" }
+  sliver(area, 0.0, share)
+}
+
+// The rings that the arm's wheels leave in that part, one for each span of pipe.
+pub fn rings(area: Sector, share: F64) -> Text {
   if share <= 0.0 { return "" }
 
-  rim = arc(area, area.arm.meters, share)
-  if area.sweep.is_full() and share >= 1.0 {
-    "{rim}Z"
-  } else {
-    "{rim}L{area.center.x} {area.center.y}Z"
+  var path = ""
+  for radius in span_meters / 2..area.arm.meters by span_meters {
+    path.add(arc(area, radius, 0.0, share))
   }
+
+  path
+}
+
+// The part of a sector between two shares of its sweep.
+pub fn sliver(area: Sector, from: F64, to: F64) -> Text {
+  if to <= from { return "" }
+  "{arc(area, area.arm.meters, from, to)}L{area.center.x} {area.center.y}Z"
 }
 
 // The arm itself, at that share of its sweep. It creeps, so whole meters would make it judder.
@@ -38,8 +52,9 @@ pub fn boom(area: Sector, share: F64) -> Text {
 
 // SVG finds an arc's center from its ends, which goes wrong as they near opposite sides of the
 // circle. So this draws at most a third of a turn at a time.
-fn arc(area: Sector, radius: Int, share: F64) -> Text {
-  (start, turn) = (start_angle(area.sweep), swept_angle(area.sweep) * share)
+fn arc(area: Sector, radius: Int, from: F64, to: F64) -> Text {
+  whole = swept_angle(area.sweep)
+  (start, turn) = (start_angle(area.sweep) + whole * from, whole * (to - from))
   pieces = (turn / (0.67 * pi)).ceil().to_int_clamped()
   var path = "M{place(area.center, radius, start)}"
   for piece in 1..=pieces {

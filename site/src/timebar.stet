@@ -2,6 +2,16 @@
 import icons { Icon }
 import ./clock
 import ./farmland
+import ./seasons { Season }
+
+fn icon_of(season: Season) -> icons.Drawing {
+  match season {
+    :spring => icons.sprout
+    :summer => icons.sun
+    :autumn => icons.wheat
+    :winter => icons.snowflake
+  }
+}
 
 pub view TimeBar() {
   <div class="timebar">
@@ -12,6 +22,14 @@ pub view TimeBar() {
         <Icon name={icons.pause}/> "Pause"
       }
     </button>
+    <div class="segmented" role="group" aria-label="Season">
+      for season in Season.all {
+        <button aria-pressed={clock.time_of_year.season == season} on.click={clock.skip_to(season)}>
+          <Icon name={icon_of(season)}/>
+          {season.label}
+        </button>
+      }
+    </div>
     <button class="ghost" disabled={farmland.pivots.is_empty()} on.click={farmland.water_again()}>
       <Icon name={icons.droplets}/>
       "Water again"

@@ -63,6 +63,14 @@ pub fn Pivot.arm_share(self, now: F64) -> F64 {
   }
 }
 
+// The shares of its sweep that the arm has been between in the last few seconds. In a circle the
+// first is below 0 if the arm has just passed its start.
+pub fn Pivot.damp_shares(self, now: F64, seconds: F64) -> (F64, F64) {
+  (before, here) = (@arm_share(now - seconds), @arm_share(now))
+  if @field.area.sweep.is_full() and before > here { return (before - 1.0, here) }
+  (min(before, here), max(before, here))
+}
+
 fn Pivot.first_pass_seconds(self) -> F64 {
   max(@rim_meters() / first_pass_speed, shortest_first_pass)
 }

@@ -28,3 +28,10 @@ test "only the fields that changed are watered afresh" {
     schedule([Field { ..resown, crop: :chile }, kept], schedule([kept, resown], [], 0.0), 60.0)
   expect pivots.map(pivot => pivot.watered_share(60.0)) == [0.0, 1.0]
 }
+
+test "the damp ground trails behind the arm" {
+  circle = Pivot { field: field_at(0, :m100, full_turn), starts_at: 0.0 }
+  half = Pivot { field: field_at(0, :m200, Sweep { first: 0, count: 12 }), starts_at: 0.0 }
+  expect circle.damp_shares(26.5, 10.0) == (-0.25, 0.25)
+  expect half.damp_shares(11.5, 5.0) == (0.5, 0.75)
+}
