@@ -1,5 +1,6 @@
 import icons { Icon }
 import widgets/menus
+import widgets/tooltips
 import ./easel { Easel }
 import ./painting { Painting }
 import ./samples { Sample }
@@ -22,11 +23,30 @@ view Page() {
       <p class="hint">{studio.tool.hint}</p>
     </div>
     <Toolbox/>
+    <tooltips.Tooltips/>
   </main>
 }
 
 view Actions() {
   <div class="actions">
+    <button
+      class="ghost icon"
+      aria-label="Undo"
+      data-tip="Undo"
+      disabled={not studio.can_undo}
+      on.click={studio.step_back()}
+    >
+      <Icon name={icons.undo_2}/>
+    </button>
+    <button
+      class="ghost icon"
+      aria-label="Redo"
+      data-tip="Redo"
+      disabled={not studio.can_redo}
+      on.click={studio.step_forward()}
+    >
+      <Icon name={icons.redo_2}/>
+    </button>
     <menus.Menu class="ghost">
       view label() { <Icon name={icons.images}/> "Examples" }
       for sample in Sample.all {

@@ -1,8 +1,11 @@
 // The painting that's being worked on, and the tool that's in hand.
+import storage
+import extra/undo
 import ./crop { Crop }
 import ./geometry { Point }
 import ./painting { Ink, Painting, Stroke }
 import ./samples { Sample }
+import ./saved
 
 pub table Tool | label: Str | hint: Str {
   brush        | "Brush"    | "Drag across the desert in broad strokes. Hold Shift for a straight one."
@@ -10,7 +13,15 @@ pub table Tool | label: Str | hint: Str {
   eraser       | "Eraser"   | "Drag over crops and roads to give them back to the desert."
 }
 
-pub var canvas = Sample.sunrise.paint()
+live kept =
+  storage.slot("painting", saved.pack(Sample.sunrise.paint()), on.outside_change: forget_history())
+
+pub live canvas = @kept.value.unpack() else Sample.sunrise.paint()
+
+var history = undo.History<saved.SavedPainting>.new(max_steps: 200)
+pub live can_undo = @history.can_undo()
+pub live can_redo = @history.can_redo()
+
 pub var tool = Tool.brush
 pub var color = Crop.alfalfa
 pub var brush_meters = 1200
@@ -49,10 +60,10 @@ pub fn drag(spot: Point, is_straight: Bool) {
 
 pub fn release() {
   finished = @stroke.take() else return
-  var changed = @canvas
+  var changed = copy @canvas
   changed.apply(finished)
   if changed == @canvas { return }
-  @canvas = changed
+  replace_canvas(changed)
   @wet_strokes.push(finished)
 }
 
@@ -60,8 +71,30 @@ pub fn cancel() { @stroke = none }
 
 pub fn dry() { @wet_strokes = [] }
 
-pub fn start_from(take fresh: Painting) {
+pub fn start_from(fresh: Painting) {
   cancel()
   dry()
-  @canvas = fresh
+  if fresh != @canvas { replace_canvas(fresh) }
 }
+
+fn replace_canvas(changed: Painting) {
+  @history.record(@kept.value)
+  @kept.set(saved.pack(changed))
+}
+
+// In the middle of a stroke, that stroke is what's undone.
+pub fn step_back() {
+  if @stroke is not none { return cancel() }
+
+  var version = copy @kept.value
+  if @history.undo(edit version) { @kept.set(version) }
+  dry()
+}
+
+pub fn step_forward() {
+  var version = copy @kept.value
+  if @history.redo(edit version) { @kept.set(version) }
+}
+
+// Once another tab has changed the painting, an Undo here would wipe out its work.
+fn forget_history() { @history.clear() }

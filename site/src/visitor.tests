@@ -1,16 +1,25 @@
 // What the page tests do as a visitor. Places on the land are in meters.
-import test_tabs { BrowserTab, css, open_tab, role, wait }
+import json
+import test_tabs { BrowserTab, css, open_blank_tab, wait }
+import ./painting { Painting }
+import ./saved
 
-pub fn open_page() -> BrowserTab {
-  tab = open_tab("/")
-  tab.set_frame_rate(4)
-  let_it_plan()
-  tab
+pub fn open_page() -> BrowserTab { load(open_blank_tab()) }
+
+pub fn open_desert() -> BrowserTab { open_painting(Painting {}) }
+
+pub fn open_painting(canvas: Painting) -> BrowserTab { open_saved(json.encode(saved.pack(canvas))) }
+
+pub fn open_saved(text: Str) -> BrowserTab {
+  tab = open_blank_tab()
+  tab.store(:local, "painting", text)
+  load(tab)
 }
 
-pub fn open_desert() -> BrowserTab {
-  tab = open_page()
-  click(tab, "Clear")
+fn load(tab: BrowserTab) -> BrowserTab {
+  tab.visit("/")
+  tab.set_frame_rate(4)
+  let_it_plan()
   tab
 }
 

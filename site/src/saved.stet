@@ -1,0 +1,45 @@
+// A painting in the form that the browser keeps between visits.
+import json { Json }
+import ./crop { Crop }
+import ./geometry { Point, Segment }
+import ./land
+import ./painting { Painting, Plots }
+
+type RunLength = Int where 1 <= it <= land.plot_count
+
+// A piece of road may hang a little way over the edge of the land.
+type Meters = Int where -1000 <= it <= land.width + 1000
+
+// Neighboring plots that have the same paint.
+data Run { paint: Crop?, plots: RunLength }
+
+pub type SavedPainting { runs: List<Run>, roads: List<(Meters, Meters, Meters, Meters)> }
+pub SavedPainting is Json
+
+pub fn pack(canvas: Painting) -> SavedPainting {
+  var runs = List<Run>()
+  for paint in canvas.plots {
+    if runs.last() is some(last) and last.paint == paint {
+      runs[runs.size - 1].plots += 1
+    } else {
+      runs.push(Run { paint, plots: 1 })
+    }
+  }
+
+  var packed = SavedPainting { runs, roads: [] }
+  for road in canvas.roads {
+    packed.roads.push((road.from.x, road.from.y, road.to.x, road.to.y))
+  }
+
+  packed
+}
+
+// This is none if the runs don't cover the land exactly.
+pub fn SavedPainting.unpack(self) -> Painting? {
+  if @runs.sum(run => run.plots) != land.plot_count { return none }
+
+  Painting {
+    plots: try Plots.of(@runs.flat_map(run => List.filled(run.plots, run.paint))),
+    roads: @roads.map(((x, y, to_x, to_y)) => Segment { from: Point(x, y), to: Point(to_x, to_y) }),
+  }
+}
