@@ -4,6 +4,7 @@ import ./clock
 import ./farm { Farm }
 import ./painting { Painting }
 import ./planner
+import ./settings
 import ./studio
 import ./survey { Survey }
 import ./tracks
@@ -17,7 +18,11 @@ pub var all_watered_at = 0.0
 
 pub live service_tracks = tracks.link(@built.fields.map(field => field.area.center))
 
-live ground = Survey { painting: studio.canvas }
+live ground = Survey {
+  painting: studio.canvas,
+  arms: settings.arms,
+  stops_at_colors: settings.stops_at_colors,
+}
 
 // Planning takes a moment, so it runs in a worker if there is one, and the brush never waits for
 // it.

@@ -1,4 +1,5 @@
 aside { grid-area: tools; display: grid; gap: 1rem; align-content: start }
+hr { margin: 0 }
 
 .tools, .crops { display: grid; gap: 4px }
 .tools { grid-auto-flow: column; grid-auto-columns: 1fr }
@@ -24,7 +25,10 @@ aside { grid-area: tools; display: grid; gap: 1rem; align-content: start }
 .crops button { justify-content: start; gap: 0.55rem; padding: 0.35rem 0.5rem; --swatch-size: 1.9rem }
 
 .setting { display: grid; gap: 0.4rem }
-.setting input { width: 100%; accent-color: var(--sand) }
+.setting [type="range"] { width: 100% }
+.setting small { color: var(--muted-foreground) }
+.segmented { display: flex; width: 100% }
+.segmented button { flex: 1; padding-inline: 0 }
 .caption { display: flex; justify-content: space-between; font-weight: 500 }
 .caption output { color: var(--muted-foreground); font-variant-numeric: tabular-nums }
 
