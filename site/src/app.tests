@@ -1,4 +1,5 @@
 import test_tabs { css, wait }
+import ./helpers
 import ./visitor {
   click, drag, field_count, let_it_plan, open_desert, open_page, pixels, point_at, the_land,
 }
@@ -111,4 +112,13 @@ test "the year turns by itself, and a season's button skips to it" {
   tab.click("Pause")
   wait(1m)
   expect tab.texts(current) == ["Winter"] and tab.attribute(css(".snow"), "fill-opacity") == "0.72"
+}
+
+test "Fill stays in hand when a crop is picked, and floods the patch that's clicked" {
+  tab = visitor.open_painting(helpers.painted_box(:flax, 1000, 1000, 3000, 3000))
+  before = field_count(tab)
+  tab.click("Fill")
+  tab.click("Cotton")
+  drag(tab, [(2000, 2000)])
+  expect tab.count(css(".field.cotton")) == before and field_count(tab) == before
 }

@@ -81,7 +81,7 @@ view WetStroke(stroke: Stroke) {
 }
 
 view BrushOutline(spot: Point) {
-  live radius = if studio.tool == :road { road_half_width } else { studio.brush_meters / 2 }
+  live radius = if studio.tool_has_width { studio.brush_meters / 2 } else { road_half_width }
 
   <circle cx={spot.x} cy={spot.y} r={@radius} stroke="#0006" stroke-width="36"/>
   <circle class="brush" cx={spot.x} cy={spot.y} r={@radius} stroke="white" stroke-width="16"/>

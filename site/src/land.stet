@@ -24,6 +24,13 @@ pub fn plot_at(spot: Point) -> Plot? {
   spot.y / plot_meters * columns + spot.x / plot_meters
 }
 
+// The plots that share a side with this one.
+pub fn neighbors(plot: Plot) -> List<Plot> {
+  [Point(1, 0), Point(0, 1), Point(-1, 0), Point(0, -1)].filter_map(
+    way => plot_at(middle_of(plot).plus(way.times(plot_meters)))
+  )
+}
+
 // The plots whose middles are no further than `reach` from the segment.
 pub fn plots_along(segment: Segment, reach: Int) -> List<Plot> {
   (left, right) = span(segment.from.x, segment.to.x, reach, columns)

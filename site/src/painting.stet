@@ -1,7 +1,8 @@
 // What a person has made: the crop that's painted on each plot, and the roads.
 import ./crop { Crop }
 import ./geometry { Point, Segment, distance }
-import ./land
+import ./land { Plot }
+import ./sector { road_half_width }
 
 // Roads are kept in short pieces, so that an eraser can take out part of one.
 const longest_road_piece = 300
@@ -55,6 +56,20 @@ pub fn Painting.apply(edit self, stroke: Stroke) {
         @roads.retain(road => not road.comes_within(stroke.radius, segment))
       }
     }
+  }
+}
+
+// Repaints the patch of one color, or of desert, that `start` is in. A road holds the paint back.
+pub fn Painting.flood(edit self, start: Plot, paint: Crop) {
+  replaced = @plots[start]
+  if replaced == paint { return }
+
+  paved = Set.of(@roads.flat_map(road => land.plots_along(road, road_half_width)))
+  var waiting: List<Plot> = [start]
+  while waiting.pop() is some(plot) {
+    if @plots[plot] != replaced { continue }
+    @plots[plot] = paint
+    if not paved.has(plot) { waiting.append(land.neighbors(plot)) }
   }
 }
 

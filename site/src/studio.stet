@@ -3,12 +3,14 @@ import storage
 import extra/undo
 import ./crop { Crop }
 import ./geometry { Point }
+import ./land
 import ./painting { Ink, Painting, Stroke }
 import ./samples { Sample }
 import ./saved
 
 pub table Tool | label: Str | hint: Str {
   brush        | "Brush"    | "Drag across the desert in broad strokes. Hold Shift for a straight one."
+  fill         | "Fill"     | "Click a patch to flood it with your crop. Roads hold the flood back."
   road         | "Road"     | "Drag to lay a road, which no water will cross. Hold Shift for a straight one."
   eraser       | "Eraser"   | "Drag over crops and roads to give them back to the desert."
 }
@@ -32,22 +34,25 @@ pub var stroke: Stroke? = none
 // Finished strokes that the farm hasn't yet caught up with.
 pub var wet_strokes: List<Stroke> = []
 
-pub live ink: Ink = match @tool {
-  :brush => :crop(@color)
+live ink: Ink = match @tool {
+  :brush | :fill => :crop(@color)
   :road => :road
   :eraser => :eraser
 }
+
+pub live tool_has_width = @tool is :brush | :eraser
 
 pub fn pick_tool(picked: Tool) { @tool = picked }
 
 pub fn pick_color(picked: Crop) {
   @color = picked
-  @tool = :brush
+  if @tool != :fill { @tool = :brush }
 }
 
 pub fn resize_brush(meters: Int) { @brush_meters = meters }
 
 pub fn press(spot: Point) {
+  if @tool == :fill { return flood(spot) }
   @stroke = Stroke { ink: @ink, radius: @brush_meters / 2, points: [spot] }
 }
 
@@ -65,6 +70,13 @@ pub fn release() {
   if changed == @canvas { return }
   replace_canvas(changed)
   @wet_strokes.push(finished)
+}
+
+fn flood(spot: Point) {
+  start = land.plot_at(spot) else return
+  var changed = copy @canvas
+  changed.flood(start, @color)
+  if changed != @canvas { replace_canvas(changed) }
 }
 
 pub fn cancel() { @stroke = none }

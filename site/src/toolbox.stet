@@ -7,6 +7,7 @@ import ./studio { Tool }
 fn icon_of(tool: Tool) -> icons.Drawing {
   match tool {
     :brush => icons.brush
+    :fill => icons.paint_bucket
     :road => icons.route
     :eraser => icons.eraser
   }
@@ -61,6 +62,7 @@ view BrushWidth() {
       min="200"
       max="3000"
       step="100"
+      disabled={not studio.tool_has_width}
       value={studio.brush_meters}
       on.input={studio.resize_brush(value)}
     />
