@@ -12,7 +12,7 @@
 /* The map is as large as it can be while it and its controls still fit in the window. */
 main {
   display: grid;
-  grid-template-areas: "header header" "tools stage";
+  grid-template-areas: "header header" "tools stage" "almanac almanac";
   grid-template-columns: 16rem minmax(0, max(36rem, (100svh - 10rem) * 1.5));
   justify-content: center;
   gap: 0.9rem 1.5rem;
@@ -64,7 +64,7 @@ hgroup p { margin: 0; color: var(--muted-foreground) }
 
 @media (width < 52rem) {
   main {
-    grid-template-areas: "header" "stage" "tools";
+    grid-template-areas: "header" "stage" "tools" "almanac";
     grid-template-columns: minmax(0, 1fr);
     padding-inline: 0.6rem;
   }

@@ -1,6 +1,7 @@
 import icons { Icon }
 import widgets/menus
 import widgets/tooltips
+import ./almanac { Almanac }
 import ./easel { Easel }
 import ./painting { Painting }
 import ./samples { Sample }
@@ -23,6 +24,7 @@ view Page() {
       <p class="hint">{studio.tool.hint}</p>
     </div>
     <Toolbox/>
+    <Almanac/>
     <tooltips.Tooltips/>
   </main>
 }
