@@ -13,7 +13,7 @@
 main {
   display: grid;
   grid-template-areas: "header header" "tools stage" "almanac almanac";
-  grid-template-columns: 16rem minmax(0, max(36rem, (100svh - 10rem) * 1.5));
+  grid-template-columns: 16rem minmax(0, max(36rem, (100svh - 10.5rem) * 1.5));
   justify-content: center;
   gap: 0.9rem 1.5rem;
   padding: 0.9rem 1.25rem 3rem;
@@ -34,17 +34,21 @@ hgroup p { margin: 0; color: var(--muted-foreground) }
 
 .actions { display: flex; flex-wrap: wrap; gap: 2px }
 
-.stage { grid-area: stage; display: grid; gap: 0.6rem; align-content: start }
-.hint { margin: 0; color: var(--muted-foreground) }
+.stage { grid-area: stage; display: grid; gap: 0.6rem; align-content: start; container-type: inline-size }
+.hint { margin: 0; color: var(--muted-foreground); text-align: center }
+.hint.inspecting { color: var(--sand) }
 
+/* The zooming frame shrinks to fit its picture, so the easel takes its width from the stage. */
 .easel {
   position: relative;
-  width: 100%;
+  width: 100cqw;
   aspect-ratio: 3 / 2;
   cursor: crosshair;
   touch-action: none;
   user-select: none;
 }
+
+.easel.looking { cursor: inherit }
 
 /* will-change has the browser keep each layer's pixels apart. Naming transform would blur a zoom. */
 .layer { position: absolute; inset: 0; width: 100%; height: 100%; will-change: opacity; pointer-events: none }

@@ -2,7 +2,7 @@ import test_tabs { css }
 import ./crop { Crop }
 import ./geometry { Point }
 import ./painting { Painting, Stroke }
-import ./visitor { open_desert, open_painting }
+import ./visitor { drag, open_desert, open_painting, point_at }
 
 with test_tabs
 
@@ -45,4 +45,19 @@ test "bare desert has nothing to count, and says what to do" {
   tab = open_desert()
   expect tab.texts(css(".stats dd")) == ["0", "0.0 ha", "0.0 ha", "0.0 km"]
   expect tab.is_visible("Nothing grows here yet. Pick a crop, and paint a broad stroke.")
+}
+
+test "Look tells of the field under the pointer, and paints nothing" {
+  tab = open_painting(three_dabs())
+  tab.click("Look")
+  drag(tab, [(3000, 3000), (4000, 4000)])
+  point_at(tab, 4200, 4100)
+  expect tab.texts(css(".hint")) == ["Flax, 50.3 ha. Its 400 m arm turns a full circle."]
+  point_at(tab, 1100, 200)
+  expect tab.texts(css(".hint")) == ["Flax, 25.1 ha. Its 400 m arm sweeps 180°."]
+  point_at(tab, 2000, 2000)
+  expect tab.has_text(css(".hint"), "Point at a field") and tab.is_disabled("Undo")
+  tab.finger_down(visitor.the_land(), visitor.pixels(tab, 4200), visitor.pixels(tab, 4100))
+  tab.finger_up()
+  expect tab.has_text(css(".hint"), "Flax, 50.3 ha.")
 }

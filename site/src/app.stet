@@ -2,7 +2,7 @@ import icons { Icon }
 import widgets/menus
 import widgets/tooltips
 import ./almanac { Almanac }
-import ./easel { Easel }
+import ./easel { Easel, Hint }
 import ./painting { Painting }
 import ./samples { Sample }
 import ./studio
@@ -21,7 +21,7 @@ view Page() {
     <div class="stage">
       <Easel/>
       <TimeBar/>
-      <p class="hint">{studio.tool.hint}</p>
+      <Hint/>
     </div>
     <Toolbox/>
     <Almanac/>

@@ -122,3 +122,19 @@ test "Fill stays in hand when a crop is picked, and floods the patch that's clic
   drag(tab, [(2000, 2000)])
   expect tab.count(css(".field.cotton")) == before and field_count(tab) == before
 }
+
+test "zoomed in, the brush paints under the pointer, and only Look moves the view" {
+  tab = open_desert()
+  tab.click("Zoom in")
+  wait(1s)
+  zoomed = tab.bounding_box(the_land())
+  drag(tab, [(4000, 3000), (5000, 3000)])
+  expect tab.bounding_box(the_land()) == zoomed
+  expect 4980 < (tab.attribute(css(".brush"), "cx")?.to_int() else 0) < 5020
+  tab.double_click(the_land())
+  wait(1s)
+  expect tab.bounding_box(the_land()).width == zoomed.width
+  tab.click("Look")
+  drag(tab, [(4000, 3000), (5000, 3000)])
+  expect tab.bounding_box(the_land()).x > zoomed.x
+}

@@ -1,5 +1,9 @@
 // The map as something to paint on. It turns pointer events into strokes, and shows the brush.
 import colors { Color, rgb }
+import extra/zoomable { Zoomable }
+import ./farm { Field }
+import ./farmland
+import ./figures
 import ./geometry { Point }
 import ./land
 import ./map { AerialView, Layer }
@@ -9,7 +13,13 @@ import ./shapes
 import ./studio
 
 // Where the brush is, while it's over the land.
-pub var aim: Point? = none
+var aim: Point? = none
+
+live inspected: Field? = if studio.tool == :look and @aim is some(spot) {
+  farmland.built.fields.first_where(field => field.area.waters(spot))
+} else {
+  none
+}
 
 // Only the pointer that began a stroke can go on with it, so a second finger does no harm.
 var painting_pointer: Int? = none
@@ -27,7 +37,13 @@ fn is_bystander(event: PointerEvent) -> Bool {
   studio.stroke is not none and @painting_pointer != event.id
 }
 
+// The frame round the easel pans and zooms by whatever events reach it, so it hears only Look's.
+fn keep_from_frame(event: PointerEvent) {
+  if studio.tool != :look { event.stop_propagation() }
+}
+
 fn press(event: PointerEvent) {
+  keep_from_frame(event)
   if event.button != 0 or is_bystander(event) { return }
   @painting_pointer = event.id
   @aim = spot_under(event)
@@ -40,22 +56,42 @@ fn move(event: PointerEvent) {
   studio.drag(spot_under(event), event.shift)
 }
 
+// A finger leaves as soon as it's lifted, which would give no time to read about a tapped field.
+fn leave(event: PointerEvent) {
+  if not (event.touch and studio.tool == :look) { @aim = none }
+}
+
 pub view Easel() {
+  <Zoomable label="The view from the air" most={4.0}><Surface/></Zoomable>
+}
+
+pub view Hint() {
+  <p class="hint" class.inspecting={@inspected is not none} role="status">
+    if @inspected is some(field) { {figures.describe(field)} } else { {studio.tool.hint} }
+  </p>
+}
+
+view Surface() {
   <div
     class="easel"
+    class.looking={studio.tool == :look}
     role="application"
     aria-label="The land"
     on.pointerdown={press(event)}
     on.pointermove={move(event)}
     on.pointerup={if not is_bystander(event) { studio.release() }}
     on.pointercancel={if not is_bystander(event) { studio.cancel() }}
-    on.pointerleave={@aim = none}
+    on.pointerleave={leave(event)}
+    on.dblclick={keep_from_frame(event)}
   >
     <AerialView/>
     <Layer>
       for i, wet in studio.wet_strokes key i { <WetStroke stroke={wet}/> }
       if studio.stroke is some(drawn) { <WetStroke stroke={drawn}/> }
-      if @aim is some(spot) { <BrushOutline spot={spot}/> }
+      if studio.tool != :look and @aim is some(spot) { <BrushOutline spot={spot}/> }
+      if @inspected is some(field) {
+        <path d={shapes.slice(field.area, 1.0)} stroke="white" stroke-width="20"/>
+      }
     </Layer>
   </div>
 }

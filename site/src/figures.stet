@@ -24,6 +24,12 @@ pub fn kilometers(segments: [Segment]) -> F64 {
   segments.sum(segment => distance(segment.from, segment.to)) / 1000.0
 }
 
+pub fn describe(field: Field) -> Text {
+  degrees = field.area.sweep.count * 360 / wedges_per_turn
+  turn = if field.area.sweep.is_full() { "turns a full circle" } else { "sweeps {degrees}°" }
+  "{field.crop.label}, {format(hectares([field]))} ha. Its {field.area.arm.meters} m arm {turn}."
+}
+
 // An amount that isn't negative, to one decimal place.
 pub fn format(amount: F64) -> Text {
   tenths = (amount * 10.0).round().to_int_clamped()

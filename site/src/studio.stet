@@ -13,6 +13,7 @@ pub table Tool | label: Str | hint: Str {
   fill         | "Fill"     | "Click a patch to flood it with your crop. Roads hold the flood back."
   road         | "Road"     | "Drag to lay a road, which no water will cross. Hold Shift for a straight one."
   eraser       | "Eraser"   | "Drag over crops and roads to give them back to the desert."
+  look         | "Look"     | "Point at a field to read about it. Double-click to fly lower, and drag to look around."
 }
 
 live kept =
@@ -34,12 +35,6 @@ pub var stroke: Stroke? = none
 // Finished strokes that the farm hasn't yet caught up with.
 pub var wet_strokes: List<Stroke> = []
 
-live ink: Ink = match @tool {
-  :brush | :fill => :crop(@color)
-  :road => :road
-  :eraser => :eraser
-}
-
 pub live tool_has_width = @tool is :brush | :eraser
 
 pub fn pick_tool(picked: Tool) { @tool = picked }
@@ -52,8 +47,15 @@ pub fn pick_color(picked: Crop) {
 pub fn resize_brush(meters: Int) { @brush_meters = meters }
 
 pub fn press(spot: Point) {
-  if @tool == :fill { return flood(spot) }
-  @stroke = Stroke { ink: @ink, radius: @brush_meters / 2, points: [spot] }
+  ink: Ink = match @tool {
+    :brush => :crop(@color)
+    :road => :road
+    :eraser => :eraser
+    :fill => return flood(spot)
+    :look => return
+  }
+
+  @stroke = Stroke { ink, radius: @brush_meters / 2, points: [spot] }
 }
 
 pub fn drag(spot: Point, is_straight: Bool) {

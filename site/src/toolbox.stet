@@ -10,6 +10,7 @@ fn icon_of(tool: Tool) -> icons.Drawing {
     :fill => icons.paint_bucket
     :road => icons.route
     :eraser => icons.eraser
+    :look => icons.binoculars
   }
 }
 
