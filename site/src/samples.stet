@@ -1,5 +1,6 @@
 // Paintings to start from. They're described in kilometers, on land that's 12 wide and 8 high.
 import math { pi }
+import random
 import ./crop { Crop }
 import ./geometry { Point }
 import ./land
@@ -29,8 +30,8 @@ fn paint_sunrise(edit canvas: Painting) {
     angle = pi * (0.08 + 0.14 * F64(ray))
     (across, up) = (angle.cos(), angle.sin())
     color: Crop = if ray % 2 == 0 { :marigold } else { :chile }
-    draw(edit canvas, :crop(color), 0.35, [
-      (6.0 + 2.6 * across, 4.5 - 2.6 * up),
+    draw(edit canvas, :crop(color), 0.44, [
+      (6.0 + 2.65 * across, 4.5 - 2.65 * up),
       (6.0 + 5.0 * across, 4.5 - 3.9 * up),
     ])
   }
@@ -73,23 +74,23 @@ fn paint_cactus(edit canvas: Painting) {
   fill(edit canvas, :chile, (x, y) => y > 6.75 + 0.35 * (x * 0.6 - 1.2).sin())
 }
 
-// Each square between the section roads holds one great circle, as in western Kansas.
+// Each square holds one circle, and a road runs round every four of them, as in western Kansas.
 fn paint_plains(edit canvas: Painting) {
-  rotation: List<Crop> = [
-    :alfalfa, :lettuce, :alfalfa, :sunflower, :lettuce, :alfalfa, :sorghum, :lettuce, :alfalfa,
-    :marigold, :lettuce,
+  side = 0.9
+  choices: List<Crop?> = [
+    :alfalfa, :alfalfa, :alfalfa, :lettuce, :lettuce, :lettuce, :sunflower, :sunflower, :sorghum,
+    none,
   ]
-  fill_by(edit canvas, (x, y) => {
-    (column, row) = (((x + 0.975) / 1.4).to_int_clamped(), ((y + 0.175) / 1.4).to_int_clamped())
-    rotation.get((column * column + 5 * row + column * row) % 13)
-  })
+  var chance = random.new(7)
+  squares = List.filled_by(9, _ => List.filled_by(14, _ => choices[chance.below(choices.size)]))
+  fill_by(
+    edit canvas,
+    (x, y) => squares[(y / side).to_int_clamped()][((x + 0.3) / side).to_int_clamped()],
+  )
 
-  for line in 0..9 {
-    x = 0.425 + 1.4 * F64(line)
-    draw(edit canvas, :road, 0.0, [(x, 0.0), (x, 8.0)])
-  }
+  for x in [1.5, 3.3, 5.1, 6.9, 8.7, 10.5] { draw(edit canvas, :road, 0.0, [(x, 0.0), (x, 8.0)]) }
 
-  for y in [1.225, 4.025, 6.825] { draw(edit canvas, :road, 0.0, [(0.0, y), (12.0, y)]) }
+  for y in [1.8, 3.6, 5.4, 7.2] { draw(edit canvas, :road, 0.0, [(0.0, y), (12.0, y)]) }
 }
 
 fn draw(edit canvas: Painting, ink: Ink, radius: F64, path: [(F64, F64)]) {

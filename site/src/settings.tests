@@ -12,7 +12,7 @@ test "a shorter longest arm shortens the list, and is remembered" {
   expect tab.count(css(".field[d*='A400 400'], .field[d*='A300 300']")) == 0
   tab.reload()
   let_it_plan()
-  expect tab.is_visible("Arms come in 200, 150, 100, 50 m.")
+  expect tab.is_visible("Lengths: 200, 150, 100, 50 m")
 }
 
 test "a circle that spans colors takes the one that's painted most, not the one at its center" {

@@ -80,7 +80,7 @@ view LongestArm() {
         </button>
       }
     </div>
-    <small>"Arms come in {settings.arms.map(arm => "{arm.meters}").join(", ")} m."</small>
+    <small>"Lengths: {settings.arms.map(arm => "{arm.meters}").join(", ")} m"</small>
   </div>
 }
 
