@@ -1,4 +1,5 @@
 import icons { Icon }
+import site
 import widgets/menus
 import widgets/tooltips
 import ./almanac { Almanac }
@@ -8,6 +9,9 @@ import ./samples { Sample }
 import ./studio
 import ./timebar { TimeBar }
 import ./toolbox { Toolbox }
+
+// As Wasm, the planner is several times as fast.
+const config = site.Config { wasm: ["site/src/layout"] }
 
 view Page() {
   <main class="dark">

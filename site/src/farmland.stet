@@ -1,22 +1,17 @@
 // The farm that's on the land now, which is planned afresh whenever the painting changes.
 import worker
 import ./clock
-import ./farm { Farm }
-import ./painting { Painting }
-import ./planner
+import ./layout { Layout, lay_out }
 import ./settings
 import ./studio
 import ./survey { Survey }
-import ./tracks
 import ./watering { Pivot, reveal_seconds }
 
 // The map takes its roads and its fields from this one value, so it keeps the rules even while a
 // newer painting is being planned.
-pub var built = Farm(Survey { painting: Painting {} })
+pub var built = Layout {}
 pub var pivots: List<Pivot> = []
 pub var all_watered_at = 0.0
-
-pub live service_tracks = tracks.link(@built.fields.map(field => field.area.center))
 
 live ground = Survey {
   painting: studio.canvas,
@@ -30,7 +25,7 @@ task replan {
   restart on @ground
 
   surveyed = @ground
-  @built = await worker.run(() => planner.plan(surveyed)) else planner.plan(surveyed)
+  @built = await worker.run(() => lay_out(surveyed)) else lay_out(surveyed)
   studio.dry()
 
   // While time stands still no arm would water the new fields, so they arrive ready grown.
