@@ -48,6 +48,7 @@ hgroup p { margin: 0; color: var(--muted-foreground) }
   user-select: none;
 }
 
+.stage:has(.easel:focus-visible) .zoomable-frame { outline: 2px solid var(--sand); outline-offset: 2px }
 .easel.looking { cursor: inherit }
 
 /* will-change has the browser keep each layer's pixels apart. Naming transform would blur a zoom. */

@@ -3,6 +3,7 @@ import site
 import widgets/menus
 import widgets/tooltips
 import ./almanac { Almanac }
+import ./commands
 import ./easel { Easel, Hint }
 import ./painting { Painting }
 import ./samples { Sample }
@@ -14,7 +15,7 @@ import ./toolbox { Toolbox }
 const config = site.Config { wasm: ["site/src/layout"] }
 
 view Page() {
-  <main class="dark">
+  <main class="dark" on.keydown={commands.hear(event)}>
     <header>
       <hgroup>
         <h1>"Painting with Irrigation Circles"</h1>
@@ -53,6 +54,7 @@ view Actions() {
     >
       <Icon name={icons.redo_2}/>
     </button>
+    <commands.KeysButton/>
     <menus.Menu class="ghost">
       view label() { <Icon name={icons.images}/> "Examples" }
       for sample in Sample.all {

@@ -1,4 +1,4 @@
-// The map as something to paint on. It turns pointer events into strokes, and shows the brush.
+// The map as something to paint on. It turns pointers and keys into strokes, and shows the brush.
 import colors { Color, rgb }
 import extra/zoomable { Zoomable }
 import ./farm { Field }
@@ -11,6 +11,8 @@ import ./painting { Ink, Stroke }
 import ./sector { road_half_width }
 import ./shapes
 import ./studio
+
+const arrow_key_meters = 200
 
 // Where the brush is, while it's over the land.
 var aim: Point? = none
@@ -44,6 +46,7 @@ fn keep_from_frame(event: PointerEvent) {
 
 fn press(event: PointerEvent) {
   keep_from_frame(event)
+  end_keyboard_stroke()
   if event.button != 0 or is_bystander(event) { return }
   @painting_pointer = event.id
   @aim = spot_under(event)
@@ -59,6 +62,43 @@ fn move(event: PointerEvent) {
 // A finger leaves as soon as it's lifted, which would give no time to read about a tapped field.
 fn leave(event: PointerEvent) {
   if not (event.touch and studio.tool == :look) { @aim = none }
+}
+
+// With Look in hand the keys are left to the frame, which pans by them.
+fn steer(event: KeyEvent) {
+  if studio.tool == :look or event.ctrl or event.meta or event.alt { return }
+
+  match event.key {
+    "ArrowLeft" => nudge(Point(-1, 0))
+    "ArrowRight" => nudge(Point(1, 0))
+    "ArrowUp" => nudge(Point(0, -1))
+    "ArrowDown" => nudge(Point(0, 1))
+    " " => if not event.repeat { lower_or_lift() }
+    else => return
+  }
+
+  event.prevent_default()
+  event.stop_propagation()
+}
+
+fn aim_or_middle() -> Point { @aim else Point(land.width / 2, land.height / 2) }
+
+fn nudge(way: Point) {
+  moved = aim_or_middle().plus(way.times(arrow_key_meters))
+  spot = Point(moved.x.clamp(0, land.width - 1), moved.y.clamp(0, land.height - 1))
+  @aim = spot
+  studio.drag(spot, false)
+}
+
+fn lower_or_lift() {
+  if studio.stroke is not none { return studio.release() }
+  @painting_pointer = none
+  @aim = aim_or_middle()
+  studio.press(aim_or_middle())
+}
+
+fn end_keyboard_stroke() {
+  if @painting_pointer is none { studio.release() }
 }
 
 pub view Easel() {
@@ -77,6 +117,9 @@ view Surface() {
     class.looking={studio.tool == :look}
     role="application"
     aria-label="The land"
+    tabindex="0"
+    on.keydown={steer(event)}
+    on.blur={end_keyboard_stroke()}
     on.pointerdown={press(event)}
     on.pointermove={move(event)}
     on.pointerup={if not is_bystander(event) { studio.release() }}

@@ -8,6 +8,9 @@ import ./painting { Ink, Painting, Stroke }
 import ./samples { Sample }
 import ./saved
 
+pub const narrowest_brush = 200
+pub const widest_brush = 3000
+
 pub table Tool | label: Str | hint: Str {
   brush        | "Brush"    | "Drag across the desert in broad strokes. Hold Shift for a straight one."
   fill         | "Fill"     | "Click a patch to flood it with your crop. Roads hold the flood back."
@@ -44,7 +47,7 @@ pub fn pick_color(picked: Crop) {
   if @tool != :fill { @tool = :brush }
 }
 
-pub fn resize_brush(meters: Int) { @brush_meters = meters }
+pub fn resize_brush(meters: Int) { @brush_meters = meters.clamp(narrowest_brush, widest_brush) }
 
 pub fn press(spot: Point) {
   ink: Ink = match @tool {

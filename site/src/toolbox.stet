@@ -60,8 +60,8 @@ view BrushWidth() {
     <input
       id="brush-width"
       type="range"
-      min="200"
-      max="3000"
+      min={studio.narrowest_brush}
+      max={studio.widest_brush}
       step="100"
       disabled={not studio.tool_has_width}
       value={studio.brush_meters}

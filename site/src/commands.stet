@@ -1,0 +1,58 @@
+// The keyboard shortcuts, and the dialog that lists them.
+import icons { Icon }
+import widgets/dialog
+import widgets/shortcuts { Command }
+import ./clock
+import ./studio { Tool }
+
+type Action = pick(Tool) | resize_brush(Int) | drop_stroke | undo | redo | pause | help
+
+const commands: List<Command<Action>> = [
+  Command { id: :pick(:brush), label: "Brush", keys: "b" },
+  Command { id: :pick(:fill), label: "Fill", keys: "f" },
+  Command { id: :pick(:road), label: "Road", keys: "r" },
+  Command { id: :pick(:eraser), label: "Eraser", keys: "e" },
+  Command { id: :pick(:look), label: "Look", keys: "l" },
+  Command { id: :resize_brush(-200), label: "Narrower brush", keys: "[" },
+  Command { id: :resize_brush(200), label: "Wider brush", keys: "]" },
+  Command { id: :drop_stroke, label: "Drop this stroke", keys: "escape" },
+  Command { id: :undo, label: "Undo", keys: "mod+z" },
+  Command { id: :redo, label: "Redo", keys: "mod+shift+z" },
+  Command { id: :pause, label: "Pause or play", keys: "p" },
+  Command { id: :help, label: "Show these keys", keys: "?" },
+]
+
+var listener = shortcuts.Listener()
+var shows_help = false
+
+pub fn hear(event: KeyEvent) {
+  chosen = @listener.press(event, commands) else return
+  match chosen {
+    :pick(tool) => studio.pick_tool(tool)
+    :resize_brush(change) => studio.resize_brush(studio.brush_meters + change)
+    :drop_stroke => studio.cancel()
+    :undo => studio.step_back()
+    :redo => studio.step_forward()
+    :pause => clock.toggle_pause()
+    :help => @shows_help = true
+  }
+}
+
+pub view KeysButton() {
+  <button
+    class="ghost icon wide-only"
+    aria-label="Keys"
+    data-tip="Keys"
+    on.click={@shows_help = true}
+  >
+    <Icon name={icons.keyboard}/>
+  </button>
+  if @shows_help {
+    <dialog.Dialog aria-labelledby="keys-title" on.close={@shows_help = false}>
+      <h2 id="keys-title">"Painting by keyboard"</h2>
+      <p>"Tab to the land. The arrows move the brush, and Space puts it down and lifts it."</p>
+      <shortcuts.Sheet commands={commands}/>
+      <footer><button on.click={@shows_help = false}>"Close"</button></footer>
+    </dialog.Dialog>
+  }
+}

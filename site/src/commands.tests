@@ -1,0 +1,63 @@
+import test_tabs { BrowserTab, css }
+import ./visitor { field_count, let_it_plan, open_desert, the_land }
+
+with test_tabs
+
+fn press_all(tab: BrowserTab, keys: [Str]) {
+  for key in keys { tab.press_in(the_land(), key) }
+
+  let_it_plan()
+}
+
+test "a road can be laid by keyboard, and the fields make way for it" {
+  tab = open_desert()
+  press_all(tab, ["p", "space", "space"])
+  great_circles = css(".field[d*='A400 400']:not([d*=L])")
+  expect tab.count(great_circles) == 1
+  press_all(tab, ["r", "left", "space", "right", "right", "down", "space"])
+  expect tab.attribute(css(".roads"), "d") == "M5800 4000L6000 4000L6200 4000L6200 4200"
+  expect tab.count(great_circles) == 0 and field_count(tab) > 0
+  press_all(tab, ["ctrl+z"])
+  expect tab.count(great_circles) == 1
+  press_all(tab, ["ctrl+shift+z"])
+  expect tab.count(great_circles) == 0
+}
+
+test "a road isn't drawn over the fields while they're being moved" {
+  tab = open_desert()
+  press_all(tab, ["space", "space", "r", "space", "right"])
+  tab.press("space")
+  expect tab.count(css(".roads[d='']")) == 1
+  let_it_plan()
+  expect tab.count(css(".roads[d='']")) == 0
+}
+
+test "Escape or Undo drops the stroke in hand, and no other" {
+  tab = open_desert()
+  press_all(tab, ["space", "space"])
+  before = field_count(tab)
+  press_all(tab, ["e", "space", "right", each("escape", "ctrl+z")])
+  expect field_count(tab) == before and before > 0 and tab.count(css(".wet-stroke")) == 0
+}
+
+test "a stroke keeps its ink if the tool changes, and ends when the focus leaves" {
+  tab = open_desert()
+  press_all(tab, ["space", "e", "right", "tab"])
+  expect field_count(tab) > 0 and tab.count(css(".wet-stroke")) == 0
+}
+
+test "the brush can't be made narrower than the slider allows" {
+  tab = open_desert()
+  press_all(tab, ["]"])
+  expect tab.texts(css("output")) == ["1,400 m"]
+  press_all(tab, ["["; 9])
+  expect tab.texts(css("output")) == ["200 m"]
+}
+
+test "a question mark lists the keys" {
+  tab = open_desert()
+  tab.press("?")
+  expect tab.is_visible("Wider brush")
+  tab.click("Close")
+  expect not tab.is_visible("Wider brush")
+}
