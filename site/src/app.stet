@@ -7,6 +7,7 @@ import ./commands
 import ./easel { Easel, Hint }
 import ./painting { Painting }
 import ./samples { Sample }
+import ./snapshot
 import ./studio
 import ./timebar { TimeBar }
 import ./toolbox { Toolbox }
@@ -68,6 +69,9 @@ view Actions() {
     >
       <Icon name={icons.wind}/>
       "Clear"
+    </button>
+    <button class="primary" on.click={snapshot.download()}>
+      <Icon name={icons.download}/>"Save"
     </button>
   </div>
 }

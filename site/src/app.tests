@@ -138,3 +138,13 @@ test "zoomed in, the brush paints under the pointer, and only Look moves the vie
   drag(tab, [(4000, 3000), (5000, 3000)])
   expect tab.bounding_box(the_land()).x > zoomed.x
 }
+
+test "Save gives a picture of every field, without the brush" {
+  tab = visitor.open_painting(helpers.painted_box(:flax, 1000, 1000, 3000, 3000))
+  tab.press_in(the_land(), "left")
+  expect tab.count(css(".brush")) == 1
+  tab.click("Save")
+  [file] = tab.downloads() else panic("there should be one download")
+  expect file.name == "irrigation-circles.svg" and not file.text().contains("brush")
+  expect file.text().split_text(`class="field flax"`).list().size - 1 == field_count(tab)
+}

@@ -9,14 +9,14 @@ import ./shapes
 import ./clock
 
 pub view AerialView() {
-  <Layer><Desert/></Layer>
-  <Layer><Snow/></Layer>
-  <Layer><Soil/></Layer>
-  <Layer>
-    <Fields/>
-  </Layer>
-  <Layer><ServiceTracks/><Roads/><Pads/></Layer>
-  <Layer><Arms/></Layer>
+  <div class="aerial-view">
+    <Layer><Desert/></Layer>
+    <Layer><Snow/></Layer>
+    <Layer><Soil/></Layer>
+    <Layer><Fields/></Layer>
+    <Layer><ServiceTracks/><Roads/><Pads/></Layer>
+    <Layer><Arms/></Layer>
+  </div>
 }
 
 // The map is a stack of drawings, so that a change to one doesn't make the browser repaint the
