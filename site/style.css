@@ -51,6 +51,9 @@ hgroup p { margin: 0; color: var(--muted-foreground) }
 .stage:has(.easel:focus-visible) .zoomable-frame { outline: 2px solid var(--sand); outline-offset: 2px }
 .easel.looking { cursor: inherit }
 
+/* The zoom buttons would be in the brush's way, so they come out only with Look. */
+.porthole:not(:has(.looking)) button { display: none }
+
 /* will-change has the browser keep each layer's pixels apart. Naming transform would blur a zoom. */
 .layer { position: absolute; inset: 0; width: 100%; height: 100%; will-change: opacity; pointer-events: none }
 

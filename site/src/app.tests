@@ -125,7 +125,10 @@ test "Fill stays in hand when a crop is picked, and floods the patch that's clic
 
 test "zoomed in, the brush paints under the pointer, and only Look moves the view" {
   tab = open_desert()
+  tab.click("Look")
   tab.click("Zoom in")
+  tab.click("Brush")
+  expect not tab.is_visible("Zoom in")
   wait(1s)
   zoomed = tab.bounding_box(the_land())
   drag(tab, [(4000, 3000), (5000, 3000)])
@@ -147,4 +150,25 @@ test "Save gives a picture of every field, without the brush" {
   [file] = tab.downloads() else panic("there should be one download")
   expect file.name == "irrigation-circles.svg" and not file.text().contains("brush")
   expect file.text().split_text(`class="field flax"`).list().size - 1 == field_count(tab)
+}
+
+test "on a phone the page fits, and the land's far corner can be painted" {
+  tab = open_desert()
+  tab.resize(360, 740)
+  drag(tab, [(11_200, 7300)])
+  expect field_count(tab) > 0 and not tab.overflows_horizontally(css("html"))
+}
+
+test "someone who asks for less motion gets a still farm that's already ripe" {
+  tab = visitor.open_painting(helpers.painted_box(:flax, 1000, 1000, 3000, 3000))
+  tab.set_reduced_motion(true)
+  tab.reload()
+  let_it_plan()
+  expect tab.is_visible("Play") and tab.attribute("Autumn", "aria-pressed") == "true"
+  expect field_count(tab) > 0 and tab.count(css(".field[d='']")) == 0
+}
+
+test "pressing things at random breaks nothing" {
+  set_time_limit(2m)
+  open_desert().run_random_steps(40)
 }

@@ -46,7 +46,9 @@ fn keep_from_frame(event: PointerEvent) {
 
 fn press(event: PointerEvent) {
   keep_from_frame(event)
-  end_keyboard_stroke()
+
+  // A press ends a stroke that was begun by keyboard.
+  if @painting_pointer is none { studio.release() }
   if event.button != 0 or is_bystander(event) { return }
   @painting_pointer = event.id
   @aim = spot_under(event)
@@ -97,17 +99,16 @@ fn lower_or_lift() {
   studio.press(aim_or_middle())
 }
 
-fn end_keyboard_stroke() {
-  if @painting_pointer is none { studio.release() }
-}
-
 pub view Easel() {
-  <Zoomable label="The view from the air" most={4.0}><Surface/></Zoomable>
+  <Zoomable class="porthole" label="The view from the air" most={4.0}><Surface/></Zoomable>
 }
 
 pub view Hint() {
   <p class="hint" class.inspecting={@inspected is not none} role="status">
     if @inspected is some(field) { {figures.describe(field)} } else { {studio.tool.hint} }
+    if studio.tool is :brush | :road {
+      <span class="wide-only">" Hold Shift for a straight one."</span>
+    }
   </p>
 }
 
@@ -119,7 +120,7 @@ view Surface() {
     aria-label="The land"
     tabindex="0"
     on.keydown={steer(event)}
-    on.blur={end_keyboard_stroke()}
+    on.blur={studio.release()}
     on.pointerdown={press(event)}
     on.pointermove={move(event)}
     on.pointerup={if not is_bystander(event) { studio.release() }}

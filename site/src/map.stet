@@ -56,14 +56,12 @@ view Soil() {
   </g>
 }
 
+// The dark edge is what makes a track show on sand or snow.
 view ServiceTracks() {
-  <path
-    class="tracks"
-    d={shapes.lines(farmland.built.tracks)}
-    stroke="#f3e2bd"
-    stroke-opacity="0.6"
-    stroke-width="10"
-  />
+  live route = shapes.lines(farmland.built.tracks)
+
+  <path d={@route} stroke="#4a3012" stroke-opacity="0.2" stroke-width="22"/>
+  <path class="tracks" d={@route} stroke="#ecd5a4" stroke-opacity="0.7" stroke-width="9"/>
 }
 
 view Roads() {

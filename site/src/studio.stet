@@ -12,9 +12,9 @@ pub const narrowest_brush = 200
 pub const widest_brush = 3000
 
 pub table Tool | label: Str | hint: Str {
-  brush        | "Brush"    | "Drag across the desert in broad strokes. Hold Shift for a straight one."
+  brush        | "Brush"    | "Drag across the desert in broad strokes."
   fill         | "Fill"     | "Click a patch to flood it with your crop. Roads hold the flood back."
-  road         | "Road"     | "Drag to lay a road, which no water will cross. Hold Shift for a straight one."
+  road         | "Road"     | "Drag to lay a road, which no water will cross."
   eraser       | "Eraser"   | "Drag over crops and roads to give them back to the desert."
   look         | "Look"     | "Point at a field to read about it. Double-click to fly lower, and drag to look around."
 }
