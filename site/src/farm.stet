@@ -24,6 +24,7 @@ pub type Farm { pub readonly survey: Survey, pub readonly fields: List<Field> }
   claim every field in @fields {
     @survey.widest_sector(field.plot, field.area.arm) == field.area
   }
+  claim every field in @fields { field.area.center == land.middle_of(field.plot) }
   // No longer arm fitted at its center, even before the later fields were there.
   claim every i, field in @fields {
     every longer in @survey.arms {
@@ -65,6 +66,7 @@ pub fn Farm.build_at(edit self, plot: Plot) -> Sector? {
   }
 
   claim identical(@survey, old @survey)
+  claim @fields.size == old @fields.size + if result is none { 0 } else { 1 }
 
   for arm in Arm.all {
     if not @survey.arms.has(arm) { continue }

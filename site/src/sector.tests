@@ -49,3 +49,42 @@ test "the end of a road counts, and so does one that's wholly inside a circle" {
   expect not sector_at(0, 0).clears(Segment { from: Point(430, 0), to: Point(900, 0) })
   expect not sector_at(0, 0).clears(Segment { from: Point(200, 20), to: Point(200, 20) })
 }
+
+// The proofs show that the checks refuse enough. These tests show that they don't refuse too much,
+// which would let a short arm in where a long one had room.
+fn samples_of(area: Sector) -> List<Point> {
+  var spots: List<Point> = [area.center]
+  for degrees in 15 * area.sweep.first..=15 * area.sweep.end() by 5 {
+    for meters in 10..=area.arm.meters by 10 {
+      angle = F64(degrees).to_radians()
+      (x, y) = (F64(meters) * angle.cos(), F64(meters) * angle.sin())
+      spots.push(area.center.plus(Point(x.round().to_int_clamped(), y.round().to_int_clamped())))
+    }
+  }
+
+  spots
+}
+
+test "slices are refused only if they meet, or all but meet" (
+  ours: Sweep,
+  theirs: Sweep,
+  x: i8,
+  y: i8,
+) {
+  a = Sector { center: Point(0, 0), arm: :m100, sweep: ours }
+  b = Sector { center: Point(x, y), arm: :m50, sweep: theirs }
+  if are_apart(a, b) { return }
+
+  others = samples_of(b)
+  expect samples_of(a).any(spot => others.any(other => distance_squared(spot, other) <= 12 * 12))
+}
+
+test "a road rules a slice out only if it would be watered, or all but" (
+  sweep: Sweep,
+  from: (i8, i8),
+  to: (i8, i8),
+) {
+  area = Sector { center: Point(50, 50), arm: :m100, sweep }
+  road = Segment { from: Point(from.0, from.1), to: Point(to.0, to.1) }
+  expect area.clears(road) or samples_of(area).any(spot => road.passes_within(40 + 12, spot))
+}
