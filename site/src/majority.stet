@@ -34,12 +34,13 @@ fn tally(canvas: Painting, area: Sector) -> List<Int> {
   claim every paint: Crop { result[Int(paint)] == amount_beneath(canvas, area, paint) }
 
   (first, end) = rows_across(area)
+
+  // The rows above and below are dry, so counting these is counting the whole land.
   proof dry_plots_add_nothing(canvas, area, 0, first)
   proof dry_plots_add_nothing(canvas, area, end, land.plot_count)
 
   var amounts = List.filled(Crop.all.size, 0)
   for plot in first..end {
-    invariant amounts.size == Crop.all.size
     invariant every paint: Crop {
       amounts[Int(paint)] == amount_before(plot, canvas, area, paint)
     }

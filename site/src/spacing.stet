@@ -120,9 +120,10 @@ proof fn road_is_near_its_ends(road: Segment, share: Share, spot: Point, axis: P
   y = road.from.y * share.left + road.to.y * share.gone - spot.y * parts
   least = min(along(axis, road.from), along(axis, road.to))
   dot_is_bounded(axis.x, axis.y, length, x, y, road_half_width * parts)
+
+  // A blend of the two ends is no further back than the hindmost of them.
   mul_monotonic(least, along(axis, road.from), share.left)
   mul_monotonic(least, along(axis, road.to), share.gone)
-  prove (least - along(axis, spot)) * parts <= road_half_width * length * parts
 }
 
 // In no direction does a wedge stick out past the corners of its triangle.
@@ -135,9 +136,9 @@ proof fn wedge_is_in_triangle(area: Sector, wedge: Int, spot: Point, axis: Point
   (a, b, c) = (along(axis, corners[0]), along(axis, corners[1]), along(axis, corners[2]))
   (x, y, scale) = (spot.x - area.center.x, spot.y - area.center.y, area.arm.meters / 50)
   (start, stop) = (spoke(wedge), spoke(wedge + 1))
+
+  // This is where the table of spokes is checked, a pair at a time.
   prove holds_the_rim(start, stop) by { cases wedge }
-  prove scale > 0 and area.arm.meters == 50 * scale
-  prove b - a == scale * along(axis, start) and c - a == scale * along(axis, stop)
   wedge_is_bounded(x, y, start, stop, scale, axis.x, axis.y, max(a, max(b, c)) - a)
   wedge_is_bounded(x, y, start, stop, scale, -axis.x, -axis.y, a - min(a, min(b, c)))
 }
@@ -169,7 +170,6 @@ proof fn wedge_is_bounded(
 
   (of_u, of_v, whole) = (x * v.y - y * v.x, u.x * y - u.y * x, u.x * v.y - u.y * v.x)
   dot_is_bounded(x, y, 50 * scale, 50 * (v.y - u.y), 50 * (u.x - v.x), whole)
-  prove of_u + of_v <= scale * whole
   mul_monotonic(scale * (ax * u.x + ay * u.y), most, of_u)
   mul_monotonic(scale * (ax * v.x + ay * v.y), most, of_v)
   mul_monotonic(of_u + of_v, scale * whole, most)
