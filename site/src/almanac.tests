@@ -1,3 +1,4 @@
+import colors
 import test_tabs { css }
 import ./crop { Crop }
 import ./geometry { Point }
@@ -60,4 +61,18 @@ test "Look tells of the field under the pointer, and paints nothing" {
   tab.finger_down(visitor.the_land(), visitor.pixels(tab, 4200), visitor.pixels(tab, 4100))
   tab.finger_up()
   expect tab.has_text(css(".hint"), "Flax, 50.3 ha.")
+}
+
+test "a flax field is drawn blue and a chile field red, in every season" {
+  tab = open_painting(three_dabs())
+  for season in ["Spring", "Summer", "Autumn", "Winter"] {
+    tab.click(season)
+    (flax, chile) = (fill_of(tab, ".field.flax:first-child"), fill_of(tab, ".field.chile"))
+    expect flax.blue() > flax.green() > flax.red()
+    expect chile.red() > max(chile.green(), chile.blue())
+  }
+}
+
+fn fill_of(tab: test_tabs.BrowserTab, selector: Str) -> colors.Color {
+  colors.parse(tab.attribute(css(selector), "fill") else "") else panic("the field has no color")
 }

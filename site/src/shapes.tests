@@ -30,3 +30,9 @@ test "a patch that reaches the east edge is closed there" {
   expect patches(canvas, :flax) == "M11850 100h150v50h-150zM11850 150h150v50h-150z"
   expect patches(canvas, :chile) == ""
 }
+
+test "the arm lies along the leading edge of what it has watered" {
+  expect boom(north_half, 0.25) == "M1000 2000l-282.8 -282.8"
+  expect boom(north_half, 0.75) == "M1000 2000l282.8 -282.8"
+  expect slice(north_half, 0.75).ends_with("1283 1717L1000 2000Z")
+}
