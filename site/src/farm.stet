@@ -3,7 +3,7 @@
 import ./crop { Crop }
 import ./geometry { Point, Segment }
 import ./land { Plot }
-import ./majority { amount_beneath, most_painted }
+import ./majority { is_most_painted, most_painted }
 import ./sector { Arm, Sector, are_apart, is_watered }
 import ./spacing { Share, is_on_road }
 import ./survey { Survey }
@@ -33,13 +33,8 @@ pub type Farm { pub readonly survey: Survey, pub readonly fields: List<Field> }
       }
     }
   }
-  // No crop is painted beneath a field more than its own.
-  claim every field in @fields {
-    every other: Crop {
-      amount_beneath(@survey.painting, field.area, other)
-        <= amount_beneath(@survey.painting, field.area, field.crop)
-    }
-  }
+  // Each field takes the color most painted beneath it.
+  claim every field in @fields { is_most_painted(@survey.painting, field.area, field.crop) }
 
 pub fn Farm.new(take ground: Survey) -> Farm { Farm { survey: ground, fields: [] } }
 

@@ -19,11 +19,20 @@ spec fn is_beneath(canvas: Painting, area: Sector, paint: Crop, plot: Int) -> Bo
     and is_watered(area, land.middle_of(plot))
 }
 
-// A tie goes to the crop that's listed first.
-pub fn most_painted(canvas: Painting, area: Sector) -> Crop {
-  claim every other: Crop {
-    amount_beneath(canvas, area, other) <= amount_beneath(canvas, area, result)
+// No crop is painted beneath the sector more than this one, and a tie goes to the first in the
+// palette.
+pub spec fn is_most_painted(canvas: Painting, area: Sector, paint: Crop) -> Bool {
+  every other: Crop {
+    if Int(other) < Int(paint) {
+      amount_beneath(canvas, area, other) < amount_beneath(canvas, area, paint)
+    } else {
+      amount_beneath(canvas, area, other) <= amount_beneath(canvas, area, paint)
+    }
   }
+}
+
+pub fn most_painted(canvas: Painting, area: Sector) -> Crop {
+  claim is_most_painted(canvas, area, result)
 
   amounts = tally(canvas, area)
   Crop.all.max_by(paint => amounts[Int(paint)]) else panic("there are no crops")

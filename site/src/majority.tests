@@ -23,3 +23,16 @@ test "a tie goes to the crop that's listed first" {
   paint_box(edit canvas, :chile, 0, 1050, 2000, 2000)
   expect most_painted(canvas, circle) == :chile
 }
+
+test "any two crops tie in the palette's order, and one more plot settles it" {
+  for north in Crop.all {
+    for south in Crop.all {
+      (earlier, later) = if Int(north) < Int(south) { (north, south) } else { (south, north) }
+      var canvas = painted_box(north, 0, 0, 2000, 1000)
+      paint_box(edit canvas, south, 0, 1050, 2000, 2000)
+      expect most_painted(canvas, circle) == earlier
+      paint_box(edit canvas, later, 1350, 1000, 1400, 1050)
+      expect most_painted(canvas, circle) == later
+    }
+  }
+}
