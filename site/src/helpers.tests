@@ -17,3 +17,5 @@ pub fn painted_box(paint: Crop, left: Int, top: Int, right: Int, bottom: Int) ->
   paint_box(edit canvas, paint, left, top, right, bottom)
   canvas
 }
+
+pub fn plot_under(spot: Point) -> land.Plot { land.plot_at(spot) else panic("that's off the land") }

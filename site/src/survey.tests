@@ -1,5 +1,5 @@
 import ./geometry { Segment }
-import ./helpers { paint_box, painted_box }
+import ./helpers { paint_box, painted_box, plot_under }
 
 fn square() -> Survey {
   Survey { painting: painted_box(:flax, 1000, 1000, 3000, 3000) }
@@ -69,4 +69,39 @@ test "the widest run is the one found by trying every sweep" (closed: List<secto
 
   expect run.count == widest
   for wedge in run.first..run.end() { expect open[wedge % 24] }
+}
+
+const middle = Point(2025, 2025)
+
+// The strip is one plot wide, and there's more of the arm's own paint beyond it.
+test "no arm reaches across a strip of desert, or of another color" {
+  (strip, stops_at_colors) = each<(Crop?, Bool)>((none, true), (none, false), (:chile, true))
+  for way in [Point(1, 0), Point(0, 1), Point(-1, 0), Point(0, -1)] {
+    for meters in 50..=400 by 50 {
+      var survey = Survey { ..square(), stops_at_colors }
+      (nearest, aside) = (middle.plus(way.times(meters)), Point(way.y, way.x).times(900))
+      for plot in land.plots_along(
+        Segment { from: nearest.minus(aside), to: nearest.plus(aside) },
+        0,
+      ) {
+        survey.painting.plots[plot] = strip
+      }
+
+      for arm in Arm.all {
+        area = survey.widest_sector(plot_under(middle), arm)
+        expect (area is none) == (meters <= arm.meters <= 100)
+        if area is some(found) {
+          expect found.sweep.is_full() == (arm.meters < meters)
+          expect not found.waters(nearest.plus(way.times(25)))
+        }
+      }
+    }
+  }
+}
+
+test "of two sweeps that are as wide, an arm takes the one that starts sooner from the east" {
+  tall = Survey { painting: painted_box(:flax, 1700, 0, 2350, 4000) }
+  expect sweep_at(tall, 2025, 2025) == Sweep { first: 3, count: 6 }
+  wide = Survey { painting: painted_box(:flax, 0, 1700, 4000, 2350) }
+  expect sweep_at(wide, 2025, 2025) == Sweep { first: 9, count: 6 }
 }

@@ -1,0 +1,49 @@
+// How far an arm may turn, in README.md's words. survey.stet is proved to work this out, and
+// nothing in this file runs.
+import ./geometry { Point }
+import ./land { Plot }
+import ./sector { Arm, Sector, Sweep, spoke }
+import ./survey { Survey }
+
+pub spec fn sector_at(plot: Plot, arm: Arm, sweep: Sweep) -> Sector {
+  Sector { center: land.middle_of(plot), arm, sweep }
+}
+
+// The sweep that this arm takes from this plot: the widest that roads and the paint's edges leave
+// it, if that's wide enough.
+pub spec fn takes(ground: Survey, plot: Plot, arm: Arm, sweep: Sweep) -> Bool {
+  15 * sweep.count >= least_degrees(arm)
+    and is_free(ground, plot, arm, sweep)
+    and every other: Sweep {
+      if outranks(other, sweep) { not is_free(ground, plot, arm, other) }
+    }
+}
+
+pub spec fn least_degrees(arm: Arm) -> Int {
+  if arm.meters >= 300 { 90 } else if arm.meters >= 150 { 180 } else { 360 }
+}
+
+// Of two sweeps that are as wide, the arm takes the one that starts sooner, clockwise from the
+// east.
+pub spec fn outranks(a: Sweep, b: Sweep) -> Bool {
+  a.count > b.count or (a.count == b.count and a.first < b.first)
+}
+
+pub spec fn is_free(ground: Survey, plot: Plot, arm: Arm, sweep: Sweep) -> Bool {
+  (every number in sweep.first..=sweep.end() { is_over_paint(ground, plot, arm, spoke(number)) })
+    and every road in ground.painting.roads { sector_at(plot, arm, sweep).clears(road) }
+}
+
+// Whether the arm is over its own painted area when it points along this spoke. That's judged at
+// the pivot, and at every 50 m from there to the tip.
+pub spec fn is_over_paint(ground: Survey, plot: Plot, arm: Arm, way: Point) -> Bool {
+  every step in 0..=arm.meters / 50 { is_at_home(ground, plot, way, step) }
+}
+
+pub spec fn is_at_home(ground: Survey, plot: Plot, way: Point, step: Int) -> Bool {
+  (x, y) = (land.middle_of(plot).x + way.x * step, land.middle_of(plot).y + way.y * step)
+  if not (0 <= x < land.width and 0 <= y < land.height) { return false }
+
+  paint = ground.painting.plots[y / 50 * land.columns + x / 50]
+  paint is not none and (paint == ground.painting.plots[plot] or not ground.stops_at_colors)
+}
