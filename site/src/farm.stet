@@ -4,7 +4,8 @@ import ./crop { Crop }
 import ./geometry { Point, Segment }
 import ./land { Plot }
 import ./majority { is_most_painted, most_painted }
-import ./sector { Arm, Sector, are_apart, is_watered }
+import ./reach { sector_at, takes }
+import ./sector { Arm, Sector, Sweep, are_apart, is_watered }
 import ./spacing { Share, is_on_road }
 import ./survey { Survey }
 
@@ -12,41 +13,63 @@ import ./survey { Survey }
 pub data Field { plot: Plot, area: Sector, crop: Crop }
 
 pub type Farm { pub readonly survey: Survey, pub readonly fields: List<Field> }
-  // Fields keep off each other, and off the roads.
-  claim every later in 0..@fields.size {
-    every earlier in 0..later { are_apart(@fields[earlier].area, @fields[later].area) }
+  claim keeps_the_rules(@survey, @fields)
+
+// The three rules in README.md.
+pub spec fn keeps_the_rules(ground: Survey, fields: [Field]) -> Bool {
+  keep_their_distance(ground, fields)
+    and have_the_longest_arms(ground, fields)
+    and every field in fields { is_most_painted(ground.painting, field.area, field.crop) }
+}
+
+// Fields keep off each other, and off the roads.
+spec fn keep_their_distance(ground: Survey, fields: [Field]) -> Bool {
+  every i, field in fields {
+    (every earlier in 0..i { are_apart(fields[earlier].area, field.area) })
+      and every road in ground.painting.roads { field.area.clears(road) }
   }
-  claim every field in @fields {
-    every road in @survey.painting.roads { field.area.clears(road) }
-  }
-  // Each arm is a listed one, and turns as far as the roads and the paint allow.
-  claim every field in @fields { @survey.arms.has(field.area.arm) }
-  claim every field in @fields {
-    @survey.widest_sector(field.plot, field.area.arm) == field.area
-  }
-  claim every field in @fields { field.area.center == land.middle_of(field.plot) }
-  // No longer arm fitted at its center, even before the later fields were there.
-  claim every i, field in @fields {
-    every longer in @survey.arms {
-      if longer.meters > field.area.arm.meters {
-        fit(@survey, @fields[..i], field.plot, longer) is none
+}
+
+// Each arm is a listed one, and turns as far as the roads and the paint allow. No longer one fitted
+// at its center, even before the later fields were there.
+spec fn have_the_longest_arms(ground: Survey, fields: [Field]) -> Bool {
+  every i, field in fields {
+    ground.arms.has(field.area.arm)
+      and field.area.center == land.middle_of(field.plot)
+      and takes(ground, field.plot, field.area.arm, field.area.sweep)
+      and every longer in ground.arms {
+        if longer.meters > field.area.arm.meters {
+          not fits(ground, fields[..i], field.plot, longer)
+        }
       }
-    }
   }
-  // Each field takes the color most painted beneath it.
-  claim every field in @fields { is_most_painted(@survey.painting, field.area, field.crop) }
+}
+
+// An arm fits if the sweep that it takes meets no other field.
+pub spec fn fits(ground: Survey, neighbors: [Field], plot: Plot, arm: Arm) -> Bool {
+  opaque
+
+  any sweep: Sweep {
+    takes(ground, plot, arm, sweep)
+      and every neighbor in neighbors { are_apart(neighbor.area, sector_at(plot, arm, sweep)) }
+  }
+}
 
 pub fn Farm.new(take ground: Survey) -> Farm { Farm { survey: ground, fields: [] } }
 
 // What this arm would water from this plot, or none if it doesn't fit there. An edge shortens a
 // sweep, but a neighbor rules it out, which keeps the slices along the edges.
 pub fn fit(ground: Survey, neighbors: [Field], plot: Plot, arm: Arm) -> Sector? {
+  claim (result is not none) == fits(ground, neighbors, plot, arm)
+  claim if result is some(found) {
+    found == sector_at(plot, arm, found.sweep)
+      and takes(ground, plot, arm, found.sweep)
+      and (every neighbor in neighbors { are_apart(neighbor.area, found) })
+      and every road in ground.painting.roads { found.clears(road) }
+  }
+
   area = try ground.widest_sector(plot, arm)
   if not has_room(neighbors, area) { return none }
-
-  // The survey has already steered round the roads. Checking again means that it needn't be
-  // trusted.
-  if not ground.painting.roads.all(road => area.clears(road)) { return none }
   area
 }
 
@@ -57,13 +80,17 @@ pub fn has_room(neighbors: [Field], area: Sector) -> Bool {
 // Builds a pivot with the longest arm that fits here, if any does.
 pub fn Farm.build_at(edit self, plot: Plot) -> Sector? {
   claim if result is none {
-    every arm in @survey.arms { fit(@survey, @fields, plot, arm) is none }
+    every arm in @survey.arms { not fits(@survey, @fields, plot, arm) }
   }
 
   claim identical(@survey, old @survey)
   claim @fields.size == old @fields.size + if result is none { 0 } else { 1 }
 
-  for arm in Arm.all {
+  for tried, arm in Arm.all {
+    invariant every longer in @survey.arms {
+      if Int(longer) < tried { not fits(@survey, @fields, plot, longer) }
+    }
+
     if not @survey.arms.has(arm) { continue }
     area = fit(@survey, @fields, plot, arm) else continue
     @fields.push(Field { plot, area, crop: most_painted(@survey.painting, area) })

@@ -12,6 +12,8 @@ pub spec fn sector_at(plot: Plot, arm: Arm, sweep: Sweep) -> Sector {
 // The sweep that this arm takes from this plot: the widest that roads and the paint's edges leave
 // it, if that's wide enough.
 pub spec fn takes(ground: Survey, plot: Plot, arm: Arm, sweep: Sweep) -> Bool {
+  opaque
+
   15 * sweep.count >= least_degrees(arm)
     and is_free(ground, plot, arm, sweep)
     and every other: Sweep {
