@@ -5,6 +5,7 @@ import ./geometry { Point, Segment }
 import ./land { Plot }
 import ./majority { is_most_painted, most_painted }
 import ./reach { sector_at, takes }
+import ./room { leave_room }
 import ./sector { Arm, Sector, Sweep, are_apart, is_watered }
 import ./spacing { Share, is_on_road }
 import ./survey { Survey }
@@ -51,7 +52,7 @@ pub spec fn fits(ground: Survey, neighbors: [Field], plot: Plot, arm: Arm) -> Bo
 
   any sweep: Sweep {
     takes(ground, plot, arm, sweep)
-      and every neighbor in neighbors { are_apart(neighbor.area, sector_at(plot, arm, sweep)) }
+      and every neighbor in neighbors { leave_room(neighbor.area, sector_at(plot, arm, sweep)) }
   }
 }
 
@@ -60,7 +61,7 @@ pub fn Farm.new(take ground: Survey) -> Farm { Farm { survey: ground, fields: []
 // What this arm would water from this plot, or none if it doesn't fit there. An edge shortens a
 // sweep, but a neighbor rules it out, which keeps the slices along the edges.
 pub fn fit(ground: Survey, neighbors: [Field], plot: Plot, arm: Arm) -> Sector? {
-  claim (result is not none) == fits(ground, neighbors, plot, arm)
+  claim if fits(ground, neighbors, plot, arm) { result is not none }
   claim if result is some(found) {
     found == sector_at(plot, arm, found.sweep)
       and takes(ground, plot, arm, found.sweep)
@@ -74,7 +75,17 @@ pub fn fit(ground: Survey, neighbors: [Field], plot: Plot, arm: Arm) -> Sector? 
 }
 
 pub fn has_room(neighbors: [Field], area: Sector) -> Bool {
-  neighbors.all(neighbor => are_apart(neighbor.area, area))
+  claim if result {
+    every neighbor in neighbors { are_apart(neighbor.area, area) }
+  } else {
+    any neighbor in neighbors { not leave_room(neighbor.area, area) }
+  }
+
+  for neighbor in neighbors {
+    if not are_apart(neighbor.area, area) { return false }
+  }
+
+  true
 }
 
 // Builds a pivot with the longest arm that fits here, if any does.

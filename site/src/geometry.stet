@@ -80,6 +80,12 @@ pub fn separates(axis: Point, gap: Int, behind: [Point], ahead: [Point]) -> Bool
     any strip: Strip { lies_between(strip, gap, behind, ahead) }
   }
 
+  claim result == every near in behind {
+    every far in ahead {
+      along(axis, far) - along(axis, near) > gap * generous_length(axis)
+    }
+  }
+
   length = generous_length(axis)
   for near in behind {
     for far in ahead {
@@ -92,7 +98,7 @@ pub fn separates(axis: Point, gap: Int, behind: [Point], ahead: [Point]) -> Bool
 }
 
 // A length that needs no square root. It's never too short, and is at most about 12% too long.
-fn generous_length(way: Point) -> Int {
+pub fn generous_length(way: Point) -> Int {
   claim is_at_most(way, result)
 
   max(way.x.abs(), way.y.abs()) + (min(way.x.abs(), way.y.abs()) + 1) / 2

@@ -2,6 +2,7 @@
 // nothing in this file runs.
 import ./geometry { Point }
 import ./land { Plot }
+import ./room { gives_berth }
 import ./sector { Arm, Sector, Sweep, spoke }
 import ./survey { Survey }
 
@@ -48,4 +49,48 @@ pub spec fn is_at_home(ground: Survey, plot: Plot, way: Point, step: Int) -> Boo
 
   paint = ground.painting.plots[y / 50 * land.columns + x / 50]
   paint is not none and (paint == ground.painting.plots[plot] or not ground.stops_at_colors)
+}
+
+// If a sweep is wide enough, over the paint and well off the roads, the arm takes one that's at
+// least as wide. So the check for roads can't cut a sweep short for no reason.
+pub proof fn open_ground_is_taken(ground: Survey, plot: Plot, arm: Arm, sweep: Sweep) {
+  require 15 * sweep.count >= least_degrees(arm)
+  require every number in sweep.first..=sweep.end() {
+    is_over_paint(ground, plot, arm, spoke(number))
+  }
+
+  require every road in ground.painting.roads { gives_berth(sector_at(plot, arm, sweep), road) }
+
+  // This leaves out only a road that's so far off the land that the arithmetic would overflow.
+  require every road in ground.painting.roads { sector_at(plot, arm, sweep).clears(road) returns _ }
+  claim any taken: Sweep {
+    takes(ground, plot, arm, taken) and taken.count >= sweep.count
+  }
+
+  prove every road in ground.painting.roads { sector_at(plot, arm, sweep).clears(road) } by {
+    room.berth_is_accepted(sector_at(plot, arm, sweep), road)
+  }
+
+  some_sweep_is_taken(ground, plot, arm, sweep)
+}
+
+proof fn some_sweep_is_taken(ground: Survey, plot: Plot, arm: Arm, sweep: Sweep) {
+  require is_free(ground, plot, arm, sweep) and 15 * sweep.count >= least_degrees(arm)
+  claim any taken: Sweep {
+    takes(ground, plot, arm, taken) and taken.count >= sweep.count
+  }
+
+  decreases 24 * (24 - sweep.count) + sweep.first
+
+  if not takes(ground, plot, arm, sweep) {
+    prove every other: Sweep {
+      if outranks(other, sweep) and is_free(ground, plot, arm, other) {
+        any taken: Sweep {
+          takes(ground, plot, arm, taken) and taken.count >= sweep.count
+        }
+      }
+    } by {
+      some_sweep_is_taken(ground, plot, arm, other)
+    }
+  }
 }

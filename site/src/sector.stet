@@ -1,6 +1,9 @@
 // The circle or pie slice that one sprinkler arm waters, and the checks that keep it off roads and
-// off its neighbors. spacing.stet proves that those checks are enough.
+// off its neighbors. spacing.stet proves that those checks are enough, and room.stet that they
+// don't refuse too much.
 import ./geometry { Point, Segment, cross, distance_squared, separates }
+import ./room
+import ./spacing
 
 // These are the only arms that there are, from the longest to the shortest. A short arm isn't worth
 // building for a thin slice, so each has to be able to sweep `fewest_wedges`, out of a turn's 24.
@@ -99,6 +102,13 @@ pub fn circles_are_apart(a: Sector, b: Sector) -> Bool {
 
 // Two slices can be apart though their circles aren't, as when they stand back to back.
 pub fn are_apart(a: Sector, b: Sector) -> Bool {
+  claim if room.leave_room(a, b) { result }
+  claim if result and not circles_are_apart(a, b) {
+    every i in a.sweep.first..a.sweep.end() {
+      every j in b.sweep.first..b.sweep.end() { spacing.have_a_strip_between(a, i, b, j) }
+    }
+  }
+
   if circles_are_apart(a, b) { return true }
   if a.sweep.is_full() and b.sweep.is_full() { return false }
 
@@ -107,8 +117,12 @@ pub fn are_apart(a: Sector, b: Sector) -> Bool {
     for j in b.sweep.first..b.sweep.end() {
       theirs = b.triangle(j)
       if not (is_beyond_a_side(ours, 0, theirs) or is_beyond_a_side(theirs, 0, ours)) {
+        proof room.parted_wedges_pass(a, i, b, j)
         return false
       }
+
+      // Saying this of each pair keeps the proof quick.
+      prove spacing.have_a_strip_between(a, i, b, j)
     }
   }
 
@@ -144,10 +158,20 @@ pub fn Sector.clears(self, road: Segment) -> Bool {
 // The widest gap is along a side of one shape, or else between a corner of each.
 pub fn triangle_clears(triangle: [Point; 3], road: Segment) -> Bool {
   ends = [road.from, road.to]
-  separates(road.normal(), road_half_width, triangle, ends)
-    or separates(road.normal().times(-1), road_half_width, triangle, ends)
+
+  // Doubling an axis keeps its length from being rounded up, by 41% for the shortest road.
+  separates(road.normal().times(2), road_half_width, triangle, ends)
+    or separates(road.normal().times(-2), road_half_width, triangle, ends)
     or is_beyond_a_side(triangle, road_half_width, ends)
-    or triangle.any(
-      corner => ends.any(end => separates(end.minus(corner), road_half_width, triangle, ends))
-    )
+    or is_beyond_a_corner(triangle, road_half_width, ends)
+}
+
+pub fn is_beyond_a_corner(triangle: [Point; 3], gap: Int, ends: [Point]) -> Bool {
+  for corner in triangle {
+    for end in ends {
+      if separates(end.minus(corner), gap, triangle, ends) { return true }
+    }
+  }
+
+  false
 }

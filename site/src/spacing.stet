@@ -18,12 +18,22 @@ pub spec fn is_on_road(road: Segment, share: Share, spot: Point) -> Bool {
   x * x + y * y <= (road_half_width * parts) * (road_half_width * parts)
 }
 
+pub spec fn have_a_strip_between(a: Sector, i: Int, b: Sector, j: Int) -> Bool {
+  require 0 <= i < 48 and 0 <= j < 48
+
+  a.triangle(i) returns _ and b.triangle(j) returns _ and any strip: Strip {
+    lies_between(strip, 0, a.triangle(i), b.triangle(j))
+      or lies_between(strip, 0, b.triangle(j), a.triangle(i))
+  }
+}
+
 pub proof fn no_spot_is_shared(a: Sector, b: Sector, spot: Point) {
   require are_apart(a, b)
   claim not (is_watered(a, spot) and is_watered(b, spot))
 
   if is_in_circle(a, spot) and is_in_circle(b, spot) {
     circles_meet(a, b, spot)
+    prove not circles_are_apart(a, b)
     prove every i in a.sweep.first..a.sweep.end() {
       every j in b.sweep.first..b.sweep.end() {
         not (is_in_wedge(a, i, spot) and is_in_wedge(b, j, spot))
@@ -32,6 +42,7 @@ pub proof fn no_spot_is_shared(a: Sector, b: Sector, spot: Point) {
       if is_in_wedge(a, i, spot) and is_in_wedge(b, j, spot) {
         wedges_meet(a, i, b, j, spot)
         wedges_meet(b, j, a, i, spot)
+        prove not have_a_strip_between(a, i, b, j)
       }
     }
   }
@@ -177,7 +188,7 @@ proof fn wedge_is_bounded(
 }
 
 // The Cauchy–Schwarz inequality: a dot product is at most the product of the lengths.
-proof fn dot_is_bounded(ax: Int, ay: Int, a: Int, bx: Int, by: Int, b: Int) {
+pub proof fn dot_is_bounded(ax: Int, ay: Int, a: Int, bx: Int, by: Int, b: Int) {
   require a >= 0 and ax * ax + ay * ay <= a * a
   require b >= 0 and bx * bx + by * by <= b * b
   claim ax * bx + ay * by <= a * b
