@@ -40,7 +40,11 @@ pub view Almanac() {
 view Totals() {
   <dl class="stats">
     <div><dt>"Pivots"</dt><dd>{farmland.built.fields.size.with_commas()}</dd></div>
-    <Total label="Painted" amount={figures.painted_hectares(farmland.built.painting)} unit="ha"/>
+    <Total
+      label="Painted"
+      amount={figures.painted_hectares(farmland.built.survey.painting)}
+      unit="ha"
+    />
     <Total label="Watered" amount={figures.hectares(farmland.built.fields)} unit="ha"/>
     <Total label="Service tracks" amount={figures.kilometers(farmland.built.tracks)} unit="km"/>
   </dl>

@@ -1,16 +1,18 @@
 // The farm that's on the land now, which is planned afresh whenever the painting changes.
 import worker
 import ./clock
-import ./layout { Layout, lay_out }
+import ./scene { Scene }
 import ./settings
 import ./studio
 import ./survey { Survey }
-import ./watering { Pivot, reveal_seconds }
+import ./watering { reveal_seconds }
 
 // The map takes its roads and its fields from this one value, so it keeps the rules even while a
 // newer painting is being planned.
-pub var built = Layout {}
-pub var pivots: List<Pivot> = []
+var shown = Scene.bare()
+
+pub live built = @shown.laid_out
+pub live pivots = @shown.pivots
 pub var all_watered_at = 0.0
 
 live ground = Survey {
@@ -25,17 +27,18 @@ task replan {
   restart on @ground
 
   surveyed = @ground
-  @built = await worker.run(() => lay_out(surveyed)) else lay_out(surveyed)
+  var planned = await worker.run(() => Scene(surveyed)) else Scene(surveyed)
   studio.dry()
 
   // While time stands still no arm would water the new fields, so they arrive ready grown.
   start = clock.seconds - if clock.is_paused { reveal_seconds } else { 0.0 }
-  @pivots = watering.schedule(@built.fields, @pivots, start)
+  planned.start_watering(@pivots, start)
+  @shown = planned
   @all_watered_at = clock.seconds + reveal_seconds
 }
 
 pub fn water_again() {
   if clock.is_paused { clock.toggle_pause() }
-  @pivots = watering.schedule(@built.fields, [], clock.seconds)
+  @shown.start_watering([], clock.seconds)
   @all_watered_at = clock.seconds + reveal_seconds
 }

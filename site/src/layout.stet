@@ -1,21 +1,19 @@
-// All that the map shows for one painting. This module is built as Wasm, and runs in a worker.
-import ./farm { Field }
+// The fields and tracks for one painting. This module is built as Wasm, and runs in a worker.
+import ./farm { Field, keeps_the_rules }
 import ./geometry { Segment }
-import ./painting { Painting }
 import ./planner
 import ./survey { Survey }
 import ./tracks
 
-pub data Layout {
-  painting: Painting = Painting {},
-  fields: List<Field> = [],
-  tracks: List<Segment> = [],
-}
+pub data Layout { survey: Survey, fields: List<Field> = [], tracks: List<Segment> = [] }
 
 export fn lay_out(ground: Survey) -> Layout {
+  claim identical(result.survey, ground)
+  claim keeps_the_rules(result.survey, result.fields)
+
   planned = planner.plan(ground)
   Layout {
-    painting: planned.survey.painting,
+    survey: planned.survey,
     fields: planned.fields,
     tracks: tracks.link(planned.fields.map(field => field.area.center)),
   }

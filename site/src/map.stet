@@ -49,7 +49,7 @@ view Soil() {
   <filter id="soft-edge"><feGaussianBlur stdDeviation="32"/></filter>
   <g filter="url(#soft-edge)">
     for paint in Crop.all {
-      outline = shapes.patches(farmland.built.painting, paint)
+      outline = shapes.patches(farmland.built.survey.painting, paint)
       <path d={outline} fill="#5c3d1e" fill-opacity="0.13"/>
       <path d={outline} fill="{paint.color}" fill-opacity="0.22"/>
     }
@@ -65,7 +65,7 @@ view ServiceTracks() {
 }
 
 view Roads() {
-  live route = shapes.lines(farmland.built.painting.roads)
+  live route = shapes.lines(farmland.built.survey.painting.roads)
 
   <path d={@route} stroke="#efe0c0" stroke-width={2 * road_half_width}/>
   <path class="roads" d={@route} stroke="#4a4542" stroke-width="58"/>

@@ -7,6 +7,8 @@ import ./survey { Survey }
 
 // Packs in the longest arm wherever it will go, then the next longest, and so on.
 pub fn plan(ground: Survey) -> Farm {
+  claim identical(result.survey, ground)
+
   var planned = Farm(ground)
   var watered = WateredPlots {}
   for arm in Arm.all {

@@ -23,6 +23,8 @@ pub data Pivot { field: Field, starts_at: F64 }
 // A field that hasn't changed goes on as it was. New ones start in a ripple from the west, with the
 // longest arms first.
 pub fn schedule(fields: [Field], running: [Pivot], now: F64) -> List<Pivot> {
+  claim result.map(pivot => pivot.field) == fields
+
   by_plot = Map.of(running, pivot => (pivot.field.plot, pivot))
   fields.map(field => {
     if by_plot.get(field.plot) is some(pivot) and pivot.field == field { return pivot }
@@ -39,6 +41,10 @@ pub fn Pivot.quirk(self, salt: Int) -> F64 {
 // The field's sector. A full circle may start anywhere, so that its arm isn't in step with the
 // rest.
 pub fn Pivot.course(self) -> Sector {
+  claim result.center == @field.area.center and result.arm == @field.area.arm
+  claim result.sweep == @field.area.sweep
+    or (result.sweep.is_full() and @field.area.sweep.is_full())
+
   if not @field.area.sweep.is_full() { return @field.area }
 
   first = (@quirk(0) * F64(wedges_per_turn)).to_int_clamped(0, wedges_per_turn - 1)
