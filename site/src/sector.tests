@@ -1,3 +1,6 @@
+import ./protractor { gap_between, gap_to_middle }
+import ./shapes { toward }
+
 const south_half = Sweep { first: 0, count: 12 }
 const north_half = Sweep { first: 12, count: 12 }
 
@@ -50,8 +53,9 @@ test "the end of a road counts, and so does one that's wholly inside a circle" {
   expect not sector_at(0, 0).clears(Segment { from: Point(200, 20), to: Point(200, 20) })
 }
 
-// The proofs show that the checks refuse enough. These tests show that they don't refuse too much,
-// which would let a short arm in where a long one had room.
+// A check that refused too much would let a short arm in where a long one had room. room.stet
+// proves a limit on that by triangles, and the tests from here on measure it from the fields
+// themselves.
 fn samples_of(area: Sector) -> List<Point> {
   var spots: List<Point> = [area.center]
   for degrees in 15 * area.sweep.first..=15 * area.sweep.end() by 5 {
@@ -87,4 +91,55 @@ test "a road rules a slice out only if it would be watered, or all but" (
   area = Sector { center: Point(50, 50), arm: :m100, sweep }
   road = Segment { from: Point(from.0, from.1), to: Point(to.0, to.1) }
   expect area.clears(road) or samples_of(area).any(spot => road.passes_within(40 + 12, spot))
+}
+
+type Bearing = Int where 0 <= it < 360
+
+// A distance at which something is refused, though it's accepted a meter further off. That's where
+// a check errs the most, and a place that's picked at random is seldom near it.
+fn last_refused(is_accepted: fn(Int) -> Bool) -> Int {
+  var refused = 0, accepted = 1000
+  expect is_accepted(accepted) and not is_accepted(refused)
+  while accepted - refused > 1 {
+    middle = (refused + accepted) / 2
+    if is_accepted(middle) { accepted = middle } else { refused = middle }
+  }
+
+  refused
+}
+
+test "a field of any arm can come within 15 m of a slice of any other" (
+  ours: Sweep,
+  theirs: Sweep,
+  bearing: Bearing,
+) {
+  angle = F64(bearing).to_radians()
+  for our_arm in Arm.all {
+    for arm in Arm.all {
+      a = Sector { center: Point(0, 0), arm: our_arm, sweep: ours }
+      b = Sector { center: Point(0, 0), arm, sweep: theirs }
+      meters =
+        last_refused(away => are_apart(a, Sector { ..b, center: toward(a.center, away, angle) }))
+      expect gap_between(a, Sector { ..b, center: toward(a.center, meters, angle) }) <= 15.0
+    }
+  }
+}
+
+fn road_from(start: Point, way: Point) -> Segment { Segment { from: start, to: start.plus(way) } }
+
+test "a field of any arm can come within 15 m of a road's edge, and no nearer than to touch it" (
+  sweep: Sweep,
+  bearing: Bearing,
+  heading: Bearing,
+) {
+  angle = F64(bearing).to_radians()
+  for arm in Arm.all {
+    for length in [0, 2, 40, 300] {
+      area = Sector { center: Point(0, 0), arm, sweep }
+      way = toward(area.center, length, F64(heading).to_radians())
+      meters = last_refused(away => area.clears(road_from(toward(area.center, away, angle), way)))
+      expect gap_to_middle(area, road_from(toward(area.center, meters, angle), way)) <= 40.0 + 15.0
+      expect gap_to_middle(area, road_from(toward(area.center, meters + 1, angle), way)) >= 40.0
+    }
+  }
 }
