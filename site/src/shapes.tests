@@ -1,4 +1,7 @@
 import ./helpers { painted_box }
+import ./protractor { fan_of }
+import ./sector { Arm }
+import ./tracing { traces }
 
 const north_half = Sector {
   center: Point(1000, 2000),
@@ -35,4 +38,51 @@ test "the arm lies along the leading edge of what it has watered" {
   expect boom(north_half, 0.25) == "M1000 2000l-282.8 -282.8"
   expect boom(north_half, 0.75) == "M1000 2000l282.8 -282.8"
   expect slice(north_half, 0.75).ends_with("1283 1717L1000 2000Z")
+}
+
+fn all_sectors() -> List<Sector> {
+  var found = List<Sector>()
+  for arm in Arm.all {
+    for first in 0..24 {
+      for count in 1..=24 {
+        found.push(Sector { center: Point(1025, 2025), arm, sweep: Sweep { first, count } })
+      }
+    }
+  }
+
+  found
+}
+
+test "every sector is drawn as far as its arm has gone, and no further" {
+  share = each(0.01, 0.4, 1.0)
+  for area in all_sectors() {
+    fan = fan_of(area)
+    expect traces(slice(area, share)) is [drawn] and drawn.fills(fan.part(0.0, share))
+    expect traces(boom(area, share)) is [arm]
+      and arm.corners is [pivot, tip]
+      and pivot == fan.center
+      and tip.meters_to(fan.tip(share)) < 0.1
+  }
+}
+
+test "a sliver lies between its two shares of the sweep" (arm: Arm, sweep: Sweep, a: u8, b: u8) {
+  (area, from, to) = (Sector { center: Point(25, 75), arm, sweep }, F64(a) / 255.0, F64(b) / 255.0)
+  drawn = traces(sliver(area, from, to))
+  expect drawn.size == if a < b { 1 } else { 0 }
+  expect drawn.all(part => part.fills(fan_of(area).part(from, to)))
+}
+
+test "each 50 m of arm leaves a ring across the part that it has passed" (
+  arm: Arm,
+  sweep: Sweep,
+  passed: u8,
+) {
+  (area, share) = (Sector { center: Point(25, 75), arm, sweep }, F64(passed) / 255.0)
+  fan = fan_of(area).part(0.0, share)
+  drawn = traces(rings(area, share))
+  expect drawn.size == if passed == 0 { 0 } else { arm.meters / 50 }
+  for i, ring in drawn {
+    expect ring.is_inside(fan)
+    expect ring.length().is_near(F64(25 + 50 * i) * fan.turn.to_radians(), 8.0)
+  }
 }

@@ -35,3 +35,22 @@ test "the damp ground trails behind the arm" {
   expect circle.damp_shares(26.5, 10.0) == (-0.25, 0.25)
   expect half.damp_shares(11.5, 5.0) == (0.5, 0.75)
 }
+
+test "until a field is all watered, the water is just where its arm is" (
+  arm: Arm,
+  sweep: Sweep,
+  ticks: u8,
+) {
+  (pivot, now) = (Pivot { field: field_at(0, arm, sweep), starts_at: 1.0 }, F64(ticks) / 30.0)
+  expect pivot.watered_share(now) == 1.0 or pivot.watered_share(now) == pivot.arm_share(now)
+}
+
+test "the damp ground never leaves a slice, even as its arm turns back" (
+  arm: Arm,
+  sweep: Sweep,
+  tenths: u16,
+) {
+  pivot = Pivot { field: field_at(0, arm, sweep), starts_at: 3.0 }
+  (from, to) = pivot.damp_shares(F64(tenths) / 10.0, 1.6)
+  expect from <= to <= 1.0 and (sweep.is_full() or from >= 0.0)
+}
