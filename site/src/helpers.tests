@@ -1,7 +1,9 @@
+import colors { Color }
 import ./crop { Crop }
 import ./geometry { Point }
 import ./land
 import ./painting { Painting }
+import ./seasons { TimeOfYear }
 
 // Paints a rectangle, whose sides are given in meters.
 pub fn paint_box(edit canvas: Painting, paint: Crop, left: Int, top: Int, right: Int, bottom: Int) {
@@ -19,3 +21,12 @@ pub fn painted_box(paint: Crop, left: Int, top: Int, right: Int, bottom: Int) ->
 }
 
 pub fn plot_under(spot: Point) -> land.Plot { land.plot_at(spot) else panic("that's off the land") }
+
+// The crop that this color would be taken for, at that time of year.
+pub fn crop_most_like(color: Color, now: TimeOfYear) -> Crop? {
+  (lightness, a, b) = color.to_oklab()
+  Crop.all.min_by(grown => {
+    usual = now.color_of(grown).to_oklab()
+    (usual.0 - lightness).hypot(usual.1 - a).hypot(usual.2 - b)
+  })
+}

@@ -4,6 +4,7 @@ import ./crop { Crop }
 import ./farmland
 import ./geometry { Segment }
 import ./seasons { lightened }
+import ./shades
 import ./shapes
 import ./watering { Pivot }
 
@@ -23,11 +24,11 @@ pub view Fields() {
   </g>
 }
 
-// No two real fields are quite the same shade, and part of one is often sown later than the rest.
+// Part of a real field is often sown later than the rest.
 view WateredField(pivot: Pivot) {
   live area = pivot.course()
   live share = pivot.watered_share(@watering_time)
-  live color = lightened(@crop_colors[Int(pivot.field.crop)], 0.11 * (pivot.quirk(1) - 0.5))
+  live color = @crop_colors[Int(pivot.field.crop)]
   live late_share = if @area.arm.meters >= 300 {
     (pivot.quirk(2) * 8.0 - 3.0).floor() / 8.0
   } else {
@@ -37,14 +38,14 @@ view WateredField(pivot: Pivot) {
   <path
     class="field {pivot.field.crop.name}"
     d={shapes.slice(@area, @share)}
-    fill="{@color}"
+    fill="{lightened(@color, shades.of_field(pivot))}"
     stroke="#2a1a0866"
     stroke-width="7"
   />
   if @late_share > 0.0 {
     <path
       d={shapes.sliver(@area, 0.0, min(@share, @late_share))}
-      fill="{lightened(@color, 0.05)}"
+      fill="{lightened(@color, shades.of_late_part(pivot))}"
       stroke="none"
     />
   }
