@@ -19,6 +19,14 @@ pub fn middle_of(plot: Plot) -> Point {
 
 pub fn contains(spot: Point) -> Bool { 0 <= spot.x < width and 0 <= spot.y < height }
 
+// A segment that passes over the land, with both its ends off it, has to cross a diagonal.
+pub fn is_touched_by(segment: Segment) -> Bool {
+  contains(segment.from)
+    or contains(segment.to)
+    or segment.comes_within(0, Segment { from: Point(0, 0), to: Point(width, height) })
+    or segment.comes_within(0, Segment { from: Point(width, 0), to: Point(0, height) })
+}
+
 pub fn plot_at(spot: Point) -> Plot? {
   if not contains(spot) { return none }
   spot.y / plot_meters * columns + spot.x / plot_meters

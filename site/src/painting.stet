@@ -81,6 +81,6 @@ fn Painting.lay_road(edit self, segment: Segment) {
   pieces = (distance(segment.from, segment.to) / F64(longest_road_piece)).ceil().to_int_clamped()
   for i in 0..pieces {
     piece = Segment { from: segment.point_at(i, pieces), to: segment.point_at(i + 1, pieces) }
-    if land.contains(piece.from) or land.contains(piece.to) { @roads.push(piece) }
+    if land.is_touched_by(piece) { @roads.push(piece) }
   }
 }

@@ -1,3 +1,5 @@
+import ./protractor { spot_at }
+
 fn line(ink: Ink, radius: Int, from: Point, to: Point) -> Stroke {
   Stroke { ink, radius, points: [from, to] }
 }
@@ -55,4 +57,30 @@ test "a flood stops at another color, and at a road" {
   expect painting.crop_at(Point(800, 1500)) == :chile
     and painting.crop_at(Point(1000, 500)) == :flax
   expect painting.crop_at(Point(200, 1500)) is none and painting.crop_at(Point(11_999, 0)) is none
+}
+
+// Fields keep off the roads that were laid, so a stretch that wasn't laid would get watered. The 3
+// m allows for rounding both the pieces' ends and the spots that are tried.
+fn expect_it_paved(from: Point, to: Point) {
+  var painting = Painting {}
+  painting.apply(line(:road, 0, from, to))
+  for gone in 0..=200 {
+    spot = Segment { from, to }.point_at(gone, 200)
+    if from != to and 2 <= spot.x < 11_998 and 2 <= spot.y < 7998 {
+      expect painting.roads.any(
+        road => spot_at(spot).meters_to_line(spot_at(road.from), spot_at(road.to)) <= 3.0
+      )
+    }
+  }
+}
+
+test "a road is laid wherever its stroke is on the land" (from: (i16, i16), to: (i16, i16)) {
+  expect_it_paved(Point(from.0, from.1), Point(to.0, to.1))
+}
+
+test "so is one that only cuts across a corner" {
+  expect_it_paved(Point(-5, 200), Point(200, -5))
+  expect_it_paved(Point(12_005, 200), Point(11_800, -5))
+  expect_it_paved(Point(-5, 7800), Point(200, 8005))
+  expect_it_paved(Point(12_005, 7800), Point(11_800, 8005))
 }
