@@ -1,5 +1,5 @@
 import ./geometry { Point }
-import ./helpers { painted_box }
+import ./helpers { paint_box, painted_box }
 import ./painting { Ink, Painting, Stroke }
 
 test "bare desert gets no pivots" {
@@ -66,4 +66,37 @@ test "by protractor, fields keep off each other, the roads and the border" (
       expect not canvas.roads.any(road => road.passes_within(40, spot))
     }
   }
+}
+
+test "no room is left over in any corner of the land, for any choice of the longest arm" {
+  set_time_limit(2m)
+  longest = each(400, 300, 200, 150)
+  var canvas = Painting {}
+  for (left, top) in [(0, 0), (11_000, 0), (0, 7000), (11_000, 7000)] {
+    paint_box(edit canvas, :flax, left, top, left + 1000, top + 1000)
+  }
+
+  arms = Arm.all.filter(arm => arm.meters <= longest)
+  planned = plan(Survey { painting: canvas, arms })
+  for plot in 0..land.plot_count {
+    expect arms.all(arm => farm.fit(planned.survey, planned.fields, plot, arm) is none)
+  }
+}
+
+// The paint is looked at only under the spokes, which are 105 m apart at the longest arm's tip.
+test "no field reaches more than 75 m past its own paint" (dabs: [Dab; 4], stops_at_colors: Bool) {
+  set_time_limit(2m)
+  canvas = dabbed(dabs)
+  for field in plan(Survey { painting: canvas, stops_at_colors }).fields {
+    home = canvas.plots[field.plot]
+    for plot in plots_round(field.plot, field.area.arm.meters) {
+      if not is_plainly_inside(field.area, land.middle_of(plot)) { continue }
+      nearby = plots_round(plot, 75).map(other => canvas.plots[other])
+      expect nearby.any(paint => paint is not none and (paint == home or not stops_at_colors))
+    }
+  }
+}
+
+fn plots_round(plot: Plot, meters: Int) -> List<Plot> {
+  land.plots_along(Segment { from: land.middle_of(plot), to: land.middle_of(plot) }, meters)
 }
