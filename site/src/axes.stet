@@ -112,9 +112,6 @@ proof fn corners_further_off(axis: Way, width: Int, near: Point, a: Point, p: Po
   require advances(axis, way(a, p), width)
   require inner(axis, way(a, near)) <= 0 and inner(axis, way(far, p)) <= 0
   claim advances(axis, way(near, far), width)
-
-  (least, gone) = (inner(axis, way(a, p)), inner(axis, way(near, far)))
-  product_grows(least, least, gone, gone)
 }
 
 // Turns `guess` toward `known`, just until the side from `corner` to `next` doesn't lead along it.
@@ -143,7 +140,6 @@ proof fn turning_keeps(known: Way, guess: Way, corner: Point, next: Point, gap: 
   (of_known, of_guess) = (inner(guess, way(corner, next)), -inner(known, way(corner, next)))
   if of_known > 0 {
     (axis, whole) = (turned(known, guess, corner, next), outer(known, guess).abs())
-    prove is_blend(axis, whole, known, of_known, guess, of_guess)
     blend_advances(axis, whole, known, of_known, guess, of_guess, gap, width)
     prove every side: Way {
       if inner(known, side) <= 0 and inner(guess, side) <= 0 { inner(axis, side) <= 0 }
@@ -172,8 +168,6 @@ proof fn blend_trails(axis: Way, whole: Int, u: Way, of_u: Int, v: Way, of_v: In
   claim inner(axis, side) <= 0
 
   blend_adds_up(axis, whole, u, of_u, v, of_v, side)
-  mul_monotonic(inner(u, side), 0, of_u)
-  mul_monotonic(inner(v, side), 0, of_v)
 }
 
 proof fn blend_advances(
@@ -193,10 +187,7 @@ proof fn blend_advances(
   (p, q, r) = (inner(u, gap), inner(v, gap), inner(axis, gap))
   blend_adds_up(axis, whole, u, of_u, v, of_v, gap)
   mul_monotonic(1, p, of_u)
-  mul_monotonic(0, q, of_v)
   lengths_add(width * u.x, width * u.y, p, of_u, width * v.x, width * v.y, q, of_v)
-  prove whole * (width * axis.x) == of_u * (width * u.x) + of_v * (width * v.x)
-  prove whole * (width * axis.y) == of_u * (width * u.y) + of_v * (width * v.y)
   length_divides(width * axis.x, width * axis.y, r, whole)
 }
 
@@ -208,18 +199,11 @@ proof fn lengths_add(ux: Int, uy: Int, p: Int, s: Int, vx: Int, vy: Int, q: Int,
   claim is_within(s * ux + t * vx, s * uy + t * vy, s * p + t * q)
 
   spacing.dot_is_bounded(ux, uy, p, vx, vy, q)
-  mul_monotonic(ux * ux + uy * uy, p * p, s * s)
-  mul_monotonic(vx * vx + vy * vy, q * q, t * t)
-  mul_monotonic(ux * vx + uy * vy, p * q, s * t)
 }
 
 proof fn length_divides(x: Int, y: Int, length: Int, whole: Int) {
   require whole >= 0 and whole * length > 0 and is_within(whole * x, whole * y, whole * length)
   claim whole > 0 and length > 0 and is_within(x, y, length)
-
-  if not is_within(x, y, length) {
-    mul_monotonic(length * length + 1, x * x + y * y, whole * whole)
-  }
 }
 
 pub proof fn gap_is_long(axis: Way, gap: Way, width: Int) {
@@ -228,11 +212,4 @@ pub proof fn gap_is_long(axis: Way, gap: Way, width: Int) {
 
   prove inner(axis, gap) * inner(axis, gap) + outer(axis, gap) * outer(axis, gap)
     == inner(gap, gap) * inner(axis, axis)
-
-  cancel(width * width, inner(axis, gap), outer(axis, gap), inner(axis, axis), inner(gap, gap))
-}
-
-proof fn cancel(w: Int, i: Int, o: Int, a: Int, g: Int) {
-  require i > 0 and a >= 0 and g >= 0 and w * a <= i * i and i * i + o * o == g * a
-  claim w <= g and g > 0 and w * g <= g * g
 }

@@ -93,11 +93,13 @@ pub fn separates(axis: Point, gap: Int, behind: [Point], ahead: [Point]) -> Bool
     }
   }
 
+  // This is the strip that the claim promises.
   prove lies_between(Strip { axis, length }, gap, behind, ahead)
   true
 }
 
-// A length that needs no square root. It's never too short, and is at most about 12% too long.
+// A length that needs no square root. It's never too short, and is at most 12% and half a meter
+// too long.
 pub fn generous_length(way: Point) -> Int {
   claim is_at_most(way, result)
 

@@ -19,7 +19,8 @@ pub fn Spot.meters_to_line(self, from: Spot, to: Spot) -> F64 {
   (east, south) = (to.x - from.x, to.y - from.y)
   if east == 0.0 and south == 0.0 { return @meters_to(from) }
 
-  share = (((@x - from.x) * east + (@y - from.y) * south) / (east * east + south * south)).clamp(0.0, 1.0)
+  share =
+    (((@x - from.x) * east + (@y - from.y) * south) / (east * east + south * south)).clamp(0.0, 1.0)
   @meters_to(Spot { x: from.x + share * east, y: from.y + share * south })
 }
 
@@ -69,12 +70,18 @@ pub fn Fan.outline(self) -> List<Spot> {
 // These two go by outlines, so they may be a little more than the true gap, but are never less.
 pub fn gap_between(a: Sector, b: Sector) -> F64 {
   (ours, theirs) = (fan_of(a), fan_of(b))
-  least(ours.outline().map(spot => theirs.meters_to(spot)) + theirs.outline().map(spot => ours.meters_to(spot)))
+  least(
+    ours.outline().map(spot => theirs.meters_to(spot))
+      + theirs.outline().map(spot => ours.meters_to(spot))
+  )
 }
 
 pub fn gap_to_middle(area: Sector, road: Segment) -> F64 {
   (fan, from, to) = (fan_of(area), spot_at(road.from), spot_at(road.to))
-  least(fan.outline().map(spot => spot.meters_to_line(from, to)) + [fan.meters_to(from), fan.meters_to(to)])
+  least(
+    fan.outline().map(spot => spot.meters_to_line(from, to))
+      + [fan.meters_to(from), fan.meters_to(to)]
+  )
 }
 
 fn least(gaps: [F64]) -> F64 {

@@ -24,6 +24,7 @@ pub spec fn leave_room(a: Sector, b: Sector) -> Bool {
   }
 }
 
+// Each wedge's triangle stays that far from the road.
 pub spec fn gives_berth(area: Sector, road: Segment) -> Bool {
   every wedge in area.sweep.first..area.sweep.end() {
     are_parted(road_berth, area.triangle(wedge), flattened(road))
@@ -78,9 +79,9 @@ pub proof fn triangle_is_snug(area: Sector, wedge: Int) {
     cases area.arm
   }
 
-  claim is_sound(area.triangle(wedge)) by { cases area.arm }
+  claim is_sound(area.triangle(wedge))
 
-  prove are_snug(spoke(wedge), spoke(wedge + 1)) by { cases wedge }
+  prove are_snug(spoke(wedge), spoke(wedge + 1))
 }
 
 spec fn are_snug(u: Point, v: Point) -> Bool {
@@ -147,6 +148,7 @@ proof fn crosses_one(u: Way, v: Way, gap: Way) {
   require outer(u, v) > 0 and (gap.x != 0 or gap.y != 0)
   claim outer(u, gap) != 0 or outer(v, gap) != 0
 
+  // The gap is a blend of the two, by Cramer's rule.
   prove outer(u, v) * gap.x == outer(u, gap) * v.x - outer(v, gap) * u.x
   prove outer(u, v) * gap.y == outer(u, gap) * v.y - outer(v, gap) * u.y
 }
@@ -169,7 +171,6 @@ proof fn an_axis_parts(known: Way, triangle: Triangle, road: Segment) {
   ends = [road.from, road.to]
   axes.gap_is_long(known, way(near, far), road_berth)
   axes.settled_axis_parts(known, way(near, far), road_berth, triangle, flattened(road))
-  prove parts(axis, road_berth, triangle, ends)
   if axis == way(near, far) {
     corner_passes(near, far, triangle, ends)
   } else if is_square_at(axis, near, triangle) {
@@ -227,7 +228,6 @@ proof fn axis_passes(axis: Way, scale: Int, gap: Int, width: Int, behind: [Point
       }
     } by {
       (x, y, gone) = (axis.x.abs(), axis.y.abs(), inner(axis, way(near, far)))
-      prove along(tried, far) - along(tried, near) == scale * gone
       if gap > 0 {
         berth_covers_the_error(max(x, y), min(x, y), 2 - scale, gone)
       }
@@ -242,9 +242,5 @@ proof fn berth_covers_the_error(long: Int, short: Int, rounding: Int, gone: Int)
   require road_berth * road_berth * (long * long + short * short) <= gone * gone
   claim gone > 40 * long + 20 * short + 20 * rounding
 
-  plain = 40 * long + 20 * short
   prove 0 <= (long - 2 * short) * (long - 2 * short)
-  prove plain * plain <= 2000 * (long * long + short * short)
-  product_grows(20 * gone, 20 * gone, 21 * plain, 21 * plain)
-  product_grows(gone, gone, 469, 469)
 }

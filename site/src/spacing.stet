@@ -33,7 +33,6 @@ pub proof fn no_spot_is_shared(a: Sector, b: Sector, spot: Point) {
 
   if is_in_circle(a, spot) and is_in_circle(b, spot) {
     circles_meet(a, b, spot)
-    prove not circles_are_apart(a, b)
     prove every i in a.sweep.first..a.sweep.end() {
       every j in b.sweep.first..b.sweep.end() {
         not (is_in_wedge(a, i, spot) and is_in_wedge(b, j, spot))

@@ -114,6 +114,8 @@ fn widest_run(open: [Bool; wedges_per_turn]) -> Sweep? {
   // Going round twice finds a run that goes on past the east.
   for wedge in 0..2 * wedges_per_turn {
     invariant 0 <= length <= best_length <= best_end <= wedge and best_length < wedges_per_turn
+
+    // The current run goes back to a closed wedge, and none that has ended beats the best.
     invariant is_run(open, wedge - length, wedge) and is_run(open, best_end - best_length, best_end)
     invariant length == wedge or not open[(wedge - length - 1) % wedges_per_turn]
     invariant every other: Sweep {

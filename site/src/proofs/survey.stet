@@ -51,11 +51,6 @@ proof fn painted_between(ground: Survey, plot: Plot, arm: Arm, first: Wedge, end
       is_painted(ground, plot, arm, wedge.floor_mod(wedges_per_turn))
     }
 
-  last = (end - 1).floor_mod(wedges_per_turn)
-  prove spoke(last) == spoke(end - 1) and spoke(last + 1) == spoke(end)
-  prove is_painted(ground, plot, arm, last)
-    == (is_over_paint(ground, plot, arm, spoke(end - 1))
-      and is_over_paint(ground, plot, arm, spoke(end)))
   if first < end - 1 { painted_between(ground, plot, arm, first, end - 1) }
 }
 
