@@ -111,22 +111,30 @@ pub fn Farm.build_at(edit self, plot: Plot) -> Sector? {
   none
 }
 
-pub proof fn no_spot_is_watered_twice(farm: Farm, earlier: Int, later: Int, spot: Point) {
-  require 0 <= earlier < later < farm.fields.size
-  claim not (is_watered(farm.fields[earlier].area, spot)
-    and is_watered(farm.fields[later].area, spot))
+pub proof fn no_spot_is_watered_twice(
+  ground: Survey,
+  fields: [Field],
+  earlier: Int,
+  later: Int,
+  spot: Point,
+) {
+  require keeps_the_rules(ground, fields)
+  require 0 <= earlier < later < fields.size
+  claim not (is_watered(fields[earlier].area, spot) and is_watered(fields[later].area, spot))
 
-  spacing.no_spot_is_shared(farm.fields[earlier].area, farm.fields[later].area, spot)
+  spacing.no_spot_is_shared(fields[earlier].area, fields[later].area, spot)
 }
 
 pub proof fn no_road_is_watered(
-  farm: Farm,
+  ground: Survey,
+  fields: [Field],
   field: Field,
   road: Segment,
   share: Share,
   spot: Point,
 ) {
-  require farm.fields.has(field) and farm.survey.painting.roads.has(road)
+  require keeps_the_rules(ground, fields)
+  require fields.has(field) and ground.painting.roads.has(road)
   require is_on_road(road, share, spot)
   claim not is_watered(field.area, spot)
 

@@ -6,6 +6,10 @@ import ./room { gives_berth }
 import ./sector { Arm, Sector, Sweep, spoke }
 import ./survey { Survey }
 
+// The other claims take these figures from the code, so this holds them to README.md's.
+claim every arm: Arm { arm.meters is 400 | 300 | 200 | 150 | 100 | 50 }
+claim 2 * sector.road_half_width == 80
+
 pub spec fn sector_at(plot: Plot, arm: Arm, sweep: Sweep) -> Sector {
   Sector { center: land.middle_of(plot), arm, sweep }
 }
