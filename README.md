@@ -40,24 +40,48 @@ The brief leaves some things open, and this is how they were decided.
 - An arm takes the widest sweep, in steps of about 15°, that roads and the paint's edges leave it.
   It *fits* if that sweep meets no other field and is at least 90° (400 and 300 m), 180° (200 and
   150 m) or a full turn (100 and 50 m). A neighbor never shortens a sweep, so slices stay at edges.
+- Of two sweeps that are as wide, an arm takes the one that starts sooner, clockwise from the east.
+  If a neighbor is in the way of that one, the other isn't tried.
+- The paint's edges are found by looking under the arm every 50 m, at each step of its sweep. So no
+  arm reaches across a strip that would stop it, but a speck, or a slanting strip that's only a plot
+  wide, can slip between the spots that are looked at.
 - Roads are 80 m wide. Circles may touch. The checks for slices and roads err on the dry side, by
-  up to about 15 m.
+  up to 15 m. They treat each 15° of a field as a triangle, which reaches up to 8 m past its rim.
 - Service tracks aren't roads, and may cross both fields and roads.
 
 ## What's proved, and what's tested
 
-The map draws the fields of a `Farm` (site/src/farm.stet). For every farm that the code can build,
-it's proved that:
+The map draws a `Scene` (site/src/scene.stet), whose pivots are proved to water exactly the fields
+that were planned. For every scene that the code can make, it's proved that:
 
 - No spot, taken to the whole meter, is in two fields, or in a field and on a road.
-- Every arm has a listed length, and for each longer listed one, the function `fit` said no at that
-  center. That `fit` says yes whenever there's room is only tested.
-- No crop is painted on more plots beneath a field than its own.
+- Every arm has a listed length, and takes the widest sweep that the paint's edges and the check for
+  roads leave it, with the least sweeps and the tie that are given above.
+- No longer listed arm fits at a field's center, even counting only the fields built before it.
+- The checks can't refuse an arm that has room. A neighbor is out of the way if the two circles
+  don't overlap, or if either is a slice and none of its triangles touches the other's. A road is
+  out of the way if its edge is 7 m from every triangle. Nearer than that, the proof lets the check
+  go either way, so long as the road stays dry.
+- No crop is painted on more plots beneath a field than its own, and none that's earlier in the
+  palette is painted on as many.
 
-The rest is only tested: that the longest arms go in first and no room is left over, that sweeps
-follow the paint's edges, that the tracks are the shortest that join center to center, how strokes
-become paint, saving, the seasons, the figures, and all that's drawn. It isn't proved that the code
-never panics. The drawing rounds to the meter, and outlines each field with a 7 m line.
+The proofs stop short in three places. They're about calls that return, so it isn't proved that the
+code never panics or overflows. They'd hold of a farm with no fields, so they don't say that the
+paint gets packed. And they say nothing of the SVG. None of the three rules relies on a check at run
+time, though a saved painting is checked as it's read.
+
+These are only tested:
+
+- **Packing.** The longest arms go in first, no room is left over, and no field reaches more than
+  75 m past its paint. The 15 m is measured for every arm, against every other and against roads.
+- **The drawing.** The outline of every arm and sweep is read back and measured. So is the whole map
+  of the opening example, as it's watered: nothing in a field shows outside it or ahead of its arm,
+  the road is 80 m wide and over no field, and each field looks most like its own crop in every
+  season. These allow 2 m for rounding, and leave out the 7 m line round each field.
+- **The saved picture** is well-formed XML, with all the map's layers.
+- That the page plans from the painting and the settings in hand, that the tracks are the shortest
+  that join center to center, how strokes become paint and roads, Undo, keeping the painting, the
+  seasons and the figures.
 
 ## Finding your way
 
@@ -65,12 +89,14 @@ All the code is in site/src.
 
 | Part | Files |
 |-|-|
-| The rules | farm, survey, sector, majority, geometry, and spacing, which has the geometric proofs |
+| The rules | farm, scene, survey, sector, majority, geometry |
+| Only for the proofs | reach, spacing, room, axes, proofs/survey |
 | Laying out | planner, tracks and layout, which run as Wasm in a worker |
 | The painting | land, crop, painting, samples, saved |
-| Working out what to draw | shapes, watering, seasons, figures |
+| Working out what to draw | shapes, watering, seasons, shades, figures |
 | State | studio, settings, farmland, clock |
 | The page | app, easel, map, desert, irrigation, toolbox, timebar, almanac, commands, snapshot |
+| The tests' helpers | helpers and visitor, and protractor, tracing and picture, which measure the drawing |
 
 Of Stet's parts, it uses the look, icons, data_table, zoomable, undo, menus, dialog, tooltips and
 shortcuts. It leaves out toasts, since every action shows its own result and Undo is always in view.
