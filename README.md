@@ -96,7 +96,7 @@ All the code is in site/src.
 | Working out what to draw | shapes, watering, seasons, shades, figures |
 | State | studio, settings, farmland, clock |
 | The page | app, easel, map, desert, irrigation, toolbox, timebar, almanac, commands, snapshot |
-| The tests' helpers | helpers and visitor, and protractor, tracing and picture, which measure the drawing |
+| The tests' helpers | helpers and visitor, and protractor, tracing, tags and picture, which measure the drawing |
 
 Of Stet's parts, it uses the look, icons, data_table, zoomable, undo, menus, dialog, tooltips and
 shortcuts. It leaves out toasts, since every action shows its own result and Undo is always in view.

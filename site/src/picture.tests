@@ -1,6 +1,6 @@
 // Reads the picture that Save gives, which is a copy of the map's layers.
 import test_tabs { BrowserTab }
-import xml
+import ./tags
 import ./tracing { Trace, traces }
 
 const svg_namespace = "http://www.w3.org/2000/svg"
@@ -17,20 +17,16 @@ pub fn save(tab: BrowserTab) -> List<Mark> {
 
 // This fails unless the text is well-formed XML, all of it in SVG's namespace.
 fn marks_in(text: Str) -> List<Mark> {
-  var marks = List<Mark>(), unclosed = List<Map<Text, Text>>(), layer = 0
-  for event in xml.read_all(text, xml.Limits {}) {
-    match event {
-      :open(element) => {
-        expect element.uri == svg_namespace
-        if unclosed.size == 1 { layer += 1 }
-        var attributes = copy (unclosed.last() else Map<Text, Text>())
-        for attribute in element.attributes { attributes[attribute.name] = attribute.value }
-        marks.push(Mark { tag: element.name, layer, attributes })
-        unclosed.push(attributes)
-      }
-      :close => _ = unclosed.pop()
-      else => {}
-    }
+  var marks = List<Mark>(), outer = List<Map<Text, Text>>(), layer = 0
+  for tag in tags.read_all(text) {
+    if tag.depth == 1 { layer += 1 }
+    outer.truncate(tag.depth)
+    var attributes = copy (outer.last() else Map<Text, Text>())
+    for name, value in tag.attributes { attributes[name] = value }
+
+    expect attributes.get("xmlns") == svg_namespace
+    marks.push(Mark { tag: tag.name, layer, attributes })
+    outer.push(attributes)
   }
 
   marks
