@@ -1,6 +1,9 @@
 import ./geometry { Point }
 import ./helpers { paint_box, painted_box }
+import ./painting { Stroke }
+import ./planner { plan }
 import ./sector { Sweep, full_turn }
+import ./survey { Survey }
 
 const circle = Sector { center: Point(1025, 1025), arm: :m400, sweep: full_turn }
 
@@ -35,4 +38,29 @@ test "any two crops tie in the palette's order, and one more plot settles it" {
       expect most_painted(canvas, circle) == later
     }
   }
+}
+
+// Alfalfa lies along both straight sides of this slice, in plots that are half outside it. It
+// covers 40% of the slice, and lettuce covers 59%.
+test "a plot that's only partly beneath a field doesn't count in full" {
+  var canvas = Painting {}
+  for (paint, radius, from, to) in [
+    (Crop.alfalfa, 300, Point(1900, 1900), Point(1300, 2900)),
+    (Crop.lettuce, 450, Point(1400, 2100), Point(2600, 1200)),
+    (Crop.lettuce, 100, Point(1400, 1800), Point(1200, 2800)),
+    (Crop.lettuce, 150, Point(2700, 1900), Point(2100, 2900)),
+  ] {
+    canvas.apply(Stroke { ink: :crop(paint), radius, points: [from, to] })
+  }
+
+  fields = plan(Survey { painting: canvas, stops_at_colors: false }).fields
+  slice = fields.first_where(field => field.area.center == Point(1975, 2275))
+  expect slice?.crop == :lettuce
+}
+
+// The plot is 2,500 m² of the circle's 7,854.
+test "the smallest circle isn't decided by the one plot that it stands on" {
+  var canvas = painted_box(:flax, 0, 0, 2000, 2000)
+  paint_box(edit canvas, :chile, 1000, 1000, 1050, 1050)
+  expect most_painted(canvas, Sector { ..circle, arm: :m50 }) == :flax
 }
