@@ -1,22 +1,38 @@
 // Which crop is painted most beneath a sector.
 import ./crop { Crop }
+import ./geometry { Point }
 import ./land { Plot }
 import ./painting { Painting }
 import ./sector { Sector, is_watered }
 
-// How many plots of the whole land have this paint, and have their middles in the sector.
+// A plot may be only partly beneath a sector, so it's measured at a grid of spots, about 5 m apart.
+// These are their distances from its middle, each way.
+const offsets = [-22, -18, -12, -8, -2, 2, 8, 12, 18, 22]
+const spots_per_plot = 100
+
+fn spot_in(plot: Plot, number: Int) -> Point {
+  land.middle_of(plot).plus(Point(offsets[number % 10], offsets[number / 10]))
+}
+
+// How many spots of the whole land have this paint, and are in the sector.
 pub spec fn amount_beneath(canvas: Painting, area: Sector, paint: Crop) -> Int {
   amount_before(land.plot_count, canvas, area, paint)
 }
 
 spec fn amount_before(end: Int, canvas: Painting, area: Sector, paint: Crop) -> Int {
-  range_list(0, end).count(plot => is_beneath(canvas, area, paint, plot))
+  range_list(0, end).sum(plot => amount_on(plot, canvas, area, paint))
 }
 
-spec fn is_beneath(canvas: Painting, area: Sector, paint: Crop, plot: Int) -> Bool {
-  0 <= plot < land.plot_count
-    and canvas.plots[plot] == paint
-    and is_watered(area, land.middle_of(plot))
+spec fn amount_on(plot: Int, canvas: Painting, area: Sector, paint: Crop) -> Int {
+  if 0 <= plot < land.plot_count and canvas.plots[plot] == paint {
+    spots_beneath(area, plot)
+  } else {
+    0
+  }
+}
+
+spec fn spots_beneath(area: Sector, plot: Plot) -> Int {
+  range_list(0, spots_per_plot).count(number => is_watered(area, spot_in(plot, number)))
 }
 
 // No crop is painted beneath the sector more than this one, and a tie goes to the first in the

@@ -1,8 +1,10 @@
-import ./geometry { Point }
+import random
+import ./geometry { Point, Segment }
 import ./helpers { paint_box, painted_box }
 import ./painting { Stroke }
 import ./planner { plan }
-import ./sector { Sweep, full_turn }
+import ./protractor { fan_of }
+import ./sector { Arm, Sweep, full_turn }
 import ./survey { Survey }
 
 const circle = Sector { center: Point(1025, 1025), arm: :m400, sweep: full_turn }
@@ -63,4 +65,46 @@ test "the smallest circle isn't decided by the one plot that it stands on" {
   var canvas = painted_box(:flax, 0, 0, 2000, 2000)
   paint_box(edit canvas, :chile, 1000, 1000, 1050, 1050)
   expect most_painted(canvas, Sector { ..circle, arm: :m50 }) == :flax
+}
+
+// The share of the sector's area that each crop covers. This goes round it ring by ring, and so
+// knows nothing of how the code weighs a plot.
+fn shares_beneath(canvas: Painting, area: Sector) -> List<F64> {
+  fan = fan_of(area)
+  var shares = List.filled(Crop.all.size, 0.0)
+  for ring in 0..100 {
+    // The rings have equal areas.
+    meters = fan.radius * ((F64(ring) + 0.5) / 100.0).sqrt()
+    for step in 0..200 {
+      spot = fan.center.moved(meters, fan.start + fan.turn * (F64(step) + 0.5) / 200.0)
+      paint = canvas.crop_at(Point(spot.x.to_int_clamped(), spot.y.to_int_clamped())) else continue
+      shares[Int(paint)] += 1.0 / 20_000.0
+    }
+  }
+
+  shares
+}
+
+// Paint that's scattered evenly makes for close contests.
+test "by protractor, no crop covers 3% more of a field than its own" (
+  arm: Arm,
+  sweep: Sweep,
+  paints: [Crop?; 3],
+  seed: u64,
+) {
+  set_time_limit(2m)
+  var canvas = Painting {}, chance = random.new(seed)
+  for plot in land.plots_along(Segment { from: circle.center, to: circle.center }, 500) {
+    canvas.plots[plot] = paints[chance.below(3)]
+  }
+
+  area = Sector {
+    ..circle,
+    arm,
+    sweep: Sweep { ..sweep, count: max(sweep.count, arm.fewest_wedges) },
+  }
+
+  shares = shares_beneath(canvas, area)
+  own = shares[Int(most_painted(canvas, area))]
+  expect shares.all(share => share < own + 0.03)
 }
