@@ -34,8 +34,9 @@ in Chromium.
 The brief leaves some things open, and this is how they were decided.
 
 - Paint is kept on a grid of 50 m plots, and a pivot stands in the middle of one. Later paint hides
-  earlier paint. A plot is beneath a field if its middle is, and a tie goes to the crop that's first
-  in the palette. The season, and a little variety between fields, then shade that color.
+  earlier paint. The paint beneath a field is measured at spots about 5 m apart, and a tie goes to
+  the crop that's first in the palette. The season, and a little variety between fields, then shade
+  that color.
 - The lengths are 400, 300, 200, 150, 100 and 50 m, less any above the chosen longest.
 - An arm takes the widest sweep, in steps of about 15°, that roads and the paint's edges leave it.
   It *fits* if that sweep meets no other field and is at least 90° (400 and 300 m), 180° (200 and
@@ -62,8 +63,8 @@ that were planned. For every scene that the code can make, it's proved that:
   don't overlap, or if either is a slice and none of its triangles touches the other's. A road is
   out of the way if its edge is 7 m from every triangle. Nearer than that, the proof lets the check
   go either way, so long as the road stays dry.
-- No crop is painted on more plots beneath a field than its own, and none that's earlier in the
-  palette is painted on as many.
+- No crop is painted on more of the measured spots beneath a field than its own, and none that's
+  earlier in the palette is painted on as many.
 
 The proofs stop short in three places. They're about calls that return, so it isn't proved that the
 code never panics or overflows. They'd hold of a farm with no fields, so they don't say that the
@@ -74,6 +75,7 @@ These are only tested:
 
 - **Packing.** The longest arms go in first, no room is left over, and no field reaches more than
   75 m past its paint. The 15 m is measured for every arm, against every other and against roads.
+- **The colors.** Measured by area, no crop covers 3% more of a field than its own.
 - **The drawing.** The outline of every arm and sweep is read back and measured. So is the whole map
   of the opening example, as it's watered: nothing in a field shows outside it or ahead of its arm,
   the road is 80 m wide and over no field, and each field looks most like its own crop in every

@@ -50,8 +50,34 @@ pub spec fn is_most_painted(canvas: Painting, area: Sector, paint: Crop) -> Bool
 pub fn most_painted(canvas: Painting, area: Sector) -> Crop {
   claim is_most_painted(canvas, area, result)
 
+  if only_crop_beneath(canvas, area) is some(only) { return only }
+
   amounts = tally(canvas, area)
   Crop.all.max_by(paint => amounts[Int(paint)]) else panic("there are no crops")
+}
+
+// Most fields lie on one crop, and measuring all of those would double the time that a plan takes.
+fn only_crop_beneath(canvas: Painting, area: Sector) -> Crop? {
+  claim if result is some(only) { is_most_painted(canvas, area, only) }
+
+  (first, end) = rows_across(area)
+  proof dry_plots_add_nothing(canvas, area, 0, first)
+  proof dry_plots_add_nothing(canvas, area, end, land.plot_count)
+
+  var only: Crop? = none
+  for plot in first..end {
+    invariant every paint: Crop {
+      amount = amount_before(plot, canvas, area, paint)
+      if only == paint { amount > 0 } else { amount == 0 }
+    }
+
+    found = canvas.plots[plot] else continue
+    if found == only or watered_spots(area, plot) == 0 { continue }
+    if only is not none { return none }
+    only = found
+  }
+
+  only
 }
 
 fn tally(canvas: Painting, area: Sector) -> List<Int> {
@@ -70,21 +96,38 @@ fn tally(canvas: Painting, area: Sector) -> List<Int> {
       amounts[Int(paint)] == amount_before(plot, canvas, area, paint)
     }
 
-    if canvas.plots[plot] is some(found) and area.waters(land.middle_of(plot)) {
-      amounts[Int(found)] += 1
-    }
+    if canvas.plots[plot] is some(found) { amounts[Int(found)] += watered_spots(area, plot) }
   }
 
   amounts
+}
+
+fn watered_spots(area: Sector, plot: Plot) -> Int {
+  claim result == spots_beneath(area, plot)
+
+  if is_out_of_reach(area, plot) {
+    proof far_plots_are_dry(area, plot)
+    return 0
+  }
+
+  var count = 0
+  for number in 0..spots_per_plot {
+    if area.waters(spot_in(plot, number)) { count += 1 }
+  }
+
+  count
+}
+
+fn is_out_of_reach(area: Sector, plot: Plot) -> Bool {
+  way = land.middle_of(plot).minus(area.center)
+  max(way.x.abs(), way.y.abs()) >= area.arm.meters + land.plot_meters / 2
 }
 
 // The first plot of the rows that the sector's circle crosses, and the plot after their last.
 fn rows_across(area: Sector) -> (Int, Int) {
   claim 0 <= result.0 <= result.1 <= land.plot_count
   claim every plot in 0..land.plot_count {
-    if is_watered(area, land.middle_of(plot)) { result.0 <= plot < result.1 }
-  } by {
-    sector.circle_is_in_its_square(area, land.middle_of(plot))
+    result.0 <= plot < result.1 or is_out_of_reach(area, plot)
   }
 
   top = ((area.center.y - area.arm.meters) / land.plot_meters).clamp(0, land.rows)
@@ -94,10 +137,24 @@ fn rows_across(area: Sector) -> (Int, Int) {
 
 proof fn dry_plots_add_nothing(canvas: Painting, area: Sector, from: Int, to: Int) {
   require 0 <= from <= to <= land.plot_count
-  require every plot in from..to { not is_watered(area, land.middle_of(plot)) }
+  require every plot in from..to { is_out_of_reach(area, plot) }
   claim every paint: Crop {
     amount_before(to, canvas, area, paint) == amount_before(from, canvas, area, paint)
   }
 
-  if from < to { dry_plots_add_nothing(canvas, area, from, to - 1) }
+  if from < to {
+    far_plots_are_dry(area, to - 1)
+    dry_plots_add_nothing(canvas, area, from, to - 1)
+  }
+}
+
+proof fn far_plots_are_dry(area: Sector, plot: Plot) {
+  require is_out_of_reach(area, plot)
+  claim spots_beneath(area, plot) == 0
+
+  prove every number in 0..spots_per_plot { not is_watered(area, spot_in(plot, number)) } by {
+    if sector.is_in_circle(area, spot_in(plot, number)) {
+      sector.circle_is_in_its_square(area, spot_in(plot, number))
+    }
+  }
 }
