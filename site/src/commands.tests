@@ -61,3 +61,12 @@ test "a question mark lists the keys" {
   tab.click("Close")
   expect not tab.is_visible("Wider brush")
 }
+
+test "a stroke by keyboard carries on from where it was when the mouse leaves the land" {
+  tab = open_desert()
+  tab.hover(the_land())
+  press_all(tab, ["r", "left", "left", "space", "down"])
+  tab.hover("Flax")
+  press_all(tab, ["down", "space"])
+  expect tab.attribute(css(".roads"), "d") == "M5600 4000L5600 4200L5600 4400"
+}
