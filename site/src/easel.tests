@@ -1,0 +1,57 @@
+// Page tests of where the brush is, and of who may move it.
+import test_tabs { BrowserTab, css }
+import ./visitor { open_desert, pixels, point_at, the_land }
+
+with test_tabs
+
+fn brush_and_stroke(tab: BrowserTab) -> List<Text?> {
+  expect tab.count(css(".brush")) == 1
+
+  [(".brush", "cx"), (".brush", "cy"), (".wet-stroke", "d")].map(
+    ((part, name)) => tab.attribute(css(part), name)
+  )
+}
+
+type Holder = keys | finger | mouse
+type Meddling = mouse_moves | mouse_leaves | finger_taps | finger_slides_off
+
+// A press is how a stroke by keyboard is ended, so only the mouse's moves can meddle with that.
+table can_meddle(holder: Holder, meddling: Meddling) -> Bool {
+  :keys  | :finger_taps or :finger_slides_off => false
+  :mouse | :mouse_moves or :mouse_leaves      => false
+  _      | _                                  => true
+}
+
+fn begin_stroke(tab: BrowserTab, holder: Holder) {
+  point_at(tab, 2000, 2000)
+  match holder {
+    :keys => tab.press_in(the_land(), "space")
+    :finger => tab.finger_down(the_land(), pixels(tab, 2000), pixels(tab, 2000))
+    :mouse => tab.pointer_down()
+  }
+}
+
+fn meddle(tab: BrowserTab, meddling: Meddling) {
+  match meddling {
+    :mouse_moves => point_at(tab, 9000, 6000)
+    :mouse_leaves => tab.hover("Flax")
+    :finger_taps | :finger_slides_off => {
+      tab.finger_down(the_land(), pixels(tab, 8000), pixels(tab, 6000), finger: 2)
+      if meddling == :finger_slides_off { tab.finger_move(the_land(), -20.0, 20.0, finger: 2) }
+      tab.finger_up(finger: 2)
+    }
+  }
+}
+
+test "whatever holds a stroke, no other pointer can move the brush or take it away" {
+  set_time_limit(2m)
+  holder = each(Holder.all)
+  tab = open_desert()
+  begin_stroke(tab, holder)
+  held = brush_and_stroke(tab)
+  for meddling in Meddling.all {
+    if not can_meddle(holder, meddling) { continue }
+    meddle(tab, meddling)
+    expect brush_and_stroke(tab) == held
+  }
+}
