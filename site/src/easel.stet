@@ -63,7 +63,8 @@ fn move(event: PointerEvent) {
 
 // A finger leaves as soon as it's lifted, which would give no time to read about a tapped field.
 fn leave(event: PointerEvent) {
-  if not (event.touch and studio.tool == :look) { @aim = none }
+  if is_bystander(event) or (event.touch and studio.tool == :look) { return }
+  @aim = none
 }
 
 // With Look in hand the keys are left to the frame, which pans by them.
