@@ -70,3 +70,9 @@ test "a stroke by keyboard carries on from where it was when the mouse leaves th
   press_all(tab, ["down", "space"])
   expect tab.attribute(css(".roads"), "d") == "M5600 4000L5600 4200L5600 4400"
 }
+
+test "Shift draws a straight line by keyboard too" {
+  tab = open_desert()
+  press_all(tab, ["r", "space", "shift+right", "shift+down", "space"])
+  expect tab.attribute(css(".roads"), "d") == "M6000 4000L6200 4200"
+}
