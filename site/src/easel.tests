@@ -1,6 +1,8 @@
 // Page tests of where the brush is, and of who may move it.
 import test_tabs { BrowserTab, css }
-import ./visitor { open_desert, pixels, point_at, the_land }
+import ./helpers { painted_box }
+import ./studio { Tool }
+import ./visitor { click, drag, open_desert, open_painting, pixels, point_at, the_land }
 
 with test_tabs
 
@@ -53,5 +55,28 @@ test "whatever holds a stroke, no other pointer can move the brush or take it aw
     if not can_meddle(holder, meddling) { continue }
     meddle(tab, meddling)
     expect brush_and_stroke(tab) == held
+  }
+}
+
+test "the keys leave the painting just as the mouse does, with any tool, and with Shift or without" {
+  set_time_limit(3m)
+  tab = open_painting(painted_box(:flax, 5000, 3000, 7000, 5000))
+  tab.click("Pause")
+  before = tab.stored(:local, "painting")
+  for tool in Tool.all.filter(tool => tool != :look) {
+    for is_straight in [false, true] {
+      tab.click(tool.label)
+      if is_straight { tab.key_down("shift") }
+      for key in ["space", "right", "right", "down", "down"] { tab.press_in(the_land(), key) }
+      if tool != :fill { tab.press("space") }
+      by_keys = tab.stored(:local, "painting")
+      expect by_keys != before
+      click(tab, "Undo")
+
+      drag(tab, [(6000, 4000), (6200, 4000), (6400, 4000), (6400, 4200), (6400, 4400)])
+      expect tab.stored(:local, "painting") == by_keys
+      click(tab, "Undo")
+      if is_straight { tab.key_up("shift") }
+    }
   }
 }
