@@ -72,10 +72,10 @@ fn steer(event: KeyEvent) {
   if studio.tool == :look or event.ctrl or event.meta or event.alt { return }
 
   match event.key {
-    "ArrowLeft" => nudge(Point(-1, 0))
-    "ArrowRight" => nudge(Point(1, 0))
-    "ArrowUp" => nudge(Point(0, -1))
-    "ArrowDown" => nudge(Point(0, 1))
+    "ArrowLeft" => nudge(Point(-1, 0), event.shift)
+    "ArrowRight" => nudge(Point(1, 0), event.shift)
+    "ArrowUp" => nudge(Point(0, -1), event.shift)
+    "ArrowDown" => nudge(Point(0, 1), event.shift)
     " " => if not event.repeat { lower_or_lift() }
     else => return
   }
@@ -86,11 +86,11 @@ fn steer(event: KeyEvent) {
 
 fn aim_or_middle() -> Point { @aim else Point(land.width / 2, land.height / 2) }
 
-fn nudge(way: Point) {
+fn nudge(way: Point, is_straight: Bool) {
   moved = aim_or_middle().plus(way.times(arrow_key_meters))
   spot = Point(moved.x.clamp(0, land.width - 1), moved.y.clamp(0, land.height - 1))
   @aim = spot
-  studio.drag(spot, false)
+  studio.drag(spot, is_straight)
 }
 
 fn lower_or_lift() {
