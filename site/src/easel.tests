@@ -1,5 +1,5 @@
 // Page tests of where the brush is, and of who may move it.
-import test_tabs { BrowserTab, css }
+import test_tabs { BrowserTab, css, wait }
 import ./helpers { painted_box }
 import ./studio { Tool }
 import ./visitor { click, drag, open_desert, open_painting, pixels, point_at, the_land }
@@ -79,4 +79,21 @@ test "the keys leave the painting just as the mouse does, with any tool, and wit
       if is_straight { tab.key_up("shift") }
     }
   }
+}
+
+fn the_frame() -> Text { css(".zoomable-frame") }
+
+fn brush_is_in_view(tab: BrowserTab) -> Bool {
+  (brush, frame) = (tab.bounding_box(css(".brush")), tab.bounding_box(the_frame()))
+  (x, y) = (brush.x + brush.width / 2.0 - frame.x, brush.y + brush.height / 2.0 - frame.y)
+  0.0 <= x <= frame.width and 0.0 <= y <= frame.height
+}
+
+test "zoomed in, the arrows don't take the brush out of sight" {
+  tab = open_desert()
+  tab.click("Pause")
+  tab.press_in(the_frame(), "+")
+  for _ in 0..25 { tab.press_in(the_land(), "right") }
+  wait(1s)
+  expect brush_is_in_view(tab)
 }
