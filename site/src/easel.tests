@@ -97,3 +97,22 @@ test "zoomed in, the arrows don't take the brush out of sight" {
   wait(1s)
   expect brush_is_in_view(tab)
 }
+
+// The mouse rests on the land all the while, as it does after a click there.
+test "wherever the view has been moved to, the keys keep the brush in it" {
+  set_time_limit(3m)
+  tab = open_desert()
+  tab.click("Pause")
+  point_at(tab, 6000, 4000)
+  for key in ["+", "+"] { tab.press_in(the_frame(), key) }
+  for (way, back) in [("left", "right"), ("down", "up"), ("right", "left"), ("up", "down")] {
+    for _ in 0..12 { tab.press_in(the_frame(), way) }
+    wait(1s)
+    tab.press_in(the_land(), "space")
+    expect brush_is_in_view(tab)
+    for _ in 0..32 { tab.press(back) }
+    wait(1s)
+    expect brush_is_in_view(tab)
+    tab.press("escape")
+  }
+}
