@@ -1,6 +1,6 @@
 // The map as something to paint on. It turns pointers and keys into strokes, and shows the brush.
 import colors { Color, rgb }
-import extra/zoomable { Zoomable }
+import extra/zoomable { Zoom, Zoomable }
 import ./farm { Field }
 import ./farmland
 import ./figures
@@ -10,9 +10,12 @@ import ./map { AerialView, Layer }
 import ./painting { Ink, Stroke }
 import ./sector { road_half_width }
 import ./shapes
+import ./sight
 import ./studio
 
 const arrow_key_meters = 200
+
+var zoom = Zoom.new()
 
 // Where the brush is, while it's over the land.
 var aim: Point? = none
@@ -84,12 +87,17 @@ fn steer(event: KeyEvent) {
   event.stop_propagation()
 }
 
-fn aim_or_middle() -> Point { @aim else Point(land.width / 2, land.height / 2) }
+// Between strokes, a brush that the view has left behind starts again from the view's middle.
+fn aim_or_middle() -> Point {
+  if @aim is some(spot) and (studio.stroke is not none or sight.shows(@zoom, spot)) { return spot }
+  sight.middle(@zoom)
+}
 
 fn nudge(way: Point, is_straight: Bool) {
   moved = aim_or_middle().plus(way.times(arrow_key_meters))
   spot = Point(moved.x.clamp(0, land.width - 1), moved.y.clamp(0, land.height - 1))
   @aim = spot
+  @zoom = sight.following(@zoom, spot)
   studio.drag(spot, is_straight)
 }
 
@@ -101,7 +109,9 @@ fn lower_or_lift() {
 }
 
 pub view Easel() {
-  <Zoomable class="porthole" label="The view from the air" most={4.0}><Surface/></Zoomable>
+  <Zoomable class="porthole" label="The view from the air" zoom={edit @zoom} most={4.0}>
+    <Surface/>
+  </Zoomable>
 }
 
 pub view Hint() {
