@@ -1,4 +1,5 @@
 import test_tabs { BrowserTab, css }
+import ./helpers
 import ./visitor { field_count, let_it_plan, open_desert, the_land }
 
 with test_tabs
@@ -75,4 +76,16 @@ test "Shift draws a straight line by keyboard too" {
   tab = open_desert()
   press_all(tab, ["r", "space", "shift+right", "shift+down", "space"])
   expect tab.attribute(css(".roads"), "d") == "M6000 4000L6200 4200"
+}
+
+test "with Look in hand, the arrows point at a field and it's told of" {
+  tab = visitor.open_painting(helpers.painted_box(:flax, 5600, 3600, 6450, 4450))
+  press_all(tab, ["l", "right"])
+  expect tab.texts(css(".hint")) == ["Flax, 50.3 ha. Its 400 m arm turns a full circle."]
+}
+
+test "Space lifts the brush even if Look was picked in the middle of the stroke" {
+  tab = open_desert()
+  press_all(tab, ["space", "right", "l", "space"])
+  expect field_count(tab) > 0 and tab.count(css(".wet-stroke")) == 0
 }
