@@ -2,7 +2,9 @@
 import test_tabs { BrowserTab, css, wait }
 import ./helpers { painted_box }
 import ./studio { Tool }
-import ./visitor { click, drag, open_desert, open_painting, pixels, point_at, the_land }
+import ./visitor {
+  click, drag, field_count, open_desert, open_painting, pixels, point_at, the_land,
+}
 
 with test_tabs
 
@@ -115,4 +117,28 @@ test "wherever the view has been moved to, the keys keep the brush in it" {
     expect brush_is_in_view(tab)
     tab.press("escape")
   }
+}
+
+test "every field can be pointed at by keyboard, down to the smallest" {
+  set_time_limit(3m)
+  tab = open_painting(painted_box(:flax, 6000, 4000, 6500, 4500))
+  wait(9s)
+  tab.click("Pause")
+  tab.click("Look")
+  expect tab.count(css(".field[d*='A50 50']")) > 0
+  for key in ["+", "+"] { tab.press_in(the_frame(), key) }
+  tab.focus(the_land())
+
+  var outlines = Set<Text?>()
+  for row in 0..10 {
+    for key in List.filled(10, if row % 2 == 0 { "right" } else { "left" }) + ["down"] {
+      tab.press(key)
+      expect tab.count(css(".brush")) == 1
+      if tab.count(css(".inspecting")) == 1 {
+        outlines.add(tab.attribute(css(".easel > svg > path"), "d"))
+      }
+    }
+  }
+
+  expect outlines.size == field_count(tab)
 }
