@@ -22,7 +22,8 @@ in Chromium.
 - A year takes a minute. You can skip to a season, **Pause**, or **Water again**.
 - **Save** downloads the whole map as it looks now, as SVG. The painting is also kept in your
   browser, and Undo can take back **Clear** or an example until you reload.
-- Press `?` for the keys. You can paint with the arrows and Space.
+- Press `?` for the keys. You can paint with the arrows and Space, and point with them in Look. A
+  zoomed view follows the brush, and between strokes the arrows move it more finely there.
 
 ## The rules
 
@@ -95,7 +96,7 @@ All the code is in site/src.
 | Only for the proofs | reach, spacing, room, axes, proofs/survey |
 | Laying out | planner, tracks and layout, which run as Wasm in a worker |
 | The painting | land, crop, painting, samples, saved |
-| Working out what to draw | shapes, watering, seasons, shades, figures |
+| Working out what to draw | shapes, watering, seasons, shades, figures, sight |
 | State | studio, settings, farmland, clock |
 | The page | app, easel, map, desert, irrigation, toolbox, timebar, almanac, commands, snapshot |
 | The tests' helpers | helpers and visitor, and protractor, tracing, tags and picture, which measure the drawing |

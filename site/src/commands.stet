@@ -50,7 +50,10 @@ pub view KeysButton() {
   if @shows_help {
     <dialog.Dialog aria-labelledby="keys-title" on.close={@shows_help = false}>
       <h2 id="keys-title">"Painting by keyboard"</h2>
-      <p>"Tab to the land. The arrows move the brush, and Space puts it down and lifts it."</p>
+      <p>
+        "Tab to the land. The arrows move the brush, and Space puts it down and lifts it. "
+        "To aim more finely, press Shift+Tab from the land, and zoom with + and -."
+      </p>
       <shortcuts.Sheet commands={commands}/>
       <footer><button on.click={@shows_help = false}>"Close"</button></footer>
     </dialog.Dialog>

@@ -20,6 +20,10 @@ var zoom = Zoom.new()
 // Where the brush is, while it's over the land.
 var aim: Point? = none
 
+// Look has no brush to show, but the keys have no cursor either, so they get a small one.
+var is_aimed_by_keys = false
+live shows_brush = studio.tool != :look or @is_aimed_by_keys
+
 live inspected: Field? = if studio.tool == :look and @aim is some(spot) {
   farmland.built.fields.first_where(field => field.area.waters(spot))
 } else {
@@ -38,6 +42,11 @@ fn spot_under(event: PointerEvent) -> Point {
   )
 }
 
+fn aim_with(event: PointerEvent) {
+  @aim = spot_under(event)
+  @is_aimed_by_keys = false
+}
+
 fn is_bystander(event: PointerEvent) -> Bool {
   studio.stroke is not none and @painting_pointer != event.id
 }
@@ -54,13 +63,13 @@ fn press(event: PointerEvent) {
   if @painting_pointer is none { studio.release() }
   if event.button != 0 or is_bystander(event) { return }
   @painting_pointer = event.id
-  @aim = spot_under(event)
+  aim_with(event)
   studio.press(spot_under(event))
 }
 
 fn move(event: PointerEvent) {
   if is_bystander(event) { return }
-  @aim = spot_under(event)
+  aim_with(event)
   studio.drag(spot_under(event), event.shift)
 }
 
@@ -70,9 +79,8 @@ fn leave(event: PointerEvent) {
   @aim = none
 }
 
-// With Look in hand the keys are left to the frame, which pans by them.
 fn steer(event: KeyEvent) {
-  if studio.tool == :look or event.ctrl or event.meta or event.alt { return }
+  if event.ctrl or event.meta or event.alt { return }
 
   match event.key {
     "ArrowLeft" => nudge(Point(-1, 0), event.shift)
@@ -83,6 +91,7 @@ fn steer(event: KeyEvent) {
     else => return
   }
 
+  @is_aimed_by_keys = true
   event.prevent_default()
   event.stop_propagation()
 }
@@ -93,8 +102,15 @@ fn aim_or_middle() -> Point {
   sight.middle(@zoom)
 }
 
+// Zoomed right in, a step is one plot, which misses no field. A stroke keeps to whole steps, since
+// shorter ones would be smoothed like the shakes of a hand.
+fn step_meters() -> Int {
+  if studio.stroke is not none { return arrow_key_meters }
+  (F64(arrow_key_meters) / @zoom.scale).round().to_int_clamped()
+}
+
 fn nudge(way: Point, is_straight: Bool) {
-  moved = aim_or_middle().plus(way.times(arrow_key_meters))
+  moved = aim_or_middle().plus(way.times(step_meters()))
   spot = Point(moved.x.clamp(0, land.width - 1), moved.y.clamp(0, land.height - 1))
   @aim = spot
   @zoom = sight.following(@zoom, spot)
@@ -143,7 +159,7 @@ view Surface() {
     <Layer>
       for i, wet in studio.wet_strokes key i { <WetStroke stroke={wet}/> }
       if studio.stroke is some(drawn) { <WetStroke stroke={drawn}/> }
-      if studio.tool != :look and @aim is some(spot) { <BrushOutline spot={spot}/> }
+      if @shows_brush and @aim is some(spot) { <BrushOutline spot={spot}/> }
       if @inspected is some(field) {
         <path d={shapes.slice(field.area, 1.0)} stroke="white" stroke-width="20"/>
       }
