@@ -12,6 +12,19 @@ seasons.
 It's HTML and SVG, written in Stet. Stet's pages are experimental, and this one has been tried only
 in Chromium.
 
+## Questions for the owner
+
+1. **Should a long arm fit if any wide enough part of its sweep is free?** Only its widest sweep is
+   tried, and if a neighbor is in the way of that, a shorter arm may be built there. In paintings
+   of random strokes, about one field in a thousand could have been a slice of a longer arm.
+   Allowing that would put pie slices in the middle of painted areas, and not just along edges.
+2. **Should a painting outlast Clear or an example?** Only one is kept, and they replace it without
+   asking. Once Undo has forgotten it, it's gone, and a saved picture can't be opened again. The
+   page could ask first, or keep the paintings that were replaced.
+3. **May a field water a speck of bare desert?** It can, as described below. The most that has been
+   seen is about 8% of a field. Looking at every plot would stop that, and would let one speck cut
+   a circle down to a slice.
+
 ## Using it
 
 - Pick a crop and drag the **Brush**, or **Fill** a patch. Lay a **Road**, and the fields make way.
@@ -21,7 +34,9 @@ in Chromium.
   span colors.
 - A year takes a minute. You can skip to a season, **Pause**, or **Water again**.
 - **Save** downloads the whole map as it looks now, as SVG. The painting is also kept in your
-  browser, and Undo can take back **Clear** or an example until you reload.
+  browser.
+- Undo can take back the last 200 changes, including **Clear** or an example. It forgets them when
+  you reload, or change the painting in another tab.
 - Press `?` for the keys. You can paint with the arrows and Space, and point with them in Look. A
   zoomed view follows the brush, and between strokes the arrows move it more finely there.
 
@@ -43,7 +58,8 @@ The brief leaves some things open, and this is how they were decided.
   It *fits* if that sweep meets no other field and is at least 90° (400 and 300 m), 180° (200 and
   150 m) or a full turn (100 and 50 m). A neighbor never shortens a sweep, so slices stay at edges.
 - Of two sweeps that are as wide, an arm takes the one that starts sooner, clockwise from the east.
-  If a neighbor is in the way of that one, the other isn't tried.
+  If a neighbor is in the way of the sweep that it takes, no other is tried, whether as wide or
+  narrower.
 - The paint's edges are found by looking under the arm every 50 m, at each step of its sweep. So no
   arm reaches across a strip that would stop it, but a speck, or a slanting strip that's only a plot
   wide, can slip between the spots that are looked at.
@@ -60,6 +76,7 @@ that were planned. For every scene that the code can make, it's proved that:
 - Every arm has a listed length, and takes the widest sweep that the paint's edges and the check for
   roads leave it, with the least sweeps and the tie that are given above.
 - No longer listed arm fits at a field's center, even counting only the fields built before it.
+  That's about its widest sweep alone, as in the first question above.
 - The checks can't refuse an arm that has room. A neighbor is out of the way if the two circles
   don't overlap, or if either is a slice and none of its triangles touches the other's. A road is
   out of the way if its edge is 7 m from every triangle. Nearer than that, the proof lets the check
@@ -83,8 +100,8 @@ These are only tested:
   season. These allow 2 m for rounding, and leave out the 7 m line round each field.
 - **The saved picture** is well-formed XML, with all the map's layers.
 - That the page plans from the painting and the settings in hand, that the tracks are the shortest
-  that join center to center, how strokes become paint and roads, Undo, keeping the painting, the
-  seasons and the figures.
+  that join center to center, how strokes become paint and roads, the keys, Undo, keeping the
+  painting, the seasons and the figures.
 
 ## Finding your way
 

@@ -104,7 +104,7 @@ view Rules() {
       "Arms come only in the listed lengths. The longest go in first, and a shorter one is used only where no longer one fits at that center."
     </li>
     <li>
-      "An arm fits if the roads and the edges of the paint leave it its least sweep or more, and no other field is in the way."
+      "An arm takes the widest sweep that the roads and the edges of the paint leave it. It fits if that's its least sweep or more, and no other field is in the way."
     </li>
     <li>"Each field takes the color most painted beneath it."</li>
   </ol>
