@@ -1,5 +1,6 @@
+import ./figures
 import ./geometry { Point }
-import ./helpers { paint_box, painted_box }
+import ./helpers { paint_box, painted_box, plot_under }
 import ./painting { Ink, Painting, Stroke }
 
 test "bare desert gets no pivots" {
@@ -10,6 +11,47 @@ test "a square gets one great circle, and smaller fields in its corners" {
   fields = plan(Survey { painting: painted_box(:flax, 1000, 1000, 1850, 1850) }).fields
   expect fields[0].area == Sector { center: Point(1425, 1425), arm: :m400, sweep: sector.full_turn }
   expect fields.size >= 5 and fields[1..].all(field => field.area.arm.meters <= 100)
+}
+
+const quarter_slice = Sector {
+  center: Point(6025, 4025),
+  arm: :m300,
+  sweep: sector.Sweep { first: 12, count: 6 },
+}
+
+// Just enough lettuce for that slice, from west to north.
+fn quarter_disc() -> Painting {
+  var canvas = Painting {}
+  center = quarter_slice.center
+  for plot in plots_round(plot_under(center), 330) {
+    middle = land.middle_of(plot)
+    if middle.x <= center.x and middle.y <= center.y { canvas.plots[plot] = :lettuce }
+  }
+
+  canvas
+}
+
+fn areas_on(canvas: Painting) -> List<Sector> {
+  plan(Survey { painting: canvas }).fields.map(field => field.area)
+}
+
+test "a quarter of a disc gets one slice" { expect areas_on(quarter_disc()) == [quarter_slice] }
+
+// The block gives the arm a second opening, which is 90° with the first top and 105° with the
+// other.
+test "a slice stays when a circle blocks its arm's other opening, whether as wide or wider" {
+  top = each(4000, 3900)
+  var canvas = quarter_disc()
+  paint_box(edit canvas, :lettuce, 6000, top, 6850, 4850)
+  areas = areas_on(canvas)
+  expect areas[0] == Sector { center: Point(6425, top + 425), arm: :m400, sweep: sector.full_turn }
+  expect areas.has(quarter_slice)
+}
+
+test "a land that's all lettuce gets 549 fields" {
+  set_time_limit(2m)
+  fields = plan(Survey { painting: painted_box(:lettuce, 0, 0, land.width, land.height) }).fields
+  expect fields.size == 549 and figures.format(figures.hectares(fields)) == "8,686.7"
 }
 
 // A stroke in the north-west corner, in units of 10 m.
