@@ -4,7 +4,7 @@ import ./crop { Crop }
 import ./geometry { Point, Segment }
 import ./land { Plot }
 import ./majority { is_most_painted, most_painted }
-import ./reach { sector_at, takes }
+import ./reach { may_take, sector_at, takes }
 import ./room { leave_room }
 import ./sector { Arm, Sector, Sweep, are_apart, is_watered }
 import ./spacing { Share, is_on_road }
@@ -46,14 +46,16 @@ spec fn have_the_longest_arms(ground: Survey, fields: [Field]) -> Bool {
   }
 }
 
-// An arm fits if the sweep that it takes meets no other field.
+// An arm fits if any of its openings is wide enough, and meets no other field.
 pub spec fn fits(ground: Survey, neighbors: [Field], plot: Plot, arm: Arm) -> Bool {
   opaque
 
-  any sweep: Sweep {
-    takes(ground, plot, arm, sweep)
-      and every neighbor in neighbors { leave_room(neighbor.area, sector_at(plot, arm, sweep)) }
-  }
+  any sweep: Sweep { fits_in(ground, neighbors, plot, arm, sweep) }
+}
+
+spec fn fits_in(ground: Survey, neighbors: [Field], plot: Plot, arm: Arm, sweep: Sweep) -> Bool {
+  may_take(ground, plot, arm, sweep)
+    and every neighbor in neighbors { leave_room(neighbor.area, sector_at(plot, arm, sweep)) }
 }
 
 pub fn Farm.new(take ground: Survey) -> Farm { Farm { survey: ground, fields: [] } }

@@ -1,4 +1,5 @@
-import ./helpers { painted_box }
+import ./helpers { painted_box, plot_under }
+import ./sector { Wedge, spoke }
 
 fn open_farm(arms: [Arm]) -> Farm {
   Farm(Survey { painting: painted_box(:flax, 0, 0, 6000, 6000), arms })
@@ -32,4 +33,63 @@ test "only listed arms are used, in whatever order they're listed" {
 
   var bare = open_farm([])
   expect build(edit bare, 3000, 3000) is none
+}
+
+const pivot = Point(2025, 2025)
+
+// What README.md says that an arm at `pivot` takes, found by trying every sweep from the widest.
+fn slow_fit(ground: Survey, neighbors: [Field], arm: Arm) -> Sector? {
+  is_open = List.filled_by(24, first => {
+    wedge = Sector { center: pivot, arm, sweep: Sweep { first, count: 1 } }
+    ground.painting.roads.all(road => wedge.clears(road))
+      and [first, first + 1].all(side => is_on_flax(ground, arm, side))
+  })
+
+  least_degrees = if arm.meters >= 300 { 90 } else if arm.meters >= 150 { 180 } else { 360 }
+  for count in reverse least_degrees / 15..=24 {
+    for first in 0..24 {
+      if (is_open + is_open)[first..first + count].has(false) { continue }
+      if count < 24 and (is_open[(first + 23) % 24] or is_open[(first + count) % 24]) { continue }
+      area = Sector { center: pivot, arm, sweep: Sweep { first, count } }
+      if neighbors.all(neighbor => are_apart(neighbor.area, area)) { return area }
+    }
+  }
+
+  none
+}
+
+fn is_on_flax(ground: Survey, arm: Arm, side: Int) -> Bool {
+  spots = List.filled_by(arm.meters / 50 + 1, step => pivot.plus(spoke(side).times(step)))
+  spots.all(spot => ground.painting.crop_at(spot) == :flax)
+}
+
+// Each of these lies along a spoke, that many plots from `pivot`.
+type Obstacle = desert | road | neighbor
+type PlotsAway = Int where 2 <= it <= 6
+
+test "an arm takes the best of the openings that its neighbors leave it, however they lie" (
+  obstacles: [(Obstacle, Wedge, PlotsAway); 4],
+  turned: Wedge,
+) {
+  var ground = Survey { painting: painted_box(:flax, 1500, 1500, 2550, 2550) }
+  var neighbors = List<Field>()
+  for i, (obstacle, side, steps) in obstacles {
+    // Drawn numbers tend to be small, which would leave the obstacles in a heap.
+    way = spoke(turned + 7 * i + side)
+    plot = plot_under(pivot.plus(way.times(steps)))
+    center = land.middle_of(plot)
+    match obstacle {
+      :desert => ground.painting.plots[plot] = none
+      :road => ground.painting.roads.push(Segment { from: center, to: center.plus(way) })
+      :neighbor => neighbors.push(Field {
+        plot,
+        area: Sector { center, arm: :m50, sweep: sector.full_turn },
+        crop: :flax,
+      })
+    }
+  }
+
+  for arm in Arm.all {
+    expect fit(ground, neighbors, plot_under(pivot), arm) == slow_fit(ground, neighbors, arm)
+  }
 }

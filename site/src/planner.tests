@@ -74,12 +74,26 @@ test "the longest arms go in first, and no room is left over" (
 ) {
   set_time_limit(2m)
   arms = Arm.all.filter(arm => arm != unlisted)
-  planned = plan(Survey { painting: dabbed(dabs), arms, stops_at_colors })
+  expect_well_packed(plan(Survey { painting: dabbed(dabs), arms, stops_at_colors }))
+}
+
+fn expect_well_packed(planned: Farm) {
   lengths = planned.fields.map(field => field.area.arm.meters)
   expect lengths == lengths.sorted().reversed()
   for plot in 0..land.plot_count {
-    expect arms.all(arm => farm.fit(planned.survey, planned.fields, plot, arm) is none)
+    expect planned.survey.arms.all(
+      arm => farm.fit(planned.survey, planned.fields, plot, arm) is none
+    )
   }
+}
+
+type PlotsBack = Int where 0 <= it <= 4
+
+test "so it is in a bow tie, where one pivot has two openings" (west: PlotsBack, north: PlotsBack) {
+  set_time_limit(2m)
+  var canvas = quarter_disc()
+  paint_box(edit canvas, :lettuce, 6000 - 50 * west, 4000 - 50 * north, 6850, 4850)
+  expect_well_packed(plan(Survey { painting: canvas }))
 }
 
 // This goes by angles, and so shares no geometry with the code. It leaves out half a degree at each

@@ -26,6 +26,24 @@ pub spec fn takes(ground: Survey, plot: Plot, arm: Arm, sweep: Sweep) -> Bool {
     }
 }
 
+// An unbroken sweep that roads and the paint's edges leave this arm, taken as wide as it goes. A
+// full turn has no ends, and counts as starting from the east.
+pub spec fn is_opening(ground: Survey, plot: Plot, arm: Arm, sweep: Sweep) -> Bool {
+  if not is_free(ground, plot, arm, sweep) { return false }
+  if sweep.count == 24 { return sweep.first == 0 }
+
+  stops_later = Sweep { first: sweep.first, count: sweep.count + 1 }
+  starts_sooner = Sweep { first: (sweep.first + 23) % 24, count: sweep.count + 1 }
+  not is_free(ground, plot, arm, stops_later) and not is_free(ground, plot, arm, starts_sooner)
+}
+
+// An opening that's the arm's least sweep or more.
+pub spec fn may_take(ground: Survey, plot: Plot, arm: Arm, sweep: Sweep) -> Bool {
+  opaque
+
+  is_opening(ground, plot, arm, sweep) and 15 * sweep.count >= least_degrees(arm)
+}
+
 pub spec fn least_degrees(arm: Arm) -> Int {
   if arm.meters >= 300 { 90 } else if arm.meters >= 150 { 180 } else { 360 }
 }
