@@ -14,14 +14,10 @@ in Chromium.
 
 ## Questions for the owner
 
-1. **Should a long arm fit if any wide enough part of its sweep is free?** Only its widest sweep is
-   tried, and if a neighbor is in the way of that, a shorter arm may be built there. In paintings
-   of random strokes, about one field in a thousand could have been a slice of a longer arm.
-   Allowing that would put pie slices in the middle of painted areas, and not just along edges.
-2. **Should a painting outlast Clear or an example?** Only one is kept, and they replace it without
+1. **Should a painting outlast Clear or an example?** Only one is kept, and they replace it without
    asking. Once Undo has forgotten it, it's gone, and a saved picture can't be opened again. The
    page could ask first, or keep the paintings that were replaced.
-3. **May a field water a speck of bare desert?** It can, as described below. The most that has been
+2. **May a field water a speck of bare desert?** It can, as described below. The most that has been
    seen is about 8% of a field. Looking at every plot would stop that, and would let one speck cut
    a circle down to a slice.
 
@@ -54,12 +50,13 @@ The brief leaves some things open, and this is how they were decided.
   the crop that's first in the palette. The season, and a little variety between fields, then shade
   that color.
 - The lengths are 400, 300, 200, 150, 100 and 50 m, less any above the chosen longest.
-- An arm takes the widest sweep, in steps of about 15°, that roads and the paint's edges leave it.
-  It *fits* if that sweep meets no other field and is at least 90° (400 and 300 m), 180° (200 and
-  150 m) or a full turn (100 and 50 m). A neighbor never shortens a sweep, so slices stay at edges.
-- Of two sweeps that are as wide, an arm takes the one that starts sooner, clockwise from the east.
-  If a neighbor is in the way of the sweep that it takes, no other is tried, whether as wide or
-  narrower.
+- An *opening* is an unbroken sweep, in steps of about 15°, that roads and the paint's edges leave
+  an arm, taken as wide as it goes. A center may have several.
+- An arm *fits* if any of its openings meets no other field, and is at least 90° (400 and 300 m),
+  180° (200 and 150 m) or a full turn (100 and 50 m). It takes the widest of those. Of two as wide,
+  it takes the one that starts sooner, clockwise from the east.
+- A neighbor never shortens an opening, because slices belong along edges. A center has one field at
+  most.
 - The paint's edges are found by looking under the arm every 50 m, at each step of its sweep. So no
   arm reaches across a strip that would stop it, but a speck, or a slanting strip that's only a plot
   wide, can slip between the spots that are looked at.
@@ -72,11 +69,13 @@ The brief leaves some things open, and this is how they were decided.
 The map draws a `Scene` (site/src/scene.stet), whose pivots are proved to water exactly the fields
 that were planned. For every scene that the code can make, it's proved that:
 
-- No spot, taken to the whole meter, is in two fields, or in a field and on a road.
-- Every arm has a listed length, and takes the widest sweep that the paint's edges and the check for
-  roads leave it, with the least sweeps and the tie that are given above.
-- No longer listed arm fits at a field's center, even counting only the fields built before it.
-  That's about its widest sweep alone, as in the first question above.
+- No spot, taken to the whole meter, is in two fields, or in a field and on a road. No two fields
+  have the same center.
+- Every arm has a listed length, and turns through the whole of one opening, which is its least
+  sweep or more. That goes by the paint's edges and the check for roads, as given above.
+- No longer listed arm fits in any of its openings at a field's center, and the field's own arm fits
+  in none that's wider, or as wide and sooner. That's so even counting only the fields built before
+  it.
 - The checks can't refuse an arm that has room. A neighbor is out of the way if the two circles
   don't overlap, or if either is a slice and none of its triangles touches the other's. A road is
   out of the way if its edge is 7 m from every triangle. Nearer than that, the proof lets the check

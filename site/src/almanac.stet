@@ -104,7 +104,10 @@ view Rules() {
       "Arms come only in the listed lengths. The longest go in first, and a shorter one is used only where no longer one fits at that center."
     </li>
     <li>
-      "An arm takes the widest sweep that the roads and the edges of the paint leave it. It fits if that's its least sweep or more, and no other field is in the way."
+      "An opening is an unbroken sweep that roads and the paint's edges leave an arm, taken as wide as it goes. An arm fits if any of its openings is its least sweep or more, and meets no other field."
+    </li>
+    <li>
+      "It takes the widest of those, or of two as wide, the one that starts sooner, clockwise from the east. A neighbor never shortens an opening, and a center has one field at most."
     </li>
     <li>"Each field takes the color most painted beneath it."</li>
   </ol>

@@ -48,6 +48,11 @@ test "bare desert has nothing to count, and says what to do" {
   expect tab.is_visible("Nothing grows here yet. Pick a crop, and paint a broad stroke.")
 }
 
+test "the rules say that any of an arm's openings will do" {
+  rules = open_desert().texts(css(".almanac li")).join(" ")
+  expect rules.contains("An arm fits if any of its openings is its least sweep or more")
+}
+
 test "Look tells of the field under the pointer, and paints nothing" {
   tab = open_painting(three_dabs())
   tab.click("Look")

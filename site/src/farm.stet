@@ -4,7 +4,7 @@ import ./crop { Crop }
 import ./geometry { Point, Segment }
 import ./land { Plot }
 import ./majority { is_most_painted, most_painted }
-import ./reach { may_take, sector_at, takes }
+import ./reach { may_take, outranks, sector_at }
 import ./room { leave_room }
 import ./sector { Arm, Sector, Sweep, are_apart, is_watered }
 import ./spacing { Share, is_on_road }
@@ -31,49 +31,69 @@ spec fn keep_their_distance(ground: Survey, fields: [Field]) -> Bool {
   }
 }
 
-// Each arm is a listed one, and turns as far as the roads and the paint allow. No longer one fitted
-// at its center, even before the later fields were there.
+// Each field was the best that its center could have, even before the later fields were there.
 spec fn have_the_longest_arms(ground: Survey, fields: [Field]) -> Bool {
-  every i, field in fields {
-    ground.arms.has(field.area.arm)
-      and field.area.center == land.middle_of(field.plot)
-      and takes(ground, field.plot, field.area.arm, field.area.sweep)
-      and every longer in ground.arms {
-        if longer.meters > field.area.arm.meters {
-          not fits(ground, fields[..i], field.plot, longer)
+  every i in 0..fields.size { was_best(ground, fields, i, fields[i]) }
+}
+
+// The arm is a listed one, and turns through one of its openings. Whatever would have been better
+// had one of the first `built` fields in its way.
+spec fn was_best(ground: Survey, fields: [Field], built: Int, field: Field) -> Bool {
+  require 0 <= built <= fields.size
+
+  ground.arms.has(field.area.arm)
+    and field.area.center == land.middle_of(field.plot)
+    and may_take(ground, field.plot, field.area.arm, field.area.sweep)
+    and every arm: Arm {
+      every sweep: Sweep {
+        if is_better(ground, arm, sweep, field.area) and may_take(ground, field.plot, arm, sweep) {
+          any earlier in 0..built {
+            not leave_room(fields[earlier].area, sector_at(field.plot, arm, sweep))
+          }
         }
       }
-  }
+    }
 }
 
-// An arm fits if any of its openings is wide enough, and meets no other field.
-pub spec fn fits(ground: Survey, neighbors: [Field], plot: Plot, arm: Arm) -> Bool {
-  opaque
-
-  any sweep: Sweep { fits_in(ground, neighbors, plot, arm, sweep) }
+// A longer listed arm in any opening, or the same arm in one that it prefers.
+spec fn is_better(ground: Survey, arm: Arm, sweep: Sweep, built: Sector) -> Bool {
+  (ground.arms.has(arm) and arm.meters > built.arm.meters)
+    or (arm == built.arm and outranks(sweep, built.sweep))
 }
 
-spec fn fits_in(ground: Survey, neighbors: [Field], plot: Plot, arm: Arm, sweep: Sweep) -> Bool {
+// An arm fits in an opening that's wide enough, and meets no other field.
+pub spec fn fits(ground: Survey, neighbors: [Field], plot: Plot, arm: Arm, sweep: Sweep) -> Bool {
   may_take(ground, plot, arm, sweep)
     and every neighbor in neighbors { leave_room(neighbor.area, sector_at(plot, arm, sweep)) }
 }
 
 pub fn Farm.new(take ground: Survey) -> Farm { Farm { survey: ground, fields: [] } }
 
-// What this arm would water from this plot, or none if it doesn't fit there. An edge shortens a
-// sweep, but a neighbor rules it out, which keeps the slices along the edges.
+// What this arm would water from this plot, or none if it doesn't fit there. An edge shortens an
+// opening, but a neighbor rules it out, which keeps the slices along the edges.
 pub fn fit(ground: Survey, neighbors: [Field], plot: Plot, arm: Arm) -> Sector? {
-  claim if fits(ground, neighbors, plot, arm) { result is not none }
+  claim every sweep: Sweep {
+    if fits(ground, neighbors, plot, arm, sweep) {
+      result is some(found) and not outranks(sweep, found.sweep)
+    }
+  }
+
   claim if result is some(found) {
     found == sector_at(plot, arm, found.sweep)
-      and takes(ground, plot, arm, found.sweep)
+      and may_take(ground, plot, arm, found.sweep)
       and (every neighbor in neighbors { are_apart(neighbor.area, found) })
       and every road in ground.painting.roads { found.clears(road) }
   }
 
-  area = try ground.widest_sector(plot, arm)
-  if not has_room(neighbors, area) { return none }
-  area
+  openings = ground.openings(plot, arm)
+  for tried, sweep in openings {
+    invariant every blocked in openings[..tried] { not fits(ground, neighbors, plot, arm, blocked) }
+
+    area = Sector { center: land.middle_of(plot), arm, sweep }
+    if has_room(neighbors, area) { return area }
+  }
+
+  none
 }
 
 pub fn has_room(neighbors: [Field], area: Sector) -> Bool {
@@ -93,7 +113,9 @@ pub fn has_room(neighbors: [Field], area: Sector) -> Bool {
 // Builds a pivot with the longest arm that fits here, if any does.
 pub fn Farm.build_at(edit self, plot: Plot) -> Sector? {
   claim if result is none {
-    every arm in @survey.arms { not fits(@survey, @fields, plot, arm) }
+    every arm in @survey.arms {
+      every sweep: Sweep { not fits(@survey, @fields, plot, arm, sweep) }
+    }
   }
 
   claim identical(@survey, old @survey)
@@ -101,16 +123,28 @@ pub fn Farm.build_at(edit self, plot: Plot) -> Sector? {
 
   for tried, arm in Arm.all {
     invariant every longer in @survey.arms {
-      if Int(longer) < tried { not fits(@survey, @fields, plot, longer) }
+      if Int(longer) < tried {
+        every sweep: Sweep { not fits(@survey, @fields, plot, longer, sweep) }
+      }
     }
 
     if not @survey.arms.has(arm) { continue }
     area = fit(@survey, @fields, plot, arm) else continue
-    @fields.push(Field { plot, area, crop: most_painted(@survey.painting, area) })
+    field = Field { plot, area, crop: most_painted(@survey.painting, area) }
+    add_field(@survey, edit @fields, field)
     return area
   }
 
   none
+}
+
+// This has a function to itself because its proof is too slow among a Farm's other rules.
+fn add_field(ground: Survey, edit fields: List<Field>, take field: Field) {
+  proved require have_the_longest_arms(ground, fields)
+  proved require was_best(ground, fields, fields.size, field)
+  claim have_the_longest_arms(ground, fields) and fields == old fields + [field]
+
+  fields.push(field)
 }
 
 pub proof fn no_spot_is_watered_twice(
@@ -125,6 +159,14 @@ pub proof fn no_spot_is_watered_twice(
   claim not (is_watered(fields[earlier].area, spot) and is_watered(fields[later].area, spot))
 
   spacing.no_spot_is_shared(fields[earlier].area, fields[later].area, spot)
+}
+
+pub proof fn no_center_has_two_fields(ground: Survey, fields: [Field], earlier: Int, later: Int) {
+  require keeps_the_rules(ground, fields)
+  require 0 <= earlier < later < fields.size
+  claim fields[earlier].area.center != fields[later].area.center
+
+  no_spot_is_watered_twice(ground, fields, earlier, later, fields[earlier].area.center)
 }
 
 pub proof fn no_road_is_watered(

@@ -35,6 +35,12 @@ test "only listed arms are used, in whatever order they're listed" {
   expect build(edit bare, 3000, 3000) is none
 }
 
+test "a center has one field, though its arm has two openings" {
+  var farm = Farm(Survey { painting: painted_box(:flax, 1700, 0, 2350, 4000) })
+  expect build(edit farm, 2025, 2025) == :m400
+  expect build(edit farm, 2025, 2025) is none
+}
+
 const pivot = Point(2025, 2025)
 
 // What README.md says that an arm at `pivot` takes, found by trying every sweep from the widest.

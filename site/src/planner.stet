@@ -29,8 +29,10 @@ fn candidates(ground: Survey, arm: Arm, watered: WateredPlots) -> List<(Plot, Se
   var found = List<(Plot, Sector)>()
   for plot in 0..land.plot_count {
     if watered.is_wet[plot] { continue }
-    area = ground.widest_sector(plot, arm) else continue
-    if not watered.are_in_the_way_of(area) { found.push((plot, area)) }
+    for sweep in ground.openings(plot, arm) {
+      area = Sector { center: land.middle_of(plot), arm, sweep }
+      if not watered.are_in_the_way_of(area) { found.push((plot, area)) }
+    }
   }
 
   found.sort_by(((_, area)) => -area.sweep.count)

@@ -3,7 +3,7 @@
 import ./geometry { Point }
 import ./land { Plot }
 import ./room { gives_berth }
-import ./sector { Arm, Sector, Sweep, spoke }
+import ./sector { Arm, Sector, Sweep, full_turn, spoke }
 import ./survey { Survey }
 
 // The other claims take these figures from the code, so this holds them to README.md's.
@@ -14,27 +14,26 @@ pub spec fn sector_at(plot: Plot, arm: Arm, sweep: Sweep) -> Sector {
   Sector { center: land.middle_of(plot), arm, sweep }
 }
 
-// The sweep that this arm takes from this plot: the widest that roads and the paint's edges leave
-// it, if that's wide enough.
-pub spec fn takes(ground: Survey, plot: Plot, arm: Arm, sweep: Sweep) -> Bool {
-  opaque
-
-  15 * sweep.count >= least_degrees(arm)
-    and is_free(ground, plot, arm, sweep)
-    and every other: Sweep {
-      if outranks(other, sweep) { not is_free(ground, plot, arm, other) }
-    }
-}
-
 // An unbroken sweep that roads and the paint's edges leave this arm, taken as wide as it goes. A
 // full turn has no ends, and counts as starting from the east.
 pub spec fn is_opening(ground: Survey, plot: Plot, arm: Arm, sweep: Sweep) -> Bool {
   if not is_free(ground, plot, arm, sweep) { return false }
   if sweep.count == 24 { return sweep.first == 0 }
 
-  stops_later = Sweep { first: sweep.first, count: sweep.count + 1 }
-  starts_sooner = Sweep { first: (sweep.first + 23) % 24, count: sweep.count + 1 }
-  not is_free(ground, plot, arm, stops_later) and not is_free(ground, plot, arm, starts_sooner)
+  not is_free(ground, plot, arm, starting_sooner(sweep))
+    and not is_free(ground, plot, arm, stopping_later(sweep))
+}
+
+pub spec fn starting_sooner(sweep: Sweep) -> Sweep {
+  require sweep.count < 24
+
+  Sweep { first: (sweep.first + 23) % 24, count: sweep.count + 1 }
+}
+
+pub spec fn stopping_later(sweep: Sweep) -> Sweep {
+  require sweep.count < 24
+
+  Sweep { first: sweep.first, count: sweep.count + 1 }
 }
 
 // An opening that's the arm's least sweep or more.
@@ -48,8 +47,8 @@ pub spec fn least_degrees(arm: Arm) -> Int {
   if arm.meters >= 300 { 90 } else if arm.meters >= 150 { 180 } else { 360 }
 }
 
-// Of two sweeps that are as wide, the arm takes the one that starts sooner, clockwise from the
-// east.
+// An arm prefers the wider of two openings. Of two as wide, it prefers the one that starts sooner,
+// clockwise from the east.
 pub spec fn outranks(a: Sweep, b: Sweep) -> Bool {
   a.count > b.count or (a.count == b.count and a.first < b.first)
 }
@@ -73,9 +72,9 @@ pub spec fn is_at_home(ground: Survey, plot: Plot, way: Point, step: Int) -> Boo
   paint is not none and (paint == ground.painting.plots[plot] or not ground.stops_at_colors)
 }
 
-// If a sweep is wide enough, over the paint and well off the roads, the arm takes one that's at
-// least as wide. So the check for roads can't cut a sweep short for no reason.
-pub proof fn open_ground_is_taken(ground: Survey, plot: Plot, arm: Arm, sweep: Sweep) {
+// If a sweep is wide enough, over the paint and well off the roads, it's part of an opening that
+// the arm may take. So the check for roads can't cut a sweep short for no reason.
+pub proof fn open_ground_is_an_opening(ground: Survey, plot: Plot, arm: Arm, sweep: Sweep) {
   require 15 * sweep.count >= least_degrees(arm)
   require every number in sweep.first..=sweep.end() {
     is_over_paint(ground, plot, arm, spoke(number))
@@ -85,34 +84,52 @@ pub proof fn open_ground_is_taken(ground: Survey, plot: Plot, arm: Arm, sweep: S
 
   // This leaves out only a road that's so far off the land that the arithmetic would overflow.
   require every road in ground.painting.roads { sector_at(plot, arm, sweep).clears(road) returns _ }
-  claim any taken: Sweep {
-    takes(ground, plot, arm, taken) and taken.count >= sweep.count
+  claim any opening: Sweep {
+    may_take(ground, plot, arm, opening) and holds(opening, sweep)
   }
 
   prove every road in ground.painting.roads { sector_at(plot, arm, sweep).clears(road) } by {
     room.berth_is_accepted(sector_at(plot, arm, sweep), road)
   }
 
-  some_sweep_is_taken(ground, plot, arm, sweep)
+  widens_to_an_opening(ground, plot, arm, sweep)
 }
 
-proof fn some_sweep_is_taken(ground: Survey, plot: Plot, arm: Arm, sweep: Sweep) {
+spec fn holds(outer: Sweep, inner: Sweep) -> Bool {
+  outer.count == 24 or (inner.first - outer.first + 24) % 24 + inner.count <= outer.count
+}
+
+proof fn widens_to_an_opening(ground: Survey, plot: Plot, arm: Arm, sweep: Sweep) {
   require is_free(ground, plot, arm, sweep) and 15 * sweep.count >= least_degrees(arm)
-  claim any taken: Sweep {
-    takes(ground, plot, arm, taken) and taken.count >= sweep.count
+  claim any opening: Sweep {
+    may_take(ground, plot, arm, opening) and holds(opening, sweep)
   }
 
-  decreases 24 * (24 - sweep.count) + sweep.first
+  decreases 24 - sweep.count
 
-  if not takes(ground, plot, arm, sweep) {
-    prove every other: Sweep {
-      if outranks(other, sweep) and is_free(ground, plot, arm, other) {
-        any taken: Sweep {
-          takes(ground, plot, arm, taken) and taken.count >= sweep.count
-        }
-      }
-    } by {
-      some_sweep_is_taken(ground, plot, arm, other)
-    }
+  if sweep.count == 24 {
+    full_turns_are_alike(ground, plot, arm, sweep)
+    prove may_take(ground, plot, arm, full_turn) and holds(full_turn, sweep)
+  } else if is_free(ground, plot, arm, starting_sooner(sweep)) {
+    widens_to_an_opening(ground, plot, arm, starting_sooner(sweep))
+  } else if is_free(ground, plot, arm, stopping_later(sweep)) {
+    widens_to_an_opening(ground, plot, arm, stopping_later(sweep))
+  } else {
+    prove may_take(ground, plot, arm, sweep) and holds(sweep, sweep)
+  }
+}
+
+proof fn full_turns_are_alike(ground: Survey, plot: Plot, arm: Arm, sweep: Sweep) {
+  require sweep.count == 24 and is_free(ground, plot, arm, sweep)
+  claim is_free(ground, plot, arm, full_turn)
+
+  prove every number in 0..=24 { is_over_paint(ground, plot, arm, spoke(number)) } by {
+    later = if number < sweep.first { number + 24 } else { number }
+    prove spoke(number) == spoke(later) and is_over_paint(ground, plot, arm, spoke(later))
+  }
+
+  prove every wedge in 0..24 {
+    sector_at(plot, arm, full_turn).triangle(wedge)
+      == sector_at(plot, arm, sweep).triangle(if wedge < sweep.first { wedge + 24 } else { wedge })
   }
 }

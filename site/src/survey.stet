@@ -3,8 +3,13 @@ import ./crop { Crop }
 import ./geometry { Point, Segment }
 import ./land { Plot }
 import ./painting { Painting }
-import ./reach { is_at_home, is_free, is_over_paint, outranks, sector_at, takes }
-import ./sector { Arm, Sector, Sweep, Wedge, full_turn, spoke, triangle_clears, wedges_per_turn }
+import ./reach {
+  is_at_home, is_free, is_over_paint, may_take, outranks, sector_at, starting_sooner,
+  stopping_later,
+}
+import ./sector {
+  Arm, Sector, Sweep, Wedge, WedgeCount, full_turn, spoke, triangle_clears, wedges_per_turn,
+}
 
 part proofs/survey
 
@@ -13,28 +18,25 @@ part proofs/survey
 // one.
 pub data Survey { painting: Painting, arms: List<Arm> = Arm.all, stops_at_colors: Bool = true }
 
-// The circle, or else the widest slice, that this arm could water from the middle of this plot if
-// it had no neighbors.
-pub fn Survey.widest_sector(self, plot: Plot, arm: Arm) -> Sector? {
-  claim if result is some(found) { found.center == land.middle_of(plot) and found.arm == arm }
-  claim if result is some(found) { takes(self, plot, arm, found.sweep) }
-
-  // It's never none, or narrower, when the roads and the paint leave more.
-  claim every sweep: Sweep {
-    if takes(self, plot, arm, sweep) { result == sector_at(plot, arm, sweep) }
+// The circle, or else the slices, that this arm could water from the middle of this plot if it had
+// no neighbors. They're in the order that it prefers them.
+pub fn Survey.openings(self, plot: Plot, arm: Arm) -> List<Sweep> {
+  claim every sweep: Sweep { result.has(sweep) == may_take(self, plot, arm, sweep) }
+  claim every later in 0..result.size {
+    every earlier in 0..later { not outranks(result[later], result[earlier]) }
   }
 
-  home = try @painting.plots[plot]
+  home = @painting.plots[plot] else return []
   open = @open_wedges(plot, arm, home)
   prove every run: Sweep {
-    is_run(open, run.first, run.end()) == is_free(self, plot, arm, run)
+    may_take(self, plot, arm, run) == (is_whole_run(open, run) and run.count >= arm.fewest_wedges)
   } by {
-    runs_are_free_sweeps(self, plot, arm, open, run)
+    whole_runs_are_openings(self, plot, arm, open, run)
   }
 
-  sweep = try widest_run(open)
-  if sweep.count < arm.fewest_wedges { return none }
-  Sector { center: land.middle_of(plot), arm, sweep }
+  var sweeps = whole_runs(open, arm.fewest_wedges)
+  sweeps.sort_by(sweep => (-sweep.count, sweep.first))
+  sweeps
 }
 
 // A wedge is open if the arm lies on the paint at both its sides, and no road runs through it.
@@ -103,33 +105,32 @@ fn Survey.lies_on_paint(self, plot: Plot, arm: Arm, direction: Point, home: Crop
   true
 }
 
-fn widest_run(open: [Bool; wedges_per_turn]) -> Sweep? {
-  claim if result is some(run) { is_run(open, run.first, run.end()) }
-  claim every other: Sweep {
-    if is_run(open, other.first, other.end()) { result is some(run) and not outranks(other, run) }
+// The runs of at least `fewest` open wedges, each taken as far as it goes.
+fn whole_runs(open: [Bool; wedges_per_turn], fewest: WedgeCount) -> List<Sweep> {
+  claim every run: Sweep {
+    result.has(run) == (is_whole_run(open, run) and run.count >= fewest)
   }
 
-  var length = 0, best_length = 0, best_end = 0
+  if not open.has(false) { return [full_turn] }
 
-  // Going round twice finds a run that goes on past the east.
-  for wedge in 0..2 * wedges_per_turn {
-    invariant 0 <= length <= best_length <= best_end <= wedge and best_length < wedges_per_turn
-
-    // The current run goes back to a closed wedge, and none that has ended beats the best.
-    invariant is_run(open, wedge - length, wedge) and is_run(open, best_end - best_length, best_end)
-    invariant length == wedge or not open[(wedge - length - 1) % wedges_per_turn]
-    invariant every other: Sweep {
-      if other.end() <= wedge and is_run(open, other.first, other.end()) {
-        other.count < best_length or (other.count == best_length and other.end() >= best_end)
-      }
+  var runs = List<Sweep>()
+  for first in 0..wedges_per_turn {
+    invariant every run: Sweep {
+      runs.has(run) == (run.first < first and is_whole_run(open, run) and run.count >= fewest)
     }
 
-    length = if open[wedge % wedges_per_turn] { length + 1 } else { 0 }
-    proof no_run_spans(open, wedge - length)
-    if length >= wedges_per_turn { return full_turn }
-    if length > best_length { (best_length, best_end) = (length, wedge + 1) }
+    if open[(first + wedges_per_turn - 1) % wedges_per_turn] { continue }
+
+    var count = 0
+    while open[(first + count) % wedges_per_turn] {
+      invariant 0 <= count < wedges_per_turn and is_run(open, first, first + count)
+
+      count += 1
+    }
+
+    proof one_run_starts_at(open, first, count)
+    if count >= fewest { runs.push(Sweep { first, count }) }
   }
 
-  if best_length == 0 { return none }
-  Sweep { first: (best_end - best_length) % wedges_per_turn, count: best_length }
+  runs
 }
