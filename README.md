@@ -14,10 +14,7 @@ in Chromium.
 
 ## Questions for the owner
 
-1. **Should a painting outlast Clear or an example?** Only one is kept, and they replace it without
-   asking. Once Undo has forgotten it, it's gone, and a saved picture can't be opened again. The
-   page could ask first, or keep the paintings that were replaced.
-2. **May a field water a speck of bare desert?** It can, as described below. The most that has been
+1. **May a field water a speck of bare desert?** It can, as described below. The most that has been
    seen is about 8% of a field. Looking at every plot would stop that, and would let one speck cut
    a circle down to a slice.
 
@@ -31,6 +28,8 @@ in Chromium.
 - A year takes a minute. You can skip to a season, **Pause**, or **Water again**.
 - **Save** downloads the whole map as it looks now, as SVG. The painting is also kept in your
   browser.
+- **Clear** and the **Examples** set aside the painting that they replace. The Examples menu lists
+  the last five under "Your earlier paintings", and brings back the one that you choose.
 - Undo can take back the last 200 changes, including **Clear** or an example. It forgets them when
   you reload, or change the painting in another tab.
 - Press `?` for the keys. You can paint with the arrows and Space, and point with them in Look. A
@@ -63,6 +62,21 @@ The brief leaves some things open, and this is how they were decided.
 - Roads are 80 m wide. Circles may touch. The checks for slices and roads err on the dry side, by
   up to 15 m. They treat each 15° of a field as a triangle, which reaches up to 8 m past its rim.
 - Service tracks aren't roads, and may cross both fields and roads.
+
+### Earlier paintings
+
+Unless you agree to lose it, a painting of yours that Clear or the menu replaces is in the list,
+exactly as you left it and with its roads, until newer ones push it out.
+
+- Bare desert and an unchanged example aren't set aside.
+- The list is newest first, outlasts a reload, and is the same in every tab. While it's empty, it
+  isn't shown. Each painting has a small picture, and is named for the crop that it has most of.
+- Choosing one is a change that Undo can take back, and sets aside the painting in hand. The chosen
+  one stays in the list, where later strokes don't alter it. The settings stay as they are. Choosing
+  the painting that's already in hand changes nothing.
+- No painting is listed twice. Setting it aside again moves it to the top.
+- The list holds five. A sixth pushes out the oldest, but never the one that's being brought back.
+- A damaged entry is left out, and costs neither the others nor the painting in hand.
 
 ## What's proved, and what's tested
 

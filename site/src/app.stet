@@ -1,12 +1,11 @@
 import icons { Icon }
 import site
-import widgets/menus
 import widgets/tooltips
 import ./almanac { Almanac }
 import ./commands
 import ./easel { Easel, Hint }
+import ./examples { ExamplesMenu }
 import ./painting { Painting }
-import ./samples { Sample }
 import ./snapshot
 import ./studio
 import ./timebar { TimeBar }
@@ -56,12 +55,7 @@ view Actions() {
       <Icon name={icons.redo_2}/>
     </button>
     <commands.KeysButton/>
-    <menus.Menu class="ghost">
-      view label() { <Icon name={icons.images}/> "Examples" }
-      for sample in Sample.all {
-        <menus.MenuItem on.click={studio.start_from(sample.paint())}>{sample.label}</menus.MenuItem>
-      }
-    </menus.Menu>
+    <ExamplesMenu/>
     <button
       class="ghost"
       disabled={studio.canvas.is_blank()}

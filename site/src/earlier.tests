@@ -1,8 +1,10 @@
 // Page tests of the paintings that Clear and the Examples menu set aside.
+import colors
 import json
-import test_tabs { BrowserTab, css }
+import random
+import test_tabs { BrowserTab, css, role }
 import ./crop { Crop }
-import ./geometry { Point }
+import ./geometry { Point, Segment }
 import ./helpers { painted_box }
 import ./painting { Painting, Stroke }
 import ./samples { Sample }
@@ -39,13 +41,142 @@ fn listed(tab: BrowserTab) -> List<Text> {
   names
 }
 
+fn dab_and_clear(tab: BrowserTab, paints: [Crop]) {
+  for paint in paints {
+    dab(tab, paint)
+    tab.click("Clear")
+  }
+}
+
 test "a painting outlasts a look at an example, and a reload" {
+  set_time_limit(2m)
   mine = painted_box(:flax, 1000, 1000, 3000, 3000)
   tab = open_painting(mine)
   choose(tab, "Butterfly")
   tab.reload()
   bring_back(tab, 0)
   expect in_hand(tab) == mine
+}
+
+test "examples aren't set aside, but one's own stroke and road are, and come back as one change" {
+  set_time_limit(2m)
+  tab = open_page()
+  choose(tab, "Butterfly")
+  tab.click("Clear")
+  tab.click("Examples")
+  expect tab.is_visible("Butterfly") and not tab.is_visible("Your earlier paintings")
+  tab.press("escape")
+
+  dab(tab, :flax)
+  for key in ["r", "space", "right", "space"] { tab.press_in(the_land(), key) }
+
+  mine = in_hand(tab)
+  expect mine?.roads.size == 1
+  choose(tab, "Saguaro")
+  tab.reload()
+  expect listed(tab) == ["Flax"]
+  bring_back(tab, 0)
+  expect in_hand(tab) == mine and listed(tab) == ["Flax"]
+  tab.click("Undo")
+  expect in_hand(tab) == Sample.cactus.paint()
+}
+
+test "a painting is listed once, later strokes make another, and every tab has the same list" {
+  (tab, other_tab) = (open_desert(), open_page())
+  dab_and_clear(tab, [:flax])
+  tab.click("Undo")
+  first = in_hand(tab)
+  tab.click("Clear")
+  expect listed(tab) == ["Flax"]
+
+  bring_back(tab, 0)
+  tab.press_in(the_land(), "right")
+  dab_and_clear(tab, [:chile])
+  expect listed(tab) == ["Chile and more", "Flax"] and listed(other_tab) == listed(tab)
+  bring_back(other_tab, 1)
+  expect in_hand(tab) == first
+  tab.click("Clear")
+  expect listed(other_tab) == ["Flax", "Chile and more"]
+}
+
+test "a sixth pushes out the oldest, but not the one that's being brought back" {
+  tab = open_desert()
+  dab_and_clear(tab, [:alfalfa, :lettuce, :sunflower, :marigold, :chile, :clover])
+  expect listed(tab) == ["Clover", "Chile", "Marigold", "Sunflower", "Lettuce"]
+  dab(tab, :flax)
+  bring_back(tab, 4)
+  expect in_hand(tab)?.crop_at(Point(6000, 4000)) == :lettuce
+  expect listed(tab) == ["Flax", "Clover", "Chile", "Marigold", "Lettuce"]
+}
+
+test "bringing a painting back leaves the settings as they are" {
+  tab = open_desert()
+  dab_and_clear(tab, [:flax])
+  tab.click("200 m")
+  tab.click("Stop at color edges")
+  bring_back(tab, 0)
+  expect tab.attribute("200 m", "aria-pressed") == "true"
+  expect not tab.is_checked("Stop at color edges")
+}
+
+test "the menu gives the limit, and shows each painting's paint, roads and area" {
+  var mine = painted_box(:flax, 1000, 2000, 3000, 2050)
+  mine.roads.push(Segment { from: Point(0, 500), to: Point(300, 500) })
+  tab = open_painting(mine)
+  tab.click("Clear")
+  tab.click("Examples")
+  expect tab.is_visible("Your earlier paintings") and tab.is_visible("The last five are kept.")
+  expect tab.texts(css(".earlier small")) == ["10.0 ha"]
+  fill = tab.attribute(css(".thumbnail [d='M1000 2000h2000v50h-2000z']"), "fill")
+  expect colors.parse(fill else "") == Crop.flax.color
+  expect tab.count(css(".thumbnail [d='M0 500L300 500']")) == 1
+}
+
+test "the list works by keyboard" {
+  tab = open_desert()
+  dab_and_clear(tab, [:flax, :chile])
+  tab.press_in("Examples", "enter")
+  for key in ["down", "down", "down", "down", "down", "enter"] { tab.press(key) }
+
+  expect in_hand(tab)?.crop_at(Point(6000, 4000)) == :flax
+}
+
+test "on a phone held either way, a full list fits and its last painting can be tapped" {
+  set_time_limit(2m)
+  (width, height) = each((360, 640), (640, 320))
+  tab = open_desert()
+  tab.resize(width, height)
+  dab_and_clear(tab, [:alfalfa, :lettuce, :sunflower, :marigold, :chile])
+  tab.tap("Examples")
+  menu = tab.bounding_box(role(:menu))
+  expect menu.x >= 0.0 and menu.x + menu.width <= F64(width)
+  expect menu.y >= 0.0 and menu.y + menu.height <= F64(height)
+  tab.tap(css(".earlier [role=menuitem]:last-child"))
+  expect in_hand(tab)?.crop_at(Point(6000, 4000)) == :alfalfa
+}
+
+test "a damaged entry is left out, and costs no other painting" {
+  set_time_limit(2m)
+  tab = open_desert()
+  dab_and_clear(tab, [:alfalfa, :lettuce, :sunflower, :marigold, :chile])
+  dab(tab, :flax)
+  mine = in_hand(tab)
+  sound = tab.stored(:local, key_of(2)) else panic("the third painting should be here")
+  tab.store(
+    :local,
+    key_of(2),
+    each<Text>(
+      sound.first_bytes(100),
+      sound.replace("sunflower", "turnip"),
+      sound.replace(`"turn":2`, `"turn":9007199254740991`),
+      `{"turn":2,"painting":{"runs":[{"plots":3}],"roads":[]}}`,
+    ),
+  )
+
+  tab.reload()
+  expect in_hand(tab) == mine and listed(tab) == ["Chile", "Marigold", "Lettuce", "Alfalfa"]
+  tab.click("Clear")
+  expect listed(tab) == ["Flax", "Chile", "Marigold", "Lettuce", "Alfalfa"]
 }
 
 // What README.md says is in hand, and in the list.
@@ -62,7 +193,7 @@ fn Model.start_from(edit self, fresh: Painting) {
   }
 }
 
-type Replacement = clear | example(Sample) | earlier(u8)
+type Replacement = clear | example(Sample) | earlier(Int)
 type Afterward = nothing | undo | reload | change_tabs
 
 fn replace_in_both(tab: BrowserTab, edit model: Model, replacement: Replacement) {
@@ -76,27 +207,34 @@ fn replace_in_both(tab: BrowserTab, edit model: Model, replacement: Replacement)
       model.start_from(sample.paint())
     }
     :earlier(number) => if not model.earlier.is_empty() {
-      position = Int(number) % model.earlier.size
+      position = number % model.earlier.size
       bring_back(tab, position)
       model.start_from(copy model.earlier[position])
     }
   }
 }
 
-test "whatever replaces a painting, it can be brought back until newer ones push it out" (
-  rounds: [(Crop?, Replacement, Afterward); 9],
-) {
+// A session takes seconds, so there are a few long ones in place of many generated ones.
+test "whatever replaces a painting, it can be brought back until newer ones push it out" {
   set_time_limit(3m)
+  var chance = random.new(each(1, 2))
   var tab = open_desert(), other_tab = open_page(), model = Model {}
-  for (paint, replacement, afterward) in rounds {
-    if paint is some(chosen) {
-      dab(tab, chosen)
-      model.canvas.apply(Stroke { ink: :crop(chosen), radius: 600, points: [Point(6000, 4000)] })
+  for _ in 0..20 {
+    if chance.below(3) > 0 {
+      paint = Crop.all[chance.below(Crop.all.size)]
+      dab(tab, paint)
+      model.canvas.apply(Stroke { ink: :crop(paint), radius: 600, points: [Point(6000, 4000)] })
+    }
+
+    replacement: Replacement = match chance.below(5) {
+      0 | 1 => :clear
+      2 => :example(Sample.all[chance.below(Sample.all.size)])
+      else => :earlier(chance.below(5))
     }
 
     before = copy model.canvas
     replace_in_both(tab, edit model, replacement)
-    match afterward {
+    match Afterward.all[chance.below(Afterward.all.size)] {
       :nothing => {}
       :undo => if model.canvas != before {
         tab.click("Undo")
@@ -111,6 +249,7 @@ test "whatever replaces a painting, it can be brought back until newer ones push
 
   // With bare desert in hand, bringing one back leaves the list as it is.
   replace_in_both(tab, edit model, :clear)
+  expect model.earlier.size == 5
   for position, expected in model.earlier {
     bring_back(tab, position)
     expect in_hand(tab) == expected

@@ -2,11 +2,13 @@
 import storage
 import extra/undo
 import ./crop { Crop }
+import ./earlier
 import ./geometry { Point }
 import ./land
 import ./painting { Ink, Painting, Stroke }
 import ./samples { Sample }
 import ./saved
+import ./shelf
 
 pub const narrowest_brush = 200
 pub const widest_brush = 3000
@@ -91,7 +93,9 @@ pub fn dry() { @wet_strokes = [] }
 pub fn start_from(fresh: Painting) {
   cancel()
   dry()
-  if fresh != @canvas { replace_canvas(fresh) }
+  if fresh == @canvas { return }
+  if shelf.is_worth_keeping(@canvas) { _ = earlier.set_aside(@canvas, fresh) }
+  replace_canvas(fresh)
 }
 
 fn replace_canvas(changed: Painting) {
