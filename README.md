@@ -76,6 +76,9 @@ exactly as you left it and with its roads, until newer ones push it out.
   the painting that's already in hand changes nothing.
 - No painting is listed twice. Setting it aside again moves it to the top.
 - The list holds five. A sixth pushes out the oldest, but never the one that's being brought back.
+- If the browser won't keep the painting, the page says so and asks before replacing it. Cancel
+  changes nothing. A painting that's already listed is replaced without asking, even if there's no
+  room to move it to the top.
 - A damaged entry is left out, and costs neither the others nor the painting in hand.
 
 ## What's proved, and what's tested

@@ -1,5 +1,6 @@
 import icons { Icon }
 import site
+import widgets/dialog
 import widgets/tooltips
 import ./almanac { Almanac }
 import ./commands
@@ -31,6 +32,7 @@ view Page() {
     <Toolbox/>
     <Almanac/>
     <tooltips.Tooltips/>
+    <dialog.ConfirmDialog/>
   </main>
 }
 

@@ -16,8 +16,11 @@ live other_tabs = storage.watch(key_prefix, on.outside_change: @stored = read_sh
 
 pub live entries = @stored.newest_first()
 
-// Returns whether the browser now has the painting.
+// Returns whether the painting can now be replaced without losing it. That goes by reading the list
+// back, since a painting that's already there is safe even if it couldn't be moved to the top.
 pub fn set_aside(canvas: Painting, brought_back: Painting) -> Bool {
+  if not shelf.is_worth_keeping(canvas) { return true }
+
   // This tab may not yet have heard what another has set aside.
   latest = read_shelf()
   if latest.next_turn() is some(turn) {

@@ -9,7 +9,7 @@ import ./helpers { painted_box }
 import ./painting { Painting, Stroke }
 import ./samples { Sample }
 import ./saved { SavedPainting }
-import ./visitor { open_desert, open_page, open_painting, the_land }
+import ./visitor { click, let_it_plan, open_desert, open_page, open_painting, the_land }
 
 with test_tabs
 
@@ -26,6 +26,16 @@ fn choose(tab: BrowserTab, example: Str) {
 fn bring_back(tab: BrowserTab, position: Int) {
   tab.click("Examples")
   tab.click(css(".earlier [role=menuitem]:nth-of-type({position + 1})"))
+}
+
+type Replacement = clear | example(Sample) | earlier(position: Int)
+
+fn start_from(tab: BrowserTab, replacement: Replacement) {
+  match replacement {
+    :clear => tab.click("Clear")
+    :example(sample) => choose(tab, sample.label)
+    :earlier(position) => bring_back(tab, position)
+  }
 }
 
 // One dab of the brush, in the middle of the land.
@@ -179,6 +189,93 @@ test "a damaged entry is left out, and costs no other painting" {
   expect listed(tab) == ["Flax", "Chile", "Marigold", "Lettuce", "Alfalfa"]
 }
 
+const question = "Your browser won't keep this painting"
+
+test "if the browser has no room, nothing replaces the painting unless that's agreed to" {
+  set_time_limit(2m)
+  replacement = each<Replacement>(:clear, :example(:cactus), :earlier(0))
+  tab = open_desert()
+  dab_and_clear(tab, [:chile])
+  dab(tab, :flax)
+  let_it_plan()
+  mine = in_hand(tab)
+  tab.set_storage_full(true)
+
+  start_from(tab, replacement)
+  expect tab.is_visible(question)
+  click(tab, "Cancel")
+  expect in_hand(tab) == mine and shows_flax(tab) and listed(tab) == ["Chile"]
+
+  start_from(tab, replacement)
+  click(tab, "Replace it")
+  expect not shows_flax(tab) and listed(tab) == ["Chile"]
+  click(tab, "Undo")
+  expect shows_flax(tab)
+}
+
+fn shows_flax(tab: BrowserTab) -> Bool { tab.count(css(".field.flax")) > 0 }
+
+test "the page's keys can't change the painting while the question is open" {
+  tab = open_desert()
+  dab(tab, :flax)
+  tab.set_storage_full(true)
+  tab.click("Clear")
+  tab.press("ctrl+z")
+  click(tab, "Cancel")
+  expect shows_flax(tab)
+}
+
+test "a painting that's already in the list needs no room, and no question" {
+  tab = open_desert()
+  dab_and_clear(tab, [:flax, :chile])
+  bring_back(tab, 1)
+  tab.set_storage_full(true)
+  click(tab, "Clear")
+  expect not tab.is_visible(question) and not shows_flax(tab) and listed(tab).has("Flax")
+}
+
+test "agreeing to lose one painting doesn't lose what another tab has painted since" {
+  (tab, other_tab) = (open_desert(), open_page())
+  dab(tab, :flax)
+  tab.set_storage_full(true)
+  tab.click("Clear")
+  tab.set_storage_full(false)
+  dab(other_tab, :chile)
+  tab.click("Replace it")
+  expect in_hand(tab) == Painting {} and listed(tab) == ["Chile"]
+}
+
+test "a painting that the browser never saved is asked about too" {
+  tab = open_desert()
+  tab.set_storage_full(true)
+  dab(tab, :flax)
+  tab.click("Clear")
+  expect tab.is_visible(question)
+  click(tab, "Cancel")
+  expect shows_flax(tab)
+  tab.set_storage_full(false)
+  tab.click("Clear")
+  expect listed(tab) == ["Flax"]
+}
+
+test "a tab that missed another's changes loses neither its painting nor its list" {
+  tab = open_painting(painted_box(:flax, 1000, 1000, 2000, 2000))
+  [theirs, their_earlier] = [Crop.chile, :cotton].map(
+    paint => saved.pack(painted_box(paint, 0, 0, 500, 500))
+  ) else panic("there are two")
+  tab.store(:local, "painting", json.encode(theirs), is_heard: false)
+  tab.store(
+    :local,
+    key_of(0),
+    json.encode(SavedEntry { turn: 0, painting: their_earlier }),
+    is_heard: false,
+  )
+  tab.click("Clear")
+  expect listed(tab) == ["Chile", "Cotton"]
+  tab.click("Undo")
+  expect in_hand(tab) == theirs.unpack()
+}
+
 // What README.md says is in hand, and in the list.
 data Model { canvas: Painting = Painting {}, earlier: List<Painting> = [] }
 
@@ -193,7 +290,6 @@ fn Model.start_from(edit self, fresh: Painting) {
   }
 }
 
-type Replacement = clear | example(Sample) | earlier(Int)
 type Afterward = nothing | undo | reload | change_tabs
 
 fn replace_in_both(tab: BrowserTab, edit model: Model, replacement: Replacement) {

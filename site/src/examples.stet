@@ -21,7 +21,12 @@ pub view ExamplesMenu() {
 }
 
 view EarlierPaintings() {
-  <div class="earlier" role="group" aria-labelledby="earlier-title" aria-describedby="earlier-limit">
+  <div
+    class="earlier"
+    role="group"
+    aria-labelledby="earlier-title"
+    aria-describedby="earlier-limit"
+  >
     <p id="earlier-title">"Your earlier paintings"</p>
     <p id="earlier-limit" class="limit">"The last five are kept."</p>
     for i, entry in earlier.entries key i {
@@ -38,7 +43,8 @@ view EarlierPaintings() {
 
 // For someone who can't see the picture, or who finds an item by typing.
 fn name_of(canvas: Painting) -> Text {
-  crops = Crop.all.filter(paint => canvas.plots.has(paint))
+  crops = Crop.all
+    .filter(paint => canvas.plots.has(paint))
     .sorted_by(paint => -canvas.plots.count(other => other == paint))
   match crops {
     [] => "Roads"

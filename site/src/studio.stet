@@ -1,6 +1,7 @@
 // The painting that's being worked on, and the tool that's in hand.
 import storage
 import extra/undo
+import widgets/dialog
 import ./crop { Crop }
 import ./earlier
 import ./geometry { Point }
@@ -8,7 +9,6 @@ import ./land
 import ./painting { Ink, Painting, Stroke }
 import ./samples { Sample }
 import ./saved
-import ./shelf
 
 pub const narrowest_brush = 200
 pub const widest_brush = 3000
@@ -90,12 +90,34 @@ pub fn cancel() { @stroke = none }
 
 pub fn dry() { @wet_strokes = [] }
 
-pub fn start_from(fresh: Painting) {
+// Every way of starting over comes through here, so that the painting in hand isn't lost.
+pub action start_from(fresh: Painting) {
+  skip if running
+
+  // The painting may change while the question is open, as from another tab, and then the answer
+  // isn't about the new one.
+  var given_up: Painting? = none
+  loop {
+    // This tab may not yet have heard of the newest painting.
+    @kept.read_again()
+    replaced = copy @canvas
+    if replaced == fresh or earlier.set_aside(replaced, fresh) or given_up == replaced { break }
+    if not await may_lose() { return }
+    given_up = replaced
+  }
+
   cancel()
   dry()
-  if fresh == @canvas { return }
-  if shelf.is_worth_keeping(@canvas) { _ = earlier.set_aside(@canvas, fresh) }
-  replace_canvas(fresh)
+  if fresh != @canvas { replace_canvas(fresh) }
+}
+
+fn may_lose() -> Bool {
+  await dialog.confirm(
+    "Your browser won't keep this painting",
+    detail: "Its storage is full or turned off. If you replace the painting, only Undo can bring it back, and not after a reload.",
+    accept: "Replace it",
+    is_destructive: true,
+  )
 }
 
 fn replace_canvas(changed: Painting) {
