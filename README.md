@@ -12,12 +12,6 @@ seasons.
 It's HTML and SVG, written in Stet. Stet's pages are experimental, and this one has been tried only
 in Chromium.
 
-## Questions for the owner
-
-1. **May a field water a speck of bare desert?** It can, as described below. The most that has been
-   seen is about 8% of a field. Looking at every plot would stop that, and would let one speck cut
-   a circle down to a slice.
-
 ## Using it
 
 - Pick a crop and drag the **Brush**, or **Fill** a patch. Lay a **Road**, and the fields make way.
@@ -59,6 +53,9 @@ The brief leaves some things open, and this is how they were decided.
 - The paint's edges are found by looking under the arm every 50 m, at each step of its sweep. So no
   arm reaches across a strip that would stop it, but a speck, or a slanting strip that's only a plot
   wide, can slip between the spots that are looked at.
+- So a field may water a speck of bare desert, or of another color. That's meant, since a whole
+  circle looks better than one cut down by a speck. The most that has been seen is about 8% of a
+  field.
 - Roads are 80 m wide. Circles may touch. The checks for slices and roads err on the dry side, by
   up to 15 m. They treat each 15° of a field as a triangle, which reaches up to 8 m past its rim.
 - Service tracks aren't roads, and may cross both fields and roads.
