@@ -102,6 +102,11 @@ code never panics or overflows. They'd hold of a farm with no fields, so they do
 paint gets packed. And they say nothing of the SVG. None of the three rules relies on a check at run
 time, though a saved painting is checked as it's read.
 
+Of the earlier paintings (site/src/shelf.stet), it's proved that none is listed twice, and that the
+place chosen for one costs another only when the list is full. That's then the oldest, apart from
+the one that's being brought back. That a painting really was kept is checked on every call, by
+reading it back from the browser before it's replaced.
+
 These are only tested:
 
 - **Packing.** The longest arms go in first, no room is left over, and no field reaches more than
@@ -112,6 +117,8 @@ These are only tested:
   the road is 80 m wide and over no field, and each field looks most like its own crop in every
   season. These allow 2 m for rounding, and leave out the 7 m line round each field.
 - **The saved picture** is well-formed XML, with all the map's layers.
+- **The earlier paintings,** on the page: that Clear and the menu set the painting aside or ask,
+  which paintings count as your own, the order of the list, its pictures, other tabs and damage.
 - That the page plans from the painting and the settings in hand, that the tracks are the shortest
   that join center to center, how strokes become paint and roads, the keys, Undo, keeping the
   painting, the seasons and the figures.
@@ -125,10 +132,10 @@ All the code is in site/src.
 | The rules | farm, scene, survey, sector, majority, geometry |
 | Only for the proofs | reach, spacing, room, axes, proofs/survey |
 | Laying out | planner, tracks and layout, which run as Wasm in a worker |
-| The painting | land, crop, painting, samples, saved |
+| The painting | land, crop, painting, samples, saved, shelf |
 | Working out what to draw | shapes, watering, seasons, shades, figures, sight |
-| State | studio, settings, farmland, clock |
-| The page | app, easel, map, desert, irrigation, toolbox, timebar, almanac, commands, snapshot |
+| State | studio, earlier, settings, farmland, clock |
+| The page | app, easel, map, desert, irrigation, toolbox, examples, timebar, almanac, commands, snapshot |
 | The tests' helpers | helpers and visitor, and protractor, tracing, tags and picture, which measure the drawing |
 
 Of Stet's parts, it uses the look, icons, data_table, zoomable, undo, menus, dialog, tooltips and
