@@ -109,13 +109,10 @@ proof fn widens_to_an_opening(ground: Survey, plot: Plot, arm: Arm, sweep: Sweep
 
   if sweep.count == 24 {
     full_turns_are_alike(ground, plot, arm, sweep)
-    prove may_take(ground, plot, arm, full_turn) and holds(full_turn, sweep)
   } else if is_free(ground, plot, arm, starting_sooner(sweep)) {
     widens_to_an_opening(ground, plot, arm, starting_sooner(sweep))
   } else if is_free(ground, plot, arm, stopping_later(sweep)) {
     widens_to_an_opening(ground, plot, arm, stopping_later(sweep))
-  } else {
-    prove may_take(ground, plot, arm, sweep) and holds(sweep, sweep)
   }
 }
 

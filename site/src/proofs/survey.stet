@@ -39,13 +39,6 @@ proof fn one_run_starts_at(open: [Bool; wedges_per_turn], first: Wedge, count: I
 
   // The run stops at the wedge after it, which is also the one before it if it goes right round.
   prove not open[(first + count).floor_mod(24)] and not open[(first + 23).floor_mod(24)]
-  prove every run: Sweep {
-    if run.first == first and run.count > count { not is_run(open, run.first, run.end()) }
-  }
-
-  prove every run: Sweep {
-    if run.first == first and run.count < count { open[run.end().floor_mod(24)] }
-  }
 }
 
 proof fn whole_runs_are_openings(
