@@ -16,6 +16,8 @@ in Chromium.
 
 - Pick a crop and drag the **Brush**, or **Fill** a patch. Lay a **Road**, and the fields make way.
   Shift draws straight lines, and the **Eraser** takes out crops and roads.
+- **Circle** plants a round field by hand, which stays put whatever you paint round it. Drag for a
+  string of them.
 - **Look** zooms and pans, and tells of the field that you point at.
 - A shorter **Longest arm** gives a finer picture. Turn off **Stop at color edges** to let circles
   span colors.
@@ -35,6 +37,8 @@ in Chromium.
 2. Arms come only in the listed lengths, and a shorter one is used only when no longer one fits at
    that center.
 3. Each field takes the color most painted beneath it.
+4. A planted circle keeps its center and its length until you erase it, undo it, replace the
+   painting, or lay a road that leaves it no opening of its least sweep.
 
 The brief leaves some things open, and this is how they were decided.
 
@@ -42,7 +46,7 @@ The brief leaves some things open, and this is how they were decided.
   earlier paint. The paint beneath a field is measured at spots about 5 m apart, and a tie goes to
   the crop that's first in the palette. The season, and a little variety between fields, then shade
   that color.
-- The lengths are 400, 300, 200, 150, 100 and 50 m, less any above the chosen longest.
+- The lengths are 400, 300, 200, 150, 100 and 50 m. Packed fields use none above the chosen longest.
 - An *opening* is an unbroken sweep, in steps of about 15°, that roads and the paint's edges leave
   an arm, taken as wide as it goes. A center may have several.
 - An arm *fits* if any of its openings meets no other field, and is at least 90° (400 and 300 m),
@@ -58,12 +62,41 @@ The brief leaves some things open, and this is how they were decided.
   field.
 - Roads are 80 m wide. Circles may touch. The checks for slices and roads err on the dry side, by
   up to 15 m. They treat each 15° of a field as a triangle, which reaches up to 8 m past its rim.
-- Service tracks aren't roads, and may cross both fields and roads.
+- Service tracks aren't roads, and may cross both fields and roads. They're drawn as brown dirt.
+- In spring a field is thin rows with soil between them, and they fill in through summer.
+
+### Planted circles
+
+- With Circle in hand, a choice of the six lengths replaces Brush width. It starts at 200 m, and
+  `[` and `]` step through it. Picking a crop keeps the tool.
+- A click plants a circle at the middle of the plot under the pointer. *Its plots* are those whose
+  middles are inside or on its whole rim, and they're all painted, even where a road cuts it.
+- A drag plants one at each plot where it isn't refused, in order along the stroke, and is one change
+  for Undo. The stroke is smoothed as a brush's is, and doesn't count a plot that it only touches at
+  a corner. By keyboard, Space puts the tool down, and plants when it lifts it.
+- A circle is refused if it would reach off the land, overlap another planted circle, or have no
+  opening of its least sweep. For the first two it counts as whole, and touching is allowed. A click
+  or a drag that plants nothing changes nothing, and gives each reason that it met.
+- An outline shows what would be planted. Where nothing would, it's red and crossed out.
+- A planted circle is a painted area of its own, and its rim is its arm's only paint edge. So other
+  colors never cut it, no longer arm fits there, and neither setting affects it.
+- Roads cut it like any field, and it takes its widest opening, with the usual tie. A new road that
+  leaves it none of its least sweep unplants it, and the page says so.
+- Brush and Fill can change its crop, but never its shape. The Eraser unplants it by erasing any of
+  its plots. The paint that an unplanted circle leaves is packed as usual.
+- Planted circles are built first. To the packed fields they're ordinary neighbors, and their paint
+  is ordinary paint. They're watered, linked, counted and saved like the rest, and the table of arms
+  includes a planted length that's above the longest.
+- They're part of the painting, so two paintings that differ only in them are different. The order
+  that they were planted in doesn't count. A painting kept before there were any has none, and one
+  whose circles break these rules is damaged.
+- Look says "Planted by hand". Their whole rims are marked while Circle or Eraser is in hand, but
+  never in the saved picture.
 
 ### Earlier paintings
 
 Unless you agree to lose it, a painting of yours that Clear or the menu replaces is in the list,
-exactly as you left it and with its roads, until newer ones push it out.
+exactly as you left it, with its roads and planted circles, until newer ones push it out.
 
 - Bare desert and an unchanged example aren't set aside.
 - The list is newest first, outlasts a reload, and is the same in every tab. While it's empty, it
