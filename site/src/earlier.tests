@@ -352,3 +352,43 @@ test "whatever replaces a painting, it can be brought back until newer ones push
     tab.click("Undo")
   }
 }
+
+// A band of one crop along the north edge and a piece of road, as they were kept before circles
+// could be planted.
+fn kept_long_ago(paint: Crop, rows: Int) -> Text {
+  `{"runs":[{"paint":"CROP","plots":PAINTED},{"plots":BARE}],"roads":[[900,100,1200,100]]}`
+    .replace("CROP", paint.name)
+    .replace("PAINTED", "{240 * rows}")
+    .replace("BARE", "{240 * (160 - rows)}")
+}
+
+fn totals(tab: BrowserTab) -> Text { tab.texts(css(".stats dd")).join(", ") }
+
+// The figures are those that the page gave then.
+test "paintings that were kept before there were planted circles open with the farms that they had" {
+  set_time_limit(2m)
+  tab = visitor.open_saved(kept_long_ago(:flax, 17))
+  expect totals(tab) == "52, 1,020.0 ha, 844.0 ha, 25.5 km"
+
+  // Bringing one back sets aside the painting in hand, so the list is put back each time.
+  var found = List<Text>()
+  for position in 0..5 {
+    for place in 0..5 {
+      painting = kept_long_ago(Crop.all[place], 5 + 2 * place)
+      tab.store(:local, key_of(place), "\{\"turn\":{place},\"painting\":{painting}}")
+    }
+
+    tab.reload()
+    bring_back(tab, position)
+    let_it_plan()
+    found.push(totals(tab))
+  }
+
+  expect found == [
+    "48, 780.0 ha, 599.4 ha, 19.9 km",
+    "34, 660.0 ha, 484.3 ha, 17.0 km",
+    "33, 540.0 ha, 418.6 ha, 16.5 km",
+    "41, 420.0 ha, 291.8 ha, 14.3 km",
+    "57, 300.0 ha, 202.6 ha, 14.3 km",
+  ]
+}
