@@ -1,6 +1,6 @@
 // How far an arm may turn, in README.md's words. survey.stet is proved to work this out, and
 // nothing in this file runs.
-import ./geometry { Point }
+import ./geometry { Point, Segment }
 import ./land { Plot }
 import ./room { gives_berth }
 import ./sector { Arm, Sector, Sweep, full_turn, spoke }
@@ -70,6 +70,22 @@ pub spec fn is_at_home(ground: Survey, plot: Plot, way: Point, step: Int) -> Boo
 
   paint = ground.painting.plots[y / 50 * land.columns + x / 50]
   paint is not none and (paint == ground.painting.plots[plot] or not ground.stops_at_colors)
+}
+
+// A planted circle's rim is its only paint edge, so any sweep will do that's wide enough and off the
+// roads.
+pub spec fn is_left_by(roads: [Segment], plot: Plot, arm: Arm, sweep: Sweep) -> Bool {
+  opaque
+
+  15 * sweep.count >= least_degrees(arm)
+    and every road in roads { sector_at(plot, arm, sweep).clears(road) }
+}
+
+// The best of those is as wide as it goes, and so is an opening.
+pub spec fn is_widest_left(roads: [Segment], plot: Plot, arm: Arm, sweep: Sweep) -> Bool {
+  is_left_by(roads, plot, arm, sweep) and every other: Sweep {
+    if is_left_by(roads, plot, arm, other) { not outranks(other, sweep) }
+  }
 }
 
 // If a sweep is wide enough, over the paint and well off the roads, it's part of an opening that

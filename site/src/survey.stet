@@ -4,8 +4,8 @@ import ./geometry { Point, Segment }
 import ./land { Plot }
 import ./painting { Painting }
 import ./reach {
-  is_at_home, is_free, is_over_paint, may_take, outranks, sector_at, starting_sooner,
-  stopping_later,
+  is_at_home, is_free, is_left_by, is_over_paint, is_widest_left, may_take, outranks, sector_at,
+  starting_sooner, stopping_later,
 }
 import ./sector {
   Arm, Sector, Sweep, Wedge, WedgeCount, full_turn, spoke, triangle_clears, wedges_per_turn,
@@ -39,25 +39,44 @@ pub fn Survey.openings(self, plot: Plot, arm: Arm) -> List<Sweep> {
   sweeps
 }
 
+// The opening that a planted circle takes, where only roads can stop its arm.
+pub fn widest_among(roads: [Segment], plot: Plot, arm: Arm) -> Sweep? {
+  claim if result is some(widest) {
+    is_widest_left(roads, plot, arm, widest)
+  } else {
+    every sweep: Sweep { not is_left_by(roads, plot, arm, sweep) }
+  }
+
+  var open = [true; wedges_per_turn]
+  close_for_roads(edit open, Sector { center: land.middle_of(plot), arm, sweep: full_turn }, roads)
+  whole_runs(open, arm.fewest_wedges).min_by(sweep => (-sweep.count, sweep.first))
+}
+
 // A wedge is open if the arm lies on the paint at both its sides, and no road runs through it.
 fn Survey.open_wedges(self, plot: Plot, arm: Arm, home: Crop) -> [Bool; wedges_per_turn] {
   proved require @painting.plots[plot] == home
   claim every wedge in 0..wedges_per_turn { result[wedge] == is_open(self, plot, arm, wedge) }
 
   var open = @painted_wedges(plot, arm, home)
-  spec painted = open
   circle = Sector { center: land.middle_of(plot), arm, sweep: full_turn }
-  for done, road in @painting.roads {
+  close_for_roads(edit open, circle, @painting.roads)
+  open
+}
+
+fn close_for_roads(edit open: [Bool; wedges_per_turn], circle: Sector, roads: [Segment]) {
+  claim every wedge in 0..wedges_per_turn {
+    open[wedge] == ((old open)[wedge] and every road in roads { wedge_clears(circle, wedge, road) })
+  }
+
+  for done, road in roads {
     invariant every wedge in 0..wedges_per_turn {
       open[wedge]
-        == (painted[wedge]
-          and every earlier in @painting.roads[..done] { wedge_clears(circle, wedge, earlier) })
+        == ((old open)[wedge]
+          and every earlier in roads[..done] { wedge_clears(circle, wedge, earlier) })
     }
 
     close_for_road(edit open, circle, road)
   }
-
-  open
 }
 
 fn close_for_road(edit open: [Bool; wedges_per_turn], circle: Sector, road: Segment) {

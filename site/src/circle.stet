@@ -1,0 +1,68 @@
+// A round field that's planted by hand, and where one may stand.
+import ./geometry { Segment }
+import ./land { Plot }
+import ./reach { is_left_by, is_widest_left, sector_at }
+import ./sector { Arm, Sector, Sweep, circles_are_apart, full_turn }
+import ./survey
+
+// Its center is the middle of `plot`.
+pub data Circle { plot: Plot, arm: Arm }
+
+pub type Refusal = off_the_land | overlap | no_opening
+
+// The circle as it would be with no roads.
+pub fn Circle.whole(self) -> Sector {
+  Sector { center: land.middle_of(@plot), arm: @arm, sweep: full_turn }
+}
+
+// The plots whose middles are inside its whole rim, or on it.
+pub fn Circle.plots(self) -> List<Plot> {
+  center = land.middle_of(@plot)
+  land.plots_along(Segment { from: center, to: center }, @arm.meters)
+}
+
+// What it waters among these roads, or none if they leave it no opening of its least sweep.
+pub fn Circle.area_among(self, roads: [Segment]) -> Sector? {
+  claim (result is not none) == has_an_opening(self, roads)
+  claim if result is some(area) {
+    area == sector_at(@plot, @arm, area.sweep) and is_widest_left(roads, @plot, @arm, area.sweep)
+  }
+
+  Sector { ..@whole(), sweep: try survey.widest_among(roads, @plot, @arm) }
+}
+
+pub spec fn has_an_opening(planted: Circle, roads: [Segment]) -> Bool {
+  any sweep: Sweep { is_left_by(roads, planted.plot, planted.arm, sweep) }
+}
+
+pub spec fn is_on_the_land(planted: Circle) -> Bool {
+  (center, meters) = (land.middle_of(planted.plot), planted.arm.meters)
+  meters <= center.x <= 12_000 - meters and meters <= center.y <= 8000 - meters
+}
+
+pub spec fn overlap(a: Circle, b: Circle) -> Bool {
+  (ours, theirs) = (land.middle_of(a.plot), land.middle_of(b.plot))
+  (x, y, reach) = (ours.x - theirs.x, ours.y - theirs.y, a.arm.meters + b.arm.meters)
+  x * x + y * y < reach * reach
+}
+
+// Why it can't be planted beside these others and among these roads, or none if it can.
+pub fn Circle.refusal(self, others: [Circle], roads: [Segment]) -> Refusal? {
+  claim result
+    == if not is_on_the_land(self) {
+      some(Refusal.off_the_land)
+    } else if any other in others { overlap(other, self) } {
+      some(Refusal.overlap)
+    } else if not has_an_opening(self, roads) {
+      some(Refusal.no_opening)
+    } else {
+      none
+    }
+
+  whole = @whole()
+  (x, y) = (whole.center.x, whole.center.y)
+  if min(min(x, land.width - x), min(y, land.height - y)) < @arm.meters { return :off_the_land }
+  if others.any(other => not circles_are_apart(other.whole(), whole)) { return :overlap }
+  if @area_among(roads) is none { return :no_opening }
+  none
+}
