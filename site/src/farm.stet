@@ -1,24 +1,26 @@
-// A farm, and the rules that it always keeps. planner.stet chooses where to build, but the only way
+// A farm, and the rules that it always keeps. planner.stet chooses where to build, but its only way
 // to build is `Farm.build_at`, so no choice of its can break them.
+import ./circle { Circle }
 import ./crop { Crop }
 import ./geometry { Point, Segment }
 import ./land { Plot }
 import ./majority { is_most_painted, most_painted }
-import ./reach { may_take, outranks, sector_at }
+import ./reach { is_widest_left, may_take, outranks, sector_at }
 import ./room { leave_room }
 import ./sector { Arm, Sector, Sweep, are_apart, is_watered }
 import ./spacing { Share, is_on_road }
 import ./survey { Survey }
 
 // The pivot stands in the middle of `plot`.
-pub data Field { plot: Plot, area: Sector, crop: Crop }
+pub data Field { plot: Plot, area: Sector, crop: Crop, is_planted: Bool = false }
 
 pub type Farm { pub readonly survey: Survey, pub readonly fields: List<Field> }
   claim keeps_the_rules(@survey, @fields)
 
-// The three rules in README.md.
+// The rules in README.md.
 pub spec fn keeps_the_rules(ground: Survey, fields: [Field]) -> Bool {
   keep_their_distance(ground, fields)
+    and stand_as_planted(ground, fields)
     and have_the_longest_arms(ground, fields)
     and every field in fields { is_most_painted(ground.painting, field.area, field.crop) }
 }
@@ -31,9 +33,26 @@ spec fn keep_their_distance(ground: Survey, fields: [Field]) -> Bool {
   }
 }
 
-// Each field was the best that its center could have, even before the later fields were there.
+// The first fields are the planted circles, and no others count as planted.
+spec fn stand_as_planted(ground: Survey, fields: [Field]) -> Bool {
+  circles = ground.painting.circles
+  circles.size <= fields.size and every i, field in fields {
+    if i < circles.size { stands_for(ground, field, circles[i]) } else { not field.is_planted }
+  }
+}
+
+// Only the roads have a say in a planted field's shape.
+spec fn stands_for(ground: Survey, field: Field, planted: Circle) -> Bool {
+  field.is_planted
+    and field.plot == planted.plot
+    and field.area == sector_at(planted.plot, planted.arm, field.area.sweep)
+    and is_widest_left(ground.painting.roads, planted.plot, planted.arm, field.area.sweep)
+}
+
+// Each packed field was the best that its center could have, even before the later fields were
+// there.
 spec fn have_the_longest_arms(ground: Survey, fields: [Field]) -> Bool {
-  every i in 0..fields.size { was_best(ground, fields, i, fields[i]) }
+  every i in ground.painting.circles.size..fields.size { was_best(ground, fields, i, fields[i]) }
 }
 
 // The arm is a listed one, and turns through one of its openings. Whatever would have been better
@@ -67,7 +86,20 @@ pub spec fn fits(ground: Survey, neighbors: [Field], plot: Plot, arm: Arm, sweep
     and every neighbor in neighbors { leave_room(neighbor.area, sector_at(plot, arm, sweep)) }
 }
 
-pub fn Farm.new(take ground: Survey) -> Farm { Farm { survey: ground, fields: [] } }
+// A new farm has the planted circles, and nothing else.
+pub fn Farm.new(take ground: Survey) -> Farm {
+  claim identical(result.survey, ground)
+
+  var fields = List<Field>()
+  for planted in ground.painting.circles {
+    area = planted.area_among(ground.painting.roads) else panic("a planted circle has no opening")
+    if not has_room(fields, area) { panic("two planted circles overlap") }
+    crop = most_painted(ground.painting, area)
+    fields.push(Field { plot: planted.plot, area, crop, is_planted: true })
+  }
+
+  Farm { survey: ground, fields }
+}
 
 // What this arm would water from this plot, or none if it doesn't fit there. An edge shortens an
 // opening, but a neighbor rules it out, which keeps the slices along the edges.

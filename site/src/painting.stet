@@ -1,4 +1,6 @@
-// What a person has made: the crop that's painted on each plot, and the roads.
+// What a person has made: the crop that's painted on each plot, the roads, and the circles that
+// are planted by hand.
+import ./circle { Circle }
 import ./crop { Crop }
 import ./geometry { Point, Segment, distance }
 import ./land { Plot }
@@ -39,7 +41,13 @@ pub fn Stroke.segments(self) -> List<Segment> {
 
 pub type Plots = List<Crop?> where it.size == land.plot_count
 
-pub data Painting { plots: Plots = List.filled(land.plot_count, none), roads: List<Segment> = [] }
+// The circles are in the order of their plots, so that the order they were planted in doesn't make
+// one painting differ from another.
+pub data Painting {
+  plots: Plots = List.filled(land.plot_count, none),
+  roads: List<Segment> = [],
+  circles: List<Circle> = [],
+}
 
 // Bare desert gives none, and so does a spot that's off the land.
 pub fn Painting.crop_at(self, spot: Point) -> Crop? { @plots[try land.plot_at(spot)] }
@@ -57,6 +65,14 @@ pub fn Painting.apply(edit self, stroke: Stroke) {
       }
     }
   }
+}
+
+// Plants the circle and paints its plots, unless it's refused.
+pub fn Painting.plant(edit self, planted: Circle, paint: Crop) {
+  if planted.refusal(@circles, @roads) is not none { return }
+
+  for plot in planted.plots() { @plots[plot] = paint }
+  @circles.insert(@circles.partition_point(other => other.plot < planted.plot), planted)
 }
 
 // Repaints the patch of one color, or of desert, that `start` is in. A road holds the paint back.

@@ -1,3 +1,4 @@
+import ./helpers { circle_at }
 import ./protractor { spot_at }
 
 fn line(ink: Ink, radius: Int, from: Point, to: Point) -> Stroke {
@@ -83,4 +84,22 @@ test "so is one that only cuts across a corner" {
   expect_it_paved(Point(12_005, 200), Point(11_800, -5))
   expect_it_paved(Point(-5, 7800), Point(200, 8005))
   expect_it_paved(Point(12_005, 7800), Point(11_800, 8005))
+}
+
+test "a circle paints its plots, and one that's refused paints nothing" {
+  var painting = Painting {}
+  painting.plant(circle_at(6010, 4040, :m300), :chile)
+  expect painting.plots.count(paint => paint == :chile) == 113
+  before = copy painting
+  painting.plant(circle_at(6425, 4025, :m200), :flax)
+  painting.plant(circle_at(175, 4025, :m200), :flax)
+  expect painting == before
+}
+
+test "the order that circles were planted in doesn't make a different painting" {
+  circles = [circle_at(3025, 1025, :m50), circle_at(1025, 1025, :m400), circle_at(525, 3025, :m200)]
+  var forward = Painting {}, backward = Painting {}
+  for planted in circles { forward.plant(planted, :flax) }
+  for planted in reverse circles { backward.plant(planted, :flax) }
+  expect forward == backward and forward.circles.size == 3
 }

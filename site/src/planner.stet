@@ -5,12 +5,15 @@ import ./land { Plot }
 import ./sector { Arm, Sector, spoke }
 import ./survey { Survey }
 
-// Packs in the longest arm wherever it will go, then the next longest, and so on.
+// Round the planted circles, packs in the longest arm wherever it will go, then the next longest,
+// and so on.
 pub fn plan(ground: Survey) -> Farm {
   claim identical(result.survey, ground)
 
   var planned = Farm(ground)
   var watered = WateredPlots {}
+  for field in planned.fields { watered.add(field.area) }
+
   for arm in Arm.all {
     if not ground.arms.has(arm) { continue }
 

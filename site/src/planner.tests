@@ -1,6 +1,6 @@
 import ./figures
 import ./geometry { Point }
-import ./helpers { paint_box, painted_box, plot_under }
+import ./helpers { circle_at, paint_box, painted_box, plot_under }
 import ./painting { Ink, Painting, Stroke }
 
 test "bare desert gets no pivots" {
@@ -78,7 +78,8 @@ test "the longest arms go in first, and no room is left over" (
 }
 
 fn expect_well_packed(planned: Farm) {
-  lengths = planned.fields.map(field => field.area.arm.meters)
+  lengths =
+    planned.fields[planned.survey.painting.circles.size..].map(field => field.area.arm.meters)
   expect lengths == lengths.sorted().reversed()
   for plot in 0..land.plot_count {
     expect planned.survey.arms.all(
@@ -155,4 +156,34 @@ test "no field reaches more than 75 m past its own paint" (dabs: [Dab; 4], stops
 
 fn plots_round(plot: Plot, meters: Int) -> List<Plot> {
   land.plots_along(Segment { from: land.middle_of(plot), to: land.middle_of(plot) }, meters)
+}
+
+test "a planted circle on bare desert is one whole field, at any length and with any settings" (
+  arm: Arm,
+  stops_at_colors: Bool,
+) {
+  (planted, arms) = (circle_at(6010, 4040, arm), each<List<Arm>>(Arm.all, [:m150, :m100, :m50]))
+  var canvas = Painting {}
+  canvas.plant(planted, :chile)
+  area = Sector { center: Point(6025, 4025), arm, sweep: sector.full_turn }
+  expect plan(Survey { painting: canvas, arms, stops_at_colors }).fields
+    == [farm.Field { plot: planted.plot, area, crop: :chile, is_planted: true }]
+}
+
+test "amid its own crop, a planted circle keeps its short arm, and the rest is packed round it" {
+  var canvas = painted_box(:flax, 1000, 1000, 1850, 1850)
+  canvas.plant(circle_at(1425, 1425, :m100), :flax)
+  planned = plan(Survey { painting: canvas })
+  expect planned.fields[0].area == circle_at(1425, 1425, :m100).whole()
+  expect planned.fields.count(field => field.is_planted) == 1 and planned.fields.size > 1
+  expect_well_packed(planned)
+}
+
+test "a packed field may stand on the paint that a road cuts off from a planted circle" {
+  var canvas = Painting {}
+  canvas.apply(Stroke { ink: :road, radius: 0, points: [Point(5000, 4125), Point(7000, 4125)] })
+  canvas.plant(circle_at(6025, 4025, :m400), :flax)
+  fields = plan(Survey { painting: canvas }).fields
+  expect fields[0].is_planted and fields[0].area.sweep == sector.Sweep { first: 12, count: 12 }
+  expect fields.any(field => not field.is_planted and field.area.center.y > 4125)
 }
