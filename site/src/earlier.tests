@@ -368,7 +368,7 @@ fn totals(tab: BrowserTab) -> Text { tab.texts(css(".stats dd")).join(", ") }
 test "paintings that were kept before there were planted circles open with the farms that they had" {
   set_time_limit(2m)
   tab = visitor.open_saved(kept_long_ago(:flax, 17))
-  expect totals(tab) == "52, 1,020.0 ha, 844.0 ha, 25.5 km"
+  expect totals(tab) == "52, 1,020.0 ha, 844.0 ha, 25.5 km" and in_hand(tab)?.circles.size == 0
 
   // Bringing one back sets aside the painting in hand, so the list is put back each time.
   var found = List<Text>()
@@ -381,6 +381,7 @@ test "paintings that were kept before there were planted circles open with the f
     tab.reload()
     bring_back(tab, position)
     let_it_plan()
+    expect in_hand(tab)?.circles.size == 0
     found.push(totals(tab))
   }
 

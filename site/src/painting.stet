@@ -54,6 +54,10 @@ pub fn Painting.crop_at(self, spot: Point) -> Crop? { @plots[try land.plot_at(sp
 
 pub fn Painting.is_blank(self) -> Bool { @roads.is_empty() and @plots.all(paint => paint is none) }
 
+pub fn Painting.has_paint_under(self, planted: Circle) -> Bool {
+  planted.plots().all(plot => @plots[plot] is not none)
+}
+
 pub fn Painting.apply(edit self, stroke: Stroke) {
   for segment in stroke.segments() {
     match stroke.ink {

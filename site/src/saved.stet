@@ -1,9 +1,11 @@
 // A painting in the form that the browser keeps between visits.
 import json { Json }
+import ./circle { Circle }
 import ./crop { Crop }
 import ./geometry { Point, Segment }
-import ./land
+import ./land { Plot }
 import ./painting { Painting, Plots }
+import ./sector { Arm }
 
 type RunLength = Int where 1 <= it <= land.plot_count
 
@@ -13,7 +15,12 @@ type Meters = Int where -1000 <= it <= land.width + 1000
 // Neighboring plots that have the same paint.
 data Run { paint: Crop?, plots: RunLength }
 
-pub type SavedPainting { runs: List<Run>, roads: List<(Meters, Meters, Meters, Meters)> }
+pub type SavedPainting {
+  runs: List<Run>,
+  roads: List<(Meters, Meters, Meters, Meters)>,
+  circles: List<(Plot, Arm)> = [],
+}
+
 pub SavedPainting is Json
 
 pub fn pack(canvas: Painting) -> SavedPainting {
@@ -31,15 +38,27 @@ pub fn pack(canvas: Painting) -> SavedPainting {
     packed.roads.push((road.from.x, road.from.y, road.to.x, road.to.y))
   }
 
+  for planted in canvas.circles { packed.circles.push((planted.plot, planted.arm)) }
+
   packed
 }
 
-// This is none if the runs don't cover the land exactly.
+// This is none if the runs don't cover the land exactly, or a circle couldn't be standing where
+// it is.
 pub fn SavedPainting.unpack(self) -> Painting? {
   if @runs.sum(run => run.plots) != land.plot_count { return none }
 
-  Painting {
+  var canvas = Painting {
     plots: try Plots.of(@runs.flat_map(run => List.filled(run.plots, run.paint))),
     roads: @roads.map(((x, y, to_x, to_y)) => Segment { from: Point(x, y), to: Point(to_x, to_y) }),
   }
+
+  for (plot, arm) in @circles.sorted_by(((plot, _)) => plot) {
+    planted = Circle { plot, arm }
+    if planted.refusal(canvas.circles, canvas.roads) is not none { return none }
+    if not canvas.has_paint_under(planted) { return none }
+    canvas.circles.push(planted)
+  }
+
+  canvas
 }
