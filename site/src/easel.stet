@@ -169,7 +169,7 @@ view Surface() {
 
 fn color_of(ink: Ink) -> Color {
   match ink {
-    :crop(chosen) => chosen.color
+    :crop(chosen) | :circles(chosen, _) => chosen.color
     :road => rgb(255, 255, 255)
     :eraser => rgb(226, 198, 154)
   }

@@ -54,6 +54,32 @@ pub fn plots_along(segment: Segment, reach: Int) -> List<Plot> {
   plots
 }
 
+// The plots that the segment runs through, in order. Where it passes exactly through a corner, it
+// goes straight on to the plot across from it.
+pub fn plots_crossed(segment: Segment) -> List<Plot> {
+  (way, last) = (segment.to.minus(segment.from), middle_near(segment.to))
+  step = Point(way.x.clamp(-1, 1), way.y.clamp(-1, 1))
+  var here = middle_near(segment.from), plots = List<Plot>()
+  loop {
+    if plot_at(here) is some(plot) { plots.push(plot) }
+    if here == last { return plots }
+
+    // The segment leaves by whichever side it reaches first, on its way to this corner.
+    to_corner = here.plus(step.times(plot_meters / 2)).minus(segment.from)
+    (across, down) = ((to_corner.x * way.y).abs(), (to_corner.y * way.x).abs())
+    goes_across = here.x != last.x and (across <= down or here.y == last.y)
+    goes_down = here.y != last.y and (down <= across or here.x == last.x)
+    if goes_across { here.x += step.x * plot_meters }
+    if goes_down { here.y += step.y * plot_meters }
+  }
+}
+
+// The middle of this spot's plot, as if the grid went on past the land.
+fn middle_near(spot: Point) -> Point {
+  corner = Point(spot.x.floor_div(plot_meters), spot.y.floor_div(plot_meters)).times(plot_meters)
+  corner.plus(Point(plot_meters / 2, plot_meters / 2))
+}
+
 // The columns or rows, out of `count`, that come within `reach` of the stretch from `a` to `b`.
 fn span(a: Int, b: Int, reach: Int, count: Int) -> (Int, Int) {
   (max((min(a, b) - reach) / plot_meters, 0), min((max(a, b) + reach) / plot_meters + 1, count))

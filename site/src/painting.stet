@@ -1,10 +1,10 @@
 // What a person has made: the crop that's painted on each plot, the roads, and the circles that
 // are planted by hand.
-import ./circle { Circle }
+import ./circle { Circle, has_an_opening }
 import ./crop { Crop }
 import ./geometry { Point, Segment, distance }
 import ./land { Plot }
-import ./sector { road_half_width }
+import ./sector { Arm, road_half_width }
 
 // Roads are kept in short pieces, so that an eraser can take out part of one.
 const longest_road_piece = 300
@@ -12,9 +12,9 @@ const longest_road_piece = 300
 // A stroke keeps a point about this often, which smooths out the shakes of a hand.
 const point_spacing = 150
 
-pub type Ink = crop(Crop) | road | eraser
+pub type Ink = crop(Crop) | circles(Crop, Arm) | road | eraser
 
-// One drag of the pointer. `radius` is the brush's, and doesn't apply to a road.
+// One drag of the pointer. `radius` is the brush's, and doesn't apply to circles or a road.
 pub data Stroke { ink: Ink, radius: Int, points: List<Point> }
 
 // The last point follows the pointer, until it's far enough from the one before to be left behind.
@@ -39,6 +39,11 @@ pub fn Stroke.segments(self) -> List<Segment> {
   segments
 }
 
+// In order along the stroke. A plot comes up again each time that the stroke is back on it.
+pub fn Stroke.plots(self) -> List<Plot> {
+  @segments().flat_map(segment => land.plots_crossed(segment))
+}
+
 pub type Plots = List<Crop?> where it.size == land.plot_count
 
 // The circles are in the order of their plots, so that the order they were planted in doesn't make
@@ -59,15 +64,37 @@ pub fn Painting.has_paint_under(self, planted: Circle) -> Bool {
 }
 
 pub fn Painting.apply(edit self, stroke: Stroke) {
+  // Only the eraser or a road can unplant a circle, and only by taking its paint or its openings.
+  claim every planted in old @circles {
+    @circles.has(planted) == match stroke.ink {
+      :eraser => @has_paint_under(planted)
+      :road => has_an_opening(planted, @roads)
+      else => true
+    }
+  }
+
+  claim if stroke.ink is not :circles(_, _) {
+    every planted in @circles { (old @circles).has(planted) }
+  }
+
   for segment in stroke.segments() {
     match stroke.ink {
       :crop(chosen) => @cover(segment, stroke.radius, chosen)
+      :circles(chosen, arm) => for plot in land.plots_crossed(segment) {
+        @plant(Circle { plot, arm }, chosen)
+      }
       :road => @lay_road(segment)
       :eraser => {
         @cover(segment, stroke.radius, none)
         @roads.retain(road => not road.comes_within(stroke.radius, segment))
       }
     }
+  }
+
+  match stroke.ink {
+    :eraser => @circles = @circles.filter(planted => @has_paint_under(planted))
+    :road => @circles = @circles.filter(planted => planted.area_among(@roads) is not none)
+    else => {}
   }
 }
 
@@ -81,6 +108,8 @@ pub fn Painting.plant(edit self, planted: Circle, paint: Crop) {
 
 // Repaints the patch of one color, or of desert, that `start` is in. A road holds the paint back.
 pub fn Painting.flood(edit self, start: Plot, paint: Crop) {
+  claim @circles == old @circles and @roads == old @roads
+
   replaced = @plots[start]
   if replaced == paint { return }
 

@@ -103,3 +103,47 @@ test "the order that circles were planted in doesn't make a different painting" 
   for planted in reverse circles { backward.plant(planted, :flax) }
   expect forward == backward and forward.circles.size == 3
 }
+
+fn string_of(arm: Arm, from: Point, to: Point) -> Stroke { line(:circles(:flax, arm), 0, from, to) }
+
+fn eastings(painting: Painting) -> List<Int> {
+  painting.circles.map(planted => planted.whole().center.x)
+}
+
+test "a drag plants a circle at each plot where it isn't refused, starting where the drag does" {
+  drag = string_of(:m200, Point(1025, 1025), Point(3025, 1025))
+  var clear = Painting {}, blocked = Painting {}, backward = Painting {}
+  clear.apply(drag)
+  expect eastings(clear) == [1025, 1425, 1825, 2225, 2625, 3025]
+  blocked.plant(circle_at(2025, 1025, :m100), :chile)
+  blocked.apply(drag)
+  expect eastings(blocked) == [1025, 1425, 2025, 2325, 2725]
+  backward.apply(string_of(:m400, Point(1525, 1025), Point(-500, 1025)))
+  expect eastings(backward) == [725, 1525]
+}
+
+test "a road unplants a circle only if it leaves no opening, and leaves its paint" {
+  var painting = Painting {}
+  painting.plant(circle_at(6025, 4025, :m400), :flax)
+  before = copy painting
+  painting.apply(line(:road, 0, Point(5000, 4325), Point(7000, 4325)))
+  expect painting.circles == before.circles
+  painting.apply(line(:road, 0, Point(6025, 3000), Point(6025, 5000)))
+  expect painting.circles.is_empty() and painting.plots == before.plots
+}
+
+test "the eraser unplants a circle by erasing any of its plots, even one on its rim" {
+  (x, erased) = each((6625, 0), (6526, 0), (6525, 1), (6475, 2))
+  var painting = Painting {}
+  painting.plant(circle_at(6025, 4025, :m400), :flax)
+  painting.apply(Stroke { ink: :eraser, radius: 100, points: [Point(x, 4025)] })
+  expect painting.plots.count(paint => paint == :flax) == 197 - erased
+  expect painting.circles.is_empty() == (erased > 0)
+}
+
+test "erasing the plot that two circles share unplants both, and no other" {
+  var painting = Painting {}
+  painting.apply(string_of(:m200, Point(1025, 1025), Point(1825, 1025)))
+  painting.apply(Stroke { ink: :eraser, radius: 10, points: [Point(1225, 1025)] })
+  expect eastings(painting) == [1825]
+}

@@ -145,6 +145,8 @@ test "no field reaches more than 75 m past its own paint" (dabs: [Dab; 4], stops
   set_time_limit(2m)
   canvas = dabbed(dabs)
   for field in plan(Survey { painting: canvas, stops_at_colors }).fields {
+    // A planted circle's rim is its only paint edge.
+    if field.is_planted { continue }
     home = canvas.plots[field.plot]
     for plot in plots_round(field.plot, field.area.arm.meters) {
       if not is_plainly_inside(field.area, land.middle_of(plot)) { continue }
