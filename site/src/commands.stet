@@ -5,16 +5,17 @@ import widgets/shortcuts { Command }
 import ./clock
 import ./studio { Tool }
 
-type Action = pick(Tool) | resize_brush(Int) | drop_stroke | undo | redo | pause | help
+type Action = pick(Tool) | step_size(Int) | drop_stroke | undo | redo | pause | help
 
 const commands: List<Command<Action>> = [
   Command { id: :pick(:brush), label: "Brush", keys: "b" },
+  Command { id: :pick(:circle), label: "Circle", keys: "c" },
   Command { id: :pick(:fill), label: "Fill", keys: "f" },
   Command { id: :pick(:road), label: "Road", keys: "r" },
   Command { id: :pick(:eraser), label: "Eraser", keys: "e" },
   Command { id: :pick(:look), label: "Look", keys: "l" },
-  Command { id: :resize_brush(-200), label: "Narrower brush", keys: "[" },
-  Command { id: :resize_brush(200), label: "Wider brush", keys: "]" },
+  Command { id: :step_size(-1), label: "Narrower brush", keys: "[" },
+  Command { id: :step_size(1), label: "Wider brush", keys: "]" },
   Command { id: :drop_stroke, label: "Drop this stroke", keys: "escape" },
   Command { id: :undo, label: "Undo", keys: "mod+z" },
   Command { id: :redo, label: "Redo", keys: "mod+shift+z" },
@@ -29,7 +30,7 @@ pub fn hear(event: KeyEvent) {
   chosen = @listener.press(event, commands) else return
   match chosen {
     :pick(tool) => studio.pick_tool(tool)
-    :resize_brush(change) => studio.resize_brush(studio.brush_meters + change)
+    :step_size(steps) => studio.step_size(steps)
     :drop_stroke => studio.cancel()
     :undo => studio.step_back()
     :redo => studio.step_forward()
@@ -52,6 +53,7 @@ pub view KeysButton() {
       <h2 id="keys-title">"Painting by keyboard"</h2>
       <p>
         "Tab to the land. The arrows move the brush, and Space puts it down and lifts it. "
+        "Circle works the same way, and [ and ] change its length. "
         "To aim more finely, press Shift+Tab from the land, and zoom with + and -."
       </p>
       <shortcuts.Sheet commands={commands}/>

@@ -8,14 +8,10 @@ import ./geometry { Point, Segment }
 import ./helpers { painted_box }
 import ./painting { Painting, Stroke }
 import ./samples { Sample }
-import ./saved { SavedPainting }
-import ./visitor { click, let_it_plan, open_desert, open_page, open_painting, the_land }
+import ./saved
+import ./visitor { click, in_hand, let_it_plan, open_desert, open_page, open_painting, the_land }
 
 with test_tabs
-
-fn in_hand(tab: BrowserTab) -> Painting? {
-  (try json.try_decode<SavedPainting>(try tab.stored(:local, "painting"))).unpack()
-}
 
 fn choose(tab: BrowserTab, example: Str) {
   tab.click("Examples")

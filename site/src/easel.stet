@@ -133,7 +133,7 @@ pub view Easel() {
 pub view Hint() {
   <p class="hint" class.inspecting={@inspected is not none} role="status">
     if @inspected is some(field) { {figures.describe(field)} } else { {studio.tool.hint} }
-    if studio.tool is :brush | :road {
+    if studio.tool is :brush | :circle | :road {
       <span class="wide-only">" Hold Shift for a straight one."</span>
     }
   </p>
@@ -158,7 +158,9 @@ view Surface() {
     <AerialView/>
     <Layer>
       for i, wet in studio.wet_strokes key i { <WetStroke stroke={wet}/> }
-      if studio.stroke is some(drawn) { <WetStroke stroke={drawn}/> }
+      if studio.stroke is some(drawn) {
+        for i, wet in studio.wet_paint_of(drawn) key i { <WetStroke stroke={wet}/> }
+      }
       if @shows_brush and @aim is some(spot) { <BrushOutline spot={spot}/> }
       if @inspected is some(field) {
         <path d={shapes.slice(field.area, 1.0)} stroke="white" stroke-width="20"/>

@@ -98,6 +98,17 @@ pub fn Painting.apply(edit self, stroke: Stroke) {
   }
 }
 
+// The circles that this stroke would plant, in order along it.
+pub fn Painting.circles_along(self, stroke: Stroke, arm: Arm) -> List<Circle> {
+  var added = List<Circle>()
+  for plot in stroke.plots() {
+    next = Circle { plot, arm }
+    if next.refusal(added, []) is none and next.refusal(@circles, @roads) is none { added.push(next) }
+  }
+
+  added
+}
+
 // Plants the circle and paints its plots, unless it's refused.
 pub fn Painting.plant(edit self, planted: Circle, paint: Crop) {
   if planted.refusal(@circles, @roads) is not none { return }

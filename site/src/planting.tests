@@ -91,8 +91,13 @@ test "whatever is painted or set, the planted fields are those of a slow model" 
   var chance = random.new(seed), canvas = Painting {}, standing = List<Circle>()
   for _ in 0..8 {
     stroke = draw_stroke(edit chance)
+    before = copy canvas
     canvas.apply(stroke)
     follow(edit standing, stroke, canvas.roads)
+    if stroke.ink is :circles(_, arm) {
+      expect before.circles_along(stroke, arm) == standing[before.circles.size..]
+    }
+
     expect canvas.circles == standing.sorted_by(planted => planted.plot)
   }
 

@@ -9,12 +9,14 @@ import ./land
 import ./painting { Ink, Painting, Stroke }
 import ./samples { Sample }
 import ./saved
+import ./sector { Arm }
 
 pub const narrowest_brush = 200
 pub const widest_brush = 3000
 
 pub table Tool | label: Str | hint: Str {
   brush        | "Brush"    | "Drag across the desert in broad strokes."
+  circle | "Circle" | "Click to plant a round field, or drag for a string of them."
   fill         | "Fill"     | "Click a patch to flood it with your crop. Roads hold the flood back."
   road         | "Road"     | "Drag to lay a road, which no water will cross."
   eraser       | "Eraser"   | "Drag over crops and roads to give them back to the desert."
@@ -33,6 +35,7 @@ pub live can_redo = @history.can_redo()
 pub var tool = Tool.brush
 pub var color = Crop.alfalfa
 pub var brush_meters = 1200
+pub var circle_arm = Arm.m200
 
 // The stroke that's under the pointer, which joins the painting when it's let go.
 pub var stroke: Stroke? = none
@@ -46,14 +49,25 @@ pub fn pick_tool(picked: Tool) { @tool = picked }
 
 pub fn pick_color(picked: Crop) {
   @color = picked
-  if @tool != :fill { @tool = :brush }
+  if @tool is not :fill | :circle { @tool = :brush }
 }
 
 pub fn resize_brush(meters: Int) { @brush_meters = meters.clamp(narrowest_brush, widest_brush) }
 
+pub fn pick_circle_arm(picked: Arm) { @circle_arm = picked }
+
+// Changes whichever size the toolbox is showing.
+pub fn step_size(steps: Int) {
+  if @tool != :circle { return resize_brush(@brush_meters + 200 * steps) }
+
+  // The arms are listed from the longest.
+  if Arm.all.get(Int(@circle_arm) - steps) is some(next) { @circle_arm = next }
+}
+
 pub fn press(spot: Point) {
   ink: Ink = match @tool {
     :brush => :crop(@color)
+    :circle => :circles(@color, @circle_arm)
     :road => :road
     :eraser => :eraser
     :fill => return flood(spot)
@@ -75,8 +89,16 @@ pub fn release() {
   var changed = copy @canvas
   changed.apply(finished)
   if changed == @canvas { return }
+  @wet_strokes.append(wet_paint_of(finished))
   replace_canvas(changed)
-  @wet_strokes.push(finished)
+}
+
+// A string of circles shows as a dab for each one that it plants.
+pub fn wet_paint_of(drawn: Stroke) -> List<Stroke> {
+  :circles(paint, arm) = drawn.ink else return [drawn]
+  @canvas.circles_along(drawn, arm).map(
+    planted => Stroke { ink: :crop(paint), radius: arm.meters, points: [planted.whole().center] }
+  )
 }
 
 fn flood(spot: Point) {

@@ -29,6 +29,7 @@ hr { margin: 0 }
 .setting small { color: var(--muted-foreground) }
 .segmented { display: flex; width: 100% }
 .segmented button { flex: 1; padding-inline: 0 }
+.lengths button { font-size: 0.75rem }
 .caption { display: flex; justify-content: space-between; font-weight: 500 }
 .caption output { color: var(--muted-foreground); font-variant-numeric: tabular-nums }
 

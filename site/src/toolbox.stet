@@ -1,12 +1,14 @@
 // The tools, the crop colors and the farm's settings.
 import icons { Icon }
 import ./crop { Crop }
+import ./sector { Arm }
 import ./settings
 import ./studio { Tool }
 
 fn icon_of(tool: Tool) -> icons.Drawing {
   match tool {
     :brush => icons.brush
+    :circle => icons.circle_dot
     :fill => icons.paint_bucket
     :road => icons.route
     :eraser => icons.eraser
@@ -18,7 +20,7 @@ pub view Toolbox() {
   <aside aria-label="Toolbox">
     <Tools/>
     <Crops/>
-    <BrushWidth/>
+    if studio.tool == :circle { <ArmLength/> } else { <BrushWidth/> }
     <hr/>
     <LongestArm/>
     <ColorEdges/>
@@ -67,6 +69,23 @@ view BrushWidth() {
       value={studio.brush_meters}
       on.input={studio.resize_brush(value)}
     />
+  </div>
+}
+
+view ArmLength() {
+  <div class="setting">
+    <div class="caption" id="arm-length">"Arm length"</div>
+    <div class="segmented lengths" role="group" aria-labelledby="arm-length">
+      for arm in Arm.all {
+        <button
+          aria-label="{arm.meters} m circle"
+          aria-pressed={studio.circle_arm == arm}
+          on.click={studio.pick_circle_arm(arm)}
+        >
+          "{arm.meters} m"
+        </button>
+      }
+    </div>
   </div>
 }
 

@@ -2,7 +2,8 @@
 import json
 import test_tabs { BrowserTab, css, open_blank_tab, wait }
 import ./painting { Painting }
-import ./saved
+import ./saved { SavedPainting }
+import ./sector { Arm }
 
 pub fn open_page() -> BrowserTab { load(open_blank_tab()) }
 
@@ -51,3 +52,17 @@ pub fn drag(tab: BrowserTab, path: [(Int, Int)]) {
 }
 
 pub fn field_count(tab: BrowserTab) -> Int { tab.count(css(".field")) }
+
+pub fn in_hand(tab: BrowserTab) -> Painting? {
+  (try json.try_decode<SavedPainting>(try tab.stored(:local, "painting"))).unpack()
+}
+
+pub fn pick_circle(tab: BrowserTab, arm: Arm) {
+  tab.click("Circle")
+  tab.click("{arm.meters} m circle")
+}
+
+pub fn plant(tab: BrowserTab, arm: Arm, x: Int, y: Int) {
+  pick_circle(tab, arm)
+  drag(tab, [(x, y)])
+}

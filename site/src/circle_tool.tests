@@ -1,0 +1,118 @@
+// Page tests of planting circles by hand.
+import test_tabs { BrowserTab, css }
+import ./helpers { circle_at }
+import ./visitor {
+  click, drag, field_count, in_hand, let_it_plan, open_desert, pick_circle, pixels, plant, point_at,
+  the_land,
+}
+
+with test_tabs
+
+// With time stopped, fields arrive ready grown.
+fn still_desert() -> BrowserTab {
+  tab = open_desert()
+  tab.click("Pause")
+  tab
+}
+
+fn totals(tab: BrowserTab) -> List<Text> { tab.texts(css(".stats dd")) }
+
+// The outline of a whole circle has no straight side.
+fn whole_circles(tab: BrowserTab, crop: Str, meters: Int) -> Int {
+  tab.count(css(".field.{crop}[d*='A{meters} {meters}']:not([d*=L])"))
+}
+
+fn eastings(tab: BrowserTab) -> List<Int> {
+  (in_hand(tab) else panic("nothing is kept")).circles.map(planted => planted.whole().center.x)
+}
+
+test "Circle has a choice of lengths in place of Brush width, and stays in hand for a new crop" {
+  tab = open_desert()
+  expect tab.is_visible("Brush width") and not tab.is_visible("Arm length")
+  tab.press("c")
+  tab.click("Chile")
+  expect tab.attribute("Circle", "aria-pressed") == "true" and not tab.is_visible("Brush width")
+  expect tab.texts(css(".lengths button")) == ["400 m", "300 m", "200 m", "150 m", "100 m", "50 m"]
+  chosen = css(".lengths [aria-pressed=true]")
+  expect tab.texts(chosen) == ["200 m"]
+  tab.press("[")
+  expect tab.texts(chosen) == ["150 m"]
+  for _ in 0..4 { tab.press("]") }
+  expect tab.texts(chosen) == ["400 m"]
+  tab.click("Brush")
+  expect tab.texts(css("output")) == ["1,200 m"]
+}
+
+type Hand = mouse | keys | finger
+
+test "a click, the keys or a tap plants one whole circle" {
+  set_time_limit(2m)
+  tab = still_desert()
+  pick_circle(tab, :m300)
+  tab.click("Chile")
+  match each(Hand.all) {
+    :mouse => drag(tab, [(6010, 4040)])
+    :keys => for key in ["b", "c", "left", "right", "space", "space"] {
+      tab.press_in(the_land(), key)
+    }
+    :finger => {
+      tab.finger_down(the_land(), pixels(tab, 6010), pixels(tab, 4040))
+      tab.finger_up()
+    }
+  }
+
+  let_it_plan()
+  expect in_hand(tab)?.circles == [circle_at(6025, 4025, :m300)]
+  expect in_hand(tab)?.plots.count(paint => paint == :chile) == 113
+  expect totals(tab) == ["1", "28.3 ha", "28.3 ha", "0.0 km"]
+  expect whole_circles(tab, "chile", 300) == 1
+}
+
+test "a straight drag plants a string, which is one change, and passes over a circle in its way" {
+  set_time_limit(2m)
+  tab = still_desert()
+  tab.click("Circle")
+  tab.key_down("shift")
+  path = [(1025, 1025), (2025, 2025), (3025, 1025)]
+  drag(tab, path)
+  expect eastings(tab) == [1025, 1425, 1825, 2225, 2625, 3025]
+  expect whole_circles(tab, "alfalfa", 200) == 6
+  click(tab, "Undo")
+  expect field_count(tab) == 0 and tab.is_disabled("Undo")
+
+  plant(tab, :m100, 2025, 1025)
+  pick_circle(tab, :m200)
+  drag(tab, path)
+  expect eastings(tab) == [1025, 1425, 2025, 2325, 2725]
+}
+
+test "a string shows as it's dragged, and Escape drops it" {
+  tab = still_desert()
+  for key in ["c", "space", "right", "right"] { tab.press_in(the_land(), key) }
+  expect tab.count(css(".wet-stroke")) == 2
+  tab.press("escape")
+  expect tab.count(css(".wet-stroke")) == 0 and tab.is_disabled("Undo")
+}
+
+fn dab(tab: BrowserTab, tool: Str, meters: Int, x: Int, y: Int) {
+  tab.click(tool)
+  tab.type("Brush width", "{meters}")
+  drag(tab, [(x, y)])
+}
+
+test "paint can change a planted circle's crop, and only erasing one of its plots unplants it" {
+  set_time_limit(2m)
+  tab = still_desert()
+  tab.click("Sunflower")
+  plant(tab, :m400, 6025, 4025)
+  tab.click("Chile")
+  dab(tab, "Brush", 200, 6025, 4025)
+  expect field_count(tab) == 1 and whole_circles(tab, "sunflower", 400) == 1
+  dab(tab, "Brush", 700, 6025, 4025)
+  expect field_count(tab) == 1 and whole_circles(tab, "chile", 400) == 1
+  dab(tab, "Eraser", 200, 6625, 4025)
+  expect eastings(tab) == [6025]
+  dab(tab, "Eraser", 200, 6475, 4025)
+  expect eastings(tab) == [] and whole_circles(tab, "chile", 400) == 0 and field_count(tab) > 0
+  expect in_hand(tab)?.plots.count(paint => paint is not none) == 195
+}
