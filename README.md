@@ -171,5 +171,5 @@ All the code is in site/src.
 | The page | app, easel, map, desert, irrigation, toolbox, examples, timebar, almanac, commands, snapshot |
 | The tests' helpers | helpers and visitor, and protractor, tracing, tags and picture, which measure the drawing |
 
-Of Stet's parts, it uses the look, icons, data_table, zoomable, undo, menus, dialog, tooltips and
-shortcuts. It leaves out toasts, since every action shows its own result and Undo is always in view.
+Of Stet's parts, it uses the look, icons, data_table, zoomable, undo, menus, dialog, toasts,
+tooltips and shortcuts.

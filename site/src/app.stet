@@ -1,6 +1,7 @@
 import icons { Icon }
 import site
 import widgets/dialog
+import widgets/toasts
 import widgets/tooltips
 import ./almanac { Almanac }
 import ./commands
@@ -31,6 +32,7 @@ view Page() {
     </div>
     <Toolbox/>
     <Almanac/>
+    <toasts.ToastList/>
     <tooltips.Tooltips/>
     <dialog.ConfirmDialog/>
   </main>

@@ -8,7 +8,11 @@ import ./survey
 // Its center is the middle of `plot`.
 pub data Circle { plot: Plot, arm: Arm }
 
-pub type Refusal = off_the_land | overlap | no_opening
+pub table Refusal | would: Str {
+  off_the_land | "reach off the land"
+  overlap | "overlap another planted circle"
+  no_opening | "be too near a road to have an opening of its least sweep"
+}
 
 // The circle as it would be with no roads.
 pub fn Circle.whole(self) -> Sector {

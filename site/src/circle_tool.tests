@@ -1,5 +1,5 @@
 // Page tests of planting circles by hand.
-import test_tabs { BrowserTab, css }
+import test_tabs { BrowserTab, css, wait }
 import ./helpers { circle_at }
 import ./visitor {
   click, drag, field_count, in_hand, let_it_plan, open_desert, pick_circle, pixels, plant, point_at,
@@ -115,4 +115,59 @@ test "paint can change a planted circle's crop, and only erasing one of its plot
   dab(tab, "Eraser", 200, 6475, 4025)
   expect eastings(tab) == [] and whole_circles(tab, "chile", 400) == 0 and field_count(tab) > 0
   expect in_hand(tab)?.plots.count(paint => paint is not none) == 195
+}
+
+fn expect_told(tab: BrowserTab, notice: Str) {
+  expect tab.count(css(".toast")) == 1 and tab.is_visible(notice)
+  wait(6s)
+}
+
+test "a refusal gives its reason, paints nothing, and leaves Undo as it was" {
+  set_time_limit(2m)
+  tab = still_desert()
+  plant(tab, :m200, 2025, 2025)
+  before = in_hand(tab)
+  tab.click("Flax")
+  drag(tab, [(2375, 2025)])
+  expect_told(tab, "Nothing was planted. A circle there would overlap another planted circle.")
+  drag(tab, [(175, 4025)])
+  expect_told(tab, "Nothing was planted. A circle there would reach off the land.")
+  expect in_hand(tab) == before
+  click(tab, "Undo")
+  expect field_count(tab) == 0 and tab.is_disabled("Undo")
+  click(tab, "Redo")
+
+  drag(tab, [(2425, 2025)])
+  drag(tab, [(225, 4025)])
+  expect eastings(tab) == [2025, 2425, 225] and tab.count(css(".toast")) == 0
+}
+
+fn lay_road(tab: BrowserTab, path: [(Int, Int)]) {
+  tab.click("Road")
+  drag(tab, path)
+}
+
+// From 150°, clockwise to 30°.
+fn cut_circles(tab: BrowserTab) -> Int {
+  tab.count(css(".field[d^='M5677 4223A400 400'][d$='6373 4223L6025 4025Z']"))
+}
+
+test "a road cuts a planted circle, and one that leaves no opening unplants it and says so" {
+  set_time_limit(2m)
+  (tab, is_road_first) = (still_desert(), each(false, true))
+  if not is_road_first { plant(tab, :m400, 6025, 4025) }
+  lay_road(tab, [(5000, 4325), (7000, 4325)])
+  if is_road_first { plant(tab, :m400, 6025, 4025) }
+  expect cut_circles(tab) == 1 and tab.count(css(".toast")) == 0
+
+  lay_road(tab, [(6025, 3000), (6025, 5000)])
+  expect_told(tab, "That road unplanted 1 circle, by leaving no opening of the least sweep.")
+  expect eastings(tab) == [] and cut_circles(tab) == 0 and field_count(tab) > 1
+  plant(tab, :m400, 6025, 4025)
+  expect_told(
+    tab,
+    "Nothing was planted. A circle there would be too near a road to have an opening of its least sweep.",
+  )
+  click(tab, "Undo")
+  expect eastings(tab) == [6025] and cut_circles(tab) == 1
 }

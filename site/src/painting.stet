@@ -1,6 +1,6 @@
 // What a person has made: the crop that's painted on each plot, the roads, and the circles that
 // are planted by hand.
-import ./circle { Circle, has_an_opening }
+import ./circle { Circle, Refusal, has_an_opening }
 import ./crop { Crop }
 import ./geometry { Point, Segment, distance }
 import ./land { Plot }
@@ -103,10 +103,25 @@ pub fn Painting.circles_along(self, stroke: Stroke, arm: Arm) -> List<Circle> {
   var added = List<Circle>()
   for plot in stroke.plots() {
     next = Circle { plot, arm }
-    if next.refusal(added, []) is none and next.refusal(@circles, @roads) is none { added.push(next) }
+    if next.refusal(added, []) is none and next.refusal(@circles, @roads) is none {
+      added.push(next)
+    }
   }
 
   added
+}
+
+// Each reason that a stroke which plants nothing meets, in order along it.
+pub fn Painting.refusals_along(self, stroke: Stroke, arm: Arm) -> List<Refusal> {
+  var met = List<Refusal>()
+  for plot in stroke.plots() {
+    if Circle { plot, arm }.refusal(@circles, @roads) is some(why) and not met.has(why) {
+      met.push(why)
+    }
+  }
+
+  // Only a stroke that's wholly off the land has no plots.
+  if met.is_empty() { [:off_the_land] } else { met }
 }
 
 // Plants the circle and paints its plots, unless it's refused.

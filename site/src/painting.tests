@@ -147,3 +147,17 @@ test "erasing the plot that two circles share unplants both, and no other" {
   painting.apply(Stroke { ink: :eraser, radius: 10, points: [Point(1225, 1025)] })
   expect eastings(painting) == [1825]
 }
+
+test "a drag that plants nothing gives each of its reasons once" {
+  var painting = Painting {}
+  painting.plant(circle_at(425, 1025, :m200), :flax)
+  painting.apply(line(:road, 0, Point(0, 525), Point(2000, 525)))
+  drag = string_of(:m100, Point(25, 1025), Point(75, 1025))
+  expect painting.refusals_along(drag, :m100) == [:off_the_land]
+  expect painting.refusals_along(string_of(:m200, Point(25, 1025), Point(425, 1025)), :m200)
+    == [:off_the_land, :overlap]
+  expect painting.refusals_along(string_of(:m100, Point(425, 525), Point(925, 525)), :m100)
+    == [:no_opening]
+  expect painting.refusals_along(string_of(:m50, Point(-5, 25), Point(-5, 900)), :m50)
+    == [:off_the_land]
+}

@@ -2,6 +2,7 @@
 import storage
 import extra/undo
 import widgets/dialog
+import widgets/toasts
 import ./crop { Crop }
 import ./earlier
 import ./geometry { Point }
@@ -88,9 +89,26 @@ pub fn release() {
   finished = @stroke.take() else return
   var changed = copy @canvas
   changed.apply(finished)
+  tell_of_surprises(finished, changed)
   if changed == @canvas { return }
   @wet_strokes.append(wet_paint_of(finished))
   replace_canvas(changed)
+}
+
+// The map alone wouldn't explain a circle that's refused, or one that a road takes away.
+fn tell_of_surprises(finished: Stroke, changed: Painting) {
+  lost = @canvas.circles.size - changed.circles.size
+  match finished.ink {
+    :circles(_, arm) if lost == 0 => {
+      reasons = @canvas.refusals_along(finished, arm).map(why => why.would).join(", or ")
+      toasts.show("Nothing was planted. A circle there would {reasons}.", kind: :warning)
+    }
+    :road if lost > 0 => toasts.show(
+      "That road unplanted {lost.with_noun("circle", "circles")}, by leaving no opening of the least sweep.",
+      kind: :warning,
+    )
+    else => {}
+  }
 }
 
 // A string of circles shows as a dab for each one that it plants.
