@@ -1,6 +1,9 @@
 // Page tests of planting circles by hand.
 import test_tabs { BrowserTab, css, wait }
 import ./helpers { circle_at }
+import ./picture
+import ./sector { Arm }
+import ./shapes
 import ./visitor {
   click, drag, field_count, in_hand, let_it_plan, open_desert, pick_circle, pixels, plant, point_at,
   the_land,
@@ -86,12 +89,19 @@ test "a straight drag plants a string, which is one change, and passes over a ci
   expect eastings(tab) == [1025, 1425, 2025, 2325, 2725]
 }
 
+fn outlines(tab: BrowserTab, selector: Str) -> Text {
+  if tab.count(css(selector)) == 0 { "" } else { tab.attribute(css(selector), "d") else "" }
+}
+
+fn rim(x: Int, y: Int, arm: Arm) -> Text { shapes.slice(circle_at(x, y, arm).whole(), 1.0) }
+
 test "a string shows as it's dragged, and Escape drops it" {
   tab = still_desert()
   for key in ["c", "space", "right", "right"] { tab.press_in(the_land(), key) }
-  expect tab.count(css(".wet-stroke")) == 2
+  expect outlines(tab, ".preview") == rim(6025, 4025, :m200) + rim(6425, 4025, :m200)
   tab.press("escape")
-  expect tab.count(css(".wet-stroke")) == 0 and tab.is_disabled("Undo")
+  expect outlines(tab, ".preview") == rim(6425, 4025, :m200)
+  expect tab.is_disabled("Undo")
 }
 
 fn dab(tab: BrowserTab, tool: Str, meters: Int, x: Int, y: Int) {
@@ -170,4 +180,41 @@ test "a road cuts a planted circle, and one that leaves no opening unplants it a
   )
   click(tab, "Undo")
   expect eastings(tab) == [6025] and cut_circles(tab) == 1
+}
+
+test "the outline at the pointer is of what a click would plant, or else is crossed out" {
+  set_time_limit(2m)
+  tab = still_desert()
+  lay_road(tab, [(5000, 4325), (7000, 4325)])
+  pick_circle(tab, :m400)
+  point_at(tab, 2010, 2040)
+  expect outlines(tab, ".preview") == rim(2025, 2025, :m400) and outlines(tab, ".refused") == ""
+  point_at(tab, 6025, 4025)
+  promised = outlines(tab, ".preview")
+  drag(tab, [(6025, 4025)])
+  expect cut_circles(tab) == 1 and tab.count(css(".field[d='{promised}']")) == 1
+  for (x, y) in [(6025, 3425), (375, 2025), (5125, 4325)] {
+    point_at(tab, x, y)
+    expect outlines(tab, ".refused").starts_with(rim(x, y, :m400))
+      and outlines(tab, ".preview") == ""
+  }
+
+  tab.hover("Flax")
+  expect tab.count(css(".preview, .refused")) == 0
+}
+
+test "planted circles are marked with Circle or Eraser in hand, but not in the saved picture" {
+  set_time_limit(2m)
+  tab = still_desert()
+  plant(tab, :m300, 2025, 2025)
+  tab.click("Brush")
+  unmarked = picture.save(tab)
+  expect unmarked.count(mark => mark.has_class("field")) == 1
+  for tool in ["Circle", "Fill", "Road", "Eraser", "Look", "Brush"] {
+    tab.click(tool)
+    expect outlines(tab, ".planted")
+      == if tool is "Circle" | "Eraser" { rim(2025, 2025, :m300) } else { "" }
+    tab.press_in(the_land(), "right")
+    expect picture.save(tab) == unmarked
+  }
 }

@@ -7,6 +7,7 @@ import ./figures
 import ./geometry { Point }
 import ./land
 import ./map { AerialView, Layer }
+import ./outlines { PlantedRims, Preview }
 import ./painting { Ink, Stroke }
 import ./sector { road_half_width }
 import ./shapes
@@ -20,9 +21,17 @@ var zoom = Zoom.new()
 // Where the brush is, while it's over the land.
 var aim: Point? = none
 
-// Look has no brush to show, but the keys have no cursor either, so they get a small one.
+// The stroke in hand, or else the one that a click would make.
+live aimed_stroke: Stroke? = if studio.stroke is none and @aim is some(spot) {
+  studio.stroke_from(spot)
+} else {
+  studio.stroke
+}
+
+// Look and Circle have no brush to show, but the keys have no cursor either, so they get a small
+// one.
 var is_aimed_by_keys = false
-live shows_brush = studio.tool != :look or @is_aimed_by_keys
+live shows_brush = studio.tool is not :look | :circle or @is_aimed_by_keys
 
 live inspected: Field? = if studio.tool == :look and @aim is some(spot) {
   farmland.built.fields.first_where(field => field.area.waters(spot))
@@ -159,7 +168,11 @@ view Surface() {
     <Layer>
       for i, wet in studio.wet_strokes key i { <WetStroke stroke={wet}/> }
       if studio.stroke is some(drawn) {
-        for i, wet in studio.wet_paint_of(drawn) key i { <WetStroke stroke={wet}/> }
+        if drawn.ink is not :circles(_, _) { <WetStroke stroke={drawn}/> }
+      }
+      if studio.tool is :circle | :eraser { <PlantedRims/> }
+      if @aimed_stroke is some(aimed) and aimed.ink is :circles(paint, arm) {
+        <Preview stroke={aimed} paint={paint} arm={arm}/>
       }
       if @shows_brush and @aim is some(spot) { <BrushOutline spot={spot}/> }
       if @inspected is some(field) {

@@ -75,7 +75,7 @@ pub fn plots_crossed(segment: Segment) -> List<Plot> {
 }
 
 // The middle of this spot's plot, as if the grid went on past the land.
-fn middle_near(spot: Point) -> Point {
+pub fn middle_near(spot: Point) -> Point {
   corner = Point(spot.x.floor_div(plot_meters), spot.y.floor_div(plot_meters)).times(plot_meters)
   corner.plus(Point(plot_meters / 2, plot_meters / 2))
 }

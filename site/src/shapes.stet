@@ -25,6 +25,12 @@ pub fn slice(area: Sector, share: F64) -> Text {
   sliver(area, 0.0, share)
 }
 
+// A whole circle with a line across it.
+pub fn crossed_out(area: Sector) -> Text {
+  (center, meters) = (area.center, area.arm.meters)
+  "{slice(area, 1.0)}M{place(center, meters, 1.25 * pi)}L{place(center, meters, 0.25 * pi)}"
+}
+
 // The rings that the arm's wheels leave in that part, one for each span of pipe.
 pub fn rings(area: Sector, share: F64) -> Text {
   if share <= 0.0 { return "" }

@@ -66,16 +66,21 @@ pub fn step_size(steps: Int) {
 }
 
 pub fn press(spot: Point) {
+  if @tool == :fill { return flood(spot) }
+  if stroke_from(spot) is some(begun) { @stroke = begun }
+}
+
+// The stroke that a press here would begin, if the tool makes strokes.
+pub fn stroke_from(spot: Point) -> Stroke? {
   ink: Ink = match @tool {
     :brush => :crop(@color)
     :circle => :circles(@color, @circle_arm)
     :road => :road
     :eraser => :eraser
-    :fill => return flood(spot)
-    :look => return
+    :fill | :look => return none
   }
 
-  @stroke = Stroke { ink, radius: @brush_meters / 2, points: [spot] }
+  Stroke { ink, radius: @brush_meters / 2, points: [spot] }
 }
 
 pub fn drag(spot: Point, is_straight: Bool) {
@@ -112,7 +117,7 @@ fn tell_of_surprises(finished: Stroke, changed: Painting) {
 }
 
 // A string of circles shows as a dab for each one that it plants.
-pub fn wet_paint_of(drawn: Stroke) -> List<Stroke> {
+fn wet_paint_of(drawn: Stroke) -> List<Stroke> {
   :circles(paint, arm) = drawn.ink else return [drawn]
   @canvas.circles_along(drawn, arm).map(
     planted => Stroke { ink: :crop(paint), radius: arm.meters, points: [planted.whole().center] }
