@@ -19,6 +19,12 @@ fn crop_row(grown: Crop) -> CropRow? {
   CropRow { name: grown.label, grown, fields: sown.size, hectares: figures.hectares(sown) }
 }
 
+// A planted circle may be longer than the longest arm that's packed.
+fn is_in_use(arm: Arm) -> Bool {
+  settings.arms.has(arm)
+    or farmland.built.survey.painting.circles.any(planted => planted.arm == arm)
+}
+
 fn arm_row(arm: Arm) -> ArmRow {
   fitted = farmland.built.fields.filter(field => field.area.arm == arm)
   circles = fitted.count(field => field.area.sweep.is_full())
@@ -83,7 +89,7 @@ view ArmTable() {
     column("meters", "Length"), column("least_degrees", "Least sweep"),
     column("circles", "Circles"), column("slices", "Slices"),
   ]
-  live rows = settings.arms.map(arm => arm_row(arm))
+  live rows = Arm.all.filter(arm => is_in_use(arm)).map(arm => arm_row(arm))
   live table = data_table.table(@rows, row => "{row.meters}", @columns, default_sort: "-meters")
 
   <data_table.Table table={@table} label="The arms">
@@ -110,5 +116,11 @@ view Rules() {
       "It takes the widest of those, or of two as wide, the one that starts sooner, clockwise from the east. A neighbor never shortens an opening, and a center has one field at most."
     </li>
     <li>"Each field takes the color most painted beneath it."</li>
+    <li>
+      "A circle planted by hand is built first, and the rest are packed round it. Its rim is its only paint edge, so no longer arm fits there, and neither other colors nor the settings change its shape. Taken whole, it can't reach off the land or overlap another planted circle."
+    </li>
+    <li>
+      "Roads cut a planted circle like any field. It stays until you erase any of its plots, or lay a road that leaves it no opening of its least sweep."
+    </li>
   </ol>
 }

@@ -53,6 +53,11 @@ test "the rules say that any of an arm's openings will do" {
   expect rules.contains("An arm fits if any of its openings is its least sweep or more")
 }
 
+test "the rules explain planted circles" {
+  rules = open_desert().texts(css(".almanac li")).join(" ")
+  expect rules.contains("A circle planted by hand is built first")
+}
+
 test "Look tells of the field under the pointer, and paints nothing" {
   tab = open_painting(three_dabs())
   tab.click("Look")

@@ -1,12 +1,12 @@
 // Page tests of planting circles by hand.
 import test_tabs { BrowserTab, css, wait }
-import ./helpers { circle_at }
+import ./helpers { circle_at, painted_box }
 import ./picture
 import ./sector { Arm }
 import ./shapes
 import ./visitor {
-  click, drag, field_count, in_hand, let_it_plan, open_desert, pick_circle, pixels, plant, point_at,
-  the_land,
+  click, drag, field_count, in_hand, let_it_plan, open_desert, open_painting, pick_circle, pixels,
+  plant, point_at, the_land,
 }
 
 with test_tabs
@@ -69,6 +69,10 @@ test "a click, the keys or a tap plants one whole circle" {
   expect in_hand(tab)?.plots.count(paint => paint == :chile) == 113
   expect totals(tab) == ["1", "28.3 ha", "28.3 ha", "0.0 km"]
   expect whole_circles(tab, "chile", 300) == 1
+  tab.click("Look")
+  point_at(tab, 6100, 4100)
+  expect tab.texts(css(".hint"))
+    == ["Chile, 28.3 ha. Its 300 m arm turns a full circle. Planted by hand."]
 }
 
 test "a straight drag plants a string, which is one change, and passes over a circle in its way" {
@@ -217,4 +221,38 @@ test "planted circles are marked with Circle or Eraser in hand, but not in the s
     tab.press_in(the_land(), "right")
     expect picture.save(tab) == unmarked
   }
+}
+
+// The planted fields are drawn first.
+fn first_two_outlines(tab: BrowserTab) -> List<Text?> {
+  [1, 2].map(number => tab.attribute(css("path:nth-child({number} of .field)"), "d"))
+}
+
+test "amid packed fields, planted circles outlast a stroke and both settings, and stay watered" {
+  set_time_limit(5m)
+  tab = open_painting(painted_box(:lettuce, 0, 0, 12_000, 8000))
+  tab.click("Pause")
+  tab.click("Lettuce")
+  plant(tab, :m100, 6025, 4025)
+  tab.click("Flax")
+  plant(tab, :m400, 3025, 3025)
+  expect whole_circles(tab, "flax", 400) == 1 and field_count(tab) > 500
+  grown = first_two_outlines(tab)
+  expect grown[0]?.contains("A400 400") == true and grown[1]?.contains("A100 100") == true
+  expect grown.all(outline => outline?.has('L') == false)
+
+  // With time running, a field that was watered afresh would start dry.
+  tab.click("Play")
+  tab.click("Chile")
+  dab(tab, "Brush", 200, 600, 500)
+  expect first_two_outlines(tab) == grown
+  for setting in ["Stop at color edges", "150 m"] {
+    click(tab, setting)
+    expect first_two_outlines(tab) == grown
+  }
+
+  expect tab.count(css(".field[d='']")) > 500
+  rows = tab.texts(css(".by-arm tbody :is(td, th)")).chunks(4).map(row => row.join(" "))
+  expect rows[0] == "400 m 90° 1 0"
+  expect rows.map(row => row.cut(' ').0) == ["400", "150", "100", "50"]
 }

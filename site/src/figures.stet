@@ -27,7 +27,8 @@ pub fn kilometers(segments: [Segment]) -> F64 {
 pub fn describe(field: Field) -> Text {
   degrees = field.area.sweep.count * 360 / wedges_per_turn
   turn = if field.area.sweep.is_full() { "turns a full circle" } else { "sweeps {degrees}°" }
-  "{field.crop.label}, {format(hectares([field]))} ha. Its {field.area.arm.meters} m arm {turn}."
+  origin = if field.is_planted { " Planted by hand." } else { "" }
+  "{field.crop.label}, {format(hectares([field]))} ha. Its {field.area.arm.meters} m arm {turn}.{origin}"
 }
 
 // An amount that isn't negative, to one decimal place.
