@@ -101,6 +101,7 @@ exactly as you left it, with its roads and planted circles, until newer ones pus
 - Bare desert and an unchanged example aren't set aside.
 - The list is newest first, outlasts a reload, and is the same in every tab. While it's empty, it
   isn't shown. Each painting has a small picture, and is named for the crop that it has most of.
+  Under that are its area, and how many circles are planted in it, if any are.
 - Choosing one is a change that Undo can take back, and sets aside the painting in hand. The chosen
   one stays in the list, where later strokes don't alter it. The settings stay as they are. Choosing
   the painting that's already in hand changes nothing.

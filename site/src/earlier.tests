@@ -389,3 +389,35 @@ test "paintings that were kept before there were planted circles open with the f
     "57, 300.0 ha, 202.6 ha, 14.3 km",
   ]
 }
+
+test "two paintings that differ only in a planted circle are both kept, and both come back" {
+  set_time_limit(5m)
+  tab = open_desert()
+  for target in ["Pause", "Fill", "Lettuce"] { tab.click(target) }
+  tab.press_in(the_land(), "space")
+  let_it_plan()
+  packed = totals(tab)
+  expect packed.starts_with("549, 9,600.0 ha, 8,686.7 ha")
+  plain = in_hand(tab)
+  tab.click("Clear")
+  tab.click("Undo")
+  visitor.pick_circle(tab, :m100)
+  for _ in 0..2 { tab.press_in(the_land(), "space") }
+  expect in_hand(tab)?.plots == plain?.plots
+  tab.click("Clear")
+  tab.reload()
+
+  other_tab = open_page()
+  tab.click("Examples")
+  expect tab.texts(css(".earlier small")) == ["9,600.0 ha, 1 planted", "9,600.0 ha"]
+  tab.press("escape")
+  bring_back(tab, 0)
+  let_it_plan()
+  expect in_hand(tab)?.circles == [helpers.circle_at(6025, 4025, :m100)]
+  for key in ["l", "left", "right"] { other_tab.press_in(the_land(), key) }
+  expect other_tab.texts(css(".hint"))
+    == ["Lettuce, 3.1 ha. Its 100 m arm turns a full circle. Planted by hand."]
+  bring_back(tab, 1)
+  let_it_plan()
+  expect in_hand(tab) == plain and totals(tab) == packed
+}

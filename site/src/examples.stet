@@ -34,7 +34,7 @@ view EarlierPaintings() {
         <Thumbnail canvas={entry.canvas}/>
         <span class="words">
           <span class="name">{name_of(entry.canvas)}</span>
-          <small>"{figures.format(figures.painted_hectares(entry.canvas))} ha"</small>
+          <small>{details_of(entry.canvas)}</small>
         </span>
       </menus.MenuItem>
     }
@@ -51,6 +51,12 @@ fn name_of(canvas: Painting) -> Text {
     [only] => only.label
     [most, ..] => "{most.label} and more"
   }
+}
+
+// Two paintings that differ only in their planted circles have the same picture.
+fn details_of(canvas: Painting) -> Text {
+  painted = "{figures.format(figures.painted_hectares(canvas))} ha"
+  if canvas.circles.is_empty() { painted } else { "{painted}, {canvas.circles.size.with_commas()} planted" }
 }
 
 // The roads are drawn far too wide, or they wouldn't show.

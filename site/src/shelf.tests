@@ -39,3 +39,9 @@ test "bare desert or an example is worth keeping once it has a speck or a road o
   paved.roads.push(Segment { from: Point(0, 0), to: Point(100, 0) })
   expect not is_worth_keeping(plain) and is_worth_keeping(specked) and is_worth_keeping(paved)
 }
+
+test "so is an example that differs only in a planted circle" {
+  var planted = Sample.sunrise.paint()
+  planted.plant(helpers.circle_at(6025, 3525, :m100), :sunflower)
+  expect planted.plots == Sample.sunrise.paint().plots and is_worth_keeping(planted)
+}
