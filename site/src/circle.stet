@@ -9,9 +9,9 @@ import ./survey
 pub data Circle { plot: Plot, arm: Arm }
 
 pub table Refusal | would: Str {
-  off_the_land | "reach off the land"
-  overlap | "overlap another planted circle"
-  no_opening | "be too near a road to have an opening of its least sweep"
+  off_the_land    | "reach off the land"
+  overlap         | "overlap another planted circle"
+  no_opening      | "be too near a road to have an opening of its least sweep"
 }
 
 // The circle as it would be with no roads.

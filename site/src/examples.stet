@@ -56,7 +56,11 @@ fn name_of(canvas: Painting) -> Text {
 // Two paintings that differ only in their planted circles have the same picture.
 fn details_of(canvas: Painting) -> Text {
   painted = "{figures.format(figures.painted_hectares(canvas))} ha"
-  if canvas.circles.is_empty() { painted } else { "{painted}, {canvas.circles.size.with_commas()} planted" }
+  if canvas.circles.is_empty() {
+    painted
+  } else {
+    "{painted}, {canvas.circles.size.with_commas()} planted"
+  }
 }
 
 // The roads are drawn far too wide, or they wouldn't show.

@@ -24,7 +24,9 @@ pub fn painted_box(paint: Crop, left: Int, top: Int, right: Int, bottom: Int) ->
 
 pub fn plot_under(spot: Point) -> land.Plot { land.plot_at(spot) else panic("that's off the land") }
 
-pub fn circle_at(x: Int, y: Int, arm: Arm) -> Circle { Circle { plot: plot_under(Point(x, y)), arm } }
+pub fn circle_at(x: Int, y: Int, arm: Arm) -> Circle {
+  Circle { plot: plot_under(Point(x, y)), arm }
+}
 
 // The crop that this color would be taken for, at that time of year.
 pub fn crop_most_like(color: Color, now: TimeOfYear) -> Crop? {

@@ -72,8 +72,8 @@ pub spec fn is_at_home(ground: Survey, plot: Plot, way: Point, step: Int) -> Boo
   paint is not none and (paint == ground.painting.plots[plot] or not ground.stops_at_colors)
 }
 
-// A planted circle's rim is its only paint edge, so any sweep will do that's wide enough and off the
-// roads.
+// A planted circle's rim is its only paint edge, so any sweep will do that's wide enough and off
+// the roads.
 pub spec fn is_left_by(roads: [Segment], plot: Plot, arm: Arm, sweep: Sweep) -> Bool {
   opaque
 

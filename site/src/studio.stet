@@ -17,7 +17,7 @@ pub const widest_brush = 3000
 
 pub table Tool | label: Str | hint: Str {
   brush        | "Brush"    | "Drag across the desert in broad strokes."
-  circle | "Circle" | "Click to plant a round field, or drag for a string of them."
+  circle       | "Circle"   | "Click to plant a round field, or drag for a string of them."
   fill         | "Fill"     | "Click a patch to flood it with your crop. Roads hold the flood back."
   road         | "Road"     | "Drag to lay a road, which no water will cross."
   eraser       | "Eraser"   | "Drag over crops and roads to give them back to the desert."
@@ -119,9 +119,11 @@ fn tell_of_surprises(finished: Stroke, changed: Painting) {
 // A string of circles shows as a dab for each one that it plants.
 fn wet_paint_of(drawn: Stroke) -> List<Stroke> {
   :circles(paint, arm) = drawn.ink else return [drawn]
-  @canvas.circles_along(drawn, arm).map(
-    planted => Stroke { ink: :crop(paint), radius: arm.meters, points: [planted.whole().center] }
-  )
+  @canvas.circles_along(drawn, arm).map(planted => Stroke {
+    ink: :crop(paint),
+    radius: arm.meters,
+    points: [planted.whole().center],
+  })
 }
 
 fn flood(spot: Point) {
