@@ -13,13 +13,10 @@ import ./watering { Pivot }
 live watering_time = min(clock.seconds, farmland.all_watered_at)
 
 live crop_colors = Crop.all.map(grown => clock.time_of_year.color_of(grown))
+live row_colors = Crop.all.map(grown => clock.time_of_year.rows_of(grown))
 
 pub view Fields() {
-  <g
-    stroke="{clock.time_of_year.rows()}"
-    stroke-width={clock.time_of_year.row_meters()}
-    stroke-linecap="butt"
-  >
+  <g stroke-width={clock.time_of_year.row_meters()} stroke-linecap="butt">
     for pivot in farmland.pivots key pivot.field.plot { <WateredField pivot={pivot}/> }
   </g>
 }
@@ -49,7 +46,7 @@ view WateredField(pivot: Pivot) {
       stroke="none"
     />
   }
-  <path d={shapes.rings(@area, @share)}/>
+  <path d={shapes.rings(@area, @share)} stroke="{@row_colors[Int(pivot.field.crop)]}"/>
 }
 
 // All the arms are one path, which is far cheaper to change at every frame than one for each.

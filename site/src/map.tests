@@ -190,3 +190,16 @@ test "in every season, each part of a field looks like the crop that it was give
     }
   }
 }
+
+test "in spring, each field is drawn with wide rings of its own crop's soil" {
+  set_time_limit(2m)
+  (fields, tab) = (opening_layout().fields, open_page())
+  wait(9s)
+  tab.click("Pause")
+  tab.click("Spring")
+  for i, drawn in drawn_fields(picture.save(tab)) {
+    rings = drawn.details[drawn.details.size - 1]
+    expect rings.traces().size == fields[i].area.arm.meters / 50 and rings.line_width() > 30.0
+    expect colors.parse(rings.get("stroke")) == time_of_year(0.0).rows_of(fields[i].crop)
+  }
+}

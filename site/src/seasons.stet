@@ -4,20 +4,40 @@ import ./crop { Crop }
 
 pub const season_seconds = 15.0
 
-// A season looks the same for most of its length, and fades into the next over this much of it.
-const fade_seconds = 6.0
-
 // A fade repaints every field, so it goes in steps and not at every frame.
 const fade_steps = 48.0
 
-// Every crop leans toward `cast` by `lean`. `rows` is what shows between its rows, such as young
-// leaves or snow, in rings that are `row_meters` wide.
-pub table Season | label: Str | cast: Color | lean: F64 | rows: Color | row_meters: F64
-    | snow: F64 {
-  spring | "Spring" | rgb(170, 220, 120) | 0.1  | rgb(92, 170, 64).with_alpha(135)   | 14.0 | 0.0
-  summer | "Summer" | rgb(20, 100, 40)   | 0.06 | rgb(22, 90, 38).with_alpha(90)     | 10.0 | 0.0
-  autumn | "Autumn" | rgb(255, 255, 255) | 0.0  | rgb(150, 92, 14).with_alpha(85)    | 10.0 | 0.0
-  winter | "Winter" | rgb(176, 180, 190) | 0.2  | rgb(255, 255, 255).with_alpha(165) | 16.0 | 0.72
+const soil = rgb(172, 134, 92)
+
+// Every crop leans toward `cast` by `lean`. `rows` is what shows between its rows, such as soil or
+// snow, in rings that are `row_meters` wide, out of every 50. A season looks the same until its
+// last `fade_seconds`, in which it fades into the next. For summer that's all of it, as the rows
+// fill in.
+pub table Season | label: Str | cast: Color | lean: F64 | rows: Color | row_meters: F64 | snow: F64
+    | fade_seconds: F64 {
+  spring | "Spring" | rgb(170, 220, 120) | 0.02 | soil                               | 31.0 | 0.0  | 6.0
+  summer | "Summer" | rgb(20, 100, 40)   | 0.06 | soil                               | 18.0 | 0.0  | 15.0
+  autumn | "Autumn" | rgb(255, 255, 255) | 0.0  | rgb(150, 92, 14).with_alpha(85)    | 10.0 | 0.0  | 6.0
+  winter | "Winter" | rgb(176, 180, 190) | 0.2  | rgb(255, 255, 255).with_alpha(165) | 16.0 | 0.72 | 6.0
+}
+
+// There's so much soil in spring that one shade of it would make some crops pass for others from
+// afar. So each crop's is lighter or darker, and far enough from the crop for the rows to show.
+table soil_shade(grown: Crop) -> F64 {
+  :alfalfa   => -0.08
+  :lettuce   => -0.09
+  :sunflower => 0.1
+  :marigold  => -0.08
+  :chile     => -0.06
+  :clover    => 0.02
+  :lavender  => -0.04
+  :flax      => -0.015
+  :cotton    => 0.19
+  :sorghum   => -0.19
+}
+
+fn Season.rows_of(self, grown: Crop) -> Color {
+  if @rows == soil { lightened(soil, soil_shade(grown)) } else { @rows }
 }
 
 // A time of year, at which `season` has faded into the next by a share of `fade`.
@@ -26,8 +46,9 @@ pub data TimeOfYear { season: Season, fade: F64 }
 pub fn time_of_year(seconds: F64) -> TimeOfYear {
   seasons_gone = (seconds / season_seconds).floor().to_int_clamped()
   seconds_left = season_seconds - seconds.floor_mod(season_seconds)
-  fade = (max(1.0 - seconds_left / fade_seconds, 0.0) * fade_steps).floor() / fade_steps
-  TimeOfYear { season: Season.all[seasons_gone.floor_mod(Season.all.size)], fade }
+  season = Season.all[seasons_gone.floor_mod(Season.all.size)]
+  fade = (max(1.0 - seconds_left / season.fade_seconds, 0.0) * fade_steps).floor() / fade_steps
+  TimeOfYear { season, fade }
 }
 
 fn TimeOfYear.next(self) -> Season { Season.all[(Int(@season) + 1) % Season.all.size] }
@@ -40,7 +61,9 @@ pub fn TimeOfYear.color_of(self, grown: Crop) -> Color {
   )
 }
 
-pub fn TimeOfYear.rows(self) -> Color { mix(@season.rows, @next().rows, @fade) }
+pub fn TimeOfYear.rows_of(self, grown: Crop) -> Color {
+  mix(@season.rows_of(grown), @next().rows_of(grown), @fade)
+}
 
 pub fn TimeOfYear.row_meters(self) -> F64 { between(@season.row_meters, @next().row_meters, @fade) }
 

@@ -24,3 +24,18 @@ test "all year, a crop looks more like its own paint than like any other" (
 
   expect nearest == grown
 }
+
+test "in spring most of a field is soil, and its rows fill in all through summer" {
+  expect time_of_year(0.0).row_meters() > 30.0
+  for grown in Crop.all {
+    between_rows = time_of_year(0.0).rows_of(grown)
+    expect between_rows.alpha() == 255
+      and between_rows.red() > between_rows.green() > between_rows.blue()
+  }
+
+  for seconds in 10..=30 {
+    expect time_of_year(F64(seconds)).row_meters() < time_of_year(F64(seconds - 1)).row_meters()
+  }
+
+  expect time_of_year(30.0).row_meters() == 10.0
+}
