@@ -2,6 +2,7 @@
 import ./crop { Crop }
 import ./desert { Desert }
 import ./farmland
+import ./geometry { distance }
 import ./irrigation { Arms, Fields, Pads }
 import ./land
 import ./sector { road_half_width }
@@ -56,12 +57,19 @@ view Soil() {
   </g>
 }
 
-// The dark edge is what makes a track show on sand or snow.
+// Brown shows on sand, snow and pale crops, and the dusty verge on dark ones. A track is far wider
+// than an arm, except for a short one, which would hide the small fields that it links.
 view ServiceTracks() {
   live route = shapes.lines(farmland.built.tracks)
+  live long_stretches =
+    shapes.lines(farmland.built.tracks.filter(track => distance(track.from, track.to) > 200.0))
 
-  <path d={@route} stroke="#4a3012" stroke-opacity="0.2" stroke-width="22"/>
-  <path class="tracks" d={@route} stroke="#ecd5a4" stroke-opacity="0.7" stroke-width="9"/>
+  <path d={@long_stretches} stroke="#d9b67e" stroke-opacity="0.75" stroke-width="38"/>
+  <path d={@route} stroke="#d9b67e" stroke-opacity="0.5" stroke-width="22"/>
+  <g stroke="#8c6136">
+    <path class="long-tracks" d={@long_stretches} stroke-width="24"/>
+    <path class="tracks" d={@route} stroke-width="14"/>
+  </g>
 }
 
 view Roads() {

@@ -174,6 +174,25 @@ test "the tracks that are drawn run from center to center, and link them all" {
   expect reached.size == centers.size and centers.all(center => reached.has(center))
 }
 
+fn color_of(mark: Mark, name: Str) -> colors.Color {
+  colors.parse(mark.get(name)) else panic("that isn't a color")
+}
+
+test "a track is solid brown, darker than the sand, and wider than an arm" {
+  set_time_limit(2m)
+  marks = watered_picture()
+  (all, long) = (with_class(marks, "tracks"), with_class(marks, "long-tracks"))
+  expect pieces_of(long) == pieces_of(all).filter(((from, to)) => from.meters_to(to) > 200.0)
+  arm_width = with_class(marks, "arms").line_width()
+  expect all.line_width() > 1.5 * arm_width and long.line_width() > 2.5 * arm_width
+  sand = marks.first_where(mark => mark.get("filter") == "url(#sand)") else panic("there's no sand")
+  for track in [all, long] {
+    dirt = color_of(track, "stroke")
+    expect dirt.red() > dirt.green() > dirt.blue() and track.get("stroke-opacity") == ""
+    expect dirt.to_oklab().0 < color_of(sand, "fill").to_oklab().0 - 0.2
+  }
+}
+
 test "in every season, each part of a field looks like the crop that it was given" {
   set_time_limit(2m)
   (fields, tab) = (opening_layout().fields, open_page())
