@@ -70,7 +70,7 @@ view CropTable() {
   if @rows.is_empty() {
     <p class="empty">"Nothing grows here yet. Pick a crop, and paint a broad stroke."</p>
   } else {
-    <data_table.Table table={@table} label="The harvest">
+    <data_table.Table table={@table} label="The harvest" cards={false}>
       view cell(row, name) {
         match name {
           "name" => <span class="crop">
@@ -92,7 +92,7 @@ view ArmTable() {
   live rows = Arm.all.filter(arm => is_in_use(arm)).map(arm => arm_row(arm))
   live table = data_table.table(@rows, row => "{row.meters}", @columns, default_sort: "-meters")
 
-  <data_table.Table table={@table} label="The arms">
+  <data_table.Table table={@table} label="The arms" cards={false}>
     view cell(row, name) {
       match name {
         "meters" => "{row.meters} m"

@@ -86,3 +86,24 @@ test "a flax field is drawn blue and a chile field red, in every season" {
 fn fill_of(tab: test_tabs.BrowserTab, selector: Str) -> colors.Color {
   colors.parse(tab.attribute(css(selector), "fill") else "") else panic("the field has no color")
 }
+
+test "on a phone, each row of the tables is one line, and all of it shows" {
+  set_time_limit(2m)
+  tab = visitor.open_page()
+  tab.click("Pause")
+  tab.resize(390, 800)
+  for section in [".by-crop", ".by-arm"] {
+    rows = tab.count(css("{section} tbody tr"))
+    expect rows == 6
+    for row in ["thead tr"] + List.filled_by(rows, i => "tbody tr:nth-child({i + 1})") {
+      line = tab.bounding_box(css("{section} {row}"))
+      [first, last] = ["first", "last"].map(
+        end => tab.bounding_box(css("{section} {row} > :{end}-child"))
+      ) else panic("there are two")
+      expect line.height < 48.0 and first.y == last.y
+      expect first.x >= 0.0 and last.x + last.width <= 390.0
+    }
+  }
+
+  expect not tab.overflows_horizontally(css("html"))
+}
