@@ -12,16 +12,19 @@ import ./studio
 pub view PlantedRims() {
   live rims = studio.canvas.circles.map(planted => shapes.slice(planted.whole(), 1.0)).join("")
 
-  <path d={@rims} stroke="#1c1206" stroke-opacity="0.8" stroke-width="26"/>
-  <path
+  <Line d={@rims} stroke="#1c1206cc" stroke-width="2.5"/>
+  <Line
     class="planted"
     d={@rims}
     stroke="white"
-    stroke-width="18"
-    stroke-dasharray="45 40"
+    stroke-width="1.5"
+    stroke-dasharray="4 3"
     stroke-linecap="butt"
   />
 }
+
+// Its width is in pixels, since one in meters would vanish on a phone.
+view Line(...path) {<path vector-effect="non-scaling-stroke" .../>}
 
 // What this stroke would plant, if it were let go now.
 pub view Preview(stroke: Stroke, paint: Crop, arm: Arm) {
@@ -31,14 +34,14 @@ pub view Preview(stroke: Stroke, paint: Crop, arm: Arm) {
     .join("")
 
   if @outline != "" {
-    <path
+    <Line
       d={@outline}
       fill="{paint.color}"
       fill-opacity={if studio.stroke is none { 0.25 } else { 0.8 }}
       stroke="#0006"
-      stroke-width="36"
+      stroke-width="3"
     />
-    <path class="preview" d={@outline} stroke="white" stroke-width="16"/>
+    <Line class="preview" d={@outline} stroke="white" stroke-width="1.5"/>
   } else if stroke.points.last() is some(spot) {
     <Refused center={land.middle_near(spot)} arm={arm}/>
   }
@@ -47,6 +50,6 @@ pub view Preview(stroke: Stroke, paint: Crop, arm: Arm) {
 view Refused(center: Point, arm: Arm) {
   live outline = shapes.crossed_out(Sector { center, arm, sweep: full_turn })
 
-  <path d={@outline} stroke="#fffc" stroke-width="36"/>
-  <path class="refused" d={@outline} stroke="#d11a1a" stroke-width="18"/>
+  <Line d={@outline} stroke="#fffc" stroke-width="3"/>
+  <Line class="refused" d={@outline} stroke="#d11a1a" stroke-width="1.5"/>
 }
