@@ -1,5 +1,5 @@
 // A round field that's planted by hand, and where one may stand.
-import ./geometry { Segment }
+import ./geometry { Point, Segment }
 import ./land { Plot }
 import ./reach { is_left_by, is_widest_left, sector_at }
 import ./sector { Arm, Sector, Sweep, circles_are_apart, full_turn }
@@ -50,6 +50,14 @@ pub spec fn overlap(a: Circle, b: Circle) -> Bool {
   x * x + y * y < reach * reach
 }
 
+// Thousands may be planted, so this first rules out those that are too many rows away for even the
+// longest arms to meet.
+fn Circle.overlaps(self, other: Circle) -> Bool {
+  claim result == overlap(self, other)
+
+  (@plot - other.plot).abs() < 16 * land.columns and not circles_are_apart(@whole(), other.whole())
+}
+
 // Why it can't be planted beside these others and among these roads, or none if it can.
 pub fn Circle.refusal(self, others: [Circle], roads: [Segment]) -> Refusal? {
   claim result
@@ -63,10 +71,9 @@ pub fn Circle.refusal(self, others: [Circle], roads: [Segment]) -> Refusal? {
       none
     }
 
-  whole = @whole()
-  (x, y) = (whole.center.x, whole.center.y)
+  Point { x, y } = land.middle_of(@plot)
   if min(min(x, land.width - x), min(y, land.height - y)) < @arm.meters { return :off_the_land }
-  if others.any(other => not circles_are_apart(other.whole(), whole)) { return :overlap }
+  if others.any(other => other.overlaps(self)) { return :overlap }
   if @area_among(roads) is none { return :no_opening }
   none
 }

@@ -1,4 +1,3 @@
-import ./geometry { Point }
 import ./helpers { circle_at }
 import ./sector { Wedge, spoke }
 
@@ -17,6 +16,7 @@ test "a circle may touch another, but not overlap it" {
   expect circle_at(2025, 2025, :m50).refusal(others, []) == :overlap
   expect circle_at(2425, 2025, :m200).refusal(others, []) is none
   expect circle_at(2325, 2425, :m300).refusal(others, []) is none
+  expect circle_at(2275, 2775, :m400).refusal([circle_at(2025, 2025, :m400)], []) == :overlap
 }
 
 test "a circle can't reach off any side of the land" {
