@@ -78,6 +78,9 @@ pub fn Painting.apply(edit self, stroke: Stroke) {
   }
 
   for segment in stroke.segments() {
+    invariant every planted in old @circles { @circles.has(planted) }
+    invariant stroke.ink is :circles(_, _) or @circles == old @circles
+
     match stroke.ink {
       :crop(chosen) => @cover(segment, stroke.radius, chosen)
       :circles(chosen, arm) => for plot in land.plots_crossed(segment) {
@@ -126,6 +129,15 @@ pub fn Painting.refusals_along(self, stroke: Stroke, arm: Arm) -> List<Refusal> 
 
 // Plants the circle and paints its plots, unless it's refused.
 pub fn Painting.plant(edit self, planted: Circle, paint: Crop) {
+  claim every other: Circle {
+    @circles.has(other)
+      == ((old @circles).has(other)
+        or (other == planted and planted.refusal(old @circles, @roads) is none))
+  }
+
+  claim if planted.refusal(old @circles, old @roads) is not none { identical(self, old self) }
+  claim @roads == old @roads
+
   if planted.refusal(@circles, @roads) is not none { return }
 
   for plot in planted.plots() { @plots[plot] = paint }

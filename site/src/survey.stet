@@ -49,6 +49,21 @@ pub fn widest_among(roads: [Segment], plot: Plot, arm: Arm) -> Sweep? {
 
   var open = [true; wedges_per_turn]
   close_for_roads(edit open, Sector { center: land.middle_of(plot), arm, sweep: full_turn }, roads)
+  prove every sweep: Sweep {
+    is_left_by(roads, plot, arm, sweep)
+      == (is_run(open, sweep.first, sweep.end()) and sweep.count >= arm.fewest_wedges)
+  } by {
+    runs_are_left_by_roads(roads, plot, arm, open, sweep)
+  }
+
+  prove every sweep: Sweep {
+    if is_left_by(roads, plot, arm, sweep) {
+      any run: Sweep { is_whole_run(open, run) and not outranks(sweep, run) }
+    }
+  } by {
+    widens_to_a_whole_run(open, sweep)
+  }
+
   whole_runs(open, arm.fewest_wedges).min_by(sweep => (-sweep.count, sweep.first))
 }
 

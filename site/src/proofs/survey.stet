@@ -104,3 +104,53 @@ proof fn painted_between(ground: Survey, plot: Plot, arm: Arm, first: Wedge, end
 
   if first < end - 1 { painted_between(ground, plot, arm, first, end - 1) }
 }
+
+proof fn runs_are_left_by_roads(
+  roads: [Segment],
+  plot: Plot,
+  arm: Arm,
+  open: [Bool; wedges_per_turn],
+  sweep: Sweep,
+) {
+  require every wedge in 0..wedges_per_turn {
+    open[wedge]
+      == every road in roads { wedge_clears(sector_at(plot, arm, full_turn), wedge, road) }
+  }
+
+  claim is_left_by(roads, plot, arm, sweep)
+    == (is_run(open, sweep.first, sweep.end()) and sweep.count >= arm.fewest_wedges)
+
+  prove every wedge in sweep.first..sweep.end() {
+    sector_at(plot, arm, sweep).triangle(wedge)
+      == sector_at(plot, arm, full_turn).triangle(wedge.floor_mod(wedges_per_turn))
+  }
+
+  prove every road in roads {
+    sector_at(plot, arm, sweep).clears(road) == every wedge in sweep.first..sweep.end() {
+      wedge_clears(sector_at(plot, arm, full_turn), wedge.floor_mod(wedges_per_turn), road)
+    }
+  }
+}
+
+proof fn widens_to_a_whole_run(open: [Bool; wedges_per_turn], sweep: Sweep) {
+  require is_run(open, sweep.first, sweep.end())
+  claim any run: Sweep { is_whole_run(open, run) and not outranks(sweep, run) }
+  decreases 24 - sweep.count
+
+  if sweep.is_full() {
+    prove every wedge in 0..24 { open[wedge] } by {
+      prove open[(if wedge < sweep.first { wedge + 24 } else { wedge }).floor_mod(24)]
+    }
+
+    prove is_whole_run(open, full_turn)
+  } else {
+    run_widens(open, sweep)
+    if open[sweep.end().floor_mod(24)] {
+      widens_to_a_whole_run(open, stopping_later(sweep))
+    } else if open[(sweep.first - 1).floor_mod(24)] {
+      widens_to_a_whole_run(open, starting_sooner(sweep))
+    } else {
+      prove is_whole_run(open, sweep)
+    }
+  }
+}
