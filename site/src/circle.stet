@@ -50,6 +50,15 @@ pub spec fn overlap(a: Circle, b: Circle) -> Bool {
   x * x + y * y < reach * reach
 }
 
+// None of these would be refused, if it were the last to be planted.
+pub spec fn can_all_stand(circles: [Circle], roads: [Segment]) -> Bool {
+  every planted in circles {
+    is_on_the_land(planted)
+      and has_an_opening(planted, roads)
+      and every other in circles { other == planted or not overlap(other, planted) }
+  }
+}
+
 // Thousands may be planted, so this first rules out those that are too many rows away for even the
 // longest arms to meet.
 fn Circle.overlaps(self, other: Circle) -> Bool {

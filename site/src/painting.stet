@@ -1,6 +1,6 @@
 // What a person has made: the crop that's painted on each plot, the roads, and the circles that
 // are planted by hand.
-import ./circle { Circle, Refusal, has_an_opening }
+import ./circle { Circle, Refusal, can_all_stand, has_an_opening }
 import ./crop { Crop }
 import ./geometry { Point, Segment, distance }
 import ./land { Plot }
@@ -77,9 +77,16 @@ pub fn Painting.apply(edit self, stroke: Stroke) {
     every planted in @circles { (old @circles).has(planted) }
   }
 
+  // No stroke leaves a circle off the land, on another, or with nowhere to water.
+  claim if can_all_stand(old @circles, old @roads) { can_all_stand(@circles, @roads) }
+
   for segment in stroke.segments() {
     invariant every planted in old @circles { @circles.has(planted) }
     invariant stroke.ink is :circles(_, _) or @circles == old @circles
+    invariant stroke.ink is :road or every road in @roads { (old @roads).has(road) }
+    invariant if can_all_stand(old @circles, old @roads) {
+      stroke.ink is :road or can_all_stand(@circles, @roads)
+    }
 
     match stroke.ink {
       :crop(chosen) => @cover(segment, stroke.radius, chosen)

@@ -1,6 +1,6 @@
 // A painting in the form that the browser keeps between visits.
 import json { Json }
-import ./circle { Circle }
+import ./circle { Circle, can_all_stand }
 import ./crop { Crop }
 import ./geometry { Point, Segment }
 import ./land { Plot }
@@ -46,6 +46,8 @@ pub fn pack(canvas: Painting) -> SavedPainting {
 // This is none if the runs don't cover the land exactly, or a circle couldn't be standing where
 // it is.
 pub fn SavedPainting.unpack(self) -> Painting? {
+  claim if result is some(found) { can_all_stand(found.circles, found.roads) }
+
   if @runs.sum(run => run.plots) != land.plot_count { return none }
 
   var canvas = Painting {
