@@ -256,3 +256,24 @@ test "amid packed fields, planted circles outlast a stroke and both settings, an
   expect rows[0] == "400 m 90° 1 0"
   expect rows.map(row => row.cut(' ').0) == ["400", "150", "100", "50"]
 }
+
+test "Fill changes a planted circle's crop, and not its shape" {
+  tab = still_desert()
+  for key in ["c", "space", "space", "f"] { tab.press_in(the_land(), key) }
+  tab.click("Cotton")
+  tab.press_in(the_land(), "space")
+  let_it_plan()
+  expect eastings(tab) == [6025]
+    and field_count(tab) == 1
+    and whole_circles(tab, "cotton", 200) == 1
+}
+
+test "a string passes over a circle that another tab plants while it's being dragged" {
+  (tab, other_tab) = (still_desert(), visitor.open_page())
+  for key in ["c", "space", "right", "right", "right", "right"] { tab.press_in(the_land(), key) }
+  for key in ["c", "right", "space", "space"] { other_tab.press_in(the_land(), key) }
+  let_it_plan()
+  tab.press("space")
+  let_it_plan()
+  expect eastings(tab) == [6225, 6625] and field_count(tab) == 2 and field_count(other_tab) == 2
+}
