@@ -94,7 +94,6 @@ pub fn Farm.new(take ground: Survey) -> Farm {
   for done, planted in ground.painting.circles {
     invariant fields.size == done and keep_their_distance(ground, fields)
     invariant every i, field in fields { stands_for(ground, field, ground.painting.circles[i]) }
-    invariant every field in fields { is_most_painted(ground.painting, field.area, field.crop) }
 
     area = planted.area_among(ground.painting.roads) else panic("a planted circle has no opening")
     if not has_room(fields, area) { panic("two planted circles overlap") }

@@ -81,6 +81,7 @@ pub fn Painting.apply(edit self, stroke: Stroke) {
   claim if can_all_stand(old @circles, old @roads) { can_all_stand(@circles, @roads) }
 
   for segment in stroke.segments() {
+    // Nothing is unplanted until the whole stroke is down.
     invariant every planted in old @circles { @circles.has(planted) }
     invariant stroke.ink is :circles(_, _) or @circles == old @circles
     invariant stroke.ink is :road or every road in @roads { (old @roads).has(road) }

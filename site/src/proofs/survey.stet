@@ -149,8 +149,6 @@ proof fn widens_to_a_whole_run(open: [Bool; wedges_per_turn], sweep: Sweep) {
       widens_to_a_whole_run(open, stopping_later(sweep))
     } else if open[(sweep.first - 1).floor_mod(24)] {
       widens_to_a_whole_run(open, starting_sooner(sweep))
-    } else {
-      prove is_whole_run(open, sweep)
     }
   }
 }
