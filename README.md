@@ -62,7 +62,8 @@ The brief leaves some things open, and this is how they were decided.
   field.
 - Roads are 80 m wide. Circles may touch. The checks for slices and roads err on the dry side, by
   up to 15 m. They treat each 15° of a field as a triangle, which reaches up to 8 m past its rim.
-- Service tracks aren't roads, and may cross both fields and roads. They're drawn as brown dirt.
+- Service tracks aren't roads, and may cross both fields and roads. They're drawn as brown dirt,
+  and narrower where they're 200 m or less, so as not to hide small fields.
 - In spring a field is thin rows with soil between them, and they fill in through summer.
 
 ### Planted circles
@@ -71,9 +72,9 @@ The brief leaves some things open, and this is how they were decided.
   `[` and `]` step through it. Picking a crop keeps the tool.
 - A click plants a circle at the middle of the plot under the pointer. *Its plots* are those whose
   middles are inside or on its whole rim, and they're all painted, even where a road cuts it.
-- A drag plants one at each plot where it isn't refused, in order along the stroke, and is one change
-  for Undo. The stroke is smoothed as a brush's is, and doesn't count a plot that it only touches at
-  a corner. By keyboard, Space puts the tool down, and plants when it lifts it.
+- A drag plants one at each plot where it isn't refused, in order along the stroke, and is one
+  change for Undo. The stroke is smoothed as a brush's is, and doesn't count a plot that it only
+  touches at a corner. By keyboard, Space puts the tool down, and plants when it lifts it.
 - A circle is refused if it would reach off the land, overlap another planted circle, or have no
   opening of its least sweep. For the first two it counts as whole, and touching is allowed. A click
   or a drag that plants nothing changes nothing, and gives each reason that it met.
@@ -87,6 +88,8 @@ The brief leaves some things open, and this is how they were decided.
 - Planted circles are built first. To the packed fields they're ordinary neighbors, and their paint
   is ordinary paint. They're watered, linked, counted and saved like the rest, and the table of arms
   includes a planted length that's above the longest.
+- There's no limit on how many are planted. With the land full of 50 m ones, about 9,400, a change
+  takes a few seconds to show.
 - They're part of the painting, so two paintings that differ only in them are different. The order
   that they were planted in doesn't count. A painting kept before there were any has none, and one
   whose circles break these rules is damaged.
@@ -119,11 +122,15 @@ that were planned. For every scene that the code can make, it's proved that:
 
 - No spot, taken to the whole meter, is in two fields, or in a field and on a road. No two fields
   have the same center.
-- Every arm has a listed length, and turns through the whole of one opening, which is its least
-  sweep or more. That goes by the paint's edges and the check for roads, as given above.
-- No longer listed arm fits in any of its openings at a field's center, and the field's own arm fits
-  in none that's wider, or as wide and sooner. That's so even counting only the fields built before
-  it.
+- Each of the painting's planted circles is a field, with its center and its length, whatever the
+  paint and the settings are. It has the widest sweep that the check for roads leaves it, with the
+  usual tie, and that's its least sweep or more. They come first, and no other field counts as
+  planted.
+- Every packed arm has a listed length, and turns through the whole of one opening, which is its
+  least sweep or more. That goes by the paint's edges and the check for roads, as given above.
+- No longer listed arm fits in any of its openings at a packed field's center, and the field's own
+  arm fits in none that's wider, or as wide and sooner. That's so even counting only the fields
+  built before it.
 - The checks can't refuse an arm that has room. A neighbor is out of the way if the two circles
   don't overlap, or if either is a slice and none of its triangles touches the other's. A road is
   out of the way if its edge is 7 m from every triangle. Nearer than that, the proof lets the check
@@ -132,9 +139,19 @@ that were planned. For every scene that the code can make, it's proved that:
   earlier in the palette is painted on as many.
 
 The proofs stop short in three places. They're about calls that return, so it isn't proved that the
-code never panics or overflows. They'd hold of a farm with no fields, so they don't say that the
-paint gets packed. And they say nothing of the SVG. None of the three rules relies on a check at run
-time, though a saved painting is checked as it's read.
+code never panics or overflows. They'd hold of a farm with no packed fields, so they don't say that
+the paint gets packed. And they say nothing of the SVG. That planted circles are apart and have
+openings is checked on every call that lays out a farm, and a saved painting is checked as it's
+read. Nothing else relies on a check at run time.
+
+Of planting (site/src/circle.stet and painting.stet), it's proved that:
+
+- A circle is refused just when it would reach off the land, overlap another or have no opening, and
+  then the painting is unchanged. No stroke leaves one off the land, over a different one, or with
+  no opening.
+- Brush, Fill and Circle never unplant a circle, and only Circle plants one.
+- A road unplants just those that are left no opening, and the Eraser just those that are left with
+  a bare plot. Finding a circle's plots is only tested.
 
 Of the earlier paintings (site/src/shelf.stet), it's proved that none is listed twice, and that the
 place chosen for one costs another only when the list is full. That's then the oldest, apart from
@@ -143,13 +160,19 @@ reading it back from the browser before it's replaced.
 
 These are only tested:
 
-- **Packing.** The longest arms go in first, no room is left over, and no field reaches more than
-  75 m past its paint. The 15 m is measured for every arm, against every other and against roads.
+- **Packing.** The longest arms go in first, no room is left over, and no packed field reaches more
+  than 75 m past its paint. The 15 m is measured for every arm, against every other and against
+  roads.
+- **Planting.** Which plots a drag crosses and a circle paints, the outline, the marks and the
+  messages, and that circles outlast Undo, a reload and other tabs. Drawn strokes of every kind are
+  held to a slow model.
 - **The colors.** Measured by area, no crop covers 3% more of a field than its own.
 - **The drawing.** The outline of every arm and sweep is read back and measured. So is the whole map
   of the opening example, as it's watered: nothing in a field shows outside it or ahead of its arm,
   the road is 80 m wide and over no field, and each field looks most like its own crop in every
   season. These allow 2 m for rounding, and leave out the 7 m line round each field.
+- **The looks.** From spring to autumn, a field that's blurred together with its soil is nearest to
+  its own paint. The tracks' color and width are read back, and so are the tables' rows on a phone.
 - **The saved picture** is well-formed XML, with all the map's layers.
 - **The earlier paintings,** on the page: that Clear and the menu set the painting aside or ask,
   which paintings count as your own, the order of the list, its pictures, other tabs and damage.
@@ -163,13 +186,13 @@ All the code is in site/src.
 
 | Part | Files |
 |-|-|
-| The rules | farm, scene, survey, sector, majority, geometry |
+| The rules | farm, scene, circle, survey, sector, majority, geometry |
 | Only for the proofs | reach, spacing, room, axes, proofs/survey |
 | Laying out | planner, tracks and layout, which run as Wasm in a worker |
 | The painting | land, crop, painting, samples, saved, shelf |
 | Working out what to draw | shapes, watering, seasons, shades, figures, sight |
 | State | studio, earlier, settings, farmland, clock |
-| The page | app, easel, map, desert, irrigation, toolbox, examples, timebar, almanac, commands, snapshot |
+| The page | app, easel, outlines, map, desert, irrigation, toolbox, examples, timebar, almanac, commands, snapshot |
 | The tests' helpers | helpers and visitor, and protractor, tracing, tags and picture, which measure the drawing |
 
 Of Stet's parts, it uses the look, icons, data_table, zoomable, undo, menus, dialog, toasts,
