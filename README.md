@@ -18,6 +18,7 @@ in Chromium.
   Shift draws straight lines, and the **Eraser** takes out crops and roads.
 - **Circle** plants a round field by hand, which stays put whatever you paint round it. Drag for a
   string of them.
+- Turn on **Mirror**, or press `M`, to paint both sides of the land at once.
 - **Look** zooms and pans, and tells of the field that you point at.
 - A shorter **Longest arm** gives a finer picture. Turn off **Stop at color edges** to let circles
   span colors.
@@ -39,6 +40,8 @@ in Chromium.
 3. Each field takes the color most painted beneath it.
 4. A planted circle keeps its center and its length until you erase it, undo it, replace the
    painting, or lay a road that leaves it no opening of its least sweep.
+5. With Mirror on, two sides that match in paint, roads and planted circles still match after any
+   click or drag on the land.
 
 The brief leaves some things open, and this is how they were decided.
 
@@ -95,6 +98,27 @@ The brief leaves some things open, and this is how they were decided.
   whose circles break these rules is damaged.
 - Look says "Planted by hand". Their whole rims are marked while Circle or Eraser is in hand, but
   never in the saved picture.
+
+### Mirror
+
+- While it's on, what Brush, Circle, Fill, Road or Eraser does is also done at its *twin*, which is
+  as far from the east edge as it is from the west. A drag may cross the middle.
+- A stroke and its twin are one change for Undo, with one message at most. The switch counts as it
+  stands when the stroke is let go. Fill floods as it's pressed.
+- A circle and its twin are planted together or not at all. So a circle is also refused if it would
+  overlap its own twin, or if its twin would be refused, and the page says which. A drag tries each
+  pair in order, and passes over the twins that it has planted.
+- After that they're two ordinary planted circles. Each goes by its own plots and roads, and by the
+  usual tie, so twins with two openings as wide may not face each other.
+- Fill floods from the plot that's clicked and from that plot's twin, each to its own edges.
+- Roads are kept in pieces of up to 300 m, which the Eraser takes out whole. Two sides' roads *match*
+  if they do piece for piece, as those laid with Mirror on always do. A road that runs down the
+  middle is its own twin, and is laid once.
+- A thin dashed line marks the middle. The brush's ring, the circle's outline and the stroke in hand
+  show on both sides, but Look points at one place. None of these is in the saved picture.
+- It's off whenever the page opens, and belongs to one tab. It isn't part of the painting, so
+  switching it changes nothing on the map, and Undo doesn't switch it.
+- Fields are laid out as ever, so the two sides' packed fields needn't match.
 
 ### Earlier paintings
 
