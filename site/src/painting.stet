@@ -4,6 +4,7 @@ import ./circle { Circle, Refusal, can_all_stand, has_an_opening }
 import ./crop { Crop }
 import ./geometry { Point, Segment, distance }
 import ./land { Plot }
+import ./mirror
 import ./sector { Arm, road_half_width }
 
 // Roads are kept in short pieces, so that an eraser can take out part of one.
@@ -14,8 +15,9 @@ const point_spacing = 150
 
 pub type Ink = crop(Crop) | circles(Crop, Arm) | road | eraser
 
-// One drag of the pointer. `radius` is the brush's, and doesn't apply to circles or a road.
-pub data Stroke { ink: Ink, radius: Int, points: List<Point> }
+// One drag of the pointer. `radius` is the brush's, and doesn't apply to circles or a road. A
+// mirrored stroke is also made at the twins of its points.
+pub data Stroke { ink: Ink, radius: Int, points: List<Point>, is_mirrored: Bool = false }
 
 // The last point follows the pointer, until it's far enough from the one before to be left behind.
 pub fn Stroke.extend_to(edit self, spot: Point) {
@@ -42,6 +44,30 @@ pub fn Stroke.segments(self) -> List<Segment> {
 // In order along the stroke. A plot comes up again each time that the stroke is back on it.
 pub fn Stroke.plots(self) -> List<Plot> {
   @segments().flat_map(segment => land.plots_crossed(segment))
+}
+
+// The twins come after all the rest, so that each side is drawn as one unbroken road.
+fn Stroke.road_pieces(self) -> List<Segment> {
+  pieces = @segments()
+    .flat_map(segment => cut_into_pieces(segment))
+    .filter(
+      piece => land.is_touched_by(piece)
+        or (@is_mirrored and land.is_touched_by(mirror.segment(piece)))
+    )
+
+  if not @is_mirrored { return pieces }
+
+  // A piece that runs down the middle is its own twin.
+  pieces
+    + pieces.filter(piece => mirror.segment(piece) != piece).map(piece => mirror.segment(piece))
+}
+
+fn cut_into_pieces(segment: Segment) -> List<Segment> {
+  count = (distance(segment.from, segment.to) / F64(longest_road_piece)).ceil().to_int_clamped()
+  List.filled_by(count, i => Segment {
+    from: segment.point_at(i, count),
+    to: segment.point_at(i + 1, count),
+  })
 }
 
 pub type Plots = List<Crop?> where it.size == land.plot_count
@@ -80,32 +106,23 @@ pub fn Painting.apply(edit self, stroke: Stroke) {
   // No stroke leaves a circle off the land, on another, or with nowhere to water.
   claim if can_all_stand(old @circles, old @roads) { can_all_stand(@circles, @roads) }
 
-  for segment in stroke.segments() {
-    // Nothing is unplanted until the whole stroke is down.
-    invariant every planted in old @circles { @circles.has(planted) }
-    invariant stroke.ink is :circles(_, _) or @circles == old @circles
-    invariant stroke.ink is :road or every road in @roads { (old @roads).has(road) }
-    invariant if can_all_stand(old @circles, old @roads) {
-      stroke.ink is :road or can_all_stand(@circles, @roads)
-    }
-
-    match stroke.ink {
-      :crop(chosen) => @cover(segment, stroke.radius, chosen)
-      :circles(chosen, arm) => for plot in land.plots_crossed(segment) {
-        @plant(Circle { plot, arm }, chosen)
-      }
-      :road => @lay_road(segment)
-      :eraser => {
-        @cover(segment, stroke.radius, none)
-        @roads.retain(road => not road.comes_within(stroke.radius, segment))
-      }
-    }
-  }
-
   match stroke.ink {
-    :eraser => @circles = @circles.filter(planted => @has_paint_under(planted))
-    :road => @circles = @circles.filter(planted => planted.area_among(@roads) is not none)
-    else => {}
+    :crop(chosen) => @cover(stroke, chosen)
+    :circles(chosen, arm) => for plot in stroke.plots() {
+      invariant every planted in old @circles { @circles.has(planted) }
+      invariant if can_all_stand(old @circles, old @roads) { can_all_stand(@circles, @roads) }
+
+      @plant(Circle { plot, arm }, chosen)
+    }
+    :road => {
+      @roads.append(stroke.road_pieces())
+      @circles = @circles.filter(planted => planted.area_among(@roads) is not none)
+    }
+    :eraser => {
+      @cover(stroke, none)
+      @erase_roads(stroke)
+      @circles = @circles.filter(planted => @has_paint_under(planted))
+    }
   }
 }
 
@@ -168,14 +185,20 @@ pub fn Painting.flood(edit self, start: Plot, paint: Crop) {
   }
 }
 
-fn Painting.cover(edit self, segment: Segment, radius: Int, paint: Crop?) {
-  for plot in land.plots_along(segment, radius) { @plots[plot] = paint }
+fn Painting.cover(edit self, stroke: Stroke, paint: Crop?) {
+  for segment in stroke.segments() {
+    for plot in land.plots_along(segment, stroke.radius) {
+      @plots[plot] = paint
+      if stroke.is_mirrored { @plots[mirror.plot(plot)] = paint }
+    }
+  }
 }
 
-fn Painting.lay_road(edit self, segment: Segment) {
-  pieces = (distance(segment.from, segment.to) / F64(longest_road_piece)).ceil().to_int_clamped()
-  for i in 0..pieces {
-    piece = Segment { from: segment.point_at(i, pieces), to: segment.point_at(i + 1, pieces) }
-    if land.is_touched_by(piece) { @roads.push(piece) }
+fn Painting.erase_roads(edit self, stroke: Stroke) {
+  for segment in stroke.segments() {
+    @roads.retain(road => not road.comes_within(stroke.radius, segment))
+    if stroke.is_mirrored {
+      @roads.retain(road => not mirror.segment(road).comes_within(stroke.radius, segment))
+    }
   }
 }

@@ -1,0 +1,61 @@
+import ./crop { Crop }
+import ./helpers { circle_at }
+import ./painting { Ink, Painting, Stroke }
+
+fn mirrored(ink: Ink, radius: Int, path: [(Int, Int)]) -> Stroke {
+  Stroke { ink, radius, points: path.map(((x, y)) => Point(x, y)), is_mirrored: true }
+}
+
+fn made_by(strokes: [Stroke]) -> Painting {
+  var canvas = Painting {}
+  for stroke in strokes { canvas.apply(stroke) }
+
+  canvas
+}
+
+fn painted(canvas: Painting) -> Int { canvas.plots.count(paint => paint is not none) }
+
+fn road_ends(canvas: Painting) -> List<(Int, Int)> {
+  canvas.roads.map(road => (road.from.x, road.to.x))
+}
+
+test "a dab paints its plots and their twins, from either side" {
+  west = made_by([mirrored(:crop(:flax), 600, [(2000, 3000)])])
+  expect painted(west) == 2 * 448 and west.crop_at(Point(10_000, 3000)) == :flax
+  expect west == made_by([mirrored(:crop(:flax), 600, [(10_000, 3000)])])
+}
+
+test "a stroke across the middle paints an X" {
+  stroke = mirrored(:crop(:flax), 200, [(5000, 2000), (7000, 4000)])
+  expect painted(made_by([stroke])) == 924
+  expect painted(made_by([Stroke { ..stroke, is_mirrored: false }])) == 492
+}
+
+test "a road is laid on both sides, but only once down the middle" {
+  expect road_ends(made_by([mirrored(:road, 0, [(2000, 500), (2500, 500)])]))
+    == [(2000, 2250), (2250, 2500), (10_000, 9750), (9750, 9500)]
+  expect road_ends(made_by([mirrored(:road, 0, [(6000, 500), (6000, 700), (6200, 700)])]))
+    == [(6000, 6000), (6000, 6200), (6000, 5800)]
+}
+
+// The west edge counts as on the land, and the east edge doesn't.
+test "a road along either edge is laid along both" {
+  x = each(0, 12_000)
+  expect road_ends(made_by([mirrored(:road, 0, [(x, 500), (x, 700)])])).sorted()
+    == [(0, 0), (12_000, 12_000)]
+}
+
+test "the eraser takes what it finds on each side, even where they differ" {
+  var canvas = made_by([mirrored(:road, 0, [(0, 1000), (900, 1000)])])
+  canvas.plant(circle_at(11_525, 2025, :m200), :chile)
+  canvas.apply(mirrored(:eraser, 100, [(450, 0), (450, 2000)]))
+  expect road_ends(canvas) == [(0, 300), (600, 900), (12_000, 11_700), (11_400, 11_100)]
+  expect canvas.circles.is_empty() and 0 < painted(canvas) < 49
+}
+
+test "a road's twin unplants a circle that has no twin" {
+  var canvas = Painting {}
+  canvas.plant(circle_at(8975, 4025, :m400), :chile)
+  canvas.apply(mirrored(:road, 0, [(3025, 3000), (3025, 5000)]))
+  expect canvas.circles.is_empty()
+}
