@@ -1,6 +1,7 @@
 // A round field that's planted by hand, and where one may stand.
 import ./geometry { Point, Segment }
 import ./land { Plot }
+import ./mirror
 import ./reach { is_left_by, is_widest_left, sector_at }
 import ./sector { Arm, Sector, Sweep, circles_are_apart, full_turn }
 import ./survey
@@ -8,11 +9,16 @@ import ./survey
 // Its center is the middle of `plot`.
 pub data Circle { plot: Plot, arm: Arm }
 
-pub table Refusal | would: Str {
-  off_the_land    | "reach off the land"
-  overlap         | "overlap another planted circle"
-  no_opening      | "be too near a road to have an opening of its least sweep"
+pub table Refusal     | would: Str {
+  off_the_land        | "reach off the land"
+  overlap             | "overlap another planted circle"
+  no_opening          | "be too near a road to have an opening of its least sweep"
+  on_its_twin         | "overlap its own twin"
+  twin_overlaps       | "have its twin overlap another planted circle"
+  twin_has_no_opening | "have its twin too near a road to have an opening of its least sweep"
 }
+
+pub fn Circle.twin(self) -> Circle { Circle { plot: mirror.plot(@plot), arm: @arm } }
 
 // The circle as it would be with no roads.
 pub fn Circle.whole(self) -> Sector {
@@ -85,4 +91,14 @@ pub fn Circle.refusal(self, others: [Circle], roads: [Segment]) -> Refusal? {
   if others.any(other => other.overlaps(self)) { return :overlap }
   if @area_among(roads) is none { return :no_opening }
   none
+}
+
+// Why it and its twin can't both be planted, or none if they can.
+pub fn Circle.refusal_with_twin(self, others: [Circle], roads: [Segment]) -> Refusal? {
+  if @refusal(others, roads) is some(why) { return why }
+  if @overlaps(@twin()) { return :on_its_twin }
+
+  // The twin is as far from the land's edges as this is.
+  why = try @twin().refusal(others, roads)
+  if why == :overlap { :twin_overlaps } else { :twin_has_no_opening }
 }

@@ -1,4 +1,4 @@
-import ./crop { Crop }
+import ./circle { Refusal }
 import ./helpers { circle_at }
 import ./painting { Ink, Painting, Stroke }
 
@@ -58,4 +58,41 @@ test "a road's twin unplants a circle that has no twin" {
   canvas.plant(circle_at(8975, 4025, :m400), :chile)
   canvas.apply(mirrored(:road, 0, [(3025, 3000), (3025, 5000)]))
   expect canvas.circles.is_empty()
+}
+
+fn eastings(canvas: Painting) -> List<Int> {
+  canvas.circles.map(planted => planted.whole().center.x)
+}
+
+test "a circle's twin is on the twin of its plot, even if the click is on that plot's side" {
+  canvas = made_by([mirrored(:circles(:chile, :m300), 0, [(2000, 2000)])])
+  expect canvas.circles == [circle_at(2025, 2025, :m300), circle_at(9975, 2025, :m300)]
+  expect canvas.plots.count(paint => paint == :chile) == 226 and painted(canvas) == 226
+}
+
+test "a circle may come up to the middle, but not overlap its twin" {
+  expect eastings(made_by([mirrored(:circles(:flax, :m200), 0, [(5775, 2025)])])) == [5775, 6225]
+  for x in [5825, 5999, 6000, 6175] {
+    click = mirrored(:circles(:flax, :m200), 0, [(x, 2025)])
+    expect made_by([click]).is_blank()
+    expect Painting {}.refusals_along(click, :m200) == [:on_its_twin]
+  }
+}
+
+test "a string across the middle passes over its own twins, and goes on beyond them" {
+  drag = mirrored(:circles(:flax, :m200), 0, [(5025, 1025), (7425, 1025)])
+  expect eastings(made_by([drag])) == [4625, 5025, 5425, 6575, 6975, 7375]
+  expect Painting {}.circles_along(drag, :m200).map(next => next.whole().center.x)
+    == [5025, 6975, 5425, 6575, 7375, 4625]
+}
+
+test "a circle isn't planted if its twin can't be" {
+  var canvas = Painting {}
+  canvas.plant(circle_at(9975, 2025, :m100), :chile)
+  canvas.apply(Stroke { ..mirrored(:road, 0, [(9000, 4025), (11_000, 4025)]), is_mirrored: false })
+  before = copy canvas
+  (y, why) = each((2025, Refusal.twin_overlaps), (4025, Refusal.twin_has_no_opening))
+  click = mirrored(:circles(:flax, :m200), 0, [(2025, y)])
+  canvas.apply(click)
+  expect canvas == before and canvas.refusals_along(click, :m200) == [why]
 }

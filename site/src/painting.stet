@@ -46,6 +46,11 @@ pub fn Stroke.plots(self) -> List<Plot> {
   @segments().flat_map(segment => land.plots_crossed(segment))
 }
 
+// Why the stroke would plant nothing at this circle, or none if it would plant it.
+fn Stroke.refusal(self, next: Circle, others: [Circle], roads: [Segment]) -> Refusal? {
+  if @is_mirrored { next.refusal_with_twin(others, roads) } else { next.refusal(others, roads) }
+}
+
 // The twins come after all the rest, so that each side is drawn as one unbroken road.
 fn Stroke.road_pieces(self) -> List<Segment> {
   pieces = @segments()
@@ -112,7 +117,8 @@ pub fn Painting.apply(edit self, stroke: Stroke) {
       invariant every planted in old @circles { @circles.has(planted) }
       invariant if can_all_stand(old @circles, old @roads) { can_all_stand(@circles, @roads) }
 
-      @plant(Circle { plot, arm }, chosen)
+      next = Circle { plot, arm }
+      if stroke.is_mirrored { @plant_with_twin(next, chosen) } else { @plant(next, chosen) }
     }
     :road => {
       @roads.append(stroke.road_pieces())
@@ -126,13 +132,14 @@ pub fn Painting.apply(edit self, stroke: Stroke) {
   }
 }
 
-// The circles that this stroke would plant, in order along it.
+// The circles that this stroke would plant, in order along it, with any twin after its own.
 pub fn Painting.circles_along(self, stroke: Stroke, arm: Arm) -> List<Circle> {
   var added = List<Circle>()
   for plot in stroke.plots() {
     next = Circle { plot, arm }
-    if next.refusal(added, []) is none and next.refusal(@circles, @roads) is none {
+    if stroke.refusal(next, added, []) is none and stroke.refusal(next, @circles, @roads) is none {
       added.push(next)
+      if stroke.is_mirrored { added.push(next.twin()) }
     }
   }
 
@@ -143,7 +150,7 @@ pub fn Painting.circles_along(self, stroke: Stroke, arm: Arm) -> List<Circle> {
 pub fn Painting.refusals_along(self, stroke: Stroke, arm: Arm) -> List<Refusal> {
   var met = List<Refusal>()
   for plot in stroke.plots() {
-    if Circle { plot, arm }.refusal(@circles, @roads) is some(why) and not met.has(why) {
+    if stroke.refusal(Circle { plot, arm }, @circles, @roads) is some(why) and not met.has(why) {
       met.push(why)
     }
   }
@@ -167,6 +174,14 @@ pub fn Painting.plant(edit self, planted: Circle, paint: Crop) {
 
   for plot in planted.plots() { @plots[plot] = paint }
   @circles.insert(@circles.partition_point(other => other.plot < planted.plot), planted)
+}
+
+// Plants both or neither, since one alone would leave the sides unlike.
+fn Painting.plant_with_twin(edit self, planted: Circle, paint: Crop) {
+  if planted.refusal_with_twin(@circles, @roads) is not none { return }
+
+  @plant(planted, paint)
+  @plant(planted.twin(), paint)
 }
 
 // Repaints the patch of one color, or of desert, that `start` is in. A road holds the paint back.
