@@ -1,33 +1,14 @@
 // Page tests of planting circles by hand.
-import test_tabs { BrowserTab, css, wait }
+import test_tabs { BrowserTab, css }
 import ./helpers { circle_at, painted_box }
 import ./picture
-import ./sector { Arm }
-import ./shapes
 import ./visitor {
-  click, drag, field_count, in_hand, let_it_plan, open_desert, open_painting, pick_circle, pixels,
-  plant, point_at, the_land,
+  click, dab, drag, eastings, expect_told, field_count, in_hand, lay_road, let_it_plan, open_desert,
+  open_painting, outlines, pick_circle, pixels, plant, point_at, rim, still_desert, the_land,
+  totals, whole_circles,
 }
 
 with test_tabs
-
-// With time stopped, fields arrive ready grown.
-fn still_desert() -> BrowserTab {
-  tab = open_desert()
-  tab.click("Pause")
-  tab
-}
-
-fn totals(tab: BrowserTab) -> List<Text> { tab.texts(css(".stats dd")) }
-
-// The outline of a whole circle has no straight side.
-fn whole_circles(tab: BrowserTab, crop: Str, meters: Int) -> Int {
-  tab.count(css(".field.{crop}[d*='A{meters} {meters}']:not([d*=L])"))
-}
-
-fn eastings(tab: BrowserTab) -> List<Int> {
-  (in_hand(tab) else panic("nothing is kept")).circles.map(planted => planted.whole().center.x)
-}
 
 test "Circle has a choice of lengths in place of Brush width, and stays in hand for a new crop" {
   tab = open_desert()
@@ -93,12 +74,6 @@ test "a straight drag plants a string, which is one change, and passes over a ci
   expect eastings(tab) == [1025, 1425, 2025, 2325, 2725]
 }
 
-fn outlines(tab: BrowserTab, selector: Str) -> Text {
-  if tab.count(css(selector)) == 0 { "" } else { tab.attribute(css(selector), "d") else "" }
-}
-
-fn rim(x: Int, y: Int, arm: Arm) -> Text { shapes.slice(circle_at(x, y, arm).whole(), 1.0) }
-
 test "a string shows as it's dragged, and Escape drops it" {
   tab = still_desert()
   for key in ["c", "space", "right", "right"] { tab.press_in(the_land(), key) }
@@ -106,12 +81,6 @@ test "a string shows as it's dragged, and Escape drops it" {
   tab.press("escape")
   expect outlines(tab, ".preview") == rim(6425, 4025, :m200)
   expect tab.is_disabled("Undo")
-}
-
-fn dab(tab: BrowserTab, tool: Str, meters: Int, x: Int, y: Int) {
-  tab.click(tool)
-  tab.type("Brush width", "{meters}")
-  drag(tab, [(x, y)])
 }
 
 test "paint can change a planted circle's crop, and only erasing one of its plots unplants it" {
@@ -129,11 +98,6 @@ test "paint can change a planted circle's crop, and only erasing one of its plot
   dab(tab, "Eraser", 200, 6475, 4025)
   expect eastings(tab) == [] and whole_circles(tab, "chile", 400) == 0 and field_count(tab) > 0
   expect in_hand(tab)?.plots.count(paint => paint is not none) == 195
-}
-
-fn expect_told(tab: BrowserTab, notice: Str) {
-  expect tab.count(css(".toast")) == 1 and tab.is_visible(notice)
-  wait(6s)
 }
 
 test "a refusal gives its reason, paints nothing, and leaves Undo as it was" {
@@ -154,11 +118,6 @@ test "a refusal gives its reason, paints nothing, and leaves Undo as it was" {
   drag(tab, [(2425, 2025)])
   drag(tab, [(225, 4025)])
   expect eastings(tab) == [2025, 2425, 225] and tab.count(css(".toast")) == 0
-}
-
-fn lay_road(tab: BrowserTab, path: [(Int, Int)]) {
-  tab.click("Road")
-  drag(tab, path)
 }
 
 // From 150°, clockwise to 30°.

@@ -1,9 +1,11 @@
 // What the page tests do as a visitor. Places on the land are in meters.
 import json
 import test_tabs { BrowserTab, css, open_blank_tab, wait }
+import ./helpers { circle_at }
 import ./painting { Painting }
 import ./saved { SavedPainting }
 import ./sector { Arm }
+import ./shapes
 
 pub fn open_page() -> BrowserTab { load(open_blank_tab()) }
 
@@ -65,4 +67,44 @@ pub fn pick_circle(tab: BrowserTab, arm: Arm) {
 pub fn plant(tab: BrowserTab, arm: Arm, x: Int, y: Int) {
   pick_circle(tab, arm)
   drag(tab, [(x, y)])
+}
+
+// With time stopped, fields arrive ready grown.
+pub fn still_desert() -> BrowserTab {
+  tab = open_desert()
+  tab.click("Pause")
+  tab
+}
+
+pub fn totals(tab: BrowserTab) -> List<Text> { tab.texts(css(".stats dd")) }
+
+// The outline of a whole circle has no straight side.
+pub fn whole_circles(tab: BrowserTab, crop: Str, meters: Int) -> Int {
+  tab.count(css(".field.{crop}[d*='A{meters} {meters}']:not([d*=L])"))
+}
+
+pub fn eastings(tab: BrowserTab) -> List<Int> {
+  (in_hand(tab) else panic("nothing is kept")).circles.map(planted => planted.whole().center.x)
+}
+
+pub fn outlines(tab: BrowserTab, selector: Str) -> Text {
+  if tab.count(css(selector)) == 0 { "" } else { tab.attribute(css(selector), "d") else "" }
+}
+
+pub fn rim(x: Int, y: Int, arm: Arm) -> Text { shapes.slice(circle_at(x, y, arm).whole(), 1.0) }
+
+pub fn dab(tab: BrowserTab, tool: Str, meters: Int, x: Int, y: Int) {
+  tab.click(tool)
+  tab.type("Brush width", "{meters}")
+  drag(tab, [(x, y)])
+}
+
+pub fn expect_told(tab: BrowserTab, notice: Str) {
+  expect tab.count(css(".toast")) == 1 and tab.is_visible(notice)
+  wait(6s)
+}
+
+pub fn lay_road(tab: BrowserTab, path: [(Int, Int)]) {
+  tab.click("Road")
+  drag(tab, path)
 }
