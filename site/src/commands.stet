@@ -5,7 +5,7 @@ import widgets/shortcuts { Command }
 import ./clock
 import ./studio { Tool }
 
-type Action = pick(Tool) | step_size(Int) | drop_stroke | undo | redo | pause | help
+type Action = pick(Tool) | mirror | step_size(Int) | drop_stroke | undo | redo | pause | help
 
 const commands: List<Command<Action>> = [
   Command { id: :pick(:brush), label: "Brush", keys: "b" },
@@ -14,6 +14,7 @@ const commands: List<Command<Action>> = [
   Command { id: :pick(:road), label: "Road", keys: "r" },
   Command { id: :pick(:eraser), label: "Eraser", keys: "e" },
   Command { id: :pick(:look), label: "Look", keys: "l" },
+  Command { id: :mirror, label: "Mirror on or off", keys: "m" },
   Command { id: :step_size(-1), label: "Narrower brush", keys: "[" },
   Command { id: :step_size(1), label: "Wider brush", keys: "]" },
   Command { id: :drop_stroke, label: "Drop this stroke", keys: "escape" },
@@ -30,6 +31,7 @@ pub fn hear(event: KeyEvent) {
   chosen = @listener.press(event, commands) else return
   match chosen {
     :pick(tool) => studio.pick_tool(tool)
+    :mirror => studio.set_mirrored(not studio.is_mirrored)
     :step_size(steps) => studio.step_size(steps)
     :drop_stroke => studio.cancel()
     :undo => studio.step_back()

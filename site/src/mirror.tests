@@ -1,5 +1,5 @@
 import ./circle { Refusal }
-import ./helpers { circle_at }
+import ./helpers { circle_at, paint_box, painted_box, plot_under }
 import ./painting { Ink, Painting, Stroke }
 
 fn mirrored(ink: Ink, radius: Int, path: [(Int, Int)]) -> Stroke {
@@ -95,4 +95,11 @@ test "a circle isn't planted if its twin can't be" {
   click = mirrored(:circles(:flax, :m200), 0, [(2025, y)])
   canvas.apply(click)
   expect canvas == before and canvas.refusals_along(click, :m200) == [why]
+}
+
+test "Fill floods the twin's patch even if the one that's clicked has that crop already" {
+  var canvas = painted_box(:chile, 1000, 1000, 2000, 2000)
+  paint_box(edit canvas, :flax, 10_000, 1000, 10_050, 3000)
+  canvas.flood_with_twin(plot_under(Point(1950, 1500)), :chile)
+  expect canvas.plots.count(paint => paint == :chile) == 400 + 40 and painted(canvas) == 440
 }

@@ -200,6 +200,12 @@ pub fn Painting.flood(edit self, start: Plot, paint: Crop) {
   }
 }
 
+// Each patch is flooded to its own edges, which needn't match.
+pub fn Painting.flood_with_twin(edit self, start: Plot, paint: Crop) {
+  @flood(start, paint)
+  @flood(mirror.plot(start), paint)
+}
+
 fn Painting.cover(edit self, stroke: Stroke, paint: Crop?) {
   for segment in stroke.segments() {
     for plot in land.plots_along(segment, stroke.radius) {

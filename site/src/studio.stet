@@ -37,6 +37,7 @@ pub var tool = Tool.brush
 pub var color = Crop.alfalfa
 pub var brush_meters = 1200
 pub var circle_arm = Arm.m200
+pub var is_mirrored = false
 
 // The stroke that's under the pointer, which joins the painting when it's let go.
 pub var stroke: Stroke? = none
@@ -56,6 +57,12 @@ pub fn pick_color(picked: Crop) {
 pub fn resize_brush(meters: Int) { @brush_meters = meters.clamp(narrowest_brush, widest_brush) }
 
 pub fn pick_circle_arm(picked: Arm) { @circle_arm = picked }
+
+// The switch counts as it stands when a stroke is let go, so the one in hand follows it.
+pub fn set_mirrored(is_on: Bool) {
+  @is_mirrored = is_on
+  if edit @stroke is some(drawn) { drawn.is_mirrored = is_on }
+}
 
 // Changes whichever size the toolbox is showing.
 pub fn step_size(steps: Int) {
@@ -80,7 +87,7 @@ pub fn stroke_from(spot: Point) -> Stroke? {
     :fill | :look => return none
   }
 
-  Stroke { ink, radius: @brush_meters / 2, points: [spot] }
+  Stroke { ink, radius: @brush_meters / 2, points: [spot], is_mirrored: @is_mirrored }
 }
 
 pub fn drag(spot: Point, is_straight: Bool) {
@@ -129,7 +136,7 @@ fn wet_paint_of(drawn: Stroke) -> List<Stroke> {
 fn flood(spot: Point) {
   start = land.plot_at(spot) else return
   var changed = copy @canvas
-  changed.flood(start, @color)
+  if @is_mirrored { changed.flood_with_twin(start, @color) } else { changed.flood(start, @color) }
   if changed != @canvas { replace_canvas(changed) }
 }
 

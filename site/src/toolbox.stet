@@ -19,6 +19,7 @@ fn icon_of(tool: Tool) -> icons.Drawing {
 pub view Toolbox() {
   <aside aria-label="Toolbox">
     <Tools/>
+    <Mirror/>
     <Crops/>
     if studio.tool == :circle { <ArmLength/> } else { <BrushWidth/> }
     <hr/>
@@ -36,6 +37,18 @@ view Tools() {
       </button>
     }
   </div>
+}
+
+view Mirror() {
+  <label class="caption">
+    "Mirror"
+    <input
+      type="checkbox"
+      role="switch"
+      checked={studio.is_mirrored}
+      on.change={studio.set_mirrored(checked)}
+    />
+  </label>
 }
 
 view Crops() {

@@ -1,0 +1,167 @@
+// Page tests of painting both sides at once.
+import test_tabs { BrowserTab, css }
+import ./helpers { circle_at }
+import ./painting { Painting }
+import ./samples { Sample }
+import ./visitor {
+  click, dab, drag, eastings, expect_told, in_hand, lay_road, let_it_plan, outlines, pick_circle,
+  pixels, plant, still_desert, the_land, totals, whole_circles,
+}
+
+with test_tabs
+
+fn mirrored_desert() -> BrowserTab {
+  tab = still_desert()
+  tab.click("Mirror")
+  tab
+}
+
+fn painted(tab: BrowserTab) -> Int? { in_hand(tab)?.plots.count(paint => paint is not none) }
+
+fn expect_one_undo_to_clear(tab: BrowserTab) {
+  click(tab, "Undo")
+  expect in_hand(tab) == Painting {} and tab.is_disabled("Undo")
+}
+
+test "a dab and its twin are one change, and the same from either side" {
+  set_time_limit(2m)
+  tab = mirrored_desert()
+  tab.click("Flax")
+  drag(tab, [(2000, 3000)])
+  both = in_hand(tab)
+  expect painted(tab) == 2 * 448 and totals(tab).has("224.0 ha")
+  expect_one_undo_to_clear(tab)
+  click(tab, "Redo")
+  expect in_hand(tab) == both
+  click(tab, "Undo")
+  drag(tab, [(10_000, 3000)])
+  expect in_hand(tab) == both
+}
+
+test "a drag across the middle paints an X, but only with Mirror on" {
+  set_time_limit(2m)
+  tab = mirrored_desert()
+  tab.type("Brush width", "400")
+  drag(tab, [(5000, 2000), (7000, 4000)])
+  expect painted(tab) == 924 and totals(tab).has("231.0 ha")
+  expect_one_undo_to_clear(tab)
+  tab.click("Mirror")
+  drag(tab, [(5000, 2000), (7000, 4000)])
+  expect painted(tab) == 492
+}
+
+test "a circle gets a twin, and the Eraser unplants both" {
+  set_time_limit(2m)
+  tab = mirrored_desert()
+  tab.click("Chile")
+  plant(tab, :m300, 2000, 2000)
+  expect in_hand(tab)?.circles == [circle_at(2025, 2025, :m300), circle_at(9975, 2025, :m300)]
+  expect whole_circles(tab, "chile", 300) == 2 and painted(tab) == 226
+  dab(tab, "Eraser", 200, 9975, 2025)
+  expect eastings(tab) == [] and painted(tab) == 200
+}
+
+test "a string of circles and its twin are one change" {
+  set_time_limit(2m)
+  tab = mirrored_desert()
+  pick_circle(tab, :m200)
+  drag(tab, [(1025, 1025), (3025, 1025)])
+  expect eastings(tab)
+    == [1025, 1425, 1825, 2225, 2625, 3025, 8975, 9375, 9775, 10_175, 10_575, 10_975]
+  expect_one_undo_to_clear(tab)
+}
+
+test "a road cuts both twins, and one that unplants them says so once" {
+  set_time_limit(2m)
+  tab = mirrored_desert()
+  plant(tab, :m400, 3025, 4025)
+  lay_road(tab, [(2000, 4325), (4000, 4325)])
+  [_, west, east] =
+    outlines(tab, ".roads").split('M').list() else panic("there should be two roads")
+  expect west.starts_with("2000 4325L") and west.ends_with("L4000 4325")
+  expect east.starts_with("10000 4325L") and east.ends_with("L8000 4325")
+  for x in [3025, 8975] {
+    // From 150°, clockwise to 30°.
+    cut = ".field[d^='M{x - 348} 4223A400 400'][d$='{x + 348} 4223L{x} 4025Z']"
+    expect tab.count(css(cut)) == 1
+  }
+
+  lay_road(tab, [(3025, 3000), (3025, 5000)])
+  expect_told(tab, "That road unplanted 2 circles, by leaving no opening of the least sweep.")
+  expect eastings(tab) == []
+}
+
+test "Fill floods each side's patch to its own edges, as one change" {
+  set_time_limit(2m)
+  tab = still_desert()
+  tab.click("Flax")
+  dab(tab, "Brush", 1200, 2000, 3000)
+  tab.click("Cotton")
+  dab(tab, "Brush", 2000, 10_000, 3000)
+  before = in_hand(tab)
+  for control in ["Mirror", "Fill", "Chile"] { tab.click(control) }
+  drag(tab, [(2000, 3000)])
+  expect painted(tab) == 448 + 1264
+  expect in_hand(tab)?.plots.count(paint => paint == :chile) == 448 + 1264
+  click(tab, "Undo")
+  expect in_hand(tab) == before
+}
+
+test "a circle that's refused for its twin's sake says so" {
+  set_time_limit(2m)
+  tab = still_desert()
+  plant(tab, :m200, 9975, 2025)
+  lay_road(tab, [(9000, 4025), (11_000, 4025)])
+  before = in_hand(tab)
+  tab.click("Mirror")
+  for (x, y, reason) in [
+    (5825, 2025, "overlap its own twin"),
+    (2025, 2025, "have its twin overlap another planted circle"),
+    (2025, 4025, "have its twin too near a road to have an opening of its least sweep"),
+  ] {
+    plant(tab, :m200, x, y)
+    expect_told(tab, "Nothing was planted. A circle there would {reason}.")
+  }
+
+  expect in_hand(tab) == before
+}
+
+test "the switch counts as it stands when the stroke is let go" {
+  (tab, ends_on) = (still_desert(), each(true, false))
+  if not ends_on { tab.press("m") }
+  for key in ["left", "left", "left", "left", "space", "m", "space"] {
+    tab.press_in(the_land(), key)
+  }
+
+  expect tab.is_checked("Mirror") == ends_on
+  expect painted(tab) == if ends_on { 2 * 448 } else { 448 }
+}
+
+test "M works while the switch has the focus, and is in the list of keys" {
+  tab = mirrored_desert()
+  expect tab.is_checked("Mirror") and tab.is_focused("Mirror")
+  tab.press("m")
+  expect not tab.is_checked("Mirror")
+  tab.press("?")
+  expect tab.is_visible("Mirror on or off")
+}
+
+test "on a phone, a finger can turn it on and paint both sides" {
+  set_time_limit(2m)
+  tab = still_desert()
+  tab.resize(360, 740)
+  tab.tap("Mirror")
+  tab.finger_down(the_land(), pixels(tab, 2000), pixels(tab, 3000))
+  tab.finger_up()
+  let_it_plan()
+  expect painted(tab) == 2 * 448 and not tab.overflows_horizontally(css("html"))
+}
+
+test "Clear and the examples take no notice of Mirror, and leave it on" {
+  tab = mirrored_desert()
+  tab.click("Examples")
+  click(tab, "Saguaro")
+  expect in_hand(tab) == Sample.cactus.paint()
+  click(tab, "Clear")
+  expect in_hand(tab) == Painting {} and tab.is_checked("Mirror")
+}
