@@ -7,7 +7,8 @@ import ./figures
 import ./geometry { Point }
 import ./land
 import ./map { AerialView, Layer }
-import ./outlines { PlantedRims, Preview }
+import ./mirror
+import ./outlines { MiddleLine, PlantedRims, Preview }
 import ./painting { Ink, Stroke }
 import ./sector { road_half_width }
 import ./shapes
@@ -170,11 +171,15 @@ view Surface() {
       if studio.stroke is some(drawn) {
         if drawn.ink is not :circles(_, _) { <WetStroke stroke={drawn}/> }
       }
+      if studio.is_mirrored { <MiddleLine/> }
       if studio.tool is :circle | :eraser { <PlantedRims/> }
       if @aimed_stroke is some(aimed) and aimed.ink is :circles(paint, arm) {
         <Preview stroke={aimed} paint={paint} arm={arm}/>
       }
-      if @shows_brush and @aim is some(spot) { <BrushOutline spot={spot}/> }
+      if @shows_brush and @aim is some(spot) {
+        <BrushOutline spot={spot}/>
+        if studio.is_mirrored and studio.tool != :look { <BrushOutline spot={mirror.spot(spot)}/> }
+      }
       if @inspected is some(field) {
         <path d={shapes.slice(field.area, 1.0)} stroke="white" stroke-width="20"/>
       }
@@ -192,9 +197,11 @@ fn color_of(ink: Ink) -> Color {
 
 // A road is only a row of survey pegs until the fields have been moved out of its way.
 view WetStroke(stroke: Stroke) {
+  live twins = if stroke.is_mirrored { stroke.segments().map(mirror.segment) } else { [] }
+
   <path
     class="wet-stroke"
-    d={shapes.lines(stroke.segments())}
+    d={shapes.lines(stroke.segments() + @twins)}
     stroke="{color_of(stroke.ink)}"
     stroke-width={2 * if stroke.ink == :road { road_half_width } else { stroke.radius }}
     stroke-dasharray={if stroke.ink == :road { "0 130" } else { "none" }}

@@ -1,11 +1,12 @@
 // Page tests of painting both sides at once.
-import test_tabs { BrowserTab, css }
+import test_tabs { BrowserTab, css, wait }
 import ./helpers { circle_at }
 import ./painting { Painting }
+import ./picture
 import ./samples { Sample }
 import ./visitor {
-  click, dab, drag, eastings, expect_told, in_hand, lay_road, let_it_plan, outlines, pick_circle,
-  pixels, plant, still_desert, the_land, totals, whole_circles,
+  click, dab, drag, eastings, expect_told, in_hand, lay_road, let_it_plan, open_page, outlines,
+  pick_circle, pixels, plant, point_at, rim, still_desert, the_land, totals, whole_circles,
 }
 
 with test_tabs
@@ -164,4 +165,70 @@ test "Clear and the examples take no notice of Mirror, and leave it on" {
   expect in_hand(tab) == Sample.cactus.paint()
   click(tab, "Clear")
   expect in_hand(tab) == Painting {} and tab.is_checked("Mirror")
+}
+
+fn has_ring_at(tab: BrowserTab, x: Int) -> Bool {
+  tab.count(css(".brush[cx='{x}'][cy='4000']")) == 1
+}
+
+test "the ring and the stroke in hand show on both sides, for as long as Mirror is on" {
+  tab = mirrored_desert()
+  for key in [each("b", "r", "e"), "left", "space", "left"] { tab.press_in(the_land(), key) }
+  expect outlines(tab, ".wet-stroke") == "M5800 4000L5600 4000M6200 4000L6400 4000"
+  expect has_ring_at(tab, 5600) and has_ring_at(tab, 6400)
+  tab.press("m")
+  expect outlines(tab, ".wet-stroke") == "M5800 4000L5600 4000"
+  expect has_ring_at(tab, 5600) and not has_ring_at(tab, 6400)
+}
+
+test "paint that's still wet stays as it was let go, whatever the switch does" {
+  tab = mirrored_desert()
+  for key in ["left", "space", "space", "m"] { tab.press_in(the_land(), key) }
+  expect outlines(tab, ".wet-stroke") == "M5800 4000L5800 4000M6200 4000L6200 4000"
+}
+
+test "Fill has a ring on both sides, but Look points at one place" {
+  tab = mirrored_desert()
+  for key in ["f", "left"] { tab.press_in(the_land(), key) }
+  expect has_ring_at(tab, 5800) and has_ring_at(tab, 6200)
+  tab.press("l")
+  expect has_ring_at(tab, 5800) and not has_ring_at(tab, 6200)
+}
+
+test "the circle's outline shows on both sides, and so does a refusal" {
+  set_time_limit(2m)
+  tab = mirrored_desert()
+  pick_circle(tab, :m200)
+  point_at(tab, 2000, 2000)
+  expect outlines(tab, ".preview") == rim(2025, 2025, :m200) + rim(9975, 2025, :m200)
+  point_at(tab, 5850, 2000)
+  expect outlines(tab, ".preview") == "" and tab.count(css(".refused")) == 2
+  for x in [5875, 6125] {
+    expect tab.count(css(".refused[d^='{rim(x, 2025, :m200)}']")) == 1
+  }
+}
+
+test "M shows the dashed line and changes nothing else, and a reload turns it off" {
+  set_time_limit(3m)
+  tab = open_page()
+  wait(9s)
+  tab.click("Pause")
+  (stored, saved_picture) = (tab.stored(:local, "painting"), picture.save(tab))
+  expect outlines(tab, ".middle") == ""
+  tab.press("m")
+  let_it_plan()
+  expect outlines(tab, ".middle") == "M6000 0V8000" and tab.is_checked("Mirror")
+  expect tab.stored(:local, "painting") == stored and tab.is_disabled("Undo")
+  tab.press_in(the_land(), "left")
+  expect tab.count(css(".brush")) == 2 and picture.save(tab) == saved_picture
+
+  // With time running, a field that was watered afresh would start dry.
+  tab.click("Play")
+  for _ in 0..2 {
+    click(tab, "Mirror")
+    expect tab.count(css(".field[d='']")) == 0
+  }
+
+  tab.reload()
+  expect not tab.is_checked("Mirror") and outlines(tab, ".middle") == ""
 }

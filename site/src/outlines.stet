@@ -1,8 +1,9 @@
-// Shows which circles are planted, and what would be. These are drawn over the map and not on it,
-// so they're never in the saved picture.
+// Shows which circles are planted, what would be, and where the mirror stands. These are drawn over
+// the map and not on it, so they're never in the saved picture.
 import ./crop { Crop }
 import ./geometry { Point }
 import ./land
+import ./mirror
 import ./painting { Stroke }
 import ./sector { Arm, Sector, full_turn }
 import ./shapes
@@ -21,6 +22,15 @@ pub view PlantedRims() {
     stroke-dasharray="4 3"
     stroke-linecap="butt"
   />
+}
+
+// The dark edge shows on snow and cotton, and the white on dark crops.
+pub view MiddleLine() {
+  route = "M{land.width / 2} 0V{land.height}"
+  <g stroke-dasharray="7 6" stroke-linecap="butt">
+    <Line d={route} stroke="#1c120699" stroke-width="3"/>
+    <Line class="middle" d={route} stroke="white" stroke-width="1.5"/>
+  </g>
 }
 
 // Its width is in pixels, since one in meters would vanish on a phone.
@@ -43,7 +53,9 @@ pub view Preview(stroke: Stroke, paint: Crop, arm: Arm) {
     />
     <Line class="preview" d={@outline} stroke="white" stroke-width="1.5"/>
   } else if stroke.points.last() is some(spot) {
-    <Refused center={land.middle_near(spot)} arm={arm}/>
+    center = land.middle_near(spot)
+    <Refused center={center} arm={arm}/>
+    if stroke.is_mirrored { <Refused center={mirror.spot(center)} arm={arm}/> }
   }
 }
 
