@@ -1,0 +1,137 @@
+// Holds Mirror to a slow model of README.md's rules, which uses only the unmirrored tools.
+import json
+import random
+import ./circle { Circle }
+import ./crop { Crop }
+import ./geometry { Point, Segment }
+import ./helpers { plot_under }
+import ./land { Plot }
+import ./painting { Ink, Painting, Stroke }
+import ./saved { SavedPainting }
+import ./sector { Arm }
+
+type Move = draw(Stroke) | fill(Plot, Crop)
+
+fn flipped(spot: Point) -> Point { Point(12_000 - spot.x, spot.y) }
+
+fn flipped_plot(plot: Plot) -> Plot { plot_under(flipped(land.middle_of(plot))) }
+
+// A piece of road is the same whichever way it was drawn.
+fn has_piece(canvas: Painting, from: Point, to: Point) -> Bool {
+  canvas.roads.has(Segment { from, to }) or canvas.roads.has(Segment { from: to, to: from })
+}
+
+fn expect_sides_to_match(canvas: Painting) {
+  expect canvas.plots[..].chunks(240).all(row => row == row.reversed())
+  expect canvas.roads.all(road => has_piece(canvas, flipped(road.from), flipped(road.to)))
+  expect canvas.circles.all(planted => canvas.circles.has(Circle {
+    ..planted,
+    plot: flipped_plot(planted.plot),
+  }))
+}
+
+// Half the spots are on a plot's side, corner or middle, where rounding could favor one side.
+fn draw_spot(edit chance: random.Rng, west: Int) -> Point {
+  grain = if chance.below(2) == 0 { 25 } else { 1 }
+  Point(west + chance.below(1600 / grain) * grain, chance.below(1200 / grain) * grain - 100)
+}
+
+// Moves stay near `west`, or its twin, so that they run into each other.
+fn draw_move(edit chance: random.Rng, west: Int) -> Move {
+  paint = Crop.all[chance.below(3)]
+  var points = List.filled_by(1 + chance.below(3), _ => draw_spot(edit chance, west))
+  if chance.below(2) == 0 { points = points.map(flipped) }
+  ink: Ink = match chance.below(8) {
+    0 => return :fill(land.plot_at(points[0]) else 0, paint)
+    1 => :crop(paint)
+    2 => :eraser
+    3 | 4 => :road
+    else => :circles(paint, Arm.all[chance.below(Arm.all.size)])
+  }
+
+  :draw(Stroke { ink, radius: 100 + 50 * chance.below(4), points })
+}
+
+fn make(edit canvas: Painting, move: Move, is_mirrored: Bool) {
+  match move {
+    :draw(stroke) => canvas.apply(Stroke { ..stroke, is_mirrored })
+    :fill(start, paint) if is_mirrored => canvas.flood_with_twin(start, paint)
+    :fill(start, paint) => canvas.flood(start, paint)
+  }
+}
+
+fn slow_mirrored(before: Painting, move: Move) -> Painting {
+  var after = copy before
+  match move {
+    :fill(start, paint) => for side in [start, flipped_plot(start)] {
+      var alone = copy before
+      alone.flood(side, paint)
+      for plot, found in alone.plots {
+        if found == paint { after.plots[plot] = paint }
+      }
+    }
+    :draw(stroke) if stroke.ink is :circles(paint, arm) => for plot in stroke.plots() {
+      (ours, twin) = (Circle { plot, arm }, Circle { plot: flipped_plot(plot), arm })
+      if ours.refusal(after.circles, after.roads) is none
+          and twin.refusal(after.circles + [ours], after.roads) is none {
+        after.plant(ours, paint)
+        after.plant(twin, paint)
+      }
+    }
+    :draw(stroke) => {
+      after.apply(stroke)
+      after.apply(Stroke { ..stroke, points: stroke.points.map(flipped) })
+
+      // With Mirror off, a piece that only grazes the land may be laid on one side alone.
+      if stroke.ink == :road {
+        laid = after.roads[before.roads.size..]
+        after.roads.append(laid.map(road => Segment {
+          from: flipped(road.from),
+          to: flipped(road.to),
+        }))
+
+        after.circles = after.circles.filter(planted => planted.area_among(after.roads) is not none)
+      }
+    }
+  }
+
+  after
+}
+
+test "whatever is on each side, a mirrored move does what a slow model does" (
+  seed: u64,
+  is_at_the_edge: Bool,
+) {
+  set_time_limit(2m)
+  var chance = random.new(seed), canvas = Painting {}
+  west = if is_at_the_edge { -200 } else { 4800 }
+  for _ in 0..4 {
+    make(edit canvas, draw_move(edit chance, west), false)
+    (move, before) = (draw_move(edit chance, west), copy canvas)
+    make(edit canvas, move, true)
+    model = slow_mirrored(before, move)
+    expect canvas.plots == model.plots and canvas.circles == model.circles
+    expect canvas.roads.all(road => model.roads.has(road))
+    expect model.roads.all(road => canvas.roads.has(road))
+    if move is :draw(stroke) and stroke.ink is :circles(_, arm) {
+      promised = before.circles_along(Stroke { ..stroke, is_mirrored: true }, arm)
+      expect (before.circles + promised).sorted_by(planted => planted.plot) == canvas.circles
+    }
+  }
+
+  expect json.decode<SavedPainting>(json.encode(saved.pack(canvas))).unpack() == canvas
+}
+
+test "sides that match still do after any mirrored move" (seed: u64, is_at_the_edge: Bool) {
+  set_time_limit(2m)
+  var chance = random.new(seed), canvas = Painting {}
+  for _ in 0..8 {
+    make(edit canvas, draw_move(edit chance, if is_at_the_edge { -200 } else { 4800 }), true)
+    expect_sides_to_match(canvas)
+
+    // Sides that were matched by hand may have roads that were drawn the other way.
+    for edit road in canvas.roads {
+      if chance.below(2) == 0 { road = Segment { from: road.to, to: road.from } }
+    }
+  }
+}
