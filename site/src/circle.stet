@@ -95,6 +95,11 @@ pub fn Circle.refusal(self, others: [Circle], roads: [Segment]) -> Refusal? {
 
 // Why it and its twin can't both be planted, or none if they can.
 pub fn Circle.refusal_with_twin(self, others: [Circle], roads: [Segment]) -> Refusal? {
+  claim (result is none)
+    == (@refusal(others, roads) is none
+      and @twin().refusal(others, roads) is none
+      and not overlap(self, @twin()))
+
   if @refusal(others, roads) is some(why) { return why }
   if @overlaps(@twin()) { return :on_its_twin }
 

@@ -27,6 +27,7 @@ pub view PlantedRims() {
 // The dark edge shows on snow and cotton, and the white on dark crops.
 pub view MiddleLine() {
   route = "M{land.width / 2} 0V{land.height}"
+
   <g stroke-dasharray="7 6" stroke-linecap="butt">
     <Line d={route} stroke="#1c120699" stroke-width="3"/>
     <Line class="middle" d={route} stroke="white" stroke-width="1.5"/>

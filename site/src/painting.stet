@@ -169,6 +169,7 @@ pub fn Painting.plant(edit self, planted: Circle, paint: Crop) {
 
   claim if planted.refusal(old @circles, old @roads) is not none { identical(self, old self) }
   claim @roads == old @roads
+  claim if can_all_stand(old @circles, old @roads) { can_all_stand(@circles, @roads) }
 
   if planted.refusal(@circles, @roads) is not none { return }
 
@@ -178,6 +179,17 @@ pub fn Painting.plant(edit self, planted: Circle, paint: Crop) {
 
 // Plants both or neither, since one alone would leave the sides unlike.
 fn Painting.plant_with_twin(edit self, planted: Circle, paint: Crop) {
+  spec is_refused = planted.refusal_with_twin(old @circles, old @roads) is not none
+  claim every other: Circle {
+    @circles.has(other)
+      == ((old @circles).has(other)
+        or (not is_refused and (other == planted or other == planted.twin())))
+  }
+
+  claim if is_refused { identical(self, old self) }
+  claim @roads == old @roads
+  claim if can_all_stand(old @circles, old @roads) { can_all_stand(@circles, @roads) }
+
   if planted.refusal_with_twin(@circles, @roads) is not none { return }
 
   @plant(planted, paint)
@@ -216,7 +228,11 @@ fn Painting.cover(edit self, stroke: Stroke, paint: Crop?) {
 }
 
 fn Painting.erase_roads(edit self, stroke: Stroke) {
+  claim every road in @roads { (old @roads).has(road) }
+
   for segment in stroke.segments() {
+    invariant every road in @roads { (old @roads).has(road) }
+
     @roads.retain(road => not road.comes_within(stroke.radius, segment))
     if stroke.is_mirrored {
       @roads.retain(road => not mirror.segment(road).comes_within(stroke.radius, segment))
