@@ -27,6 +27,8 @@ pub fn Circle.whole(self) -> Sector {
 
 // The plots whose middles are inside its whole rim, or on it.
 pub fn Circle.plots(self) -> List<Plot> {
+  claim every plot: Plot { result.has(plot) == is_under(self, plot) }
+
   center = land.middle_of(@plot)
   land.plots_along(Segment { from: center, to: center }, @arm.meters)
 }
@@ -39,6 +41,10 @@ pub fn Circle.area_among(self, roads: [Segment]) -> Sector? {
   }
 
   Sector { ..@whole(), sweep: try survey.widest_among(roads, @plot, @arm) }
+}
+
+pub spec fn is_under(planted: Circle, plot: Plot) -> Bool {
+  land.is_near(land.middle_of(planted.plot), planted.arm.meters, plot)
 }
 
 pub spec fn has_an_opening(planted: Circle, roads: [Segment]) -> Bool {

@@ -1,3 +1,4 @@
+import random
 import ./helpers { circle_at }
 import ./sector { Wedge, spoke }
 
@@ -58,6 +59,25 @@ test "it takes the opening that's found by trying every sweep from the widest" (
   }
 
   expect planted.area_among(roads) == slow_area(planted, roads)
+}
+
+// This is why a mirrored road can't unplant a circle and leave its twin. The stubs are put down to
+// the meter, since a check that favored one side would do so by very little.
+test "among the twins of its roads, a circle's twin has as wide an opening" (seed: u64, arm: Arm) {
+  var chance = random.new(seed)
+  planted = circle_at(2025, 2025, arm)
+  for _ in 0..20 {
+    roads = List.filled_by(1 + chance.below(3), _ => {
+      reach = arm.meters + 60
+      (x, y) = (2025 - reach + chance.below(2 * reach), 2025 - reach + chance.below(2 * reach))
+      road(x, y, x - 150 + chance.below(300), y - 150 + chance.below(300))
+    })
+
+    twins =
+      roads.map(piece => road(12_000 - piece.from.x, piece.from.y, 12_000 - piece.to.x, piece.to.y))
+    width = planted.area_among(roads)?.sweep.count
+    expect circle_at(9975, 2025, arm).area_among(twins)?.sweep.count == width
+  }
 }
 
 fn slow_area(planted: Circle, roads: [Segment]) -> Sector? {

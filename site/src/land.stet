@@ -41,17 +41,63 @@ pub fn neighbors(plot: Plot) -> List<Plot> {
 
 // The plots whose middles are no further than `reach` from the segment.
 pub fn plots_along(segment: Segment, reach: Int) -> List<Plot> {
+  claim every plot: Plot {
+    if segment.from == segment.to and reach >= 0 {
+      result.has(plot) == is_near(segment.from, reach, plot)
+    }
+  }
+
   (left, right) = span(segment.from.x, segment.to.x, reach, columns)
   (top, bottom) = span(segment.from.y, segment.to.y, reach, rows)
+  prove every plot: Plot {
+    if segment.from == segment.to and reach >= 0 and is_near(segment.from, reach, plot) {
+      left <= plot % columns < right and top <= plot / columns < bottom
+    }
+  } by {
+    near_is_in_its_square(segment.from, reach, plot)
+  }
+
   var plots = List<Plot>()
   for row in top..bottom {
+    invariant every plot: Plot {
+      if segment.from == segment.to and reach >= 0 {
+        plots.has(plot) == (plot / columns < row and is_near(segment.from, reach, plot))
+      }
+    }
+
     for column in left..right {
+      invariant every plot: Plot {
+        if segment.from == segment.to and reach >= 0 {
+          plots.has(plot)
+            == ((plot / columns < row or (plot / columns == row and plot % columns < column))
+              and is_near(segment.from, reach, plot))
+        }
+      }
+
       plot = row * columns + column
       if segment.passes_within(reach, middle_of(plot)) { plots.push(plot) }
     }
   }
 
   plots
+}
+
+pub spec fn is_near(spot: Point, reach: Int, plot: Plot) -> Bool {
+  (x, y) = (middle_of(plot).x - spot.x, middle_of(plot).y - spot.y)
+  x * x + y * y <= reach * reach
+}
+
+proof fn near_is_in_its_square(spot: Point, reach: Int, plot: Plot) {
+  require reach >= 0 and is_near(spot, reach, plot)
+  claim (middle_of(plot).x - spot.x).abs() <= reach and (middle_of(plot).y - spot.y).abs() <= reach
+
+  root_is_at_most(middle_of(plot).x - spot.x, middle_of(plot).y - spot.y, reach)
+  root_is_at_most(middle_of(plot).y - spot.y, middle_of(plot).x - spot.x, reach)
+}
+
+proof fn root_is_at_most(x: Int, y: Int, reach: Int) {
+  require reach >= 0 and x * x + y * y <= reach * reach
+  claim x.abs() <= reach
 }
 
 // The plots that the segment runs through, in order. Where it passes exactly through a corner, it

@@ -1,11 +1,12 @@
 // What a person has made: the crop that's painted on each plot, the roads, and the circles that
 // are planted by hand.
-import ./circle { Circle, Refusal, can_all_stand, has_an_opening }
+import ./circle { Circle, Refusal, can_all_stand, has_an_opening, is_under }
 import ./crop { Crop }
 import ./geometry { Point, Segment, distance }
 import ./land { Plot }
 import ./mirror
 import ./sector { Arm, road_half_width }
+import ./symmetry { paint_matches, roads_match, sides_match }
 
 // Roads are kept in short pieces, so that an eraser can take out part of one.
 const longest_road_piece = 300
@@ -53,6 +54,8 @@ fn Stroke.refusal(self, next: Circle, others: [Circle], roads: [Segment]) -> Ref
 
 // The twins come after all the rest, so that each side is drawn as one unbroken road.
 fn Stroke.road_pieces(self) -> List<Segment> {
+  claim if @is_mirrored { roads_match(result) }
+
   pieces = @segments()
     .flat_map(segment => cut_into_pieces(segment))
     .filter(
@@ -91,6 +94,10 @@ pub fn Painting.crop_at(self, spot: Point) -> Crop? { @plots[try land.plot_at(sp
 pub fn Painting.is_blank(self) -> Bool { @roads.is_empty() and @plots.all(paint => paint is none) }
 
 pub fn Painting.has_paint_under(self, planted: Circle) -> Bool {
+  claim result == every plot: Plot {
+    if is_under(planted, plot) { @plots[plot] is not none }
+  }
+
   planted.plots().all(plot => @plots[plot] is not none)
 }
 
@@ -111,11 +118,21 @@ pub fn Painting.apply(edit self, stroke: Stroke) {
   // No stroke leaves a circle off the land, on another, or with nowhere to water.
   claim if can_all_stand(old @circles, old @roads) { can_all_stand(@circles, @roads) }
 
+  // Mirror keeps the two sides alike. That a road unplants a circle only with its twin is tested.
+  claim if stroke.is_mirrored and sides_match(old self) {
+    if stroke.ink is :road {
+      paint_matches(@plots) and roads_match(@roads)
+    } else {
+      sides_match(self)
+    }
+  }
+
   match stroke.ink {
     :crop(chosen) => @cover(stroke, chosen)
     :circles(chosen, arm) => for plot in stroke.plots() {
       invariant every planted in old @circles { @circles.has(planted) }
       invariant if can_all_stand(old @circles, old @roads) { can_all_stand(@circles, @roads) }
+      invariant if stroke.is_mirrored and sides_match(old self) { sides_match(self) }
 
       next = Circle { plot, arm }
       if stroke.is_mirrored { @plant_with_twin(next, chosen) } else { @plant(next, chosen) }
@@ -127,6 +144,12 @@ pub fn Painting.apply(edit self, stroke: Stroke) {
     :eraser => {
       @cover(stroke, none)
       @erase_roads(stroke)
+      prove every planted in @circles {
+        if paint_matches(@plots) and @has_paint_under(planted) { @has_paint_under(planted.twin()) }
+      } by {
+        symmetry.twins_cover_twins(planted.twin())
+      }
+
       @circles = @circles.filter(planted => @has_paint_under(planted))
     }
   }
@@ -170,10 +193,23 @@ pub fn Painting.plant(edit self, planted: Circle, paint: Crop) {
   claim if planted.refusal(old @circles, old @roads) is not none { identical(self, old self) }
   claim @roads == old @roads
   claim if can_all_stand(old @circles, old @roads) { can_all_stand(@circles, @roads) }
+  claim if planted.refusal(old @circles, old @roads) is none {
+    every plot: Plot {
+      @plots[plot] == if is_under(planted, plot) { some(paint) } else { (old @plots)[plot] }
+    }
+  }
 
   if planted.refusal(@circles, @roads) is not none { return }
 
-  for plot in planted.plots() { @plots[plot] = paint }
+  covered = planted.plots()
+  for done, plot in covered {
+    invariant every other: Plot {
+      @plots[other] == if covered[..done].has(other) { some(paint) } else { (old @plots)[other] }
+    }
+
+    @plots[plot] = paint
+  }
+
   @circles.insert(@circles.partition_point(other => other.plot < planted.plot), planted)
 }
 
@@ -189,7 +225,9 @@ fn Painting.plant_with_twin(edit self, planted: Circle, paint: Crop) {
   claim if is_refused { identical(self, old self) }
   claim @roads == old @roads
   claim if can_all_stand(old @circles, old @roads) { can_all_stand(@circles, @roads) }
+  claim if sides_match(old self) { sides_match(self) }
 
+  proof symmetry.twins_cover_twins(planted)
   if planted.refusal_with_twin(@circles, @roads) is not none { return }
 
   @plant(planted, paint)
@@ -219,6 +257,8 @@ pub fn Painting.flood_with_twin(edit self, start: Plot, paint: Crop) {
 }
 
 fn Painting.cover(edit self, stroke: Stroke, paint: Crop?) {
+  claim if stroke.is_mirrored and paint_matches(old @plots) { paint_matches(@plots) }
+
   for segment in stroke.segments() {
     for plot in land.plots_along(segment, stroke.radius) {
       @plots[plot] = paint
@@ -229,13 +269,15 @@ fn Painting.cover(edit self, stroke: Stroke, paint: Crop?) {
 
 fn Painting.erase_roads(edit self, stroke: Stroke) {
   claim every road in @roads { (old @roads).has(road) }
+  claim if stroke.is_mirrored and roads_match(old @roads) { roads_match(@roads) }
 
   for segment in stroke.segments() {
     invariant every road in @roads { (old @roads).has(road) }
+    invariant if stroke.is_mirrored and roads_match(old @roads) { roads_match(@roads) }
 
-    @roads.retain(road => not road.comes_within(stroke.radius, segment))
-    if stroke.is_mirrored {
-      @roads.retain(road => not mirror.segment(road).comes_within(stroke.radius, segment))
-    }
+    @roads = @roads.filter(
+      road => not (road.comes_within(stroke.radius, segment)
+        or (stroke.is_mirrored and mirror.segment(road).comes_within(stroke.radius, segment)))
+    )
   }
 }
