@@ -59,12 +59,6 @@ pub fn plots_along(segment: Segment, reach: Int) -> List<Plot> {
 
   var plots = List<Plot>()
   for row in top..bottom {
-    invariant every plot: Plot {
-      if segment.from == segment.to and reach >= 0 {
-        plots.has(plot) == (plot / columns < row and is_near(segment.from, reach, plot))
-      }
-    }
-
     for column in left..right {
       invariant every plot: Plot {
         if segment.from == segment.to and reach >= 0 {
@@ -91,6 +85,7 @@ proof fn near_is_in_its_square(spot: Point, reach: Int, plot: Plot) {
   require reach >= 0 and is_near(spot, reach, plot)
   claim (middle_of(plot).x - spot.x).abs() <= reach and (middle_of(plot).y - spot.y).abs() <= reach
 
+  // The same argument goes for both directions.
   root_is_at_most(middle_of(plot).x - spot.x, middle_of(plot).y - spot.y, reach)
   root_is_at_most(middle_of(plot).y - spot.y, middle_of(plot).x - spot.x, reach)
 }

@@ -131,8 +131,6 @@ pub fn Painting.apply(edit self, stroke: Stroke) {
     :crop(chosen) => @cover(stroke, chosen)
     :circles(chosen, arm) => for plot in stroke.plots() {
       invariant every planted in old @circles { @circles.has(planted) }
-      invariant if can_all_stand(old @circles, old @roads) { can_all_stand(@circles, @roads) }
-      invariant if stroke.is_mirrored and sides_match(old self) { sides_match(self) }
 
       next = Circle { plot, arm }
       if stroke.is_mirrored { @plant_with_twin(next, chosen) } else { @plant(next, chosen) }
@@ -146,8 +144,6 @@ pub fn Painting.apply(edit self, stroke: Stroke) {
       @erase_roads(stroke)
       prove every planted in @circles {
         if paint_matches(@plots) and @has_paint_under(planted) { @has_paint_under(planted.twin()) }
-      } by {
-        symmetry.twins_cover_twins(planted.twin())
       }
 
       @circles = @circles.filter(planted => @has_paint_under(planted))
@@ -227,7 +223,6 @@ fn Painting.plant_with_twin(edit self, planted: Circle, paint: Crop) {
   claim if can_all_stand(old @circles, old @roads) { can_all_stand(@circles, @roads) }
   claim if sides_match(old self) { sides_match(self) }
 
-  proof symmetry.twins_cover_twins(planted)
   if planted.refusal_with_twin(@circles, @roads) is not none { return }
 
   @plant(planted, paint)

@@ -1,5 +1,5 @@
 // What it is for the two sides of the land to match. Nothing in this file runs.
-import ./circle { Circle, is_under }
+import ./circle { Circle }
 import ./geometry { Point, Segment }
 import ./land { Plot }
 import ./mirror
@@ -15,18 +15,16 @@ pub spec fn paint_matches(plots: Plots) -> Bool {
 
 pub spec fn roads_match(roads: [Segment]) -> Bool {
   every road in roads {
-    any other in roads { are_twins(road.from, other.from) and are_twins(road.to, other.to) }
+    any other in roads {
+      are_twins(road.from, other.from) and are_twins(road.to, other.to)
+    }
   }
 }
 
 pub spec fn circles_match(circles: [Circle]) -> Bool {
-  every planted in circles { circles.has(Circle { plot: mirror.plot(planted.plot), arm: planted.arm }) }
+  every planted in circles {
+    circles.has(Circle { plot: mirror.plot(planted.plot), arm: planted.arm })
+  }
 }
 
 spec fn are_twins(a: Point, b: Point) -> Bool { a.x + b.x == 12_000 and a.y == b.y }
-
-pub proof fn twins_cover_twins(planted: Circle) {
-  claim every plot: Plot {
-    is_under(planted.twin(), mirror.plot(plot)) == is_under(planted, plot)
-  }
-}
