@@ -112,12 +112,14 @@ The brief leaves some things open, and this is how they were decided.
   usual tie, so twins with two openings as wide may not face each other.
 - Fill floods from the plot that's clicked and from that plot's twin, each to its own edges.
 - Roads are kept in pieces of up to 300 m, which the Eraser takes out whole. Two sides' roads *match*
-  if they do piece for piece, as those laid with Mirror on always do. A road that runs down the
-  middle is its own twin, and is laid once.
+  if they do piece for piece, as those laid with Mirror on do. Roads that were drawn alike by hand
+  may be cut into different pieces, and then the Eraser's two gaps may differ.
+- A road that runs down the middle is its own twin, and is laid once.
 - A thin dashed line marks the middle. The brush's ring, the circle's outline and the stroke in hand
   show on both sides, but Look points at one place. None of these is in the saved picture.
 - It's off whenever the page opens, and belongs to one tab. It isn't part of the painting, so
-  switching it changes nothing on the map, and Undo doesn't switch it.
+  switching it changes nothing on the map, and Undo doesn't switch it. Like the other letter keys, `M`
+  does nothing while Shift is held.
 - Fields are laid out as ever, so the two sides' packed fields needn't match.
 
 ### Earlier paintings
@@ -170,12 +172,21 @@ read. Nothing else relies on a check at run time.
 
 Of planting (site/src/circle.stet and painting.stet), it's proved that:
 
-- A circle is refused just when it would reach off the land, overlap another or have no opening, and
-  then the painting is unchanged. No stroke leaves one off the land, over a different one, or with
-  no opening.
+- With Mirror off, a circle is refused just when it would reach off the land, overlap another or have
+  no opening, and then the painting is unchanged. Otherwise just its plots are painted.
+- With Mirror on, a circle and its twin are both planted, or else the painting is unchanged. They're
+  refused just when either would be, or they'd overlap each other.
+- No stroke leaves a circle off the land, over a different one, or with no opening.
 - Brush, Fill and Circle never unplant a circle, and only Circle plants one.
 - A road unplants just those that are left no opening, and the Eraser just those that are left with
-  a bare plot. Finding a circle's plots is only tested.
+  a bare plot.
+
+Of Mirror (site/src/symmetry.stet and painting.stet), it's proved that sides which match in paint,
+roads and planted circles still do after any mirrored stroke of Brush, Circle or Eraser. After a
+mirrored Road, their paint and roads still match. The proof takes each piece of road to run the same
+way as its twin, as it does if they were laid together. So three parts of rule 5 are only tested:
+Fill, that a road unplants a circle only along with its twin, and twin roads that were drawn in
+opposite directions.
 
 Of the earlier paintings (site/src/shelf.stet), it's proved that none is listed twice, and that the
 place chosen for one costs another only when the list is full. That's then the oldest, apart from
@@ -187,9 +198,10 @@ These are only tested:
 - **Packing.** The longest arms go in first, no room is left over, and no packed field reaches more
   than 75 m past its paint. The 15 m is measured for every arm, against every other and against
   roads.
-- **Planting.** Which plots a drag crosses and a circle paints, the outline, the marks and the
-  messages, and that circles outlast Undo, a reload and other tabs. Drawn strokes of every kind are
-  held to a slow model.
+- **Planting.** Which plots a drag crosses, the outline, the marks and the messages, and that circles
+  outlast Undo, a reload and other tabs. Drawn strokes of every kind are held to a slow model.
+- **Mirror.** What a mirrored stroke or Fill paints, lays and erases is held to a slow model, on
+  sides that differ too. The switch, its key, the dashed line and the previews are read back.
 - **The colors.** Measured by area, no crop covers 3% more of a field than its own.
 - **The drawing.** The outline of every arm and sweep is read back and measured. So is the whole map
   of the opening example, as it's watered: nothing in a field shows outside it or ahead of its arm,
@@ -211,9 +223,9 @@ All the code is in site/src.
 | Part | Files |
 |-|-|
 | The rules | farm, scene, circle, survey, sector, majority, geometry |
-| Only for the proofs | reach, spacing, room, axes, proofs/survey |
+| Only for the proofs | reach, spacing, room, axes, symmetry, proofs/survey |
 | Laying out | planner, tracks and layout, which run as Wasm in a worker |
-| The painting | land, crop, painting, samples, saved, shelf |
+| The painting | land, crop, painting, mirror, samples, saved, shelf |
 | Working out what to draw | shapes, watering, seasons, shades, figures, sight |
 | State | studio, earlier, settings, farmland, clock |
 | The page | app, easel, outlines, map, desert, irrigation, toolbox, examples, timebar, almanac, commands, snapshot |
