@@ -177,21 +177,28 @@ Of planting (site/src/circle.stet and painting.stet), it's proved that:
 - With Mirror on, a circle and its twin are both planted, or else the painting is unchanged. They're
   refused just when either would be, or they'd overlap each other.
 - No stroke leaves a circle off the land, over a different one, or with no opening.
-- Brush, Fill and Circle never unplant a circle, and only Circle plants one.
+- Brush, Circle and an unmirrored Fill never unplant a circle, and only Circle plants one.
 - A road unplants just those that are left no opening, and the Eraser just those that are left with
   a bare plot.
 
-Of Mirror (site/src/symmetry.stet and painting.stet), it's proved that sides which match in paint,
-roads and planted circles still do after any mirrored stroke of Brush, Circle or Eraser. After a
-mirrored Road, their paint and roads still match. The proof takes each piece of road to run the same
-way as its twin, as it does if they were laid together. So three parts of rule 5 are only tested:
-Fill, that a road unplants a circle only along with its twin, and twin roads that were drawn in
-opposite directions.
+Of Mirror (site/src/symmetry.stet and painting.stet), part of rule 5 is proved:
 
-Of the earlier paintings (site/src/shelf.stet), it's proved that none is listed twice, and that the
-place chosen for one costs another only when the list is full. That's then the oldest, apart from
-the one that's being brought back. That a painting really was kept is checked on every call, by
-reading it back from the browser before it's replaced.
+- Sides that match still do after a mirrored stroke of Brush, Circle or Eraser.
+- After a mirrored Road, their paint and roads still match.
+
+There, circles match if they have twin centers and the same length, whichever way they face. Roads
+match if each piece has a twin that runs the same way, as when they were laid with Mirror on. Roads
+that were laid with it off may look alike without matching so. For those, rule 5 isn't proved, and
+the Eraser can break it (see REVIEWS.md).
+
+The proofs of planting and Mirror don't say that a stroke does what you drew. It's only tested that
+a click or a drag paints, lays or plants where you made it and at its twin, and that the painting is
+then stored and read back unchanged.
+
+Of the earlier paintings (site/src/shelf.stet), it's proved that none is listed twice, and that
+setting one aside pushes out another only when the list is full. The one that goes is the oldest,
+apart from the one that's being brought back. That a painting really was kept is checked on every
+call, by reading it back from the browser before it's replaced.
 
 These are only tested:
 
@@ -200,8 +207,9 @@ These are only tested:
   roads.
 - **Planting.** Which plots a drag crosses, the outline, the marks and the messages, and that circles
   outlast Undo, a reload and other tabs. Drawn strokes of every kind are held to a slow model.
-- **Mirror.** What a mirrored stroke or Fill paints, lays and erases is held to a slow model, on
-  sides that differ too. The switch, its key, the dashed line and the previews are read back.
+- **Mirror.** Rule 5 for Fill, for the circles that a road unplants, and for twin pieces of road that
+  run opposite ways. What a mirrored stroke or Fill paints, lays and erases is held to a slow model,
+  on sides that differ too. The switch, its key, the dashed line and the previews are read back.
 - **The colors.** Measured by area, no crop covers 3% more of a field than its own.
 - **The drawing.** The outline of every arm and sweep is read back and measured. So is the whole map
   of the opening example, as it's watered: nothing in a field shows outside it or ahead of its arm,
