@@ -55,3 +55,57 @@ README.md gives the first four as meant, or as limits.
 - **A damaged painting in hand gives way to Sunrise without a word,** and the next stroke overwrites
   it, with no copy kept. I could only cause that by editing the browser's storage, so that the paint
   was one plot short.
+
+## 2027-01-08, a second look (c0020b1)
+
+The code is as it was for the review above, so its two bugs are still open. I drove the built site in
+Chromium, with phones emulated, and tried what that review doesn't list. These were right:
+
+- All four examples under all eight settings, 22,600 fields measured from the SVG. There was no
+  overlap, wet road or wrong color. The pivots, the watered area and the length of the shortest
+  tracks agreed with my own sums. So did Look, zoomed in, at 118 spots. The tables sort.
+- 205 changes, then Undo and Redo to both ends. Forty quick dabs on a painting that's slow to plan.
+  A worker or Wasm file that won't load. The saved picture, opened by itself.
+- The keys with Caps Lock, after Clear, and with the focus on a slider, a switch, the menu or a
+  dialog. A pen, a right click during a drag, letting go outside the window, and selected text.
+
+### Bugs
+
+1. **After one failed save, a tab wipes out what's painted in another, without asking.** It's rare,
+   since storage has to have been full, but the work is gone for good.
+   - Input: in tab A, on bare desert, dab flax at (2000, 3000). Fill the site's storage with other
+     keys, and dab at (8000, 3000). A says that it couldn't save. Remove those keys. Open tab B, and
+     dab chile at (5000, 6000), which is saved. Go back to A, and press Clear.
+   - Right: the painting with the chile is set aside, or the page asks. README.md says that a
+     painting which Clear replaces is in the list "unless you agree to lose it". Without the failed
+     save, it is.
+   - Seen: A never shows the chile. Clear asks nothing, both tabs go bare, and only A's flax is
+     listed. B's Undo is disabled, and A's brings back only the flax. No stored key has the chile.
+   - Undo in A, in place of Clear, loses it too, though README.md says that Undo forgets its changes
+     when you "change the painting in another tab". So does a stroke in A. A's warning speaks only
+     of its own changes, and B gives none.
+2. **On a phone held sideways, the land can fill the screen, and then the page can't be scrolled.**
+   - Input: open the page at 740 by 360 pixels, with touch. Flick up from the header, to see the
+     rest of the land or reach the tools. Mine stopped 181 pixels down. Swipe again.
+   - Right: the tools and Undo can still be reached. The page is meant to work on a phone.
+   - Seen: the land is 481 pixels high, and hides every control. Each swipe, up or down, paints a
+     stripe over the picture and scrolls nothing. So do two fingers, and so does a swipe in the
+     10-pixel margin at either side. Three swipes painted 371 ha of Sunrise's desert. A reload comes
+     back to the same place, and the stripes can then no longer be undone. Turning the phone upright
+     gets out.
+   - It's the same at 800 by 360 and 740 by 280. At 844 by 310 there's room to scroll beside the land.
+
+### For the owner to decide
+
+- **Should small movements count when zoomed in?** Zoomed right in, with a 200 m brush, press at
+  (6000, 4000) and rub 140 m to each side, which is 100 pixels in all. That paints the 12 plots of
+  one dab, where a single pass paints 36. A loop of road 140 m across lays nothing. README.md says
+  that strokes are smoothed, but not by how much.
+- **Should a pinch paint?** With Brush in hand it doesn't zoom, and the first finger leaves a stroke.
+- **Should Save wait for the last stroke?** Pressed while the stroke is still wet, it gives a
+  picture without it, and says nothing. On full land with 960 pieces of road, that's for 2.6 s.
+- **Is a very long drag of circles quick enough?** By the end of one that plants about 4,800 of 50 m,
+  with Mirror on, each move of the pointer takes 250 ms. The other tools stay under 30 ms.
+- **Do these screens and keyboards matter?** At 320 pixels wide the page is 351, which cuts off
+  Winter and the land's east edge. In forced colors, only the chosen crop's swatch shows. `]` does
+  nothing where it's typed with AltGr or Option, nor does the R key on a Russian layout.
