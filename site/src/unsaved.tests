@@ -1,12 +1,20 @@
 // Page tests of a tab whose changes couldn't be saved, while another tab goes on painting.
-import test_tabs { BrowserTab, css }
-import ./painting { Painting }
-import ./visitor { click, drag, in_hand, let_it_plan, open_page, still_desert, totals }
+import json { Json }
+import random
+import test_tabs { BrowserTab, css, wait }
+import ./crop { Crop }
+import ./figures
+import ./geometry { Point }
+import ./painting { Painting, Stroke }
+import ./saved { SavedPainting }
+import ./visitor {
+  click, drag, in_hand, let_it_plan, open_desert, open_page, still_desert, the_land, totals,
+}
 
 with test_tabs
 
 fn says_unsaved(tab: BrowserTab) -> Bool {
-  tab.has_text(css("body"), "Your changes couldn't be saved on this device.")
+  tab.has_text(css("body"), "Your changes couldn't be saved")
 }
 
 fn painted(tab: BrowserTab) -> Text { totals(tab)[1] }
@@ -68,4 +76,119 @@ test "with the storage full again, the other tab's painting stays stored" {
   second.reload()
   let_it_plan()
   expect painted(second) == "224.0 ha" and second.count(css(".field.chile")) > 0
+}
+
+data Listed { turn: Int, painting: SavedPainting }
+Listed is Json
+
+// The list's last place is left to `set_room`.
+fn set_aside(tab: BrowserTab) -> List<Painting> {
+  [0, 1, 2, 3].filter_map(place => {
+    json.decode<Listed>(try tab.stored(:local, "earlier/{place}")).painting.unpack()
+  })
+}
+
+// A browser that's nearly full has room to replace a painting, but not to keep a second one. A list
+// whose turns have run out stands in for that.
+type Room = plenty | only_to_replace | no_room
+
+// This empties the list too, so that it shows just what the next change sets aside.
+fn set_room(tabs: [BrowserTab], room: Room) {
+  for tab in tabs { tab.set_storage_full(false) }
+  for key in tabs[0].stored_keys(:local) {
+    if key.starts_with("earlier/") { tabs[0].store(:local, key, none) }
+  }
+
+  if room == :only_to_replace {
+    last = Listed { turn: 1 << 48, painting: saved.pack(Painting {}) }
+    tabs[0].store(:local, "earlier/4", json.encode(last))
+  }
+
+  for tab in tabs { tab.set_storage_full(room == :no_room) }
+}
+
+// What README.md says that a tab has. `known` is the stored painting that it last had in hand.
+data Holder {
+  canvas: Painting = Painting {},
+  known: Painting = Painting {},
+  is_unsaved: Bool = false,
+  undone: List<Painting> = [],
+  done: List<Painting> = [],
+  brush: Point = Point(6000, 4000),
+}
+
+// Makes a change on the page and in the model, and returns any painting that Clear replaced.
+fn change(tab: BrowserTab, edit holder: Holder, edit chance: random.Rng) -> Painting? {
+  before = copy holder.canvas
+  kind = chance.below(5)
+  if kind == 0 and holder.done.pop() is some(version) {
+    tab.click("Undo")
+    holder.undone.push(replace(edit holder.canvas, version))
+    return none
+  }
+
+  if kind <= 1 and holder.undone.pop() is some(version) {
+    tab.click("Redo")
+    holder.done.push(replace(edit holder.canvas, version))
+    return none
+  }
+
+  holder.done.push(before)
+  holder.undone.clear()
+  if kind == 2 and not before.is_blank() {
+    tab.click("Clear")
+    if tab.is_visible("Replace it") { tab.click("Replace it") }
+    holder.canvas = Painting {}
+    return before
+  }
+
+  // Each dab is at a new spot, in a crop that isn't there yet.
+  holder.brush.x += 200
+  paint = Crop.all.first_where(other => before.crop_at(holder.brush) != other) else panic("ten")
+  tab.click(paint.label)
+  for key in ["right", "space", "space"] { tab.press_in(the_land(), key) }
+  holder.canvas.apply(Stroke { ink: :crop(paint), radius: 200, points: [holder.brush] })
+  none
+}
+
+// A session takes seconds, so there are a few long ones in place of many generated ones.
+test "whichever saves fail, no tab's painting is lost, and nothing else is set aside" {
+  set_time_limit(5m)
+  var chance = random.new(each(1, 2, 3)), holders = List.filled(3, Holder {})
+  tabs = [open_desert(), open_page(), open_page()]
+  for tab in tabs {
+    tab.click("Pause")
+    tab.type("Brush width", "400")
+  }
+
+  for _ in 0..25 {
+    (turn, room) = (chance.below(3), Room.all[chance.below(3)])
+    set_room(tabs, room)
+    before = in_hand(tabs[0]) else panic("a painting is stored")
+    cleared = change(tabs[turn], edit holders[turn], edit chance)
+    let_it_plan()
+
+    after = in_hand(tabs[0]) else panic("a painting is stored")
+    (wanted, known) = (copy holders[turn].canvas, copy holders[turn].known)
+    is_at_risk = before != known and before != wanted and not before.is_blank()
+    is_saved = room == :plenty or (room == :only_to_replace and not is_at_risk)
+    expect after == if is_saved { wanted } else { before }
+
+    var kept = List<Painting>()
+    if room == :plenty and cleared is some(own) { kept.push(own) }
+    if room == :plenty and is_at_risk and not kept.has(before) { kept.push(before) }
+    expect set_aside(tabs[0]) == kept
+
+    holders[turn].is_unsaved = says_unsaved(tabs[turn])
+    expect holders[turn].is_unsaved == (after != wanted)
+    wait(6s)
+    if not holders[turn].is_unsaved { holders[turn].known = after }
+    for i, tab in tabs {
+      if i != turn and after != before and not holders[i].is_unsaved {
+        holders[i] = Holder { canvas: after, known: after, brush: holders[i].brush }
+      }
+
+      expect painted(tab) == "{figures.format(figures.painted_hectares(holders[i].canvas))} ha"
+    }
+  }
 }
