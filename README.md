@@ -28,7 +28,7 @@ in Chromium.
 - **Clear** and the **Examples** set aside the painting that they replace. The Examples menu lists
   the last five under "Your earlier paintings", and brings back the one that you choose.
 - Undo can take back the last 200 changes, including **Clear** or an example. It forgets them when
-  you reload, or change the painting in another tab.
+  you reload, or when this tab takes up a change from another.
 - Press `?` for the keys. You can paint with the arrows and Space, and point with them in Look. A
   zoomed view follows the brush, and between strokes the arrows move it more finely there.
 
@@ -141,6 +141,15 @@ exactly as you left it, with its roads and planted circles, until newer ones pus
   room to move it to the top.
 - A damaged entry is left out, and costs neither the others nor the painting in hand.
 
+A painting that one tab has saved is never lost through another tab's failed save.
+
+- A tab that couldn't save says so. It keeps its changes and its Undo, and doesn't follow the other
+  tabs until it has saved. It tries again at its next change.
+- Before a tab saves over a painting that it hasn't had in hand, it sets that one aside, as Clear
+  would. After Clear or the menu, that's listed above the tab's own.
+- If there's no room for that, the other tab's painting stays stored, and this tab says that it
+  couldn't save.
+
 ## What's proved, and what's tested
 
 The map draws a `Scene` (site/src/scene.stet), whose pivots are proved to water exactly the fields
@@ -220,6 +229,8 @@ These are only tested:
 - **The saved picture** is well-formed XML, with all the map's layers.
 - **The earlier paintings,** on the page: that Clear and the menu set the painting aside or ask,
   which paintings count as your own, the order of the list, its pictures, other tabs and damage.
+- **Failed saves.** Three tabs are held to a model of what's stored, set aside and in hand, as the
+  room comes and goes.
 - That the page plans from the painting and the settings in hand, that the tracks are the shortest
   that join center to center, how strokes become paint and roads, the keys, Undo, keeping the
   painting, the seasons and the figures.

@@ -1,4 +1,5 @@
 // The painting that's being worked on, and the tool that's in hand.
+import json
 import storage
 import extra/undo
 import widgets/dialog
@@ -9,7 +10,7 @@ import ./geometry { Point }
 import ./land
 import ./painting { Ink, Painting, Stroke }
 import ./samples { Sample }
-import ./saved
+import ./saved { SavedPainting }
 import ./sector { Arm }
 
 pub const narrowest_brush = 200
@@ -24,12 +25,21 @@ pub table Tool | label: Str | hint: Str {
   look         | "Look"     | "Point at a field to read about it. Double-click to fly lower, and drag to look around."
 }
 
+const painting_key = "painting"
+
 live kept =
-  storage.slot("painting", saved.pack(Sample.sunrise.paint()), on.outside_change: forget_history())
+  storage.slot(painting_key, saved.pack(Sample.sunrise.paint()), on.outside_change: forget_history())
 
-pub live canvas = @kept.value.unpack() else Sample.sunrise.paint()
+// The painting in hand, while storing it would wipe out another tab's.
+var held_back: SavedPainting? = none
 
-var history = undo.History<saved.SavedPainting>.new(max_steps: 200)
+// The stored painting that this tab's latest changes began from. Any other is another tab's work.
+var last_known: SavedPainting? = none
+
+live in_hand = @held_back else @kept.value
+pub live canvas = @in_hand.unpack() else Sample.sunrise.paint()
+
+var history = undo.History<SavedPainting>.new(max_steps: 200)
 pub live can_undo = @history.can_undo()
 pub live can_redo = @history.can_redo()
 
@@ -175,23 +185,53 @@ fn may_lose() -> Bool {
 }
 
 fn replace_canvas(changed: Painting) {
-  @history.record(@kept.value)
-  @kept.set(saved.pack(changed))
+  @history.record(@in_hand)
+  save(saved.pack(changed))
+}
+
+// Every change is stored here. A tab with unsaved changes doesn't follow the others, so what's
+// stored may be work that it has never seen.
+fn save(version: SavedPainting) {
+  if not @kept.has_failed and @held_back is none { @last_known = @kept.value }
+
+  if set_aside_unseen(version) {
+    @held_back = none
+    @kept.set(version)
+  } else {
+    @held_back = version
+    toasts.show(
+      "Your changes couldn't be saved. There's no room to set aside another tab's painting.",
+      kind: :error,
+    )
+  }
+}
+
+// Returns whether `version` can now be stored without losing another tab's painting.
+fn set_aside_unseen(version: SavedPainting) -> Bool {
+  text = Storage.get(:local, painting_key) else return true
+  stored = json.try_decode<SavedPainting>(text) else return true
+  if stored == @last_known or stored == version { return true }
+
+  theirs = stored.unpack() else return true
+  earlier.set_aside(theirs, version.unpack() else Painting {})
 }
 
 // In the middle of a stroke, that stroke is what's undone.
 pub fn step_back() {
   if @stroke is not none { return cancel() }
 
-  var version = copy @kept.value
-  if @history.undo(edit version) { @kept.set(version) }
+  var version = copy @in_hand
+  if @history.undo(edit version) { save(version) }
   dry()
 }
 
 pub fn step_forward() {
-  var version = copy @kept.value
-  if @history.redo(edit version) { @kept.set(version) }
+  var version = copy @in_hand
+  if @history.redo(edit version) { save(version) }
 }
 
-// Once another tab has changed the painting, an Undo here would wipe out its work.
-fn forget_history() { @history.clear() }
+// Once another tab has changed the painting, an Undo here would wipe out its work. A painting
+// that's held back hasn't changed.
+fn forget_history() {
+  if @held_back is none { @history.clear() }
+}

@@ -5,6 +5,7 @@ import test_tabs { BrowserTab, css, wait }
 import ./crop { Crop }
 import ./figures
 import ./geometry { Point }
+import ./helpers { painted_box }
 import ./painting { Painting, Stroke }
 import ./saved { SavedPainting }
 import ./visitor {
@@ -76,6 +77,40 @@ test "with the storage full again, the other tab's painting stays stored" {
   second.reload()
   let_it_plan()
   expect painted(second) == "224.0 ha" and second.count(css(".field.chile")) > 0
+}
+
+test "a tab that's held back keeps its painting and its Undo, and saves once there's room" {
+  set_time_limit(2m)
+  (first, second) = parted_tabs()
+  first.click("Dismiss")
+  first.set_storage_full(true)
+  click(first, "Undo")
+  expect says_unsaved(first) and painted(first) == "112.0 ha" and painted(second) == "224.0 ha"
+  first.set_storage_full(false)
+  click(first, "Redo")
+  expect second.count(css(".field.chile")) == 0 and listed(second) == [with_chile]
+}
+
+test "a tab that only missed another's save sets that painting aside too" {
+  tab = still_desert()
+  theirs = painted_box(:chile, 0, 0, 500, 500)
+  tab.store(:local, "painting", json.encode(saved.pack(theirs)), is_heard: false)
+  for _ in 0..2 { tab.press_in(the_land(), "space") }
+  expect listed(tab) == ["Chile 25.0 ha"] and in_hand(tab) != theirs
+}
+
+test "the other tab's painting doesn't push out the one that's being brought back" {
+  set_time_limit(2m)
+  (first, _) = parted_tabs()
+  for turn in 0..5 {
+    painting = saved.pack(painted_box(Crop.all[turn], 0, 0, 500, 500))
+    first.store(:local, "earlier/{turn}", json.encode(Listed { turn, painting }))
+  }
+
+  first.click("Examples")
+  click(first, css(".earlier [role=menuitem]:last-child"))
+  expect listed(first)
+    == [with_chile, "Flax 224.0 ha", "Chile 25.0 ha", "Marigold 25.0 ha", "Alfalfa 25.0 ha"]
 }
 
 data Listed { turn: Int, painting: SavedPainting }
