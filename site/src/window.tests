@@ -71,3 +71,37 @@ test "where there's room, the land is as large as the page lets it be" {
     expect tab.bounding_box(the_land()).width.round() == across
   }
 }
+
+// Most of these are at a width where the layout changes, since that's where it's tightest.
+const widths = [320, 367, 368, 400, 480, 607, 608, 724, 831, 832, 900, 1112]
+
+// A band down the side is there at any scroll. One above or below is narrowest when the land is in
+// the middle. A browser gives the land a touch that only just misses it, so this asks for more than
+// 44 pixels.
+test "in any window, the whole land fits beside a band to scroll by, and nothing is cut off" {
+  set_time_limit(5m)
+  tab = if each(true, false) { open_phone() } else { visitor.open_page() }
+  if tab.is_visible("Pause") { tab.click("Pause") }
+  tab.click("Circle")
+  for width in widths {
+    for height in [280, 340, 400, 500, 640] {
+      window = Window { width: F64(width), height: F64(height) }
+      tab.resize(width, height)
+      expect_to_fit(tab, window)
+
+      // The frame round the land takes swipes too.
+      frame = tab.bounding_box(css(".zoomable-frame"))
+      expect max(frame.x, (window.height - frame.height) / 2.0) >= 59.0
+      expect (frame.width - tab.bounding_box(the_land()).width).abs() < 1.0
+    }
+
+    expect not tab.overflows_horizontally(css("aside button, .timebar button, .stats dd"))
+    for section in [".by-crop", ".by-arm"] {
+      expect tab.bounding_box(css("{section} table")).width <= tab.bounding_box(css(section)).width
+    }
+
+    for box in tab.bounding_boxes(css("main :is(button, input, p, li, dd, td, th)")) {
+      expect box.x >= 0.0 and box.x + box.width <= F64(width)
+    }
+  }
+}
