@@ -29,6 +29,9 @@ in Chromium.
   the last five under "Your earlier paintings", and brings back the one that you choose.
 - Undo can take back the last 200 changes, including **Clear** or an example. It forgets them when
   you reload, or when this tab takes up a change from another.
+- In any window of at least 320 by 280, the whole land fits on the screen, and nothing is cut off at
+  the side. A swipe on the land paints, so there's always a band of 44 pixels or more to scroll by,
+  beside it or else above or below it.
 - Press `?` for the keys. You can paint with the arrows and Space, and point with them in Look. A
   zoomed view follows the brush, and between strokes the arrows move it more finely there.
 
@@ -226,6 +229,8 @@ These are only tested:
   season. These allow 2 m for rounding, and leave out the 7 m line round each field.
 - **The looks.** From spring to autumn, a field that's blurred together with its soil is nearest to
   its own paint. The tracks' color and width are read back, and so are the tables' rows on a phone.
+- **The fit.** The land, its band and the controls are measured in 60 windows, with a touch screen
+  and without. On five phones, swipes get to the tools and back.
 - **The saved picture** is well-formed XML, with all the map's layers.
 - **The earlier paintings,** on the page: that Clear and the menu set the painting aside or ask,
   which paintings count as your own, the order of the list, its pictures, other tabs and damage.

@@ -34,11 +34,20 @@ hgroup p { margin: 0; color: var(--muted-foreground) }
 
 .actions { display: flex; flex-wrap: wrap; gap: 2px }
 
-.stage { grid-area: stage; display: grid; gap: 0.6rem; align-content: start; container-type: inline-size }
+.stage { grid-area: stage; display: grid; grid-template-columns: minmax(0, 1fr); gap: 0.6rem; align-content: start }
 .hint { margin: 0; color: var(--muted-foreground); text-align: center }
 .hint.inspecting { color: var(--sand) }
 
-/* The zooming frame shrinks to fit its picture, so the easel takes its width from the stage. */
+/* A swipe on the land paints, so it has to leave a band to scroll by: one at each side, or else one
+   above and one below. That's wider than a finger, since a touch that just misses counts as a hit. */
+.porthole {
+  --band: 60px;
+  width: min(100%, (100svh - 0.5rem) * 1.5, max(100vw - 2 * var(--band), (100svh - 2 * var(--band)) * 1.5));
+  justify-self: center;
+  container-type: inline-size;
+}
+
+/* The zooming frame shrinks to fit its picture, so the easel takes its width from the porthole. */
 .easel {
   position: relative;
   width: 100cqw;

@@ -5,3 +5,8 @@
   .segmented { order: -1; display: flex; width: 100% }
   .segmented button { flex: 1; padding-inline: 0.25rem }
 }
+
+/* The seasons' icons don't fit beside their names here. */
+@media (width < 23rem) {
+  .segmented :global(svg) { display: none }
+}
