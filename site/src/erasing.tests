@@ -1,5 +1,14 @@
 // What the Eraser takes out of a road, and what it leaves.
+import random
 import test_tabs { BrowserTab }
+import ./circle { Circle }
+import ./geometry { Point, Segment }
+import ./land
+import ./mirror
+import ./painting { Painting, Stroke }
+import ./protractor { Spot, meters_to_nearest, spot_at }
+import ./saved
+import ./sector { Arm }
 import ./visitor { click, dab, in_hand, lay_road, let_it_plan, still_desert }
 
 // The gaps in roads that all run along one line from west to east, as the map draws them.
@@ -45,4 +54,95 @@ test "the gaps match in roads that were drawn differently, before a reload" with
   tab.click("Mirror")
   dab(tab, "Eraser", 200, 1900, 3000)
   expect gaps(tab) == [(1800, 2000), (3000, 9000), (10_000, 10_200)]
+}
+
+fn paved(road: Segment) -> Painting {
+  var canvas = Painting {}
+  canvas.apply(Stroke { ink: :road, radius: 0, points: [road.from, road.to] })
+  canvas
+}
+
+// Goes along the road that was drawn. Wherever the 10 m to either side are all under the Eraser,
+// the road is gone, and wherever none of them is, it's still there. A piece may be a meter off the
+// line.
+fn expect_just_that_erased(road: Segment, stroke: Stroke, left: [Segment]) {
+  (start, stop) = (spot_at(road.from), spot_at(road.to))
+  path = stroke.segments()
+    + if stroke.is_mirrored { stroke.segments().map(mirror.segment) } else { [] }
+  spots = List.filled_by(
+    start.meters_to(stop).to_int_clamped() / 2,
+    step => start.moved(2.0 * F64(step), start.bearing_of(stop)),
+  )
+  depths = spots.map(spot => F64(stroke.radius) - meters_to_nearest(spot, path))
+  for step in 5..spots.size - 5 {
+    (around, to_road) = (depths[step - 5..=step + 5], meters_to_nearest(spots[step], left))
+    if around.all(depth => depth > 1.0) { expect to_road > 1.0 }
+    if around.all(depth => depth < -1.0) { expect to_road < 5.0 }
+  }
+
+  for piece in left {
+    expect [piece.from, piece.to].all(end => spot_at(end).meters_to_line(start, stop) < 10.0)
+  }
+}
+
+fn draw_spot(edit chance: random.Rng) -> Point {
+  Point(5000 + chance.below(2000), 1000 + chance.below(1000))
+}
+
+test "any stroke of the Eraser takes out just the stretches that pass under it" (
+  seed: u64,
+  is_mirrored: Bool,
+) {
+  set_time_limit(2m)
+  var chance = random.new(seed)
+  road = Segment { from: draw_spot(edit chance), to: draw_spot(edit chance) }
+  points = List.filled_by(1 + chance.below(4), _ => draw_spot(edit chance))
+  stroke = Stroke { ink: :eraser, radius: 100 + 50 * chance.below(8), points, is_mirrored }
+  var canvas = paved(road)
+  canvas.apply(stroke)
+  expect_just_that_erased(road, stroke, canvas.roads)
+}
+
+// The circles stand as near to the road as they can, where the least move of it would wet it.
+fn lined_with_circles(road: Segment, arm: Arm) -> Painting {
+  var canvas = paved(road)
+  for plot in land.plots_along(road, arm.meters + 60).sorted_by(
+    plot => meters_to_nearest(spot_at(land.middle_of(plot)), [road]).to_int_clamped()
+  ) {
+    canvas.plant(Circle { plot, arm }, :flax)
+  }
+
+  canvas
+}
+
+fn expect_circles_to_outlast(before: Painting, road: Segment, stroke: Stroke) {
+  var after = copy before
+  after.apply(stroke)
+  expect after.circles == before.circles.filter(planted => after.has_paint_under(planted))
+  expect saved.pack(after).unpack() == after
+  for planted in after.circles {
+    area = planted.area_among(before.roads) else panic("it was planted")
+    expect after.roads.all(piece => area.clears(piece))
+  }
+
+  expect_just_that_erased(road, stroke, after.roads)
+}
+
+test "erasing part of a road costs no circle beside it any of its sweep" (
+  seed: u64,
+  is_mirrored: Bool,
+) {
+  set_time_limit(2m)
+  var chance = random.new(seed)
+  road = Segment { from: draw_spot(edit chance), to: draw_spot(edit chance) }
+  before = lined_with_circles(road, [Arm.m50, :m100, :m150][chance.below(3)])
+  for _ in 0..3 {
+    points = [road.point_at(chance.below(1001), 1000)]
+    expect_circles_to_outlast(before, road, Stroke {
+      ink: :eraser,
+      radius: 100,
+      points,
+      is_mirrored,
+    })
+  }
 }

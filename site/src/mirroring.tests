@@ -7,6 +7,7 @@ import ./geometry { Point, Segment }
 import ./helpers { plot_under }
 import ./land { Plot }
 import ./painting { Ink, Painting, Stroke }
+import ./protractor { meters_to_nearest, spot_at }
 import ./saved { SavedPainting }
 import ./sector { Arm }
 
@@ -133,5 +134,43 @@ test "sides that match still do after any mirrored move" (seed: u64, is_at_the_e
     for edit road in canvas.roads {
       if chance.below(2) == 0 { road = Segment { from: road.to, to: road.from } }
     }
+  }
+}
+
+// Whether the one's center lines are all within this many meters of the other's, on the land.
+fn run_along(ours: [Segment], theirs: [Segment], meters: F64) -> Bool {
+  ours.all(
+    road => List
+      .filled_by(21, gone => road.point_at(gone, 20))
+      .all(spot => not land.contains(spot) or meters_to_nearest(spot_at(spot), theirs) <= meters)
+  )
+}
+
+// The east road is drawn the other way, and in two strokes, so its pieces end at other spots.
+fn lay_both_by_hand(edit canvas: Painting, from: Point, step: Point) {
+  (middle, to) = (from.plus(step), from.plus(step.times(3)))
+  for points in [[from, to], [flipped(to), flipped(middle)], [flipped(middle), flipped(from)]] {
+    canvas.apply(Stroke { ink: :road, radius: 0, points })
+  }
+}
+
+fn expect_sides_to_look_alike(canvas: Painting) {
+  expect_sides_to_match(Painting { ..canvas, roads: [] })
+  twins = canvas.roads.map(road => Segment { from: flipped(road.from), to: flipped(road.to) })
+  expect run_along(twins, canvas.roads, 5.0)
+}
+
+test "so do sides whose roads were drawn alike by hand" (seed: u64, is_at_the_edge: Bool) {
+  set_time_limit(2m)
+  var chance = random.new(seed), canvas = Painting {}
+  west = if is_at_the_edge { -200 } else { 4800 }
+  for _ in 0..3 {
+    step = Point(chance.below(800) - 400, chance.below(800) - 400)
+    lay_both_by_hand(edit canvas, draw_spot(edit chance, west), step)
+  }
+
+  for _ in 0..6 {
+    make(edit canvas, draw_move(edit chance, west), true)
+    expect_sides_to_look_alike(canvas)
   }
 }

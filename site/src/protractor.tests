@@ -24,6 +24,11 @@ pub fn Spot.meters_to_line(self, from: Spot, to: Spot) -> F64 {
   @meters_to(Spot { x: from.x + share * east, y: from.y + share * south })
 }
 
+// With no lines, this is further than the land is wide.
+pub fn meters_to_nearest(spot: Spot, lines: [Segment]) -> F64 {
+  least([1e6] + lines.map(line => spot.meters_to_line(spot_at(line.from), spot_at(line.to))))
+}
+
 // A circle or a slice, which opens clockwise from `start`. Both angles are in degrees.
 pub data Fan { center: Spot, radius: F64, start: F64, turn: F64 }
 
