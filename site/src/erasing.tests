@@ -63,9 +63,8 @@ fn paved(road: Segment) -> Painting {
 }
 
 // Goes along the road that was drawn. Wherever the 10 m to either side are all under the Eraser,
-// the road is gone, and wherever none of them is, it's still there. A piece may be a meter off the
-// line.
-fn expect_just_that_erased(road: Segment, stroke: Stroke, left: [Segment]) {
+// the road is gone. Wherever none of them is, it's still there, less than `aside` off the line.
+fn expect_just_that_erased(road: Segment, stroke: Stroke, left: [Segment], aside: F64) {
   (start, stop) = (spot_at(road.from), spot_at(road.to))
   path = stroke.segments()
     + if stroke.is_mirrored { stroke.segments().map(mirror.segment) } else { [] }
@@ -77,11 +76,11 @@ fn expect_just_that_erased(road: Segment, stroke: Stroke, left: [Segment]) {
   for step in 5..spots.size - 5 {
     (around, to_road) = (depths[step - 5..=step + 5], meters_to_nearest(spots[step], left))
     if around.all(depth => depth > 1.0) { expect to_road > 1.0 }
-    if around.all(depth => depth < -1.0) { expect to_road < 5.0 }
+    if around.all(depth => depth < -1.0) { expect to_road < aside }
   }
 
   for piece in left {
-    expect [piece.from, piece.to].all(end => spot_at(end).meters_to_line(start, stop) < 10.0)
+    expect [piece.from, piece.to].all(end => spot_at(end).meters_to_line(start, stop) < aside)
   }
 }
 
@@ -100,7 +99,7 @@ test "any stroke of the Eraser takes out just the stretches that pass under it" 
   stroke = Stroke { ink: :eraser, radius: 100 + 50 * chance.below(8), points, is_mirrored }
   var canvas = paved(road)
   canvas.apply(stroke)
-  expect_just_that_erased(road, stroke, canvas.roads)
+  expect_just_that_erased(road, stroke, canvas.roads, 2.0)
 }
 
 // The circles stand as near to the road as they can, where the least move of it would wet it.
@@ -125,7 +124,7 @@ fn expect_circles_to_outlast(before: Painting, road: Segment, stroke: Stroke) {
     expect after.roads.all(piece => area.clears(piece))
   }
 
-  expect_just_that_erased(road, stroke, after.roads)
+  expect_just_that_erased(road, stroke, after.roads, 10.0)
 }
 
 test "erasing part of a road costs no circle beside it any of its sweep" (
@@ -145,4 +144,33 @@ test "erasing part of a road costs no circle beside it any of its sweep" (
       is_mirrored,
     })
   }
+}
+
+// Cut at the nearest meter, the first road would unplant a circle. The others have a circle as near
+// as can be on each side, so that no one move of the cut will do.
+test "nor does it where the circles leave no room at all" {
+  (from, to, arm, spot) = each(
+    (Point(3710, 3597), Point(2741, 2502), Arm.m100, Point(3359, 3200)),
+    (Point(3759, 2713), Point(3354, 2560), Arm.m150, Point(3587, 2648)),
+    (Point(3538, 3154), Point(3415, 3831), Arm.m400, Point(3466, 3552)),
+  )
+  road = Segment { from, to }
+  stroke = Stroke { ink: :eraser, radius: 100, points: [spot] }
+  expect_circles_to_outlast(lined_with_circles(road, arm), road, stroke)
+}
+
+test "the same dab again takes out nothing more" (gone: u8) {
+  road = Segment { from: Point(1000, 1000), to: Point(2700, 1650) }
+  stroke = Stroke { ink: :eraser, radius: 100, points: [road.point_at(gone, 255)] }
+  var canvas = paved(road)
+  canvas.apply(stroke)
+  once = copy canvas
+  canvas.apply(stroke)
+  expect canvas == once
+}
+
+test "no stub is left off the land, where it couldn't be seen" {
+  var canvas = paved(Segment { from: Point(11_950, 500), to: Point(12_240, 500) })
+  canvas.apply(Stroke { ink: :eraser, radius: 100, points: [Point(11_950, 500)] })
+  expect canvas.is_blank()
 }

@@ -1,11 +1,26 @@
 // Twins, which face each other across the north-south line through the middle of the land.
 import ./geometry { Point, Segment }
 import ./land { Plot }
+import ./symmetry { roads_match }
 
 pub fn spot(original: Point) -> Point { Point(land.width - original.x, original.y) }
 
 pub fn segment(original: Segment) -> Segment {
   Segment { from: spot(original.from), to: spot(original.to) }
+}
+
+// The twins come after all the rest, so that each side is drawn as one unbroken road. A piece that
+// runs down the middle is its own twin.
+pub fn with_twins(pieces: [Segment]) -> List<Segment> {
+  claim roads_match(result)
+
+  pieces + pieces.filter(piece => segment(piece) != piece).map(piece => segment(piece))
+}
+
+// Whether a piece of road is worth keeping. The land's west edge counts as on it and its east edge
+// doesn't, so a piece that has a twin stays if either is on the land.
+pub fn is_on_the_land(piece: Segment, has_twin: Bool) -> Bool {
+  land.is_touched_by(piece) or (has_twin and land.is_touched_by(segment(piece)))
 }
 
 // A spot on a plot's west side is in that plot, but its twin isn't in the twin plot. So anything

@@ -49,7 +49,10 @@ test "the eraser takes what it finds on each side, even where they differ" {
   var canvas = made_by([mirrored(:road, 0, [(0, 1000), (900, 1000)])])
   canvas.plant(circle_at(11_525, 2025, :m200), :chile)
   canvas.apply(mirrored(:eraser, 100, [(450, 0), (450, 2000)]))
-  expect road_ends(canvas) == [(0, 300), (600, 900), (12_000, 11_700), (11_400, 11_100)]
+  expect road_ends(canvas) == [
+    (0, 300), (300, 350), (550, 600), (600, 900), (12_000, 11_700), (11_700, 11_650),
+    (11_450, 11_400), (11_400, 11_100),
+  ]
   expect canvas.circles.is_empty() and 0 < painted(canvas) < 49
 }
 

@@ -7,7 +7,7 @@ import ./geometry { Point, Segment }
 import ./helpers { plot_under }
 import ./land { Plot }
 import ./painting { Ink, Painting, Stroke }
-import ./protractor { meters_to_nearest, spot_at }
+import ./protractor { Spot, meters_to_nearest, spot_at }
 import ./saved { SavedPainting }
 import ./sector { Arm }
 
@@ -99,6 +99,29 @@ fn slow_mirrored(before: Painting, move: Move) -> Painting {
   after
 }
 
+// A cut is rounded, so the Eraser's roads are held to the rule's 10 m and not to the model's meter.
+fn expect_erased_on_both_sides(before: [Segment], stroke: Stroke, after: [Segment]) {
+  path = stroke.segments() + Stroke { ..stroke, points: stroke.points.map(flipped) }.segments()
+  for spot in spots_along(before) {
+    if meters_to_nearest(spot, path) > F64(stroke.radius + 10) {
+      expect meters_to_nearest(spot, after) < 10.0
+    }
+  }
+
+  for spot in spots_along(after) {
+    expect meters_to_nearest(spot, path) > F64(stroke.radius - 10)
+    expect meters_to_nearest(spot, before) < 10.0
+  }
+}
+
+// Spots on the land, no more than 15 m apart.
+fn spots_along(roads: [Segment]) -> List<Spot> {
+  roads
+    .flat_map(road => List.filled_by(21, gone => road.point_at(gone, 20)))
+    .filter(land.contains)
+    .map(spot_at)
+}
+
 test "whatever is on each side, a mirrored move does what a slow model does" (
   seed: u64,
   is_at_the_edge: Bool,
@@ -112,8 +135,13 @@ test "whatever is on each side, a mirrored move does what a slow model does" (
     make(edit canvas, move, true)
     model = slow_mirrored(before, move)
     expect canvas.plots == model.plots and canvas.circles == model.circles
-    expect canvas.roads.all(road => model.roads.has(road))
-    expect model.roads.all(road => canvas.roads.has(road))
+    if move is :draw(stroke) and stroke.ink == :eraser {
+      expect_erased_on_both_sides(before.roads, stroke, canvas.roads)
+    } else {
+      expect canvas.roads.all(road => model.roads.has(road))
+      expect model.roads.all(road => canvas.roads.has(road))
+    }
+
     if move is :draw(stroke) and stroke.ink is :circles(_, arm) {
       promised = before.circles_along(Stroke { ..stroke, is_mirrored: true }, arm)
       expect (before.circles + promised).sorted_by(planted => planted.plot) == canvas.circles
@@ -137,15 +165,6 @@ test "sides that match still do after any mirrored move" (seed: u64, is_at_the_e
   }
 }
 
-// Whether the one's center lines are all within this many meters of the other's, on the land.
-fn run_along(ours: [Segment], theirs: [Segment], meters: F64) -> Bool {
-  ours.all(
-    road => List
-      .filled_by(21, gone => road.point_at(gone, 20))
-      .all(spot => not land.contains(spot) or meters_to_nearest(spot_at(spot), theirs) <= meters)
-  )
-}
-
 // The east road is drawn the other way, and in two strokes, so its pieces end at other spots.
 fn lay_both_by_hand(edit canvas: Painting, from: Point, step: Point) {
   (middle, to) = (from.plus(step), from.plus(step.times(3)))
@@ -157,7 +176,7 @@ fn lay_both_by_hand(edit canvas: Painting, from: Point, step: Point) {
 fn expect_sides_to_look_alike(canvas: Painting) {
   expect_sides_to_match(Painting { ..canvas, roads: [] })
   twins = canvas.roads.map(road => Segment { from: flipped(road.from), to: flipped(road.to) })
-  expect run_along(twins, canvas.roads, 5.0)
+  expect spots_along(twins).all(spot => meters_to_nearest(spot, canvas.roads) <= 5.0)
 }
 
 test "so do sides whose roads were drawn alike by hand" (seed: u64, is_at_the_edge: Bool) {

@@ -2,13 +2,14 @@
 // are planted by hand.
 import ./circle { Circle, Refusal, can_all_stand, has_an_opening, is_under }
 import ./crop { Crop }
+import ./eraser { Eraser }
 import ./geometry { Point, Segment, distance }
 import ./land { Plot }
 import ./mirror
 import ./sector { Arm, road_half_width }
 import ./symmetry { paint_matches, roads_match, sides_match }
 
-// Roads are kept in short pieces, so that an eraser can take out part of one.
+// Roads are kept in short pieces, so that most are quickly seen to be far from a field.
 const longest_road_piece = 300
 
 // A stroke keeps a point about this often, which smooths out the shakes of a hand.
@@ -52,22 +53,14 @@ fn Stroke.refusal(self, next: Circle, others: [Circle], roads: [Segment]) -> Ref
   if @is_mirrored { next.refusal_with_twin(others, roads) } else { next.refusal(others, roads) }
 }
 
-// The twins come after all the rest, so that each side is drawn as one unbroken road.
 fn Stroke.road_pieces(self) -> List<Segment> {
   claim if @is_mirrored { roads_match(result) }
 
   pieces = @segments()
     .flat_map(segment => cut_into_pieces(segment))
-    .filter(
-      piece => land.is_touched_by(piece)
-        or (@is_mirrored and land.is_touched_by(mirror.segment(piece)))
-    )
+    .filter(piece => mirror.is_on_the_land(piece, @is_mirrored))
 
-  if not @is_mirrored { return pieces }
-
-  // A piece that runs down the middle is its own twin.
-  pieces
-    + pieces.filter(piece => mirror.segment(piece) != piece).map(piece => mirror.segment(piece))
+  if @is_mirrored { mirror.with_twins(pieces) } else { pieces }
 }
 
 fn cut_into_pieces(segment: Segment) -> List<Segment> {
@@ -141,12 +134,12 @@ pub fn Painting.apply(edit self, stroke: Stroke) {
     }
     :eraser => {
       @cover(stroke, none)
-      @erase_roads(stroke)
       prove every planted in @circles {
         if paint_matches(@plots) and @has_paint_under(planted) { @has_paint_under(planted.twin()) }
       }
 
       @circles = @circles.filter(planted => @has_paint_under(planted))
+      @erase_roads(stroke)
     }
   }
 }
@@ -263,16 +256,16 @@ fn Painting.cover(edit self, stroke: Stroke, paint: Crop?) {
 }
 
 fn Painting.erase_roads(edit self, stroke: Stroke) {
-  claim every road in @roads { (old @roads).has(road) }
+  claim @plots == old @plots and @circles == old @circles
+  claim if can_all_stand(@circles, old @roads) { can_all_stand(@circles, @roads) }
   claim if stroke.is_mirrored and roads_match(old @roads) { roads_match(@roads) }
 
-  for segment in stroke.segments() {
-    invariant every road in @roads { (old @roads).has(road) }
-    invariant if stroke.is_mirrored and roads_match(old @roads) { roads_match(@roads) }
-
-    @roads = @roads.filter(
-      road => not (road.comes_within(stroke.radius, segment)
-        or (stroke.is_mirrored and mirror.segment(road).comes_within(stroke.radius, segment)))
-    )
+  in_hand = Eraser {
+    path: if stroke.is_mirrored { mirror.with_twins(stroke.segments()) } else { stroke.segments() },
+    radius: stroke.radius,
+    is_mirrored: stroke.is_mirrored,
+    planted: @circles.filter_map(planted => planted.area_among(@roads)),
   }
+
+  @roads = in_hand.rub_out(@roads)
 }

@@ -21,11 +21,12 @@ test "a fast stroke leaves no gaps, and later paint hides earlier paint" {
   expect painting.plots.count(paint => paint == :flax) == 4 * 236
 }
 
-test "an eraser that crosses a road takes out only the piece that it touches" {
+test "an eraser that crosses a road takes out only the stretch under it" {
   var painting = Painting {}
   painting.apply(line(:road, 0, Point(0, 1000), Point(900, 1000)))
   painting.apply(line(:eraser, 100, Point(450, 0), Point(450, 2000)))
-  expect painting.roads.map(road => (road.from.x, road.to.x)) == [(0, 300), (600, 900)]
+  expect painting.roads.map(road => (road.from.x, road.to.x))
+    == [(0, 300), (300, 350), (550, 600), (600, 900)]
 }
 
 test "an eraser brings back the desert" {

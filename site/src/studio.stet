@@ -27,8 +27,11 @@ pub table Tool | label: Str | hint: Str {
 
 const painting_key = "painting"
 
-live kept =
-  storage.slot(painting_key, saved.pack(Sample.sunrise.paint()), on.outside_change: forget_history())
+live kept = storage.slot(
+  painting_key,
+  saved.pack(Sample.sunrise.paint()),
+  on.outside_change: forget_history(),
+)
 
 // The painting in hand, while storing it would wipe out another tab's.
 var held_back: SavedPainting? = none
