@@ -106,3 +106,29 @@ test "Fill floods the twin's patch even if the one that's clicked has that crop 
   canvas.flood_with_twin(plot_under(Point(1950, 1500)), :chile)
   expect canvas.plots.count(paint => paint == :chile) == 400 + 40 and painted(canvas) == 440
 }
+
+// The east road is drawn the other way, so the ends of its pieces are rounded the other way.
+fn paved_by_hand(from: (Int, Int), to: (Int, Int)) -> Painting {
+  made_by([[from, to], [(12_000 - to.0, to.1), (12_000 - from.0, from.1)]].map(path => Stroke {
+    ..mirrored(:road, 0, path),
+    is_mirrored: false,
+  }))
+}
+
+test "a road doesn't unplant just one of two twins that stand by roads drawn alike by hand" {
+  var canvas = paved_by_hand((3600, 2400), (2000, 2700))
+  canvas.apply(mirrored(:circles(:flax, :m400), 0, [(2775, 2675)]))
+  expect canvas.circles.size == 2
+  canvas.apply(mirrored(:road, 0, [(2900, 1000), (2900, 5000)]))
+  expect canvas.circles.size != 1
+}
+
+test "an eraser that only grazes such roads leaves them alike" {
+  var canvas = paved_by_hand((1000, 4000), (5000, 4007))
+  canvas.apply(mirrored(:eraser, 1500, [(3100, each(2502..2508))]))
+  for road in canvas.roads {
+    for end in [road.from, road.to] {
+      expect canvas.roads.any(other => other.passes_within(5, spot(end)))
+    }
+  }
+}
