@@ -69,8 +69,8 @@ The brief leaves some things open, and this is how they were decided.
 - Roads are 80 m wide. Circles may touch. The checks for slices and roads err on the dry side, by
   up to 15 m. They treat each 15° of a field as a triangle, which reaches up to 8 m past its rim.
 - The Eraser takes out just the stretch of road whose center line passes under it, to within 10 m.
-  That costs no planted circle any of its sweep. Where rounding a cut would, the cut moves a few
-  meters instead.
+  That unplants no circle. Where rounding a cut would cost one any of its sweep, the cut moves
+  a few meters instead.
 - Service tracks aren't roads, and may cross both fields and roads. They're drawn as brown dirt,
   and narrower where they're 200 m or less, so as not to hide small fields.
 - In spring a field is thin rows with soil between them, and they fill in through summer.
@@ -117,6 +117,9 @@ The brief leaves some things open, and this is how they were decided.
 - After that they're two ordinary planted circles. Each goes by its own plots and roads, and by the
   usual tie, so twins with two openings as wide may not face each other.
 - Fill floods from the plot that's clicked and from that plot's twin, each to its own edges.
+- Two sides' roads *match* if their center lines do on the land, to within 3 m, however they were
+  drawn. Where that difference alone would part the sides, the east side's roads become the exact
+  twins of the west's, and Fill floods the mirror image of the patch that's clicked.
 - A road that runs down the middle is its own twin, and is laid once.
 - A thin dashed line marks the middle. The brush's ring, the circle's outline and the stroke in hand
   show on both sides, but Look points at one place. None of these is in the saved picture.

@@ -5,6 +5,7 @@ import ./crop { Crop }
 import ./eraser { Eraser }
 import ./geometry { Point, Segment, distance }
 import ./land { Plot }
+import ./likeness { evened_out, roads_look_alike }
 import ./mirror
 import ./sector { Arm, road_half_width }
 import ./symmetry { paint_matches, roads_match, sides_match }
@@ -130,6 +131,7 @@ pub fn Painting.apply(edit self, stroke: Stroke) {
     }
     :road => {
       @roads.append(stroke.road_pieces())
+      if stroke.is_mirrored and @would_part_twins() { @roads = evened_out(@roads) }
       @circles = @circles.filter(planted => planted.area_among(@roads) is not none)
     }
     :eraser => {
@@ -142,6 +144,17 @@ pub fn Painting.apply(edit self, stroke: Stroke) {
       @erase_roads(stroke)
     }
   }
+}
+
+// Whether the sides look alike, but their roads leave an opening to a circle and not to its twin.
+fn Painting.would_part_twins(self) -> Bool {
+  standing = Set.of(@circles)
+  @circles.all(planted => standing.has(planted.twin()))
+    and @circles.any(
+      planted => planted.area_among(@roads) is none
+        and planted.twin().area_among(@roads) is not none
+    )
+    and roads_look_alike(@roads)
 }
 
 // The circles that this stroke would plant, in order along it, with any twin after its own.
@@ -222,26 +235,49 @@ fn Painting.plant_with_twin(edit self, planted: Circle, paint: Crop) {
   @plant(planted.twin(), paint)
 }
 
-// Repaints the patch of one color, or of desert, that `start` is in. A road holds the paint back.
 pub fn Painting.flood(edit self, start: Plot, paint: Crop) {
   claim @circles == old @circles and @roads == old @roads
 
-  replaced = @plots[start]
-  if replaced == paint { return }
+  for plot in @patch_at(start) { @plots[plot] = paint }
+}
 
-  paved = Set.of(@roads.flat_map(road => land.plots_along(road, road_half_width)))
-  var waiting: List<Plot> = [start]
-  while waiting.pop() is some(plot) {
-    if @plots[plot] != replaced { continue }
-    @plots[plot] = paint
-    if not paved.has(plot) { waiting.append(land.neighbors(plot)) }
+// Each patch is flooded to its own edges, which needn't match. Where the sides look alike, the
+// twin's patch is the mirror image, so that no rounding of the roads can tell them apart.
+pub fn Painting.flood_with_twin(edit self, start: Plot, paint: Crop) {
+  claim @circles == old @circles and @roads == old @roads
+  claim if sides_match(old self) { sides_match(self) }
+
+  if @sides_look_alike() {
+    for plot in @patch_at(start) {
+      @plots[plot] = paint
+      @plots[mirror.plot(plot)] = paint
+    }
+  } else {
+    for plot in @patch_at(start) + @patch_at(mirror.plot(start)) { @plots[plot] = paint }
   }
 }
 
-// Each patch is flooded to its own edges, which needn't match.
-pub fn Painting.flood_with_twin(edit self, start: Plot, paint: Crop) {
-  @flood(start, paint)
-  @flood(mirror.plot(start), paint)
+fn Painting.sides_look_alike(self) -> Bool {
+  claim if sides_match(self) { result }
+
+  for plot, paint in @plots {
+    if @plots[mirror.plot(plot)] != paint { return false }
+  }
+
+  roads_look_alike(@roads)
+}
+
+// The patch of one color, or of desert, that `start` is in. A road holds it back.
+fn Painting.patch_at(self, start: Plot) -> List<Plot> {
+  paved = Set.of(@roads.flat_map(road => land.plots_along(road, road_half_width)))
+  var waiting: List<Plot> = [start], patch = Set<Plot>()
+  while waiting.pop() is some(plot) {
+    if @plots[plot] != @plots[start] or patch.has(plot) { continue }
+    patch.add(plot)
+    if not paved.has(plot) { waiting.append(land.neighbors(plot)) }
+  }
+
+  patch.keys()
 }
 
 fn Painting.cover(edit self, stroke: Stroke, paint: Crop?) {
@@ -267,5 +303,13 @@ fn Painting.erase_roads(edit self, stroke: Stroke) {
     planted: @circles.filter_map(planted => planted.area_among(@roads)),
   }
 
-  @roads = in_hand.rub_out(@roads)
+  var left = in_hand.rub_out(@roads)
+
+  // Where the Eraser only grazes roads that are a meter apart, their gaps can differ by far more.
+  if stroke.is_mirrored and not roads_look_alike(left) and roads_look_alike(@roads) {
+    evened = evened_out(left)
+    if @circles.all(planted => planted.area_among(evened) is not none) { left = evened }
+  }
+
+  @roads = left
 }
