@@ -1,7 +1,12 @@
 // The least that a stroke of the Brush or the Eraser covers.
 import test_tabs
 import ./geometry { Point }
-import ./painting { Painting }
+import ./helpers { plot_under }
+import ./land
+import ./mirror
+import ./painting { Painting, Stroke }
+import ./protractor { meters_to_nearest, spot_at }
+import ./survey { Survey }
 import ./visitor { dab, field_count, in_hand, outlines, rim, still_desert }
 
 fn painted(canvas: Painting) -> Int { canvas.plots.count(paint => paint is not none) }
@@ -16,4 +21,48 @@ test "the narrowest dab grows a field, and the narrowest Eraser clears it" with 
   expect in_hand(tab) == Painting {}
   dab(tab, "Brush", 1200, 2000, 3000)
   expect in_hand(tab).map(painted) == 448
+}
+
+type Easting = Int where 0 <= it < land.width
+type Southing = Int where 0 <= it < land.height
+
+fn is_covered(plot: land.Plot, stroke: Stroke) -> Bool {
+  (middle, start) = (land.middle_of(plot), stroke.points[0])
+  meters_to_nearest(spot_at(middle), stroke.segments()) <= F64(stroke.radius) + 1e-9
+    or ((middle.x / 50 - start.x / 50).abs() <= 1 and (middle.y / 50 - start.y / 50).abs() <= 1)
+}
+
+test "a stroke covers just the plots under it and the nine where it begins" (
+  x: Easting,
+  y: Southing,
+  way: (i8, i8),
+  is_mirrored: Bool,
+  is_eraser: Bool,
+) {
+  set_time_limit(2m)
+  points = [Point(x, y), Point(x + way.0, y + way.1)]
+  stroke = Stroke {
+    ink: if is_eraser { :eraser } else { :crop(:chile) },
+    radius: 100,
+    points,
+    is_mirrored,
+  }
+
+  var canvas = Painting { plots: List.filled(land.plot_count, :flax) }
+  canvas.apply(stroke)
+  for plot, paint in canvas.plots {
+    if (land.middle_of(plot).y - y).abs() > 300 { continue }
+    expect (paint != :flax)
+      == (is_covered(plot, stroke) or (is_mirrored and is_covered(mirror.plot(plot), stroke)))
+  }
+}
+
+test "a dab anywhere in its plot leaves room for a field there" {
+  for y in 500..550 {
+    for x in 600..650 {
+      var canvas = Painting {}
+      canvas.apply(Stroke { ink: :crop(:flax), radius: 100, points: [Point(x, y)] })
+      expect not Survey { painting: canvas }.openings(plot_under(Point(x, y)), :m50).is_empty()
+    }
+  }
 }
