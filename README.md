@@ -52,6 +52,9 @@ The brief leaves some things open, and this is how they were decided.
   earlier paint. The paint beneath a field is measured at spots about 5 m apart, and a tie goes to
   the crop that's first in the palette. The season, and a little variety between fields, then shade
   that color.
+- A stroke of the Brush or the Eraser covers the plots whose middles it passes over, and also the
+  plot where it begins and the eight round that one. So a dab on open desert has room for a field,
+  unless it's in one of the plots along the land's edge.
 - The lengths are 400, 300, 200, 150, 100 and 50 m. Packed fields use none above the chosen longest.
 - An *opening* is an unbroken sweep, in steps of about 15°, that roads and the paint's edges leave
   an arm, taken as wide as it goes. A center may have several.

@@ -7,7 +7,7 @@ import ./mirror
 import ./painting { Painting, Stroke }
 import ./protractor { meters_to_nearest, spot_at }
 import ./survey { Survey }
-import ./visitor { dab, field_count, in_hand, outlines, rim, still_desert }
+import ./visitor { dab, field_count, in_hand, outlines, still_desert, whole_circles }
 
 fn painted(canvas: Painting) -> Int { canvas.plots.count(paint => paint is not none) }
 
@@ -16,7 +16,10 @@ test "the narrowest dab grows a field, and the narrowest Eraser clears it" with 
   tab = still_desert()
   dab(tab, "Brush", 200, 600, 500)
   expect in_hand(tab).map(painted) == 13 and in_hand(tab)?.crop_at(Point(675, 575)) == :alfalfa
-  expect field_count(tab) == 1 and outlines(tab, ".field") == rim(625, 525, :m50)
+  expect field_count(tab) == 1 and whole_circles(tab, "alfalfa", 50) == 1
+
+  // It's watered from due north of its center.
+  expect outlines(tab, ".field").starts_with("M625 475A")
   dab(tab, "Eraser", 200, 600, 500)
   expect in_hand(tab) == Painting {}
   dab(tab, "Brush", 1200, 2000, 3000)

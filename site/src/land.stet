@@ -39,6 +39,12 @@ pub fn neighbors(plot: Plot) -> List<Plot> {
   )
 }
 
+// The plot that this spot is in, and the eight round that one, as far as they're on the land.
+pub fn plots_round(spot: Point) -> List<Plot> {
+  middle = middle_of(plot_at(spot) else return [])
+  plots_along(Segment { from: middle, to: middle }, plot_meters * 3 / 2)
+}
+
 // The plots whose middles are no further than `reach` from the segment.
 pub fn plots_along(segment: Segment, reach: Int) -> List<Plot> {
   claim every plot: Plot {

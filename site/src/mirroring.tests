@@ -17,6 +17,20 @@ fn flipped(spot: Point) -> Point { Point(12_000 - spot.x, spot.y) }
 
 fn flipped_plot(plot: Plot) -> Plot { plot_under(flipped(land.middle_of(plot))) }
 
+fn flipped_road(road: Segment) -> Segment {
+  Segment { from: flipped(road.from), to: flipped(road.to) }
+}
+
+fn turned_over(canvas: Painting) -> Painting {
+  Painting {
+    plots: canvas.plots[..].chunks(240).list().flat_map(row => row.reversed()),
+    roads: canvas.roads.map(flipped_road),
+    circles: canvas.circles
+      .map(planted => Circle { ..planted, plot: flipped_plot(planted.plot) })
+      .sorted_by(planted => planted.plot),
+  }
+}
+
 // A piece of road is the same whichever way it was drawn.
 fn has_piece(canvas: Painting, from: Point, to: Point) -> Bool {
   canvas.roads.has(Segment { from, to }) or canvas.roads.has(Segment { from: to, to: from })
@@ -79,20 +93,19 @@ fn slow_mirrored(before: Painting, move: Move) -> Painting {
         after.plant(twin, paint)
       }
     }
-    :draw(stroke) => {
+    :draw(stroke) if stroke.ink == :road => {
       after.apply(stroke)
       after.apply(Stroke { ..stroke, points: stroke.points.map(flipped) })
 
       // With Mirror off, a piece that only grazes the land may be laid on one side alone.
-      if stroke.ink == :road {
-        laid = after.roads[before.roads.size..]
-        after.roads.append(laid.map(road => Segment {
-          from: flipped(road.from),
-          to: flipped(road.to),
-        }))
+      after.roads.append(after.roads[before.roads.size..].map(flipped_road))
+      after.circles = after.circles.filter(planted => planted.area_among(after.roads) is not none)
+    }
 
-        after.circles = after.circles.filter(planted => planted.area_among(after.roads) is not none)
-      }
+    // The twin begins on the twin of the stroke's plot, so it's made on the land turned over.
+    :draw(stroke) => for _ in 0..2 {
+      after.apply(stroke)
+      after = turned_over(after)
     }
   }
 
@@ -175,7 +188,7 @@ fn lay_both_by_hand(edit canvas: Painting, from: Point, step: Point) {
 
 fn expect_sides_to_look_alike(canvas: Painting) {
   expect_sides_to_match(Painting { ..canvas, roads: [] })
-  twins = canvas.roads.map(road => Segment { from: flipped(road.from), to: flipped(road.to) })
+  twins = canvas.roads.map(flipped_road)
   expect spots_along(twins).all(spot => meters_to_nearest(spot, canvas.roads) <= 5.0)
 }
 

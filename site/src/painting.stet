@@ -49,6 +49,13 @@ pub fn Stroke.plots(self) -> List<Plot> {
   @segments().flat_map(segment => land.plots_crossed(segment))
 }
 
+// What a brush or an eraser covers. The nine plots where it begins have room for the smallest
+// circle, which those under the narrowest brush may not.
+fn Stroke.covered_plots(self) -> List<Plot> {
+  start = @points.first() else return []
+  land.plots_round(start) + @segments().flat_map(segment => land.plots_along(segment, @radius))
+}
+
 // Why the stroke would plant nothing at this circle, or none if it would plant it.
 fn Stroke.refusal(self, next: Circle, others: [Circle], roads: [Segment]) -> Refusal? {
   if @is_mirrored { next.refusal_with_twin(others, roads) } else { next.refusal(others, roads) }
@@ -283,11 +290,9 @@ fn Painting.patch_at(self, start: Plot) -> List<Plot> {
 fn Painting.cover(edit self, stroke: Stroke, paint: Crop?) {
   claim if stroke.is_mirrored and paint_matches(old @plots) { paint_matches(@plots) }
 
-  for segment in stroke.segments() {
-    for plot in land.plots_along(segment, stroke.radius) {
-      @plots[plot] = paint
-      if stroke.is_mirrored { @plots[mirror.plot(plot)] = paint }
-    }
+  for plot in stroke.covered_plots() {
+    @plots[plot] = paint
+    if stroke.is_mirrored { @plots[mirror.plot(plot)] = paint }
   }
 }
 

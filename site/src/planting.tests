@@ -41,9 +41,16 @@ fn slow_area(planted: Circle, roads: [Segment]) -> Sector? {
 }
 
 fn is_erased(planted: Circle, stroke: Stroke) -> Bool {
-  stroke.segments()
-    .flat_map(segment => land.plots_along(segment, stroke.radius))
-    .any(plot => meters_between(plot, planted.plot) <= F64(planted.arm.meters) + 0.001)
+  var erased = stroke.segments().flat_map(segment => land.plots_along(segment, stroke.radius))
+  if land.plot_at(stroke.points[0]) is some(start) {
+    for y in [-50, 0, 50] {
+      for x in [-50, 0, 50] {
+        erased.push(land.plot_at(land.middle_of(start).plus(Point(x, y))) else continue)
+      }
+    }
+  }
+
+  erased.any(plot => meters_between(plot, planted.plot) <= F64(planted.arm.meters) + 0.001)
 }
 
 // `roads` are those that there are after the stroke.
