@@ -74,6 +74,10 @@ The brief leaves some things open, and this is how they were decided.
 - The Eraser takes out just the stretch of road whose center line passes under it, to within 10 m.
   That unplants no circle. Where rounding a cut would cost one any of its sweep, the cut moves
   a few meters instead.
+- Fill goes by the spot that's clicked. Clear of the road, it floods the patch on its own side. On
+  the road, it floods nothing, and the page says why. A flood spreads from plot to plot, and stops at
+  one whose middle is on a road. So from a strip too narrow to have another kind, it only runs as far
+  as the nearest open ground, and floods that.
 - Service tracks aren't roads, and may cross both fields and roads. They're drawn as brown dirt,
   and narrower where they're 200 m or less, so as not to hide small fields.
 - In spring a field is thin rows with soil between them, and they fill in through summer.
@@ -119,7 +123,8 @@ The brief leaves some things open, and this is how they were decided.
   pair in order, and passes over the twins that it has planted.
 - After that they're two ordinary planted circles. Each goes by its own plots and roads, and by the
   usual tie, so twins with two openings as wide may not face each other.
-- Fill floods from the plot that's clicked and from that plot's twin, each to its own edges.
+- Fill floods from the spot that's clicked and from its twin, each to its own edges. If only one is on
+  a road, the other is still flooded.
 - Two sides' roads *match* if their center lines do on the land, to within 3 m, however they were
   drawn. Where that difference alone would part the sides, the east side's roads become the exact
   twins of the west's, and Fill floods the mirror image of the patch that's clicked.

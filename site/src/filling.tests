@@ -2,7 +2,7 @@
 import random
 import test_tabs { BrowserTab }
 import ./geometry { Point }
-import ./helpers { painted_box, plot_under }
+import ./helpers { paint_box, painted_box }
 import ./painting { Painting, Stroke }
 import ./protractor { Spot, meters_to_nearest, spot_at }
 import ./visitor { click, drag, expect_told, in_hand, lay_road, still_desert, totals }
@@ -36,7 +36,7 @@ test "a click on a road floods nothing, says why once, and is no step for Undo" 
 
 fn flooded(canvas: Painting, spot: Point) -> Painting {
   var after = copy canvas
-  after.flood(plot_under(spot), :chile)
+  _ = after.flood(spot, :chile)
   after
 }
 
@@ -62,4 +62,56 @@ test "a click by a road floods what one far out on that side does, unless it's o
 
 fn nearest(spot: Spot) -> Point {
   Point(spot.x.round().to_int_clamped(), spot.y.round().to_int_clamped())
+}
+
+fn with_roads(take canvas: Painting, roads: [[(Int, Int); 2]]) -> Painting {
+  var paved = canvas
+  for ends in roads {
+    paved.apply(Stroke { ink: :road, radius: 0, points: ends.map(((x, y)) => Point(x, y)) })
+  }
+
+  paved
+}
+
+test "a click in the corner of two roads floods that corner, however sharp it is" {
+  (end, spot) = each(((3010, 0), Point(2965, 3965)), ((0, 3610), Point(2380, 3968)))
+  canvas = with_roads(Painting {}, [[(0, 4010), (3010, 4010)], [(3010, 4010), end]])
+  (from_afar, after) = (flooded(canvas, Point(25, 3825)), flooded(canvas, spot))
+  expect after.crop_at(spot) == :chile and after.crop_at(Point(6000, 6000)) is none
+  for plot, paint in from_afar.plots {
+    if paint == :chile { expect after.plots[plot] == :chile }
+  }
+}
+
+test "a strip that's narrower than a plot is flooded from end to end, and no further" {
+  canvas = with_roads(Painting {}, [
+    [(0, 3955), (12_000, 3955)],
+    [(0, 4045), (12_000, 4045)],
+    [(0, 55), (12_000, 55)],
+  ])
+  expect flooded(canvas, Point(3000, 4002)).plots
+    == painted_box(:chile, 0, 3950, 12_000, 4050).plots
+  expect flooded(canvas, Point(3000, 5)).plots == painted_box(:chile, 0, 0, 12_000, 50).plots
+}
+
+test "the flood doesn't get out where a road stops a little short of another" {
+  canvas = with_roads(Painting {}, [[(0, 4010), (12_000, 4010)], [(3010, 0), (3010, 3950)]])
+  after = flooded(canvas, Point(2965, 3965))
+  expect after.crop_at(Point(25, 25)) == :chile and after.crop_at(Point(3075, 3925)) is none
+}
+
+test "with Mirror on, the click and its twin each go by their own roads" with test_tabs {
+  set_time_limit(3m)
+  (x, subject) = each((3000, "That spot"), (9000, "That spot's twin"))
+  var canvas = painted_box(:flax, 2000, 3000, 4000, 5000)
+  paint_box(edit canvas, :flax, 8000, 3000, 10_000, 5000)
+  tab = visitor.open_painting(with_roads(canvas, [
+    [(1000, 3960), (5000, 3960)],
+    [(7000, 4010), (11_000, 4010)],
+  ]))
+  for control in ["Pause", "Mirror"] { tab.click(control) }
+  fill_at(tab, x, 3955)
+  expect_told(tab, "{subject} is on a road, so nothing was flooded there.")
+  paint_box(edit canvas, :alfalfa, 8000, 3000, 10_000, 4000)
+  expect in_hand(tab)?.plots == canvas.plots
 }

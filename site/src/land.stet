@@ -32,9 +32,12 @@ pub fn plot_at(spot: Point) -> Plot? {
   spot.y / plot_meters * columns + spot.x / plot_meters
 }
 
+// East, south, west and north.
+pub const ways = [Point(1, 0), Point(0, 1), Point(-1, 0), Point(0, -1)]
+
 // The plots that share a side with this one.
 pub fn neighbors(plot: Plot) -> List<Plot> {
-  [Point(1, 0), Point(0, 1), Point(-1, 0), Point(0, -1)].filter_map(
+  ways.filter_map(
     way => plot_at(middle_of(plot).plus(way.times(plot_meters)))
   )
 }

@@ -1,5 +1,5 @@
 import ./circle { Refusal }
-import ./helpers { circle_at, paint_box, painted_box, plot_under }
+import ./helpers { circle_at, paint_box, painted_box }
 import ./painting { Ink, Painting, Stroke }
 
 fn mirrored(ink: Ink, radius: Int, path: [(Int, Int)]) -> Stroke {
@@ -103,7 +103,7 @@ test "a circle isn't planted if its twin can't be" {
 test "Fill floods the twin's patch even if the one that's clicked has that crop already" {
   var canvas = painted_box(:chile, 1000, 1000, 2000, 2000)
   paint_box(edit canvas, :flax, 10_000, 1000, 10_050, 3000)
-  canvas.flood_with_twin(plot_under(Point(1950, 1500)), :chile)
+  expect canvas.flood_with_twin(Point(1950, 1500), :chile) is none
   expect canvas.plots.count(paint => paint == :chile) == 400 + 40 and painted(canvas) == 440
 }
 

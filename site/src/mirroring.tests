@@ -11,7 +11,7 @@ import ./protractor { Spot, meters_to_nearest, spot_at }
 import ./saved { SavedPainting }
 import ./sector { Arm }
 
-type Move = draw(Stroke) | fill(Plot, Crop)
+type Move = draw(Stroke) | fill(Point, Crop)
 
 fn flipped(spot: Point) -> Point { Point(12_000 - spot.x, spot.y) }
 
@@ -57,7 +57,7 @@ fn draw_move(edit chance: random.Rng, west: Int) -> Move {
   var points = List.filled_by(1 + chance.below(3), _ => draw_spot(edit chance, west))
   if chance.below(2) == 0 { points = points.map(flipped) }
   ink: Ink = match chance.below(8) {
-    0 => return :fill(land.plot_at(points[0]) else 0, paint)
+    0 => return :fill(if land.contains(points[0]) { points[0] } else { Point(25, 25) }, paint)
     1 => :crop(paint)
     2 => :eraser
     3 | 4 => :road
@@ -70,19 +70,22 @@ fn draw_move(edit chance: random.Rng, west: Int) -> Move {
 fn make(edit canvas: Painting, move: Move, is_mirrored: Bool) {
   match move {
     :draw(stroke) => canvas.apply(Stroke { ..stroke, is_mirrored })
-    :fill(start, paint) if is_mirrored => canvas.flood_with_twin(start, paint)
-    :fill(start, paint) => canvas.flood(start, paint)
+    :fill(start, paint) if is_mirrored => _ = canvas.flood_with_twin(start, paint)
+    :fill(start, paint) => _ = canvas.flood(start, paint)
   }
 }
 
 fn slow_mirrored(before: Painting, move: Move) -> Painting {
   var after = copy before
   match move {
-    :fill(start, paint) => for side in [start, flipped_plot(start)] {
-      var alone = copy before
-      alone.flood(side, paint)
-      for plot, found in alone.plots {
-        if found == paint { after.plots[plot] = paint }
+    :fill(start, paint) => {
+      var ours = copy before, theirs = turned_over(before)
+      _ = ours.flood(start, paint)
+      _ = theirs.flood(start, paint)
+      for alone in [ours, turned_over(theirs)] {
+        for plot, found in alone.plots {
+          if found == paint { after.plots[plot] = paint }
+        }
       }
     }
     :draw(stroke) if stroke.ink is :circles(paint, arm) => for plot in stroke.plots() {

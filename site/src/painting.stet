@@ -7,7 +7,8 @@ import ./geometry { Point, Segment, distance }
 import ./land { Plot }
 import ./likeness { evened_out, roads_look_alike }
 import ./mirror
-import ./sector { Arm, road_half_width }
+import ./patch
+import ./sector { Arm }
 import ./symmetry { paint_matches, roads_match, sides_match }
 
 // Roads are kept in short pieces, so that most are quickly seen to be far from a field.
@@ -242,49 +243,50 @@ fn Painting.plant_with_twin(edit self, planted: Circle, paint: Crop) {
   @plant(planted.twin(), paint)
 }
 
-pub fn Painting.flood(edit self, start: Plot, paint: Crop) {
-  claim @circles == old @circles and @roads == old @roads
-
-  for plot in @patch_at(start) { @plots[plot] = paint }
+// What a click of Fill can find on a road, where it floods nothing.
+pub table OnRoad | label: Str {
+  spot           | "That spot"
+  twin           | "That spot's twin"
 }
 
-// Each patch is flooded to its own edges, which needn't match. Where the sides look alike, the
-// twin's patch is the mirror image, so that no rounding of the roads can tell them apart.
-pub fn Painting.flood_with_twin(edit self, start: Plot, paint: Crop) {
+pub fn Painting.flood(edit self, spot: Point, paint: Crop) -> OnRoad? {
+  claim @circles == old @circles and @roads == old @roads
+  claim if result is not none { identical(self, old self) }
+
+  for plot in (patch.under(self, spot) else return :spot) { @plots[plot] = paint }
+
+  none
+}
+
+// Each patch is flooded to its own edges, which needn't match.
+pub fn Painting.flood_with_twin(edit self, spot: Point, paint: Crop) -> OnRoad? {
   claim @circles == old @circles and @roads == old @roads
   claim if sides_match(old self) { sides_match(self) }
 
-  if @sides_look_alike() {
-    for plot in @patch_at(start) {
+  // If the sides look alike, no rounding of their roads may tell them apart.
+  turned = @turned_over()
+  if turned.plots == @plots and roads_look_alike(@roads) {
+    for plot in (patch.under(self, spot) else return :spot) {
       @plots[plot] = paint
       @plots[mirror.plot(plot)] = paint
     }
-  } else {
-    for plot in @patch_at(start) + @patch_at(mirror.plot(start)) { @plots[plot] = paint }
+
+    return none
   }
+
+  // The twin's patch is found on the land turned over, so that it's at the twin of the spot's plot.
+  (ours, theirs) = (patch.under(self, spot), patch.under(turned, spot))
+  for plot in (ours else []) + (theirs else []).map(mirror.plot) { @plots[plot] = paint }
+
+  if ours is none { :spot } else if theirs is none { :twin } else { none }
 }
 
-fn Painting.sides_look_alike(self) -> Bool {
-  claim if sides_match(self) { result }
-
-  for plot, paint in @plots {
-    if @plots[mirror.plot(plot)] != paint { return false }
+// The paint and the roads, with east and west changed round.
+fn Painting.turned_over(self) -> Painting {
+  Painting {
+    plots: List.filled_by(land.plot_count, plot => @plots[mirror.plot(plot)]),
+    roads: @roads.map(mirror.segment),
   }
-
-  roads_look_alike(@roads)
-}
-
-// The patch of one color, or of desert, that `start` is in. A road holds it back.
-fn Painting.patch_at(self, start: Plot) -> List<Plot> {
-  paved = Set.of(@roads.flat_map(road => land.plots_along(road, road_half_width)))
-  var waiting: List<Plot> = [start], patch = Set<Plot>()
-  while waiting.pop() is some(plot) {
-    if @plots[plot] != @plots[start] or patch.has(plot) { continue }
-    patch.add(plot)
-    if not paved.has(plot) { waiting.append(land.neighbors(plot)) }
-  }
-
-  patch.keys()
 }
 
 fn Painting.cover(edit self, stroke: Stroke, paint: Crop?) {

@@ -55,7 +55,7 @@ test "a flood stops at another color, and at a road" {
   var painting = Painting {}
   painting.apply(line(:crop(:flax), 100, Point(1000, 0), Point(1000, 8000)))
   painting.apply(line(:road, 0, Point(0, 1000), Point(1000, 2000)))
-  painting.flood(0, :chile)
+  expect painting.flood(Point(25, 25), :chile) is none
   expect painting.crop_at(Point(800, 1500)) == :chile
     and painting.crop_at(Point(1000, 500)) == :flax
   expect painting.crop_at(Point(200, 1500)) is none and painting.crop_at(Point(11_999, 0)) is none

@@ -7,7 +7,6 @@ import widgets/toasts
 import ./crop { Crop }
 import ./earlier
 import ./geometry { Point }
-import ./land
 import ./painting { Ink, Painting, Stroke }
 import ./samples { Sample }
 import ./saved { SavedPainting }
@@ -147,9 +146,12 @@ fn wet_paint_of(drawn: Stroke) -> List<Stroke> {
 }
 
 fn flood(spot: Point) {
-  start = land.plot_at(spot) else return
   var changed = copy @canvas
-  if @is_mirrored { changed.flood_with_twin(start, @color) } else { changed.flood(start, @color) }
+  on_road = if @is_mirrored { changed.flood_with_twin(spot, @color) } else { changed.flood(spot, @color) }
+  if on_road is some(which) {
+    toasts.show("{which.label} is on a road, so nothing was flooded there.", kind: :warning)
+  }
+
   if changed != @canvas { replace_canvas(changed) }
 }
 
