@@ -69,8 +69,14 @@ fn Eraser.leavings(self, road: Segment) -> List<Segment> {
 
   twin = mirror.segment(road)
   if twin == road { return mirror.with_twins(@cut(road)) }
-  if (road.from.x, road.to.x) < (twin.from.x, twin.to.x) { return @cut(road) }
+  if westness(road) > westness(twin) { return @cut(road) }
   @cut(twin).map(stub => mirror.segment(stub))
+}
+
+// This goes by where a piece is and how it leans, before which way it was drawn.
+fn westness(road: Segment) -> (Int, Int, Int) {
+  way = road.to.minus(road.from)
+  (-road.from.x - road.to.x, way.x * way.y, way.x)
 }
 
 fn Eraser.cut(self, road: Segment) -> List<Segment> {

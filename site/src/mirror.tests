@@ -132,3 +132,11 @@ test "an eraser that only grazes such roads leaves them alike" {
     }
   }
 }
+
+test "the eraser leaves exact twins of pieces that run opposite ways" (x: u8, y: u8, gone: u8) {
+  piece = Segment { from: Point(5900, 1000), to: Point(5901 + Int(x), 1000 + Int(y) / 2) }
+  var canvas = Painting { roads: [piece, Segment { from: spot(piece.to), to: spot(piece.from) }] }
+  canvas.apply(mirrored(:eraser, 100, [(5750 + Int(gone), 1000)]))
+  ends = canvas.roads.flat_map(road => [road.from, road.to])
+  expect ends.all(end => ends.has(spot(end)))
+}

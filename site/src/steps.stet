@@ -12,13 +12,13 @@ pub fn Steps.new(road: Segment) -> Steps {
 
 // Where the road has got to after this many steps, to the nearest meter.
 pub fn Steps.spot_after(self, taken: Int) -> Point {
-  Point { x, y } = @line.point_at(taken, @count)
+  Point { x, y } = @after_half_steps(2 * taken)
   Point((x + scale / 2).floor_div(scale), (y + scale / 2).floor_div(scale))
 }
 
 // For each step, whether its middle is no further than `reach` from one of these lines.
 pub fn Steps.within(self, reach: Int, lines: [Segment]) -> List<Bool> {
-  middles = List.filled_by(@count, step => @line.point_at(2 * step + 1, 2 * @count))
+  middles = List.filled_by(@count, step => @after_half_steps(2 * step + 1))
   var is_near = List.filled(@count, false)
   for line in lines.map(scaled) {
     // A straight road can only pass a straight line once.
@@ -28,6 +28,11 @@ pub fn Steps.within(self, reach: Int, lines: [Segment]) -> List<Bool> {
   }
 
   is_near
+}
+
+// This measures from the road's middle, so that it rounds alike whichever way the road was drawn.
+fn Steps.after_half_steps(self, taken: Int) -> Point {
+  Segment { from: @line.point_at(1, 2), to: @line.to }.point_at(taken - @count, @count)
 }
 
 fn scaled(line: Segment) -> Segment {
