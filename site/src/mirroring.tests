@@ -130,11 +130,11 @@ fn expect_erased_on_both_sides(before: [Segment], stroke: Stroke, after: [Segmen
   }
 }
 
-// Spots on the land, no more than 15 m apart.
-fn spots_along(roads: [Segment]) -> List<Spot> {
+// Spots on the land or its edge, which cut each piece into this many parts.
+fn spots_along(roads: [Segment], parts: Int = 20) -> List<Spot> {
   roads
-    .flat_map(road => List.filled_by(21, gone => road.point_at(gone, 20)))
-    .filter(land.contains)
+    .flat_map(road => List.filled_by(parts + 1, gone => road.point_at(gone, parts)))
+    .filter(spot => land.contains(spot) or land.contains(flipped(spot)))
     .map(spot_at)
 }
 
@@ -189,10 +189,9 @@ fn lay_both_by_hand(edit canvas: Painting, from: Point, step: Point) {
   }
 }
 
-fn expect_sides_to_look_alike(canvas: Painting) {
-  expect_sides_to_match(Painting { ..canvas, roads: [] })
-  twins = canvas.roads.map(flipped_road)
-  expect spots_along(twins).all(spot => meters_to_nearest(spot, canvas.roads) <= 5.0)
+fn roads_are_alike(canvas: Painting, meters: F64, parts: Int = 20) -> Bool {
+  spots_along(canvas.roads.map(flipped_road), parts: parts)
+    .all(spot => meters_to_nearest(spot, canvas.roads) <= meters)
 }
 
 test "so do sides whose roads were drawn alike by hand" (seed: u64, is_at_the_edge: Bool) {
@@ -204,8 +203,12 @@ test "so do sides whose roads were drawn alike by hand" (seed: u64, is_at_the_ed
     lay_both_by_hand(edit canvas, draw_spot(edit chance, west), step)
   }
 
+  // A piece that just misses the land isn't laid, so roads at the edge may not come out alike.
+  if not roads_are_alike(canvas, 3.0, parts: 300) { return }
+
   for _ in 0..6 {
     make(edit canvas, draw_move(edit chance, west), true)
-    expect_sides_to_look_alike(canvas)
+    expect_sides_to_match(Painting { ..canvas, roads: [] })
+    expect roads_are_alike(canvas, 5.0)
   }
 }
