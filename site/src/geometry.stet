@@ -39,9 +39,17 @@ pub fn Segment.passes_within(self, reach: Int, spot: Point) -> Bool {
 }
 
 pub fn Segment.comes_within(self, reach: Int, other: Segment) -> Bool {
+  if @is_wholly_before(other, reach) or other.is_wholly_before(self, reach) { return false }
+
   (@parts_the_ends_of(other) and other.parts_the_ends_of(self))
     or [other.from, other.to].any(end => @passes_within(reach, end))
     or [@from, @to].any(end => other.passes_within(reach, end))
+}
+
+// A quick test that settles most pairs: this is more than `gap` west of the other, or north of it.
+fn Segment.is_wholly_before(self, other: Segment, gap: Int) -> Bool {
+  max(@from.x, @to.x) + gap < min(other.from.x, other.to.x)
+    or max(@from.y, @to.y) + gap < min(other.from.y, other.to.y)
 }
 
 fn Segment.parts_the_ends_of(self, other: Segment) -> Bool {

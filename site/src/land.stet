@@ -37,9 +37,7 @@ pub const ways = [Point(1, 0), Point(0, 1), Point(-1, 0), Point(0, -1)]
 
 // The plots that share a side with this one.
 pub fn neighbors(plot: Plot) -> List<Plot> {
-  ways.filter_map(
-    way => plot_at(middle_of(plot).plus(way.times(plot_meters)))
-  )
+  ways.filter_map(way => plot_at(middle_of(plot).plus(way.times(plot_meters))))
 }
 
 // The plot that this spot is in, and the eight round that one, as far as they're on the land.

@@ -139,8 +139,18 @@ pub fn Painting.apply(edit self, stroke: Stroke) {
     }
     :road => {
       @roads.append(stroke.road_pieces())
-      if stroke.is_mirrored and @would_part_twins() { @roads = evened_out(@roads) }
-      @circles = @circles.filter(planted => planted.area_among(@roads) is not none)
+      var standing = @circles_with_openings()
+
+      // Roads that are a meter apart can leave an opening to a circle and not to its twin.
+      if stroke.is_mirrored
+          and are_paired(@circles)
+          and not are_paired(standing)
+          and roads_look_alike(@roads) {
+        @roads = evened_out(@roads)
+        standing = @circles_with_openings()
+      }
+
+      @circles = standing
     }
     :eraser => {
       @cover(stroke, none)
@@ -154,15 +164,13 @@ pub fn Painting.apply(edit self, stroke: Stroke) {
   }
 }
 
-// Whether the sides look alike, but their roads leave an opening to a circle and not to its twin.
-fn Painting.would_part_twins(self) -> Bool {
-  standing = Set.of(@circles)
-  @circles.all(planted => standing.has(planted.twin()))
-    and @circles.any(
-      planted => planted.area_among(@roads) is none
-        and planted.twin().area_among(@roads) is not none
-    )
-    and roads_look_alike(@roads)
+fn Painting.circles_with_openings(self) -> List<Circle> {
+  @circles.filter(planted => planted.area_among(@roads) is not none)
+}
+
+// The circles are in the order of their plots.
+fn are_paired(circles: [Circle]) -> Bool {
+  circles.map(planted => planted.twin()).sorted_by(twin => twin.plot) == circles
 }
 
 // The circles that this stroke would plant, in order along it, with any twin after its own.

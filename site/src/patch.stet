@@ -4,8 +4,8 @@ import ./land { Plot }
 import ./painting { Painting }
 import ./sector { road_half_width }
 
-// Beside a road, the ground is searched at spots this many meters apart. So that a sliver can't slip
-// between them, the search may stray onto the road's edge by as much as a spot can miss it.
+// Beside a road, the ground is searched at spots this many meters apart. So that a sliver can't
+// slip between them, the search may stray onto the road's edge by as much as a spot can miss it.
 const search_meters = 5
 const stray_meters = 4
 

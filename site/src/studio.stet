@@ -147,7 +147,12 @@ fn wet_paint_of(drawn: Stroke) -> List<Stroke> {
 
 fn flood(spot: Point) {
   var changed = copy @canvas
-  on_road = if @is_mirrored { changed.flood_with_twin(spot, @color) } else { changed.flood(spot, @color) }
+  on_road = if @is_mirrored {
+    changed.flood_with_twin(spot, @color)
+  } else {
+    changed.flood(spot, @color)
+  }
+
   if on_road is some(which) {
     toasts.show("{which.label} is on a road, so nothing was flooded there.", kind: :warning)
   }
