@@ -75,9 +75,9 @@ The brief leaves some things open, and this is how they were decided.
   That unplants no circle. Where rounding a cut would cost one any of its sweep, the cut moves
   a few meters instead.
 - Fill goes by the spot that's clicked. Clear of the road, it floods the patch on its own side. On
-  the road, it floods nothing, and the page says why. A flood spreads from plot to plot, and stops at
-  one whose middle is on a road. So from a strip too narrow to have another kind, it only runs as far
-  as the nearest open ground, and floods that.
+  the road, it floods nothing, and the page says why. A flood spreads from plot to plot, and stops
+  at one whose middle is on a road. From a click in such a plot, it first follows the clear ground
+  to the nearest open plot, or to the ends of a narrow strip that has none.
 - Service tracks aren't roads, and may cross both fields and roads. They're drawn as brown dirt,
   and narrower where they're 200 m or less, so as not to hide small fields.
 - In spring a field is thin rows with soil between them, and they fill in through summer.
@@ -123,17 +123,18 @@ The brief leaves some things open, and this is how they were decided.
   pair in order, and passes over the twins that it has planted.
 - After that they're two ordinary planted circles. Each goes by its own plots and roads, and by the
   usual tie, so twins with two openings as wide may not face each other.
-- Fill floods from the spot that's clicked and from its twin, each to its own edges. If only one is on
-  a road, the other is still flooded.
+- Fill floods from the spot that's clicked and from its twin, each to its own edges. If only one is
+  on a road, the other is still flooded.
 - Two sides' roads *match* if their center lines do on the land, to within 3 m, however they were
   drawn. Where that difference alone would part the sides, the east side's roads become the exact
-  twins of the west's, and Fill floods the mirror image of the patch that's clicked.
+  twins of the west's, and Fill floods the mirror image of the patch that's clicked. The Eraser
+  leaves them as they are if that would unplant a circle.
 - A road that runs down the middle is its own twin, and is laid once.
 - A thin dashed line marks the middle. The brush's ring, the circle's outline and the stroke in hand
   show on both sides, but Look points at one place. None of these is in the saved picture.
 - It's off whenever the page opens, and belongs to one tab. It isn't part of the painting, so
-  switching it changes nothing on the map, and Undo doesn't switch it. Like the other letter keys, `M`
-  does nothing while Shift is held.
+  switching it changes nothing on the map, and Undo doesn't switch it. Like the other letter keys,
+  `M` does nothing while Shift is held.
 - Fields are laid out as ever, so the two sides' packed fields needn't match.
 
 ### Earlier paintings
@@ -164,6 +165,22 @@ A painting that one tab has saved is never lost through another tab's failed sav
 - If there's no room for that, the other tab's painting stays stored, and this tab says that it
   couldn't save.
 
+### Limits
+
+- A stroke keeps a point about every 150 m, however far you've zoomed in. So a smaller rub paints no
+  more than a dab, and a smaller loop of road lays nothing.
+- Only Look zooms. With another tool in hand, a pinch's first finger paints.
+- Save doesn't wait for a stroke that's still wet, and the picture is then without it.
+- Toward the end of a drag that plants thousands of circles, each move of the pointer can take a
+  quarter of a second.
+- Circles that touch share the plots on their rims, so planting one can change another's crop.
+- With Mirror on, no circle can stand on the middle line, since it would overlap its own twin.
+- Escape does nothing while Shift is held. Holding `M` down flips Mirror at each repeat of the key.
+- The keys go by the letter that's typed, so the letter keys do nothing on a layout such as Russian.
+  Nor does `]` where it's typed with AltGr or Option.
+- In forced colors, only the chosen crop's swatch shows.
+- A damaged painting in hand gives way to Sunrise without a word, and the next change replaces it.
+
 ## What's proved, and what's tested
 
 The map draws a `Scene` (site/src/scene.stet), whose pivots are proved to water exactly the fields
@@ -191,28 +208,28 @@ The proofs stop short in three places. They're about calls that return, so it is
 code never panics or overflows. They'd hold of a farm with no packed fields, so they don't say that
 the paint gets packed. And they say nothing of the SVG. That planted circles are apart and have
 openings is checked on every call that lays out a farm, and a saved painting is checked as it's
-read. Nothing else relies on a check at run time.
+read. That the Eraser leaves a circle its opening is checked for each cut that it makes. Nothing
+else relies on a check at run time.
 
 Of planting (site/src/circle.stet and painting.stet), it's proved that:
 
-- With Mirror off, a circle is refused just when it would reach off the land, overlap another or have
-  no opening, and then the painting is unchanged. Otherwise just its plots are painted.
+- With Mirror off, a circle is refused just when it would reach off the land, overlap another or
+  have no opening, and then the painting is unchanged. Otherwise just its plots are painted.
 - With Mirror on, a circle and its twin are both planted, or else the painting is unchanged. They're
   refused just when either would be, or they'd overlap each other.
 - No stroke leaves a circle off the land, over a different one, or with no opening.
-- Brush, Circle and an unmirrored Fill never unplant a circle, and only Circle plants one.
+- Brush, Circle and Fill never unplant a circle, and only Circle plants one.
 - A road unplants just those that are left no opening, and the Eraser just those that are left with
   a bare plot.
 
 Of Mirror (site/src/symmetry.stet and painting.stet), part of rule 5 is proved:
 
-- Sides that match still do after a mirrored stroke of Brush, Circle or Eraser.
+- Sides that match still do after a mirrored stroke of Brush, Circle or Eraser, or a mirrored Fill.
 - After a mirrored Road, their paint and roads still match.
 
 There, circles match if they have twin centers and the same length, whichever way they face. Roads
 match if each piece has a twin that runs the same way, as when they were laid with Mirror on. Roads
-that were laid with it off may look alike without matching so. For those, rule 5 isn't proved, and
-the Eraser can break it (see REVIEWS.md).
+that were drawn alike by hand needn't match so, and for those rule 5 is only tested.
 
 The proofs of planting and Mirror don't say that a stroke does what you drew. It's only tested that
 a click or a drag paints, lays or plants where you made it and at its twin, and that the painting is
@@ -228,10 +245,14 @@ These are only tested:
 - **Packing.** The longest arms go in first, no room is left over, and no packed field reaches more
   than 75 m past its paint. The 15 m is measured for every arm, against every other and against
   roads.
-- **Planting.** Which plots a drag crosses, the outline, the marks and the messages, and that circles
-  outlast Undo, a reload and other tabs. Drawn strokes of every kind are held to a slow model.
-- **Mirror.** Rule 5 for Fill, for the circles that a road unplants, and for twin pieces of road that
-  run opposite ways. What a mirrored stroke or Fill paints, lays and erases is held to a slow model,
+- **Planting.** Which plots a drag crosses, the outline, the marks and the messages, and that
+  circles outlast Undo, a reload and other tabs. Drawn strokes of every kind are held to a slow
+  model.
+- **The Eraser and Fill.** What's left of a road is measured against the stroke, at any slant and
+  between rows of circles. A click beside a road is compared with one far from it. The plots that a
+  stroke covers are held to a slow model, and a dab is tried at every meter of a plot.
+- **Mirror.** Rule 5 for the circles that a road unplants, and for roads that were drawn alike by
+  hand. What a mirrored stroke or Fill paints, lays and erases is held to a slow model,
   on sides that differ too. The switch, its key, the dashed line and the previews are read back.
 - **The colors.** Measured by area, no crop covers 3% more of a field than its own.
 - **The drawing.** The outline of every arm and sweep is read back and measured. So is the whole map
@@ -260,7 +281,7 @@ All the code is in site/src.
 | The rules | farm, scene, circle, survey, sector, majority, geometry |
 | Only for the proofs | reach, spacing, room, axes, symmetry, proofs/survey |
 | Laying out | planner, tracks and layout, which run as Wasm in a worker |
-| The painting | land, crop, painting, mirror, samples, saved, shelf |
+| The painting | land, crop, painting, patch, eraser, steps, mirror, likeness, samples, saved, shelf |
 | Working out what to draw | shapes, watering, seasons, shades, figures, sight |
 | State | studio, earlier, settings, farmland, clock |
 | The page | app, easel, outlines, map, desert, irrigation, toolbox, examples, timebar, almanac, commands, snapshot |
