@@ -56,8 +56,6 @@ proof fn twins_leave_twins(eraser: Eraser, road: Segment) {
   claim every stub in eraser.leavings(road) {
     eraser.leavings(mirror.segment(road)).has(mirror.segment(stub))
   }
-
-  prove mirror.segment(mirror.segment(road)) == road
 }
 
 // Of a piece and its twin, only the western one is ever cut, so that rounding can't tell them
