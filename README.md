@@ -53,8 +53,7 @@ The brief leaves some things open, and this is how they were decided.
   the crop that's first in the palette. The season, and a little variety between fields, then shade
   that color.
 - A stroke of the Brush or the Eraser covers the plots whose middles it passes over, and also the
-  plot where it begins and the eight round that one. So a dab on open desert has room for a field,
-  unless it's in one of the plots along the land's edge.
+  plot where it begins and the eight round that one. So a dab on open desert has room for a field.
 - The lengths are 400, 300, 200, 150, 100 and 50 m. Packed fields use none above the chosen longest.
 - An *opening* is an unbroken sweep, in steps of about 15°, that roads and the paint's edges leave
   an arm, taken as wide as it goes. A center may have several.
@@ -67,8 +66,7 @@ The brief leaves some things open, and this is how they were decided.
   arm reaches across a strip that would stop it, but a speck, or a slanting strip that's only a plot
   wide, can slip between the spots that are looked at.
 - So a field may water a speck of bare desert, or of another color. That's meant, since a whole
-  circle looks better than one cut down by a speck. The most that has been seen is about 8% of a
-  field.
+  circle looks better than one cut down by a speck. The most that has been seen is 17% of a field.
 - Roads are 80 m wide. Circles may touch. The checks for slices and roads err on the dry side, by
   up to 15 m. They treat each 15° of a field as a triangle, which reaches up to 8 m past its rim.
 - The Eraser takes out just the stretch of road whose center line passes under it, to within 10 m.
@@ -127,8 +125,7 @@ The brief leaves some things open, and this is how they were decided.
   on a road, the other is still flooded.
 - Two sides' roads *match* if their center lines do on the land, to within 3 m, however they were
   drawn. Where that difference alone would part the sides, the east side's roads become the exact
-  twins of the west's, and Fill floods the mirror image of the patch that's clicked. The Eraser
-  leaves them as they are if that would unplant a circle.
+  twins of the west's, and Fill floods the mirror image of the patch that's clicked.
 - A road that runs down the middle is its own twin, and is laid once.
 - A thin dashed line marks the middle. The brush's ring, the circle's outline and the stroke in hand
   show on both sides, but Look points at one place. None of these is in the saved picture.
@@ -169,6 +166,9 @@ A painting that one tab has saved is never lost through another tab's failed sav
 
 - A stroke keeps a point about every 150 m, however far you've zoomed in. So a smaller rub paints no
   more than a dab, and a smaller loop of road lays nothing.
+- A 200 m dab in a plot on the land's edge may grow nothing.
+- A road that only touches the west edge from outside is laid, and its like on the east edge isn't.
+- Where evening out the roads after the Eraser would unplant a circle, the circle wins over rule 5.
 - Only Look zooms. With another tool in hand, a pinch's first finger paints.
 - Save doesn't wait for a stroke that's still wet, and the picture is then without it.
 - Toward the end of a drag that plants thousands of circles, each move of the pointer can take a

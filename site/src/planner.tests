@@ -160,6 +160,30 @@ fn plots_round(plot: Plot, meters: Int) -> List<Plot> {
   land.plots_along(Segment { from: land.middle_of(plot), to: land.middle_of(plot) }, meters)
 }
 
+// README.md gives this as the most bare desert that has been seen in a field.
+test "slanting strips that are one plot wide can leave a slice 17% bare" {
+  set_time_limit(2m)
+  var canvas = painted_box(:lettuce, 0, 0, land.width, land.height)
+  for plot in 0..land.plot_count {
+    if (plot % land.columns + plot / land.columns) % 17 == 0 { canvas.plots[plot] = none }
+  }
+
+  slice = areas_on(canvas).first_where(area => area.center == Point(11_975, 7975)) else {
+    panic("the corner has no field")
+  }
+
+  var watered = 0.0, bare = 0.0
+  for y in 7675..8000 {
+    for x in 11_675..12_000 {
+      if not slice.waters(Point(x, y)) { continue }
+      watered += 1.0
+      if canvas.crop_at(Point(x, y)) is none { bare += 1.0 }
+    }
+  }
+
+  expect slice.arm == :m300 and (100.0 * bare / watered).round() == 17.0
+}
+
 test "a planted circle on bare desert is one whole field, at any length and with any settings" (
   arm: Arm,
   stops_at_colors: Bool,
