@@ -120,6 +120,17 @@ test "a refusal gives its reason, paints nothing, and leaves Undo as it was" {
   expect eastings(tab) == [2025, 2425, 225] and tab.count(css(".toast")) == 0
 }
 
+test "a drag that plants nothing gives both its reasons in one message" {
+  set_time_limit(2m)
+  tab = still_desert()
+  plant(tab, :m200, 425, 1025)
+  drag(tab, [(25, 1025), (425, 1025)])
+  expect_told(
+    tab,
+    "Nothing was planted. A circle there would reach off the land, or overlap another planted circle.",
+  )
+}
+
 // From 150°, clockwise to 30°.
 fn cut_circles(tab: BrowserTab) -> Int {
   tab.count(css(".field[d^='M5677 4223A400 400'][d$='6373 4223L6025 4025Z']"))
@@ -143,6 +154,27 @@ test "a road cuts a planted circle, and one that leaves no opening unplants it a
   )
   click(tab, "Undo")
   expect eastings(tab) == [6025] and cut_circles(tab) == 1
+}
+
+fn look_at(tab: BrowserTab, x: Int, y: Int) -> List<Text> {
+  tab.click("Look")
+  point_at(tab, x, y)
+  tab.texts(css(".hint"))
+}
+
+test "erasing the road that cuts a planted circle makes it whole again" {
+  set_time_limit(2m)
+  tab = still_desert()
+  plant(tab, :m400, 6025, 4025)
+  lay_road(tab, [(5000, 4455), (7000, 4455)])
+  expect look_at(tab, 6025, 3900)
+    == ["Alfalfa, 41.9 ha. Its 400 m arm sweeps 300°. Planted by hand."]
+  tab.click("Eraser")
+  tab.type("Brush width", "200")
+  drag(tab, [(5000, 4550), (7000, 4550)])
+  expect in_hand(tab)?.roads.size == 0
+  expect look_at(tab, 6025, 3900)
+    == ["Alfalfa, 50.3 ha. Its 400 m arm turns a full circle. Planted by hand."]
 }
 
 test "the outline at the pointer is of what a click would plant, or else is crossed out" {

@@ -7,7 +7,7 @@ import ./mirror
 import ./painting { Painting, Stroke }
 import ./protractor { meters_to_nearest, spot_at }
 import ./survey { Survey }
-import ./visitor { dab, field_count, in_hand, outlines, still_desert, whole_circles }
+import ./visitor { dab, field_count, in_hand, outlines, still_desert, totals, whole_circles }
 
 fn painted(canvas: Painting) -> Int { canvas.plots.count(paint => paint is not none) }
 
@@ -24,6 +24,13 @@ test "the narrowest dab grows a field, and the narrowest Eraser clears it" with 
   expect in_hand(tab) == Painting {}
   dab(tab, "Brush", 1200, 2000, 3000)
   expect in_hand(tab).map(painted) == 448
+}
+
+test "the narrowest dab in the land's corner paints four plots, and grows nothing" with test_tabs {
+  set_time_limit(2m)
+  tab = still_desert()
+  dab(tab, "Brush", 200, 10, 10)
+  expect in_hand(tab).map(painted) == 4 and totals(tab)[1] == "1.0 ha" and field_count(tab) == 0
 }
 
 type Easting = Int where 0 <= it < land.width

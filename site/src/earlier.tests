@@ -138,6 +138,15 @@ test "the menu gives the limit, and shows each painting's paint, roads and area"
   expect tab.count(css(".thumbnail [d='M0 500L300 500']")) == 1
 }
 
+test "a painting that has only roads is listed by that name, with no area" {
+  set_time_limit(2m)
+  tab = open_desert()
+  visitor.lay_road(tab, [(1000, 2000), (5000, 2000)])
+  tab.click("Clear")
+  tab.click("Examples")
+  expect tab.texts(css(".earlier .name, .earlier small")) == ["Roads", "0.0 ha"]
+}
+
 test "the list works by keyboard" {
   tab = open_desert()
   dab_and_clear(tab, [:flax, :chile])

@@ -1,6 +1,6 @@
 // Fill, clicked on a road or close beside one.
 import random
-import test_tabs { BrowserTab }
+import test_tabs { BrowserTab, css }
 import ./geometry { Point }
 import ./helpers { paint_box, painted_box }
 import ./painting { Painting, Stroke }
@@ -114,4 +114,16 @@ test "with Mirror on, the click and its twin each go by their own roads" with te
   expect_told(tab, "{subject} is on a road, so nothing was flooded there.")
   paint_box(edit canvas, :alfalfa, 8000, 3000, 10_000, 4000)
   expect in_hand(tab)?.plots == canvas.plots
+}
+
+test "with Mirror on, Fill on twin roads says so once, and beside them floods" with test_tabs {
+  set_time_limit(3m)
+  tab = still_desert()
+  tab.click("Mirror")
+  lay_road(tab, [(1000, 2000), (5000, 2000)])
+  fill_at(tab, 9000, 2000)
+  expect totals(tab)[1] == "0.0 ha"
+  expect_told(tab, "That spot is on a road, so nothing was flooded there.")
+  fill_at(tab, 9000, 2045)
+  expect totals(tab)[1] == "9,600.0 ha" and tab.count(css(".toast")) == 0
 }

@@ -3,6 +3,7 @@ import test_tabs { css }
 import ./helpers { painted_box }
 import ./visitor {
   click, drag, field_count, let_it_plan, open_desert, open_page, open_painting, open_saved,
+  still_desert, the_land,
 }
 
 with test_tabs
@@ -26,6 +27,24 @@ test "a stroke is one step, and one that changes nothing is none" {
   expect field_count(tab) > 0 and tab.count(css(".wet-stroke")) == 0
   click(tab, "Undo")
   expect field_count(tab) == 0 and tab.is_disabled("Undo")
+}
+
+test "Undo takes back the last 200 changes, and no more" {
+  set_time_limit(5m)
+  tab = still_desert()
+  tab.type("Brush width", "200")
+  for number in 0..201 {
+    tab.click(if number % 2 == 0 { "Flax" } else { "Chile" })
+    for _ in 0..2 { tab.press_in(the_land(), "space") }
+  }
+
+  for _ in 0..200 {
+    expect not tab.is_disabled("Undo")
+    tab.click("Undo")
+  }
+
+  let_it_plan()
+  expect tab.is_disabled("Undo") and field_count(tab) == 1 and tab.count(css(".field.flax")) == 1
 }
 
 test "a change that's undone before it has been planned never shows" {

@@ -1,6 +1,8 @@
 // Page tests of painting both sides at once.
 import test_tabs { BrowserTab, css, wait }
+import ./geometry { Segment }
 import ./helpers { circle_at }
+import ./mirror
 import ./painting { Painting }
 import ./picture
 import ./samples { Sample }
@@ -90,6 +92,39 @@ test "a road cuts both twins, and one that unplants them says so once" {
   lay_road(tab, [(3025, 3000), (3025, 5000)])
   expect_told(tab, "That road unplanted 2 circles, by leaving no opening of the least sweep.")
   expect eastings(tab) == []
+}
+
+// These match, but their pieces' ends are rounded differently.
+fn desert_with_roads_drawn_alike() -> BrowserTab {
+  tab = still_desert()
+  lay_road(tab, [(3600, 2400), (2000, 2700)])
+  lay_road(tab, [(10_000, 2700), (8400, 2400)])
+  tab.click("Mirror")
+  tab
+}
+
+fn stored_roads(tab: BrowserTab) -> List<Segment> {
+  (in_hand(tab) else panic("nothing is kept")).roads
+}
+
+test "a mirrored road leaves roads that were drawn alike by hand just as they were" {
+  set_time_limit(2m)
+  tab = desert_with_roads_drawn_alike()
+  by_hand = stored_roads(tab)
+  expect by_hand.size == 12 and not by_hand.all(road => by_hand.has(mirror.segment(road)))
+  lay_road(tab, [(2900, 1000), (2900, 5000)])
+  expect stored_roads(tab)[..12] == by_hand and stored_roads(tab).size == 12 + 2 * 14
+}
+
+test "a road that would unplant one twin makes the east roads the twins of the west's" {
+  set_time_limit(2m)
+  tab = desert_with_roads_drawn_alike()
+  west = stored_roads(tab).filter(road => road.from.x < 6000)
+  plant(tab, :m400, 2775, 2675)
+  lay_road(tab, [(2900, 1000), (2900, 5000)])
+  expect_told(tab, "That road unplanted 2 circles, by leaving no opening of the least sweep.")
+  slanting = stored_roads(tab).filter(road => road.from.x != road.to.x)
+  expect slanting == west + west.map(mirror.segment) and eastings(tab) == []
 }
 
 test "Fill floods each side's patch to its own edges, as one change" {

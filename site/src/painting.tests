@@ -44,6 +44,13 @@ test "no road is laid by a click, or off the land" {
   expect painting.is_blank()
 }
 
+test "a road that only touches the west edge is laid, but its like on the east edge isn't" {
+  var west = Painting {}, east = Painting {}
+  west.apply(line(:road, 0, Point(-200, 1000), Point(0, 1000)))
+  east.apply(line(:road, 0, Point(12_200, 1000), Point(12_000, 1000)))
+  expect west.roads.size == 1 and east.is_blank()
+}
+
 test "a slow drag keeps few points, but still ends where the pointer is" {
   var stroke = Stroke { ink: :road, radius: 0, points: [Point(0, 0)] }
   for x in 1..=400 { stroke.extend_to(Point(x, 0)) }

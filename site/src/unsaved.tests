@@ -27,17 +27,21 @@ fn listed(tab: BrowserTab) -> List<Text> {
   entries
 }
 
-// The first tab has two flax dabs, but only saved one. The second has saved a chile dab beside
-// that.
-fn parted_tabs() -> (BrowserTab, BrowserTab) {
-  first = still_desert()
-  first.click("Flax")
-  drag(first, [(2000, 3000)])
-  first.set_storage_full(true)
-  drag(first, [(8000, 3000)])
-  expect says_unsaved(first)
-  first.set_storage_full(false)
+// It has two flax dabs, but only saved one. There's room again now.
+fn tab_with_a_failed_save() -> BrowserTab {
+  tab = still_desert()
+  tab.click("Flax")
+  drag(tab, [(2000, 3000)])
+  tab.set_storage_full(true)
+  drag(tab, [(8000, 3000)])
+  expect says_unsaved(tab)
+  tab.set_storage_full(false)
+  tab
+}
 
+// The second tab has saved a chile dab beside the one flax dab that the first had saved.
+fn parted_tabs() -> (BrowserTab, BrowserTab) {
+  first = tab_with_a_failed_save()
   second = open_page()
   for control in ["Pause", "Chile"] { second.click(control) }
   drag(second, [(5000, 6000)])
@@ -89,6 +93,17 @@ test "a tab that's held back keeps its painting and its Undo, and saves once the
   first.set_storage_full(false)
   click(first, "Redo")
   expect second.count(css(".field.chile")) == 0 and listed(second) == [with_chile]
+}
+
+test "an unchanged example that another tab chose isn't set aside after a failed save" {
+  set_time_limit(2m)
+  first = tab_with_a_failed_save()
+  second = open_page()
+  for control in ["Pause", "Examples", "Butterfly"] { click(second, control) }
+  drag(first, [(10_000, 7000)])
+  for tab in [first, second] {
+    expect painted(tab) == "336.0 ha" and listed(tab) == ["Flax 112.0 ha"]
+  }
 }
 
 test "a tab that only missed another's save sets that painting aside too" {
