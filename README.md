@@ -281,7 +281,7 @@ All the code is in site/src.
 | The rules | farm, scene, circle, survey, sector, majority, geometry |
 | Only for the proofs | reach, spacing, room, axes, symmetry, proofs/survey |
 | Laying out | planner, tracks and layout, which run as Wasm in a worker |
-| The painting | land, crop, painting, patch, eraser, steps, mirror, likeness, samples, saved, shelf |
+| The painting | land, crop, painting, patch, eraser, steps, mirror, matching, samples, saved, shelf |
 | Working out what to draw | shapes, watering, seasons, shades, figures, sight |
 | State | studio, earlier, settings, farmland, clock |
 | The page | app, easel, outlines, map, desert, irrigation, toolbox, examples, timebar, almanac, commands, snapshot |

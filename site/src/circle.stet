@@ -43,6 +43,11 @@ pub fn Circle.area_among(self, roads: [Segment]) -> Sector? {
   Sector { ..@whole(), sweep: try survey.widest_among(roads, @plot, @arm) }
 }
 
+// Those of the circles that these roads leave standing.
+pub fn with_openings(circles: [Circle], roads: [Segment]) -> List<Circle> {
+  circles.filter(planted => planted.area_among(roads) is not none)
+}
+
 pub spec fn is_under(planted: Circle, plot: Plot) -> Bool {
   land.is_near(land.middle_of(planted.plot), planted.arm.meters, plot)
 }

@@ -3,7 +3,7 @@ import ./geometry { Point, Segment, dot }
 import ./mirror
 import ./sector { Sector }
 import ./steps { Steps }
-import ./symmetry { roads_match }
+import ./symmetry { roads_match_exactly }
 
 // A cut is rounded to the meter, so the same stroke again may just touch it. That takes out
 // nothing.
@@ -33,15 +33,15 @@ pub fn Eraser.rub_out(self, roads: [Segment]) -> List<Segment> {
     }
   }
 
-  claim if @is_mirrored and roads_match(roads) { roads_match(result) }
+  claim if @is_mirrored and roads_match_exactly(roads) { roads_match_exactly(result) }
 
   left = roads.flat_map(road => @leavings(road))
   prove every road in roads {
-    if @is_mirrored and roads_match(roads) {
+    if @is_mirrored and roads_match_exactly(roads) {
       every stub in @leavings(road) { left.has(mirror.segment(stub)) }
     }
   } by {
-    if @is_mirrored and roads_match(roads) {
+    if @is_mirrored and roads_match_exactly(roads) {
       prove roads.has(mirror.segment(road))
       twins_leave_twins(self, road)
     }

@@ -1,7 +1,7 @@
 // Twins, which face each other across the north-south line through the middle of the land.
 import ./geometry { Point, Segment }
 import ./land { Plot }
-import ./symmetry { roads_match }
+import ./symmetry { roads_match_exactly }
 
 pub fn spot(original: Point) -> Point { Point(land.width - original.x, original.y) }
 
@@ -12,7 +12,7 @@ pub fn segment(original: Segment) -> Segment {
 // The twins come after all the rest, so that each side is drawn as one unbroken road. A piece that
 // runs down the middle is its own twin.
 pub fn with_twins(pieces: [Segment]) -> List<Segment> {
-  claim roads_match(result)
+  claim roads_match_exactly(result)
 
   pieces + pieces.filter(piece => segment(piece) != piece).map(piece => segment(piece))
 }

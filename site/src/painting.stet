@@ -1,15 +1,15 @@
 // What a person has made: the crop that's painted on each plot, the roads, and the circles that
 // are planted by hand.
-import ./circle { Circle, Refusal, can_all_stand, has_an_opening, is_under }
+import ./circle { Circle, Refusal, can_all_stand, has_an_opening, is_under, with_openings }
 import ./crop { Crop }
 import ./eraser { Eraser }
 import ./geometry { Point, Segment, distance }
 import ./land { Plot }
-import ./likeness { evened_out, roads_look_alike }
+import ./matching
 import ./mirror
 import ./patch
 import ./sector { Arm }
-import ./symmetry { paint_matches, roads_match, sides_match }
+import ./symmetry { paint_matches, roads_match_exactly, sides_match_exactly }
 
 // Roads are kept in short pieces, so that most are quickly seen to be far from a field.
 const longest_road_piece = 300
@@ -63,7 +63,7 @@ fn Stroke.refusal(self, next: Circle, others: [Circle], roads: [Segment]) -> Ref
 }
 
 fn Stroke.road_pieces(self) -> List<Segment> {
-  claim if @is_mirrored { roads_match(result) }
+  claim if @is_mirrored { roads_match_exactly(result) }
 
   pieces = @segments()
     .flat_map(segment => cut_into_pieces(segment))
@@ -121,11 +121,11 @@ pub fn Painting.apply(edit self, stroke: Stroke) {
   claim if can_all_stand(old @circles, old @roads) { can_all_stand(@circles, @roads) }
 
   // Mirror keeps the two sides alike. That a road unplants a circle only with its twin is tested.
-  claim if stroke.is_mirrored and sides_match(old self) {
+  claim if stroke.is_mirrored and sides_match_exactly(old self) {
     if stroke.ink is :road {
-      paint_matches(@plots) and roads_match(@roads)
+      paint_matches(@plots) and roads_match_exactly(@roads)
     } else {
-      sides_match(self)
+      sides_match_exactly(self)
     }
   }
 
@@ -137,21 +137,7 @@ pub fn Painting.apply(edit self, stroke: Stroke) {
       next = Circle { plot, arm }
       if stroke.is_mirrored { @plant_with_twin(next, chosen) } else { @plant(next, chosen) }
     }
-    :road => {
-      @roads.append(stroke.road_pieces())
-      var standing = @circles_with_openings()
-
-      // Roads that are a meter apart can leave an opening to a circle and not to its twin.
-      if stroke.is_mirrored
-          and are_paired(@circles)
-          and not are_paired(standing)
-          and roads_look_alike(@roads) {
-        @roads = evened_out(@roads)
-        standing = @circles_with_openings()
-      }
-
-      @circles = standing
-    }
+    :road => @lay_road(stroke)
     :eraser => {
       @cover(stroke, none)
       prove every planted in @circles {
@@ -162,15 +148,6 @@ pub fn Painting.apply(edit self, stroke: Stroke) {
       @erase_roads(stroke)
     }
   }
-}
-
-fn Painting.circles_with_openings(self) -> List<Circle> {
-  @circles.filter(planted => planted.area_among(@roads) is not none)
-}
-
-// The circles are in the order of their plots.
-fn are_paired(circles: [Circle]) -> Bool {
-  circles.map(planted => planted.twin()).sorted_by(twin => twin.plot) == circles
 }
 
 // The circles that this stroke would plant, in order along it, with any twin after its own.
@@ -219,15 +196,7 @@ pub fn Painting.plant(edit self, planted: Circle, paint: Crop) {
 
   if planted.refusal(@circles, @roads) is not none { return }
 
-  covered = planted.plots()
-  for done, plot in covered {
-    invariant every other: Plot {
-      @plots[other] == if covered[..done].has(other) { some(paint) } else { (old @plots)[other] }
-    }
-
-    @plots[plot] = paint
-  }
-
+  @paint_plots(planted.plots(), paint)
   @circles.insert(@circles.partition_point(other => other.plot < planted.plot), planted)
 }
 
@@ -243,7 +212,7 @@ fn Painting.plant_with_twin(edit self, planted: Circle, paint: Crop) {
   claim if is_refused { identical(self, old self) }
   claim @roads == old @roads
   claim if can_all_stand(old @circles, old @roads) { can_all_stand(@circles, @roads) }
-  claim if sides_match(old self) { sides_match(self) }
+  claim if sides_match_exactly(old self) { sides_match_exactly(self) }
 
   if planted.refusal_with_twin(@circles, @roads) is not none { return }
 
@@ -261,39 +230,32 @@ pub fn Painting.flood(edit self, spot: Point, paint: Crop) -> OnRoad? {
   claim @circles == old @circles and @roads == old @roads
   claim if result is not none { identical(self, old self) }
 
-  for plot in (patch.under(self, spot) else return :spot) { @plots[plot] = paint }
-
+  @paint_plots(patch.under(self, spot) else return :spot, paint)
   none
 }
 
 // Each patch is flooded to its own edges, which needn't match.
 pub fn Painting.flood_with_twin(edit self, spot: Point, paint: Crop) -> OnRoad? {
   claim @circles == old @circles and @roads == old @roads
-  claim if sides_match(old self) { sides_match(self) }
+  claim if sides_match_exactly(old self) { sides_match_exactly(self) }
 
-  // If the sides look alike, no rounding of their roads may tell them apart.
-  turned = @turned_over()
-  if turned.plots == @plots and roads_look_alike(@roads) {
-    for plot in (patch.under(self, spot) else return :spot) {
-      @plots[plot] = paint
-      @plots[mirror.plot(plot)] = paint
-    }
-
-    return none
-  }
-
-  // The twin's patch is found on the land turned over, so that it's at the twin of the spot's plot.
-  (ours, theirs) = (patch.under(self, spot), patch.under(turned, spot))
-  for plot in (ours else []) + (theirs else []).map(mirror.plot) { @plots[plot] = paint }
-
+  (ours, theirs) = matching.patches_under(self, spot)
+  @paint_plots((ours else []) + (theirs else []), paint)
   if ours is none { :spot } else if theirs is none { :twin } else { none }
 }
 
-// The paint and the roads, with east and west changed round.
-fn Painting.turned_over(self) -> Painting {
-  Painting {
-    plots: List.filled_by(land.plot_count, plot => @plots[mirror.plot(plot)]),
-    roads: @roads.map(mirror.segment),
+fn Painting.paint_plots(edit self, chosen: [Plot], paint: Crop) {
+  claim @circles == old @circles and @roads == old @roads
+  claim every plot: Plot {
+    @plots[plot] == if chosen.has(plot) { some(paint) } else { (old @plots)[plot] }
+  }
+
+  for done, plot in chosen {
+    invariant every other: Plot {
+      @plots[other] == if chosen[..done].has(other) { some(paint) } else { (old @plots)[other] }
+    }
+
+    @plots[plot] = paint
   }
 }
 
@@ -306,10 +268,17 @@ fn Painting.cover(edit self, stroke: Stroke, paint: Crop?) {
   }
 }
 
+fn Painting.lay_road(edit self, stroke: Stroke) {
+  @roads.append(stroke.road_pieces())
+  standing = with_openings(@circles, @roads)
+  before = replace(edit @circles, standing)
+  if stroke.is_mirrored { matching.mend_after_road(edit self, before) }
+}
+
 fn Painting.erase_roads(edit self, stroke: Stroke) {
   claim @plots == old @plots and @circles == old @circles
   claim if can_all_stand(@circles, old @roads) { can_all_stand(@circles, @roads) }
-  claim if stroke.is_mirrored and roads_match(old @roads) { roads_match(@roads) }
+  claim if stroke.is_mirrored and roads_match_exactly(old @roads) { roads_match_exactly(@roads) }
 
   in_hand = Eraser {
     path: if stroke.is_mirrored { mirror.with_twins(stroke.segments()) } else { stroke.segments() },
@@ -318,13 +287,8 @@ fn Painting.erase_roads(edit self, stroke: Stroke) {
     planted: @circles.filter_map(planted => planted.area_among(@roads)),
   }
 
-  var left = in_hand.rub_out(@roads)
-
-  // Where the Eraser only grazes roads that are a meter apart, their gaps can differ by far more.
-  if stroke.is_mirrored and not roads_look_alike(left) and roads_look_alike(@roads) {
-    evened = evened_out(left)
-    if @circles.all(planted => planted.area_among(evened) is not none) { left = evened }
-  }
-
-  @roads = left
+  left = in_hand.rub_out(@roads)
+  prove if can_all_stand(@circles, @roads) { can_all_stand(@circles, left) }
+  before = replace(edit @roads, left)
+  if stroke.is_mirrored { matching.mend_after_eraser(edit self, before) }
 }

@@ -1,19 +1,24 @@
-// What it is for the two sides of the land to match. Nothing in this file runs.
+// What it is for the two sides of the land to match exactly, as they do if all was done with Mirror
+// on. README.md lets roads match more loosely, which is in matching.stet. Nothing in this file
+// runs.
 import ./circle { Circle }
 import ./geometry { Point, Segment }
 import ./land { Plot }
 import ./mirror
 import ./painting { Painting, Plots }
 
-pub spec fn sides_match(canvas: Painting) -> Bool {
-  paint_matches(canvas.plots) and roads_match(canvas.roads) and circles_match(canvas.circles)
+pub spec fn sides_match_exactly(canvas: Painting) -> Bool {
+  paint_matches(canvas.plots)
+    and roads_match_exactly(canvas.roads)
+    and circles_match(canvas.circles)
 }
 
 pub spec fn paint_matches(plots: Plots) -> Bool {
   every plot: Plot { plots[mirror.plot(plot)] == plots[plot] }
 }
 
-pub spec fn roads_match(roads: [Segment]) -> Bool {
+// Each piece has a twin that runs the same way.
+pub spec fn roads_match_exactly(roads: [Segment]) -> Bool {
   every road in roads {
     any other in roads {
       are_twins(road.from, other.from) and are_twins(road.to, other.to)
