@@ -2,7 +2,8 @@ import colors
 import test_tabs { css }
 import ./crop { Crop }
 import ./geometry { Point }
-import ./painting { Painting, Stroke }
+import ./painting { Painting }
+import ./stroke { Stroke }
 import ./visitor { drag, open_desert, open_painting, point_at }
 
 with test_tabs

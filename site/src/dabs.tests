@@ -4,8 +4,9 @@ import ./geometry { Point }
 import ./helpers { plot_under }
 import ./land
 import ./mirror
-import ./painting { Painting, Stroke }
+import ./painting { Painting }
 import ./protractor { meters_to_nearest, spot_at }
+import ./stroke { Stroke }
 import ./survey { Survey }
 import ./visitor { dab, field_count, in_hand, outlines, still_desert, totals, whole_circles }
 

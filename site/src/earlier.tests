@@ -6,9 +6,10 @@ import test_tabs { BrowserTab, css, role }
 import ./crop { Crop }
 import ./geometry { Point, Segment }
 import ./helpers { painted_box }
-import ./painting { Painting, Stroke }
+import ./painting { Painting }
 import ./samples { Sample }
 import ./saved
+import ./stroke { Stroke }
 import ./visitor { click, in_hand, let_it_plan, open_desert, open_page, open_painting, the_land }
 
 with test_tabs

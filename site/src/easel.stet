@@ -9,10 +9,10 @@ import ./land
 import ./map { AerialView, Layer }
 import ./mirror
 import ./outlines { MiddleLine, PlantedRims, Preview }
-import ./painting { Ink, Stroke }
 import ./sector { road_half_width }
 import ./shapes
 import ./sight
+import ./stroke { Ink, Stroke }
 import ./studio
 
 const arrow_key_meters = 200

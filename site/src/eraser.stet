@@ -1,6 +1,7 @@
 // What a stroke of the Eraser leaves of the roads.
 import ./geometry { Point, Segment, dot }
 import ./mirror
+import ./paving
 import ./sector { Sector }
 import ./steps { Steps }
 import ./symmetry { roads_match_exactly }
@@ -109,7 +110,7 @@ fn Eraser.stubs_of(self, road: Segment, steps: Steps, first: Int, end: Int) -> L
       to: if end == steps.count { road.to } else { steps.spot_after(end).plus(nudge) },
     }
 
-    if stub.from == stub.to or not mirror.is_on_the_land(stub, @is_mirrored) { return [] }
+    if stub.from == stub.to or not paving.keeps(stub, @is_mirrored) { return [] }
     if @spares_circles(road, stub) { return [stub] }
   }
 

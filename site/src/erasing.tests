@@ -5,10 +5,11 @@ import ./circle { Circle }
 import ./geometry { Point, Segment }
 import ./land
 import ./mirror
-import ./painting { Painting, Stroke }
+import ./painting { Painting }
 import ./protractor { Spot, meters_to_nearest, spot_at }
 import ./saved
 import ./sector { Arm }
+import ./stroke { Stroke }
 import ./visitor { click, dab, in_hand, lay_road, let_it_plan, still_desert }
 
 // The gaps in roads that all run along one line from west to east, as the map draws them.

@@ -3,8 +3,9 @@ import random
 import test_tabs { BrowserTab, css }
 import ./geometry { Point }
 import ./helpers { paint_box, painted_box }
-import ./painting { Painting, Stroke }
+import ./painting { Painting }
 import ./protractor { Spot, meters_to_nearest, spot_at }
+import ./stroke { Stroke }
 import ./visitor { click, drag, expect_told, in_hand, lay_road, still_desert, totals }
 
 fn fill_at(tab: BrowserTab, x: Int, y: Int) {

@@ -1,10 +1,10 @@
 import random
 import ./geometry { Point, Segment }
 import ./helpers { paint_box, painted_box }
-import ./painting { Stroke }
 import ./planner { plan }
 import ./protractor { fan_of }
 import ./sector { Arm, Sweep, full_turn }
+import ./stroke { Stroke }
 import ./survey { Survey }
 
 const circle = Sector { center: Point(1025, 1025), arm: :m400, sweep: full_turn }

@@ -17,12 +17,6 @@ pub fn with_twins(pieces: [Segment]) -> List<Segment> {
   pieces + pieces.filter(piece => segment(piece) != piece).map(piece => segment(piece))
 }
 
-// Whether a piece of road is worth keeping. The land's west edge counts as on it and its east edge
-// doesn't, so a piece that has a twin stays if either is on the land.
-pub fn is_on_the_land(piece: Segment, has_twin: Bool) -> Bool {
-  land.is_touched_by(piece) or (has_twin and land.is_touched_by(segment(piece)))
-}
-
 // A spot on a plot's west side is in that plot, but its twin isn't in the twin plot. So anything
 // that goes by plots finds its plot first, and mirrors that.
 pub fn plot(original: Plot) -> Plot {

@@ -1,6 +1,7 @@
 import ./circle { Refusal }
 import ./helpers { circle_at, paint_box, painted_box }
-import ./painting { Ink, Painting, Stroke }
+import ./painting { Painting }
+import ./stroke { Ink, Stroke }
 
 fn mirrored(ink: Ink, radius: Int, path: [(Int, Int)]) -> Stroke {
   Stroke { ink, radius, points: path.map(((x, y)) => Point(x, y)), is_mirrored: true }

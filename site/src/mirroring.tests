@@ -6,10 +6,11 @@ import ./crop { Crop }
 import ./geometry { Point, Segment }
 import ./helpers { plot_under }
 import ./land { Plot }
-import ./painting { Ink, Painting, Stroke }
+import ./painting { Painting }
 import ./protractor { Spot, meters_to_nearest, spot_at }
 import ./saved { SavedPainting }
 import ./sector { Arm }
+import ./stroke { Ink, Stroke }
 
 type Move = draw(Stroke) | fill(Point, Crop)
 

@@ -4,9 +4,9 @@ import ./crop { Crop }
 import ./geometry { Point }
 import ./land
 import ./mirror
-import ./painting { Stroke }
 import ./sector { Arm, Sector, full_turn }
 import ./shapes
+import ./stroke { Stroke }
 import ./studio
 
 // The whole rim is marked even where a road cuts it, since refusals and the eraser go by that.

@@ -1,5 +1,6 @@
 import ./helpers { circle_at }
 import ./protractor { spot_at }
+import ./stroke { Ink }
 
 fn line(ink: Ink, radius: Int, from: Point, to: Point) -> Stroke {
   Stroke { ink, radius, points: [from, to] }

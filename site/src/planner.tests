@@ -1,7 +1,8 @@
 import ./figures
 import ./geometry { Point }
 import ./helpers { circle_at, paint_box, painted_box, plot_under }
-import ./painting { Ink, Painting, Stroke }
+import ./painting { Painting }
+import ./stroke { Ink, Stroke }
 
 test "bare desert gets no pivots" {
   expect plan(Survey { painting: Painting {} }).fields.is_empty()

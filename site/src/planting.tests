@@ -5,11 +5,12 @@ import ./circle { Circle }
 import ./crop { Crop }
 import ./geometry { Point, Segment }
 import ./land
-import ./painting { Ink, Painting, Stroke }
+import ./painting { Painting }
 import ./planner
 import ./protractor { spot_at }
 import ./saved { SavedPainting }
 import ./sector { Arm, Sector, Sweep }
+import ./stroke { Ink, Stroke }
 import ./survey { Survey }
 
 // All the painting is done this near to the northwest corner.

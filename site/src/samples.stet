@@ -4,7 +4,8 @@ import random
 import ./crop { Crop }
 import ./geometry { Point }
 import ./land
-import ./painting { Ink, Painting, Stroke }
+import ./painting { Painting }
+import ./stroke { Ink, Stroke }
 
 pub table Sample | label: Str {
   sunrise        | "Sunrise"

@@ -7,10 +7,11 @@ import widgets/toasts
 import ./crop { Crop }
 import ./earlier
 import ./geometry { Point }
-import ./painting { Ink, Painting, Stroke }
+import ./painting { Painting }
 import ./samples { Sample }
 import ./saved { SavedPainting }
 import ./sector { Arm }
+import ./stroke { Ink, Stroke }
 
 pub const narrowest_brush = 200
 pub const widest_brush = 3000

@@ -6,8 +6,9 @@ import ./crop { Crop }
 import ./figures
 import ./geometry { Point }
 import ./helpers { painted_box }
-import ./painting { Painting, Stroke }
+import ./painting { Painting }
 import ./saved { SavedPainting }
+import ./stroke { Stroke }
 import ./visitor {
   click, drag, in_hand, let_it_plan, open_desert, open_page, still_desert, the_land, totals,
 }
