@@ -7,7 +7,10 @@ import ./almanac { Almanac }
 import ./commands
 import ./easel { Easel, Hint }
 import ./examples { ExamplesMenu }
+import ./history
+import ./keeping
 import ./painting { Painting }
+import ./replacing
 import ./snapshot
 import ./studio
 import ./timebar { TimeBar }
@@ -44,7 +47,7 @@ view Actions() {
       class="ghost icon"
       aria-label="Undo"
       data-tip="Undo"
-      disabled={not studio.can_undo}
+      disabled={not history.can_undo}
       on.click={studio.step_back()}
     >
       <Icon name={icons.undo_2}/>
@@ -53,8 +56,8 @@ view Actions() {
       class="ghost icon"
       aria-label="Redo"
       data-tip="Redo"
-      disabled={not studio.can_redo}
-      on.click={studio.step_forward()}
+      disabled={not history.can_redo}
+      on.click={history.step_forward()}
     >
       <Icon name={icons.redo_2}/>
     </button>
@@ -62,8 +65,8 @@ view Actions() {
     <ExamplesMenu/>
     <button
       class="ghost"
-      disabled={studio.canvas.is_blank()}
-      on.click={studio.start_from(Painting {})}
+      disabled={keeping.canvas.is_blank()}
+      on.click={replacing.start_from(Painting {})}
     >
       <Icon name={icons.wind}/>
       "Clear"

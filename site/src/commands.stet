@@ -3,6 +3,7 @@ import icons { Icon }
 import widgets/dialog
 import widgets/shortcuts { Command }
 import ./clock
+import ./history
 import ./studio { Tool }
 
 type Action = pick(Tool) | mirror | step_size(Int) | drop_stroke | undo | redo | pause | help
@@ -35,7 +36,7 @@ pub fn hear(event: KeyEvent) {
     :step_size(steps) => studio.step_size(steps)
     :drop_stroke => studio.cancel()
     :undo => studio.step_back()
-    :redo => studio.step_forward()
+    :redo => history.step_forward()
     :pause => clock.toggle_pause()
     :help => @shows_help = true
   }

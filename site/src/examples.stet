@@ -6,15 +6,17 @@ import ./earlier
 import ./figures
 import ./land
 import ./painting { Painting }
+import ./replacing
 import ./samples { Sample }
 import ./shapes
-import ./studio
 
 pub view ExamplesMenu() {
   <menus.Menu class="ghost">
     view label() { <Icon name={icons.images}/> "Examples" }
     for sample in Sample.all {
-      <menus.MenuItem on.click={studio.start_from(sample.paint())}>{sample.label}</menus.MenuItem>
+      <menus.MenuItem on.click={replacing.start_from(sample.paint())}>
+        {sample.label}
+      </menus.MenuItem>
     }
     if not earlier.entries.is_empty() { <hr/><EarlierPaintings/> }
   </menus.Menu>
@@ -30,7 +32,7 @@ view EarlierPaintings() {
     <p id="earlier-title">"Your earlier paintings"</p>
     <p id="earlier-limit" class="limit">"The last five are kept."</p>
     for i, entry in earlier.entries key i {
-      <menus.MenuItem on.click={studio.start_from(entry.canvas)}>
+      <menus.MenuItem on.click={replacing.start_from(entry.canvas)}>
         <Thumbnail canvas={entry.canvas}/>
         <span class="words">
           <span class="name">{name_of(entry.canvas)}</span>

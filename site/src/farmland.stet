@@ -1,6 +1,7 @@
 // The farm that's on the land now, which is planned afresh whenever the painting changes.
 import worker
 import ./clock
+import ./keeping
 import ./scene { Scene }
 import ./settings
 import ./studio
@@ -16,7 +17,7 @@ pub live pivots = @shown.pivots
 pub var all_watered_at = 0.0
 
 live ground = Survey {
-  painting: studio.canvas,
+  painting: keeping.canvas,
   arms: settings.arms,
   stops_at_colors: settings.stops_at_colors,
 }

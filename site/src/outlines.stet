@@ -2,6 +2,7 @@
 // the map and not on it, so they're never in the saved picture.
 import ./crop { Crop }
 import ./geometry { Point }
+import ./keeping
 import ./land
 import ./mirror
 import ./sector { Arm, Sector, full_turn }
@@ -11,7 +12,7 @@ import ./studio
 
 // The whole rim is marked even where a road cuts it, since refusals and the eraser go by that.
 pub view PlantedRims() {
-  live rims = studio.canvas.circles.map(planted => shapes.slice(planted.whole(), 1.0)).join("")
+  live rims = keeping.canvas.circles.map(planted => shapes.slice(planted.whole(), 1.0)).join("")
 
   <Line d={@rims} stroke="#1c1206cc" stroke-width="2.5"/>
   <Line
@@ -39,8 +40,8 @@ view Line(...path) {<path vector-effect="non-scaling-stroke" .../>}
 
 // What this stroke would plant, if it were let go now.
 pub view Preview(stroke: Stroke, paint: Crop, arm: Arm) {
-  live outline = studio.canvas.circles_along(stroke, arm)
-    .filter_map(next => next.area_among(studio.canvas.roads))
+  live outline = keeping.canvas.circles_along(stroke, arm)
+    .filter_map(next => next.area_among(keeping.canvas.roads))
     .map(area => shapes.slice(area, 1.0))
     .join("")
 

@@ -30,8 +30,8 @@ fn paint_sunrise(edit canvas: Painting) {
   for ray in 0..7 {
     angle = pi * (0.08 + 0.14 * F64(ray))
     (across, up) = (angle.cos(), angle.sin())
-    color: Crop = if ray % 2 == 0 { :marigold } else { :chile }
-    draw(edit canvas, :crop(color), 0.44, [
+    paint: Crop = if ray % 2 == 0 { :marigold } else { :chile }
+    draw(edit canvas, :crop(paint), 0.44, [
       (6.0 + 2.65 * across, 4.5 - 2.65 * up),
       (6.0 + 5.0 * across, 4.5 - 3.9 * up),
     ])
@@ -101,13 +101,13 @@ fn draw(edit canvas: Painting, ink: Ink, radius: F64, path: [(F64, F64)]) {
 
 fn meters(kilometers: F64) -> Int { (kilometers * 1000.0).round().to_int_clamped() }
 
-fn fill(edit canvas: Painting, color: Crop, is_inside: fn(F64, F64) -> Bool) {
-  fill_by(edit canvas, (x, y) => if is_inside(x, y) { some(color) } else { none })
+fn fill(edit canvas: Painting, paint: Crop, is_inside: fn(F64, F64) -> Bool) {
+  fill_by(edit canvas, (x, y) => if is_inside(x, y) { some(paint) } else { none })
 }
 
-fn fill_by(edit canvas: Painting, color_at: fn(F64, F64) -> Crop?) {
+fn fill_by(edit canvas: Painting, crop_at: fn(F64, F64) -> Crop?) {
   for plot in 0..land.plot_count {
     middle = land.middle_of(plot)
-    canvas.plots[plot] = color_at(F64(middle.x) / 1000.0, F64(middle.y) / 1000.0) else continue
+    canvas.plots[plot] = crop_at(F64(middle.x) / 1000.0, F64(middle.y) / 1000.0) else continue
   }
 }

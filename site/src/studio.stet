@@ -1,15 +1,10 @@
-// The painting that's being worked on, and the tool that's in hand.
-import json
-import storage
-import extra/undo
-import widgets/dialog
-import widgets/toasts
+// The tool and the stroke that are in hand, and what they do to the painting.
 import ./crop { Crop }
-import ./earlier
 import ./geometry { Point }
+import ./history
+import ./keeping
+import ./notices
 import ./painting { Painting }
-import ./samples { Sample }
-import ./saved { SavedPainting }
 import ./sector { Arm }
 import ./stroke { Ink, Stroke }
 
@@ -25,29 +20,8 @@ pub table Tool | label: Str | hint: Str {
   look         | "Look"     | "Point at a field to read about it. Double-click to fly lower, and drag to look around."
 }
 
-const painting_key = "painting"
-
-live kept = storage.slot(
-  painting_key,
-  saved.pack(Sample.sunrise.paint()),
-  on.outside_change: forget_history(),
-)
-
-// The painting in hand, while storing it would wipe out another tab's.
-var held_back: SavedPainting? = none
-
-// The stored painting that this tab's latest changes began from. Any other is another tab's work.
-var last_known: SavedPainting? = none
-
-live in_hand = @held_back else @kept.value
-pub live canvas = @in_hand.unpack() else Sample.sunrise.paint()
-
-var history = undo.History<SavedPainting>.new(max_steps: 200)
-pub live can_undo = @history.can_undo()
-pub live can_redo = @history.can_redo()
-
 pub var tool = Tool.brush
-pub var color = Crop.alfalfa
+pub var chosen_crop = Crop.alfalfa
 pub var brush_meters = 1200
 pub var circle_arm = Arm.m200
 pub var is_mirrored = false
@@ -62,8 +36,8 @@ pub live tool_has_width = @tool is :brush | :eraser
 
 pub fn pick_tool(picked: Tool) { @tool = picked }
 
-pub fn pick_color(picked: Crop) {
-  @color = picked
+pub fn pick_crop(picked: Crop) {
+  @chosen_crop = picked
   if @tool is not :fill | :circle { @tool = :brush }
 }
 
@@ -93,8 +67,8 @@ pub fn press(spot: Point) {
 // The stroke that a press here would begin, if the tool makes strokes.
 pub fn stroke_from(spot: Point) -> Stroke? {
   ink: Ink = match @tool {
-    :brush => :crop(@color)
-    :circle => :circles(@color, @circle_arm)
+    :brush => :crop(@chosen_crop)
+    :circle => :circles(@chosen_crop, @circle_arm)
     :road => :road
     :eraser => :eraser
     :fill | :look => return none
@@ -112,34 +86,36 @@ pub fn drag(spot: Point, is_straight: Bool) {
 
 pub fn release() {
   finished = @stroke.take() else return
-  var changed = copy @canvas
+  var changed = copy keeping.canvas
   changed.apply(finished)
   tell_of_surprises(finished, changed)
-  if changed == @canvas { return }
+  if changed == keeping.canvas { return }
   @wet_strokes.append(wet_paint_of(finished))
-  replace_canvas(changed)
+  history.change_to(changed)
 }
 
 // The map alone wouldn't explain a circle that's refused, or one that a road takes away.
 fn tell_of_surprises(finished: Stroke, changed: Painting) {
-  lost = @canvas.circles.size - changed.circles.size
+  (circles_before, circles_after) = (keeping.canvas.circles.size, changed.circles.size)
   match finished.ink {
-    :circles(_, arm) if lost == 0 => {
-      reasons = @canvas.refusals_along(finished, arm).map(why => why.would).join(", or ")
-      toasts.show("Nothing was planted. A circle there would {reasons}.", kind: :warning)
+    :circles(_, arm) => {
+      has_planted = circles_after > circles_before
+      if not has_planted {
+        notices.nothing_planted(keeping.canvas.refusals_along(finished, arm))
+      }
     }
-    :road if lost > 0 => toasts.show(
-      "That road unplanted {lost.with_noun("circle", "circles")}, by leaving no opening of the least sweep.",
-      kind: :warning,
-    )
-    else => {}
+    :road => {
+      unplanted = circles_before - circles_after
+      if unplanted > 0 { notices.road_unplanted(unplanted) }
+    }
+    :crop(_) | :eraser => {}
   }
 }
 
 // A string of circles shows as a dab for each one that it plants.
 fn wet_paint_of(drawn: Stroke) -> List<Stroke> {
   :circles(paint, arm) = drawn.ink else return [drawn]
-  @canvas.circles_along(drawn, arm).map(planted => Stroke {
+  keeping.canvas.circles_along(drawn, arm).map(planted => Stroke {
     ink: :crop(paint),
     radius: arm.meters,
     points: [planted.whole().center],
@@ -147,102 +123,25 @@ fn wet_paint_of(drawn: Stroke) -> List<Stroke> {
 }
 
 fn flood(spot: Point) {
-  var changed = copy @canvas
+  var changed = copy keeping.canvas
   on_road = if @is_mirrored {
-    changed.flood_with_twin(spot, @color)
+    changed.flood_with_twin(spot, @chosen_crop)
   } else {
-    changed.flood(spot, @color)
+    changed.flood(spot, @chosen_crop)
   }
 
-  if on_road is some(which) {
-    toasts.show("{which.label} is on a road, so nothing was flooded there.", kind: :warning)
-  }
-
-  if changed != @canvas { replace_canvas(changed) }
+  if on_road is some(which) { notices.nothing_flooded(which) }
+  if changed != keeping.canvas { history.change_to(changed) }
 }
 
 pub fn cancel() { @stroke = none }
 
 pub fn dry() { @wet_strokes = [] }
 
-// Every way of starting over comes through here, so that the painting in hand isn't lost.
-pub action start_from(fresh: Painting) {
-  skip if running
-
-  // The painting may change while the question is open, as from another tab, and then the answer
-  // isn't about the new one.
-  var given_up: Painting? = none
-  loop {
-    // This tab may not yet have heard of the newest painting.
-    @kept.read_again()
-    replaced = copy @canvas
-    if replaced == fresh or earlier.set_aside(replaced, fresh) or given_up == replaced { break }
-    if not await may_lose() { return }
-    given_up = replaced
-  }
-
-  cancel()
-  dry()
-  if fresh != @canvas { replace_canvas(fresh) }
-}
-
-fn may_lose() -> Bool {
-  await dialog.confirm(
-    "Your browser won't keep this painting",
-    detail: "Its storage is full or turned off. If you replace the painting, only Undo can bring it back, and not after a reload.",
-    accept: "Replace it",
-    is_destructive: true,
-  )
-}
-
-fn replace_canvas(changed: Painting) {
-  @history.record(@in_hand)
-  save(saved.pack(changed))
-}
-
-// Every change is stored here. A tab with unsaved changes doesn't follow the others, so what's
-// stored may be work that it has never seen.
-fn save(version: SavedPainting) {
-  if not @kept.has_failed and @held_back is none { @last_known = @kept.value }
-
-  if set_aside_unseen(version) {
-    @held_back = none
-    @kept.set(version)
-  } else {
-    @held_back = version
-    toasts.show(
-      "Your changes couldn't be saved. There's no room to set aside another tab's painting.",
-      kind: :error,
-    )
-  }
-}
-
-// Returns whether `version` can now be stored without losing another tab's painting.
-fn set_aside_unseen(version: SavedPainting) -> Bool {
-  text = Storage.get(:local, painting_key) else return true
-  stored = json.try_decode<SavedPainting>(text) else return true
-  if stored == @last_known or stored == version { return true }
-
-  theirs = stored.unpack() else return true
-  earlier.set_aside(theirs, version.unpack() else Painting {})
-}
-
 // In the middle of a stroke, that stroke is what's undone.
 pub fn step_back() {
   if @stroke is not none { return cancel() }
 
-  var version = copy @in_hand
-  if @history.undo(edit version) { save(version) }
+  history.step_back()
   dry()
-}
-
-pub fn step_forward() {
-  var version = copy @in_hand
-  if @history.redo(edit version) { save(version) }
-}
-
-// Once another tab has changed the painting, an Undo here would wipe out its work. A painting
-// that's held back hasn't changed.
-fn forget_history() {
-  if @held_back is none { @history.clear() }
 }

@@ -56,8 +56,8 @@ view Crops() {
     for choice in Crop.all {
       <button
         class="plain"
-        aria-pressed={studio.color == choice}
-        on.click={studio.pick_color(choice)}
+        aria-pressed={studio.chosen_crop == choice}
+        on.click={studio.pick_crop(choice)}
       >
         <span class="swatch" style.background-color="{choice.color}"></span>
         {choice.label}
