@@ -1,24 +1,18 @@
 import colors
 import test_tabs { css }
-import ./crop { Crop }
-import ./geometry { Point }
+import ./helpers { made_by, stroke_along }
 import ./painting { Painting }
-import ./stroke { Stroke }
 import ./visitor { drag, open_desert, open_painting, point_at }
 
 with test_tabs
 
-fn dab(edit canvas: Painting, paint: Crop, radius: Int, x: Int, y: Int) {
-  canvas.apply(Stroke { ink: :crop(paint), radius, points: [Point(x, y)] })
-}
-
 // Each dab is just large enough for one field. The north edge of the land cuts the first in half.
 fn three_dabs() -> Painting {
-  var canvas = Painting {}
-  dab(edit canvas, :flax, 430, 1025, 25)
-  dab(edit canvas, :flax, 430, 4025, 4025)
-  dab(edit canvas, :chile, 75, 6025, 4025)
-  canvas
+  made_by([
+    stroke_along(:crop(:flax), 430, [(1025, 25)]),
+    stroke_along(:crop(:flax), 430, [(4025, 4025)]),
+    stroke_along(:crop(:chile), 75, [(6025, 4025)]),
+  ])
 }
 
 test "the figures for a circle, a half circle and a speck are those worked out by hand" {

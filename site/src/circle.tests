@@ -44,10 +44,10 @@ test "of two openings as wide, it takes the one that starts sooner from the east
   expect circle_at(6025, 4025, :m400).area_among(roads)?.sweep == Sweep { first: 9, count: 6 }
 }
 
-type PlotsAway = Int where 1 <= it <= 9
+type StubSteps = Int where 1 <= it <= 9
 
 test "it takes the opening that's found by trying every sweep from the widest" (
-  stubs: [(Wedge, PlotsAway); 3],
+  stubs: [(Wedge, StubSteps); 3],
   arm: Arm,
 ) {
   planted = circle_at(2025, 2025, arm)
@@ -58,7 +58,7 @@ test "it takes the opening that's found by trying every sweep from the widest" (
     roads.push(Segment { from: start, to: start.plus(spoke(7 * i + side)) })
   }
 
-  expect planted.area_among(roads) == slow_area(planted, roads)
+  expect planted.area_among(roads) == area_by_every_sweep(planted, roads)
 }
 
 // This is why a mirrored road can't unplant a circle and leave its twin. The stubs are put down to
@@ -80,7 +80,7 @@ test "among the twins of its roads, a circle's twin has as wide an opening" (see
   }
 }
 
-fn slow_area(planted: Circle, roads: [Segment]) -> Sector? {
+fn area_by_every_sweep(planted: Circle, roads: [Segment]) -> Sector? {
   meters = planted.arm.meters
   least_degrees = if meters >= 300 { 90 } else if meters >= 150 { 180 } else { 360 }
   for count in reverse least_degrees / 15..=24 {

@@ -1,11 +1,11 @@
 // Page tests of planting circles by hand.
 import test_tabs { BrowserTab, css }
-import ./helpers { circle_at, painted_box }
+import ./helpers { circle_at, painted_box, painted_plots }
 import ./picture
 import ./visitor {
-  click, dab, drag, eastings, expect_told, field_count, in_hand, lay_road, let_it_plan, open_desert,
-  open_painting, outlines, pick_circle, pixels, plant, point_at, rim, still_desert, the_land,
-  totals, whole_circles,
+  click, dab, drag, expect_told, field_count, in_hand, lay_road, let_it_plan, open_desert,
+  open_painting, outlines, pick_circle, pixels, plant, point_at, rim, still_desert, stored_eastings,
+  the_land, totals, whole_circles,
 }
 
 with test_tabs
@@ -63,7 +63,7 @@ test "a straight drag plants a string, which is one change, and passes over a ci
   tab.key_down("shift")
   path = [(1025, 1025), (2025, 2025), (3025, 1025)]
   drag(tab, path)
-  expect eastings(tab) == [1025, 1425, 1825, 2225, 2625, 3025]
+  expect stored_eastings(tab) == [1025, 1425, 1825, 2225, 2625, 3025]
   expect whole_circles(tab, "alfalfa", 200) == 6
   click(tab, "Undo")
   expect field_count(tab) == 0 and tab.is_disabled("Undo")
@@ -71,7 +71,7 @@ test "a straight drag plants a string, which is one change, and passes over a ci
   plant(tab, :m100, 2025, 1025)
   pick_circle(tab, :m200)
   drag(tab, path)
-  expect eastings(tab) == [1025, 1425, 2025, 2325, 2725]
+  expect stored_eastings(tab) == [1025, 1425, 2025, 2325, 2725]
 }
 
 test "a string shows as it's dragged, and Escape drops it" {
@@ -94,10 +94,12 @@ test "paint can change a planted circle's crop, and only erasing one of its plot
   dab(tab, "Brush", 700, 6025, 4025)
   expect field_count(tab) == 1 and whole_circles(tab, "chile", 400) == 1
   dab(tab, "Eraser", 200, 6625, 4025)
-  expect eastings(tab) == [6025]
+  expect stored_eastings(tab) == [6025]
   dab(tab, "Eraser", 200, 6475, 4025)
-  expect eastings(tab) == [] and whole_circles(tab, "chile", 400) == 0 and field_count(tab) > 0
-  expect in_hand(tab)?.plots.count(paint => paint is not none) == 195
+  expect stored_eastings(tab) == []
+    and whole_circles(tab, "chile", 400) == 0
+    and field_count(tab) > 0
+  expect in_hand(tab).map(painted_plots) == 195
 }
 
 test "a refusal gives its reason, paints nothing, and leaves Undo as it was" {
@@ -117,7 +119,7 @@ test "a refusal gives its reason, paints nothing, and leaves Undo as it was" {
 
   drag(tab, [(2425, 2025)])
   drag(tab, [(225, 4025)])
-  expect eastings(tab) == [2025, 2425, 225] and tab.count(css(".toast")) == 0
+  expect stored_eastings(tab) == [2025, 2425, 225] and tab.count(css(".toast")) == 0
 }
 
 test "a drag that plants nothing gives both its reasons in one message" {
@@ -146,14 +148,14 @@ test "a road cuts a planted circle, and one that leaves no opening unplants it a
 
   lay_road(tab, [(6025, 3000), (6025, 5000)])
   expect_told(tab, "That road unplanted 1 circle, by leaving no opening of the least sweep.")
-  expect eastings(tab) == [] and cut_circles(tab) == 0 and field_count(tab) > 1
+  expect stored_eastings(tab) == [] and cut_circles(tab) == 0 and field_count(tab) > 1
   plant(tab, :m400, 6025, 4025)
   expect_told(
     tab,
     "Nothing was planted. A circle there would be too near a road to have an opening of its least sweep.",
   )
   click(tab, "Undo")
-  expect eastings(tab) == [6025] and cut_circles(tab) == 1
+  expect stored_eastings(tab) == [6025] and cut_circles(tab) == 1
 }
 
 fn look_at(tab: BrowserTab, x: Int, y: Int) -> List<Text> {
@@ -254,7 +256,7 @@ test "Fill changes a planted circle's crop, and not its shape" {
   tab.click("Cotton")
   tab.press_in(the_land(), "space")
   let_it_plan()
-  expect eastings(tab) == [6025]
+  expect stored_eastings(tab) == [6025]
     and field_count(tab) == 1
     and whole_circles(tab, "cotton", 200) == 1
 }
@@ -266,5 +268,7 @@ test "a string passes over a circle that another tab plants while it's being dra
   let_it_plan()
   tab.press("space")
   let_it_plan()
-  expect eastings(tab) == [6225, 6625] and field_count(tab) == 2 and field_count(other_tab) == 2
+  expect stored_eastings(tab) == [6225, 6625]
+    and field_count(tab) == 2
+    and field_count(other_tab) == 2
 }

@@ -1,7 +1,7 @@
 // The least that a stroke of the Brush or the Eraser covers.
 import test_tabs
 import ./geometry { Point }
-import ./helpers { plot_under }
+import ./helpers { painted_plots, plot_under }
 import ./land
 import ./mirror
 import ./painting { Painting }
@@ -10,13 +10,12 @@ import ./stroke { Stroke }
 import ./survey { Survey }
 import ./visitor { dab, field_count, in_hand, outlines, still_desert, totals, whole_circles }
 
-fn painted(canvas: Painting) -> Int { canvas.plots.count(paint => paint is not none) }
-
 test "the narrowest dab grows a field, and the narrowest Eraser clears it" with test_tabs {
   set_time_limit(2m)
   tab = still_desert()
   dab(tab, "Brush", 200, 600, 500)
-  expect in_hand(tab).map(painted) == 13 and in_hand(tab)?.crop_at(Point(675, 575)) == :alfalfa
+  expect in_hand(tab).map(painted_plots) == 13
+    and in_hand(tab)?.crop_at(Point(675, 575)) == :alfalfa
   expect field_count(tab) == 1 and whole_circles(tab, "alfalfa", 50) == 1
 
   // It's watered from due north of its center.
@@ -24,14 +23,16 @@ test "the narrowest dab grows a field, and the narrowest Eraser clears it" with 
   dab(tab, "Eraser", 200, 600, 500)
   expect in_hand(tab) == Painting {}
   dab(tab, "Brush", 1200, 2000, 3000)
-  expect in_hand(tab).map(painted) == 448
+  expect in_hand(tab).map(painted_plots) == 448
 }
 
 test "the narrowest dab in the land's corner paints four plots, and grows nothing" with test_tabs {
   set_time_limit(2m)
   tab = still_desert()
   dab(tab, "Brush", 200, 10, 10)
-  expect in_hand(tab).map(painted) == 4 and totals(tab)[1] == "1.0 ha" and field_count(tab) == 0
+  expect in_hand(tab).map(painted_plots) == 4
+    and totals(tab)[1] == "1.0 ha"
+    and field_count(tab) == 0
 }
 
 type Easting = Int where 0 <= it < land.width

@@ -3,6 +3,7 @@ import random
 import test_tabs { BrowserTab }
 import ./circle { Circle }
 import ./geometry { Point, Segment }
+import ./helpers { line, made_by, road_along }
 import ./land
 import ./mirror
 import ./painting { Painting }
@@ -17,9 +18,9 @@ fn gaps(tab: BrowserTab) -> List<(Int, Int)> {
   stretches = visitor.outlines(tab, ".roads")
     .split('M')
     .list()[1..]
-    .map(line => {
-      eastings = line.split('L').list().filter_map(spot => spot.cut(' ').0.to_int()).sorted()
-      (eastings[0], eastings[eastings.size - 1])
+    .map(stretch => {
+      xs = stretch.split('L').list().filter_map(spot => spot.cut(' ').0.to_int()).sorted()
+      (xs[0], xs[xs.size - 1])
     })
     .sorted()
 
@@ -57,12 +58,6 @@ test "the gaps match in roads that were drawn differently, before a reload" with
   expect gaps(tab) == [(1800, 2000), (3000, 9000), (10_000, 10_200)]
 }
 
-fn paved(road: Segment) -> Painting {
-  var canvas = Painting {}
-  canvas.apply(Stroke { ink: :road, radius: 0, points: [road.from, road.to] })
-  canvas
-}
-
 // Goes along the road that was drawn. Wherever the 10 m to either side are all under the Eraser,
 // the road is gone. Wherever none of them is, it's still there, less than `aside` off the line.
 fn expect_just_that_erased(road: Segment, stroke: Stroke, left: [Segment], aside: F64) {
@@ -85,7 +80,7 @@ fn expect_just_that_erased(road: Segment, stroke: Stroke, left: [Segment], aside
   }
 }
 
-fn draw_spot(edit chance: random.Rng) -> Point {
+fn draw_spot_near_the_middle(edit chance: random.Rng) -> Point {
   Point(5000 + chance.below(2000), 1000 + chance.below(1000))
 }
 
@@ -95,17 +90,21 @@ test "any stroke of the Eraser takes out just the stretches that pass under it" 
 ) {
   set_time_limit(2m)
   var chance = random.new(seed)
-  road = Segment { from: draw_spot(edit chance), to: draw_spot(edit chance) }
-  points = List.filled_by(1 + chance.below(4), _ => draw_spot(edit chance))
+  road = Segment {
+    from: draw_spot_near_the_middle(edit chance),
+    to: draw_spot_near_the_middle(edit chance),
+  }
+
+  points = List.filled_by(1 + chance.below(4), _ => draw_spot_near_the_middle(edit chance))
   stroke = Stroke { ink: :eraser, radius: 100 + 50 * chance.below(8), points, is_mirrored }
-  var canvas = paved(road)
+  var canvas = made_by([line(:road, 0, road.from, road.to)])
   canvas.apply(stroke)
   expect_just_that_erased(road, stroke, canvas.roads, 2.0)
 }
 
 // The circles stand as near to the road as they can, where the least move of it would wet it.
 fn lined_with_circles(road: Segment, arm: Arm) -> Painting {
-  var canvas = paved(road)
+  var canvas = made_by([line(:road, 0, road.from, road.to)])
   for plot in land.plots_along(road, arm.meters + 60).sorted_by(
     plot => meters_to_nearest(spot_at(land.middle_of(plot)), [road]).to_int_clamped()
   ) {
@@ -134,7 +133,11 @@ test "erasing part of a road costs no circle beside it any of its sweep" (
 ) {
   set_time_limit(2m)
   var chance = random.new(seed)
-  road = Segment { from: draw_spot(edit chance), to: draw_spot(edit chance) }
+  road = Segment {
+    from: draw_spot_near_the_middle(edit chance),
+    to: draw_spot_near_the_middle(edit chance),
+  }
+
   before = lined_with_circles(road, [Arm.m50, :m100, :m150][chance.below(3)])
   for _ in 0..3 {
     points = [road.point_at(chance.below(1001), 1000)]
@@ -163,7 +166,7 @@ test "nor does it where the circles leave no room at all" {
 test "the same dab again takes out nothing more" (gone: u8) {
   road = Segment { from: Point(1000, 1000), to: Point(2700, 1650) }
   stroke = Stroke { ink: :eraser, radius: 100, points: [road.point_at(gone, 255)] }
-  var canvas = paved(road)
+  var canvas = made_by([line(:road, 0, road.from, road.to)])
   canvas.apply(stroke)
   once = copy canvas
   canvas.apply(stroke)
@@ -171,7 +174,7 @@ test "the same dab again takes out nothing more" (gone: u8) {
 }
 
 test "no stub is left off the land, where it couldn't be seen" {
-  var canvas = paved(Segment { from: Point(11_950, 500), to: Point(12_240, 500) })
+  var canvas = made_by([road_along([(11_950, 500), (12_240, 500)])])
   canvas.apply(Stroke { ink: :eraser, radius: 100, points: [Point(11_950, 500)] })
   expect canvas.is_blank()
 }

@@ -2,7 +2,7 @@
 import random
 import test_tabs { BrowserTab, css }
 import ./geometry { Point }
-import ./helpers { paint_box, painted_box }
+import ./helpers { made_by, paint_box, painted_box, road_along }
 import ./painting { Painting }
 import ./protractor { Spot, meters_to_nearest, spot_at }
 import ./stroke { Stroke }
@@ -65,18 +65,9 @@ fn nearest(spot: Spot) -> Point {
   Point(spot.x.round().to_int_clamped(), spot.y.round().to_int_clamped())
 }
 
-fn with_roads(take canvas: Painting, roads: [[(Int, Int); 2]]) -> Painting {
-  var paved = canvas
-  for ends in roads {
-    paved.apply(Stroke { ink: :road, radius: 0, points: ends.map(((x, y)) => Point(x, y)) })
-  }
-
-  paved
-}
-
 test "a click in the corner of two roads floods that corner, however sharp it is" {
   (end, spot) = each(((3010, 0), Point(2965, 3965)), ((0, 3610), Point(2380, 3968)))
-  canvas = with_roads(Painting {}, [[(0, 4010), (3010, 4010)], [(3010, 4010), end]])
+  canvas = made_by([road_along([(0, 4010), (3010, 4010)]), road_along([(3010, 4010), end])])
   (from_afar, after) = (flooded(canvas, Point(25, 3825)), flooded(canvas, spot))
   expect after.crop_at(spot) == :chile and after.crop_at(Point(6000, 6000)) is none
   for plot, paint in from_afar.plots {
@@ -85,18 +76,14 @@ test "a click in the corner of two roads floods that corner, however sharp it is
 }
 
 test "a strip that's narrower than a plot is flooded from end to end, and no further" {
-  canvas = with_roads(Painting {}, [
-    [(0, 3955), (12_000, 3955)],
-    [(0, 4045), (12_000, 4045)],
-    [(0, 55), (12_000, 55)],
-  ])
+  canvas = made_by([3955, 4045, 55].map(y => road_along([(0, y), (12_000, y)])))
   expect flooded(canvas, Point(3000, 4002)).plots
     == painted_box(:chile, 0, 3950, 12_000, 4050).plots
   expect flooded(canvas, Point(3000, 5)).plots == painted_box(:chile, 0, 0, 12_000, 50).plots
 }
 
 test "the flood doesn't get out where a road stops a little short of another" {
-  canvas = with_roads(Painting {}, [[(0, 4010), (12_000, 4010)], [(3010, 0), (3010, 3950)]])
+  canvas = made_by([road_along([(0, 4010), (12_000, 4010)]), road_along([(3010, 0), (3010, 3950)])])
   after = flooded(canvas, Point(2965, 3965))
   expect after.crop_at(Point(25, 25)) == :chile and after.crop_at(Point(3075, 3925)) is none
 }
@@ -106,10 +93,8 @@ test "with Mirror on, the click and its twin each go by their own roads" with te
   (x, subject) = each((3000, "That spot"), (9000, "That spot's twin"))
   var canvas = painted_box(:flax, 2000, 3000, 4000, 5000)
   paint_box(edit canvas, :flax, 8000, 3000, 10_000, 5000)
-  tab = visitor.open_painting(with_roads(canvas, [
-    [(1000, 3960), (5000, 3960)],
-    [(7000, 4010), (11_000, 4010)],
-  ]))
+  roads = [road_along([(1000, 3960), (5000, 3960)]), road_along([(7000, 4010), (11_000, 4010)])]
+  tab = visitor.open_painting(made_by(roads, over: canvas))
   for control in ["Pause", "Mirror"] { tab.click(control) }
   fill_at(tab, x, 3955)
   expect_told(tab, "{subject} is on a road, so nothing was flooded there.")

@@ -1,20 +1,13 @@
 import ./circle { Refusal }
-import ./helpers { circle_at, paint_box, painted_box }
+import ./helpers {
+  circle_at, eastings, made_by, paint_box, painted_box, painted_plots, road_along, stroke_along,
+}
 import ./painting { Painting }
 import ./stroke { Ink, Stroke }
 
 fn mirrored(ink: Ink, radius: Int, path: [(Int, Int)]) -> Stroke {
-  Stroke { ink, radius, points: path.map(((x, y)) => Point(x, y)), is_mirrored: true }
+  Stroke { ..stroke_along(ink, radius, path), is_mirrored: true }
 }
-
-fn made_by(strokes: [Stroke]) -> Painting {
-  var canvas = Painting {}
-  for stroke in strokes { canvas.apply(stroke) }
-
-  canvas
-}
-
-fn painted(canvas: Painting) -> Int { canvas.plots.count(paint => paint is not none) }
 
 fn road_ends(canvas: Painting) -> List<(Int, Int)> {
   canvas.roads.map(road => (road.from.x, road.to.x))
@@ -22,14 +15,14 @@ fn road_ends(canvas: Painting) -> List<(Int, Int)> {
 
 test "a dab paints its plots and their twins, from either side" {
   west = made_by([mirrored(:crop(:flax), 600, [(2000, 3000)])])
-  expect painted(west) == 2 * 448 and west.crop_at(Point(10_000, 3000)) == :flax
+  expect painted_plots(west) == 2 * 448 and west.crop_at(Point(10_000, 3000)) == :flax
   expect west == made_by([mirrored(:crop(:flax), 600, [(10_000, 3000)])])
 }
 
 test "a stroke across the middle paints an X" {
   stroke = mirrored(:crop(:flax), 200, [(5000, 2000), (7000, 4000)])
-  expect painted(made_by([stroke])) == 924
-  expect painted(made_by([Stroke { ..stroke, is_mirrored: false }])) == 492
+  expect painted_plots(made_by([stroke])) == 924
+  expect painted_plots(made_by([Stroke { ..stroke, is_mirrored: false }])) == 492
 }
 
 test "a road is laid on both sides, but only once down the middle" {
@@ -54,7 +47,7 @@ test "the eraser takes what it finds on each side, even where they differ" {
     (0, 300), (300, 350), (550, 600), (600, 900), (12_000, 11_700), (11_700, 11_650),
     (11_450, 11_400), (11_400, 11_100),
   ]
-  expect canvas.circles.is_empty() and 0 < painted(canvas) < 49
+  expect canvas.circles.is_empty() and 0 < painted_plots(canvas) < 49
 }
 
 test "a road's twin unplants a circle that has no twin" {
@@ -64,14 +57,10 @@ test "a road's twin unplants a circle that has no twin" {
   expect canvas.circles.is_empty()
 }
 
-fn eastings(canvas: Painting) -> List<Int> {
-  canvas.circles.map(planted => planted.whole().center.x)
-}
-
 test "a circle's twin is on the twin of its plot, even if the click is on that plot's side" {
   canvas = made_by([mirrored(:circles(:chile, :m300), 0, [(2000, 2000)])])
   expect canvas.circles == [circle_at(2025, 2025, :m300), circle_at(9975, 2025, :m300)]
-  expect canvas.plots.count(paint => paint == :chile) == 226 and painted(canvas) == 226
+  expect canvas.plots.count(paint => paint == :chile) == 226 and painted_plots(canvas) == 226
 }
 
 test "a circle may come up to the middle, but not overlap its twin" {
@@ -93,7 +82,7 @@ test "a string across the middle passes over its own twins, and goes on beyond t
 test "a circle isn't planted if its twin can't be" {
   var canvas = Painting {}
   canvas.plant(circle_at(9975, 2025, :m100), :chile)
-  canvas.apply(Stroke { ..mirrored(:road, 0, [(9000, 4025), (11_000, 4025)]), is_mirrored: false })
+  canvas.apply(road_along([(9000, 4025), (11_000, 4025)]))
   before = copy canvas
   (y, why) = each((2025, Refusal.twin_overlaps), (4025, Refusal.twin_has_no_opening))
   click = mirrored(:circles(:flax, :m200), 0, [(2025, y)])
@@ -105,15 +94,12 @@ test "Fill floods the twin's patch even if the one that's clicked has that crop 
   var canvas = painted_box(:chile, 1000, 1000, 2000, 2000)
   paint_box(edit canvas, :flax, 10_000, 1000, 10_050, 3000)
   expect canvas.flood_with_twin(Point(1950, 1500), :chile) is none
-  expect canvas.plots.count(paint => paint == :chile) == 400 + 40 and painted(canvas) == 440
+  expect canvas.plots.count(paint => paint == :chile) == 400 + 40 and painted_plots(canvas) == 440
 }
 
 // The east road is drawn the other way, so the ends of its pieces are rounded the other way.
 fn paved_by_hand(from: (Int, Int), to: (Int, Int)) -> Painting {
-  made_by([[from, to], [(12_000 - to.0, to.1), (12_000 - from.0, from.1)]].map(path => Stroke {
-    ..mirrored(:road, 0, path),
-    is_mirrored: false,
-  }))
+  made_by([road_along([from, to]), road_along([(12_000 - to.0, to.1), (12_000 - from.0, from.1)])])
 }
 
 test "a road doesn't unplant just one of two twins that stand by roads drawn alike by hand" {

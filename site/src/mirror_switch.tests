@@ -1,14 +1,14 @@
 // Page tests of painting both sides at once.
 import test_tabs { BrowserTab, css, wait }
 import ./geometry { Segment }
-import ./helpers { circle_at }
+import ./helpers { circle_at, painted_plots }
 import ./mirror
 import ./painting { Painting }
 import ./picture
 import ./samples { Sample }
 import ./visitor {
-  click, dab, drag, eastings, expect_told, in_hand, lay_road, let_it_plan, open_page, outlines,
-  pick_circle, pixels, plant, point_at, rim, still_desert, the_land, totals, whole_circles,
+  click, dab, drag, expect_told, in_hand, lay_road, let_it_plan, open_page, outlines, pick_circle,
+  pixels, plant, point_at, rim, still_desert, stored_eastings, the_land, totals, whole_circles,
 }
 
 with test_tabs
@@ -18,8 +18,6 @@ fn mirrored_desert() -> BrowserTab {
   tab.click("Mirror")
   tab
 }
-
-fn painted(tab: BrowserTab) -> Int? { in_hand(tab)?.plots.count(paint => paint is not none) }
 
 fn expect_one_undo_to_clear(tab: BrowserTab) {
   click(tab, "Undo")
@@ -32,7 +30,7 @@ test "a dab and its twin are one change, and the same from either side" {
   tab.click("Flax")
   drag(tab, [(2000, 3000)])
   both = in_hand(tab)
-  expect painted(tab) == 2 * 448 and totals(tab).has("224.0 ha")
+  expect in_hand(tab).map(painted_plots) == 2 * 448 and totals(tab).has("224.0 ha")
   expect_one_undo_to_clear(tab)
   click(tab, "Redo")
   expect in_hand(tab) == both
@@ -46,11 +44,11 @@ test "a drag across the middle paints an X, but only with Mirror on" {
   tab = mirrored_desert()
   tab.type("Brush width", "400")
   drag(tab, [(5000, 2000), (7000, 4000)])
-  expect painted(tab) == 924 and totals(tab).has("231.0 ha")
+  expect in_hand(tab).map(painted_plots) == 924 and totals(tab).has("231.0 ha")
   expect_one_undo_to_clear(tab)
   tab.click("Mirror")
   drag(tab, [(5000, 2000), (7000, 4000)])
-  expect painted(tab) == 492
+  expect in_hand(tab).map(painted_plots) == 492
 }
 
 test "a circle gets a twin, and the Eraser unplants both" {
@@ -59,9 +57,9 @@ test "a circle gets a twin, and the Eraser unplants both" {
   tab.click("Chile")
   plant(tab, :m300, 2000, 2000)
   expect in_hand(tab)?.circles == [circle_at(2025, 2025, :m300), circle_at(9975, 2025, :m300)]
-  expect whole_circles(tab, "chile", 300) == 2 and painted(tab) == 226
+  expect whole_circles(tab, "chile", 300) == 2 and in_hand(tab).map(painted_plots) == 226
   dab(tab, "Eraser", 200, 9975, 2025)
-  expect eastings(tab) == [] and painted(tab) == 200
+  expect stored_eastings(tab) == [] and in_hand(tab).map(painted_plots) == 200
 }
 
 test "a string of circles and its twin are one change" {
@@ -69,7 +67,7 @@ test "a string of circles and its twin are one change" {
   tab = mirrored_desert()
   pick_circle(tab, :m200)
   drag(tab, [(1025, 1025), (3025, 1025)])
-  expect eastings(tab)
+  expect stored_eastings(tab)
     == [1025, 1425, 1825, 2225, 2625, 3025, 8975, 9375, 9775, 10_175, 10_575, 10_975]
   expect_one_undo_to_clear(tab)
 }
@@ -91,7 +89,7 @@ test "a road cuts both twins, and one that unplants them says so once" {
 
   lay_road(tab, [(3025, 3000), (3025, 5000)])
   expect_told(tab, "That road unplanted 2 circles, by leaving no opening of the least sweep.")
-  expect eastings(tab) == []
+  expect stored_eastings(tab) == []
 }
 
 // These match, but their pieces' ends are rounded differently.
@@ -124,7 +122,7 @@ test "a road that would unplant one twin makes the east roads the twins of the w
   lay_road(tab, [(2900, 1000), (2900, 5000)])
   expect_told(tab, "That road unplanted 2 circles, by leaving no opening of the least sweep.")
   slanting = stored_roads(tab).filter(road => road.from.x != road.to.x)
-  expect slanting == west + west.map(mirror.segment) and eastings(tab) == []
+  expect slanting == west + west.map(mirror.segment) and stored_eastings(tab) == []
 }
 
 test "Fill floods each side's patch to its own edges, as one change" {
@@ -137,7 +135,7 @@ test "Fill floods each side's patch to its own edges, as one change" {
   before = in_hand(tab)
   for control in ["Mirror", "Fill", "Chile"] { tab.click(control) }
   drag(tab, [(2000, 3000)])
-  expect painted(tab) == 448 + 1264
+  expect in_hand(tab).map(painted_plots) == 448 + 1264
   expect in_hand(tab)?.plots.count(paint => paint == :chile) == 448 + 1264
   click(tab, "Undo")
   expect in_hand(tab) == before
@@ -170,7 +168,7 @@ test "the switch counts as it stands when the stroke is let go" {
   }
 
   expect tab.is_checked("Mirror") == ends_on
-  expect painted(tab) == if ends_on { 2 * 448 } else { 448 }
+  expect in_hand(tab).map(painted_plots) == if ends_on { 2 * 448 } else { 448 }
 }
 
 test "M works while the switch has the focus, and is in the list of keys" {
@@ -190,7 +188,7 @@ test "on a phone, a finger can turn it on and paint both sides" {
   tab.finger_down(the_land(), pixels(tab, 2000), pixels(tab, 3000))
   tab.finger_up()
   let_it_plan()
-  expect painted(tab) == 2 * 448 and not tab.overflows_horizontally(css("html"))
+  expect in_hand(tab).map(painted_plots) == 2 * 448 and not tab.overflows_horizontally(css("html"))
 }
 
 test "Clear and the examples take no notice of Mirror, and leave it on" {

@@ -1,10 +1,5 @@
-import ./helpers { circle_at }
+import ./helpers { circle_at, eastings, line }
 import ./protractor { spot_at }
-import ./stroke { Ink }
-
-fn line(ink: Ink, radius: Int, from: Point, to: Point) -> Stroke {
-  Stroke { ink, radius, points: [from, to] }
-}
 
 test "a dab paints the plots whose middles it covers" {
   var painting = Painting {}
@@ -114,10 +109,6 @@ test "the order that circles were planted in doesn't make a different painting" 
 }
 
 fn string_of(arm: Arm, from: Point, to: Point) -> Stroke { line(:circles(:flax, arm), 0, from, to) }
-
-fn eastings(painting: Painting) -> List<Int> {
-  painting.circles.map(planted => planted.whole().center.x)
-}
 
 test "a drag plants a circle at each plot where it isn't refused, starting where the drag does" {
   drag = string_of(:m200, Point(1025, 1025), Point(3025, 1025))

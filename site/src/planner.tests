@@ -1,6 +1,6 @@
 import ./figures
 import ./geometry { Point }
-import ./helpers { circle_at, paint_box, painted_box, plot_under }
+import ./helpers { circle_at, made_by, paint_box, painted_box, plot_under }
 import ./painting { Painting }
 import ./stroke { Ink, Stroke }
 
@@ -56,26 +56,25 @@ test "a land that's all lettuce gets 549 fields" {
 }
 
 // A stroke in the north-west corner, in units of 10 m.
-data Dab { ink: Ink, radius: u8, from: (u8, u8), to: (u8, u8) }
+data Scrawl { ink: Ink, radius: u8, from: (u8, u8), to: (u8, u8) }
 
-fn dabbed(dabs: [Dab]) -> Painting {
-  var canvas = painted_box(:lettuce, 0, 0, 1500, 1300)
-  for dab in dabs {
-    points = [dab.from, dab.to].map(((x, y)) => Point(x, y).times(10))
-    canvas.apply(Stroke { ink: dab.ink, radius: 50 + Int(dab.radius), points })
-  }
+fn over_lettuce(scrawls: [Scrawl]) -> Painting {
+  strokes = scrawls.map(scrawl => {
+    points = [scrawl.from, scrawl.to].map(((x, y)) => Point(x, y).times(10))
+    Stroke { ink: scrawl.ink, radius: 50 + Int(scrawl.radius), points }
+  })
 
-  canvas
+  made_by(strokes, over: painted_box(:lettuce, 0, 0, 1500, 1300))
 }
 
 test "the longest arms go in first, and no room is left over" (
-  dabs: [Dab; 4],
+  scrawls: [Scrawl; 4],
   stops_at_colors: Bool,
   unlisted: Arm?,
 ) {
   set_time_limit(2m)
   arms = Arm.all.filter(arm => arm != unlisted)
-  expect_well_packed(plan(Survey { painting: dabbed(dabs), arms, stops_at_colors }))
+  expect_well_packed(plan(Survey { painting: over_lettuce(scrawls), arms, stops_at_colors }))
 }
 
 fn expect_well_packed(planned: Farm) {
@@ -109,11 +108,11 @@ fn is_plainly_inside(area: Sector, spot: Point) -> Bool {
 }
 
 test "by protractor, fields keep off each other, the roads and the border" (
-  dabs: [Dab; 4],
+  scrawls: [Scrawl; 4],
   stops_at_colors: Bool,
 ) {
   set_time_limit(2m)
-  canvas = dabbed(dabs)
+  canvas = over_lettuce(scrawls)
   fields = plan(Survey { painting: canvas, stops_at_colors }).fields
   for y in -100..3000 by 23 {
     for x in -100..3000 by 23 {
@@ -142,9 +141,12 @@ test "no room is left over in any corner of the land, for any choice of the long
 }
 
 // The paint is looked at only under the spokes, which are 105 m apart at the longest arm's tip.
-test "no field reaches more than 75 m past its own paint" (dabs: [Dab; 4], stops_at_colors: Bool) {
+test "no field reaches more than 75 m past its own paint" (
+  scrawls: [Scrawl; 4],
+  stops_at_colors: Bool,
+) {
   set_time_limit(2m)
-  canvas = dabbed(dabs)
+  canvas = over_lettuce(scrawls)
   for field in plan(Survey { painting: canvas, stops_at_colors }).fields {
     // A planted circle's rim is its only paint edge.
     if field.is_planted { continue }

@@ -21,7 +21,7 @@ fn meters_between(a: land.Plot, b: land.Plot) -> F64 {
 }
 
 // The first sweep that's off the roads, trying each from the widest.
-fn slow_area(planted: Circle, roads: [Segment]) -> Sector? {
+fn area_by_open_wedges(planted: Circle, roads: [Segment]) -> Sector? {
   (center, arm) = (land.middle_of(planted.plot), planted.arm)
   is_open = List.filled_by(48, wedge => {
     roads.all(
@@ -59,7 +59,7 @@ fn follow(edit standing: List<Circle>, stroke: Stroke, roads: [Segment]) {
   match stroke.ink {
     :crop(_) => {}
     :eraser => standing.retain(planted => not is_erased(planted, stroke))
-    :road => standing.retain(planted => slow_area(planted, roads) is not none)
+    :road => standing.retain(planted => area_by_open_wedges(planted, roads) is not none)
     :circles(_, arm) => for plot in stroke.plots() {
       (planted, center) = (Circle { plot, arm }, land.middle_of(plot))
       is_clear = standing.all(
@@ -67,7 +67,7 @@ fn follow(edit standing: List<Circle>, stroke: Stroke, roads: [Segment]) {
       )
       if min(center.x, center.y) >= arm.meters
           and is_clear
-          and slow_area(planted, roads) is not none {
+          and area_by_open_wedges(planted, roads) is not none {
         standing.push(planted)
       }
     }
@@ -113,5 +113,5 @@ test "whatever is painted or set, the planted fields are those of a slow model" 
   arms = Arm.all.filter(arm => arm.meters <= longest.meters)
   fields = planner.plan(Survey { painting: canvas, arms, stops_at_colors }).fields
   expect fields.filter(field => field.is_planted).map(field => some(field.area))
-    == canvas.circles.map(planted => slow_area(planted, canvas.roads))
+    == canvas.circles.map(planted => area_by_open_wedges(planted, canvas.roads))
 }

@@ -3,16 +3,16 @@ import ./protractor { fan_of }
 import ./sector { Arm }
 import ./tracing { traces }
 
-const north_half = Sector {
+const half_circle = Sector {
   center: Point(1000, 2000),
   arm: :m400,
   sweep: Sweep { first: 12, count: 12 },
 }
 
 test "a slice opens clockwise from its first side" {
-  expect slice(north_half, 0.0) == ""
-  expect slice(north_half, 0.5) == "M600 2000A400 400 0 0 1 1000 1600L1000 2000Z"
-  expect slice(north_half, 1.0)
+  expect slice(half_circle, 0.0) == ""
+  expect slice(half_circle, 0.5) == "M600 2000A400 400 0 0 1 1000 1600L1000 2000Z"
+  expect slice(half_circle, 1.0)
     == "M600 2000A400 400 0 0 1 1000 1600A400 400 0 0 1 1400 2000L1000 2000Z"
 }
 
@@ -35,9 +35,9 @@ test "a patch that reaches the east edge is closed there" {
 }
 
 test "the arm lies along the leading edge of what it has watered" {
-  expect boom(north_half, 0.25) == "M1000 2000l-282.8 -282.8"
-  expect boom(north_half, 0.75) == "M1000 2000l282.8 -282.8"
-  expect slice(north_half, 0.75).ends_with("1283 1717L1000 2000Z")
+  expect boom(half_circle, 0.25) == "M1000 2000l-282.8 -282.8"
+  expect boom(half_circle, 0.75) == "M1000 2000l282.8 -282.8"
+  expect slice(half_circle, 0.75).ends_with("1283 1717L1000 2000Z")
 }
 
 fn all_sectors() -> List<Sector> {

@@ -159,7 +159,7 @@ fn set_room(tabs: [BrowserTab], room: Room) {
 }
 
 // What README.md says that a tab has. `known` is the stored painting that it last had in hand.
-data Holder {
+data TabModel {
   canvas: Painting = Painting {},
   known: Painting = Painting {},
   is_unsaved: Bool = false,
@@ -169,43 +169,43 @@ data Holder {
 }
 
 // Makes a change on the page and in the model, and returns any painting that Clear replaced.
-fn change(tab: BrowserTab, edit holder: Holder, edit chance: random.Rng) -> Painting? {
-  before = copy holder.canvas
+fn change(tab: BrowserTab, edit model: TabModel, edit chance: random.Rng) -> Painting? {
+  before = copy model.canvas
   kind = chance.below(5)
-  if kind == 0 and holder.done.pop() is some(version) {
+  if kind == 0 and model.done.pop() is some(version) {
     tab.click("Undo")
-    holder.undone.push(replace(edit holder.canvas, version))
+    model.undone.push(replace(edit model.canvas, version))
     return none
   }
 
-  if kind <= 1 and holder.undone.pop() is some(version) {
+  if kind <= 1 and model.undone.pop() is some(version) {
     tab.click("Redo")
-    holder.done.push(replace(edit holder.canvas, version))
+    model.done.push(replace(edit model.canvas, version))
     return none
   }
 
-  holder.done.push(before)
-  holder.undone.clear()
+  model.done.push(before)
+  model.undone.clear()
   if kind == 2 and not before.is_blank() {
     tab.click("Clear")
     if tab.is_visible("Replace it") { tab.click("Replace it") }
-    holder.canvas = Painting {}
+    model.canvas = Painting {}
     return before
   }
 
   // Each dab is at a new spot, in a crop that isn't there yet.
-  holder.brush.x += 200
-  paint = Crop.all.first_where(other => before.crop_at(holder.brush) != other) else panic("ten")
+  model.brush.x += 200
+  paint = Crop.all.first_where(other => before.crop_at(model.brush) != other) else panic("ten")
   tab.click(paint.label)
   for key in ["right", "space", "space"] { tab.press_in(the_land(), key) }
-  holder.canvas.apply(Stroke { ink: :crop(paint), radius: 200, points: [holder.brush] })
+  model.canvas.apply(Stroke { ink: :crop(paint), radius: 200, points: [model.brush] })
   none
 }
 
 // A session takes seconds, so there are a few long ones in place of many generated ones.
 test "whichever saves fail, no tab's painting is lost, and nothing else is set aside" {
   set_time_limit(5m)
-  var chance = random.new(each(1, 2, 3)), holders = List.filled(3, Holder {})
+  var chance = random.new(each(1, 2, 3)), models = List.filled(3, TabModel {})
   tabs = [open_desert(), open_page(), open_page()]
   for tab in tabs {
     tab.click("Pause")
@@ -216,11 +216,11 @@ test "whichever saves fail, no tab's painting is lost, and nothing else is set a
     (turn, room) = (chance.below(3), Room.all[chance.below(3)])
     set_room(tabs, room)
     before = in_hand(tabs[0]) else panic("a painting is stored")
-    cleared = change(tabs[turn], edit holders[turn], edit chance)
+    cleared = change(tabs[turn], edit models[turn], edit chance)
     let_it_plan()
 
     after = in_hand(tabs[0]) else panic("a painting is stored")
-    (wanted, known) = (copy holders[turn].canvas, copy holders[turn].known)
+    (wanted, known) = (copy models[turn].canvas, copy models[turn].known)
     is_at_risk = before != known and before != wanted and not before.is_blank()
     is_saved = room == :plenty or (room == :only_to_replace and not is_at_risk)
     expect after == if is_saved { wanted } else { before }
@@ -230,16 +230,16 @@ test "whichever saves fail, no tab's painting is lost, and nothing else is set a
     if room == :plenty and is_at_risk and not kept.has(before) { kept.push(before) }
     expect set_aside(tabs[0]) == kept
 
-    holders[turn].is_unsaved = says_unsaved(tabs[turn])
-    expect holders[turn].is_unsaved == (after != wanted)
+    models[turn].is_unsaved = says_unsaved(tabs[turn])
+    expect models[turn].is_unsaved == (after != wanted)
     wait(6s)
-    if not holders[turn].is_unsaved { holders[turn].known = after }
+    if not models[turn].is_unsaved { models[turn].known = after }
     for i, tab in tabs {
-      if i != turn and after != before and not holders[i].is_unsaved {
-        holders[i] = Holder { canvas: after, known: after, brush: holders[i].brush }
+      if i != turn and after != before and not models[i].is_unsaved {
+        models[i] = TabModel { canvas: after, known: after, brush: models[i].brush }
       }
 
-      expect painted(tab) == "{figures.format(figures.painted_hectares(holders[i].canvas))} ha"
+      expect painted(tab) == "{figures.format(figures.painted_hectares(models[i].canvas))} ha"
     }
   }
 }

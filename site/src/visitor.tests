@@ -1,7 +1,7 @@
 // What the page tests do as a visitor. Places on the land are in meters.
 import json
 import test_tabs { BrowserTab, css, open_blank_tab, wait }
-import ./helpers { circle_at }
+import ./helpers { circle_at, eastings }
 import ./painting { Painting }
 import ./saved { SavedPainting }
 import ./sector { Arm }
@@ -83,8 +83,8 @@ pub fn whole_circles(tab: BrowserTab, crop: Str, meters: Int) -> Int {
   tab.count(css(".field.{crop}[d*='A{meters} {meters}']:not([d*=L])"))
 }
 
-pub fn eastings(tab: BrowserTab) -> List<Int> {
-  (in_hand(tab) else panic("nothing is kept")).circles.map(planted => planted.whole().center.x)
+pub fn stored_eastings(tab: BrowserTab) -> List<Int> {
+  eastings(in_hand(tab) else panic("nothing is kept"))
 }
 
 pub fn outlines(tab: BrowserTab, selector: Str) -> Text {
