@@ -3,9 +3,9 @@ import test_tabs { BrowserTab, css }
 import ./helpers { circle_at, painted_box, painted_plots }
 import ./picture
 import ./visitor {
-  click, dab, drag, expect_told, field_count, in_hand, lay_road, let_it_plan, open_desert,
-  open_painting, outlines, pick_circle, pixels, plant, point_at, rim, still_desert, stored_eastings,
-  the_land, totals, whole_circles,
+  click, dab_at, drag, expect_told, field_count, in_hand, lay_road, let_it_plan, open_desert,
+  open_painting, outlines, pick_circle, pixels, plant, point_at, press_all, rim, still_desert,
+  stored_eastings, the_land, totals, whole_circles,
 }
 
 with test_tabs
@@ -36,9 +36,7 @@ test "a click, the keys or a tap plants one whole circle" {
   tab.click("Chile")
   match each(Hand.all) {
     :mouse => drag(tab, [(6010, 4040)])
-    :keys => for key in ["b", "c", "left", "right", "space", "space"] {
-      tab.press_in(the_land(), key)
-    }
+    :keys => press_all(tab, ["b", "c", "left", "right", "space", "space"])
     :finger => {
       tab.finger_down(the_land(), pixels(tab, 6010), pixels(tab, 4040))
       tab.finger_up()
@@ -76,7 +74,7 @@ test "a straight drag plants a string, which is one change, and passes over a ci
 
 test "a string shows as it's dragged, and Escape drops it" {
   tab = still_desert()
-  for key in ["c", "space", "right", "right"] { tab.press_in(the_land(), key) }
+  press_all(tab, ["c", "space", "right", "right"])
   expect outlines(tab, ".preview") == rim(6025, 4025, :m200) + rim(6425, 4025, :m200)
   tab.press("escape")
   expect outlines(tab, ".preview") == rim(6425, 4025, :m200)
@@ -89,13 +87,13 @@ test "paint can change a planted circle's crop, and only erasing one of its plot
   tab.click("Sunflower")
   plant(tab, :m400, 6025, 4025)
   tab.click("Chile")
-  dab(tab, "Brush", 200, 6025, 4025)
+  dab_at(tab, "Brush", 200, 6025, 4025)
   expect field_count(tab) == 1 and whole_circles(tab, "sunflower", 400) == 1
-  dab(tab, "Brush", 700, 6025, 4025)
+  dab_at(tab, "Brush", 700, 6025, 4025)
   expect field_count(tab) == 1 and whole_circles(tab, "chile", 400) == 1
-  dab(tab, "Eraser", 200, 6625, 4025)
+  dab_at(tab, "Eraser", 200, 6625, 4025)
   expect stored_eastings(tab) == [6025]
-  dab(tab, "Eraser", 200, 6475, 4025)
+  dab_at(tab, "Eraser", 200, 6475, 4025)
   expect stored_eastings(tab) == []
     and whole_circles(tab, "chile", 400) == 0
     and field_count(tab) > 0
@@ -237,7 +235,7 @@ test "amid packed fields, planted circles outlast a stroke and both settings, an
   // With time running, a field that was watered afresh would start dry.
   tab.click("Play")
   tab.click("Chile")
-  dab(tab, "Brush", 200, 600, 500)
+  dab_at(tab, "Brush", 200, 600, 500)
   expect first_two_outlines(tab) == grown
   for setting in ["Stop at color edges", "150 m"] {
     click(tab, setting)
@@ -252,7 +250,7 @@ test "amid packed fields, planted circles outlast a stroke and both settings, an
 
 test "Fill changes a planted circle's crop, and not its shape" {
   tab = still_desert()
-  for key in ["c", "space", "space", "f"] { tab.press_in(the_land(), key) }
+  press_all(tab, ["c", "space", "space", "f"])
   tab.click("Cotton")
   tab.press_in(the_land(), "space")
   let_it_plan()
@@ -263,8 +261,8 @@ test "Fill changes a planted circle's crop, and not its shape" {
 
 test "a string passes over a circle that another tab plants while it's being dragged" {
   (tab, other_tab) = (still_desert(), visitor.open_page())
-  for key in ["c", "space", "right", "right", "right", "right"] { tab.press_in(the_land(), key) }
-  for key in ["c", "right", "space", "space"] { other_tab.press_in(the_land(), key) }
+  press_all(tab, ["c", "space", "right", "right", "right", "right"])
+  press_all(other_tab, ["c", "right", "space", "space"])
   let_it_plan()
   tab.press("space")
   let_it_plan()

@@ -8,30 +8,32 @@ import ./painting { Painting }
 import ./protractor { meters_to_nearest, spot_at }
 import ./stroke { Stroke }
 import ./survey { Survey }
-import ./visitor { dab, field_count, in_hand, outlines, still_desert, totals, whole_circles }
+import ./visitor {
+  dab_at, field_count, in_hand, outlines, painted_area, still_desert, whole_circles,
+}
 
 test "the narrowest dab grows a field, and the narrowest Eraser clears it" with test_tabs {
   set_time_limit(2m)
   tab = still_desert()
-  dab(tab, "Brush", 200, 600, 500)
+  dab_at(tab, "Brush", 200, 600, 500)
   expect in_hand(tab).map(painted_plots) == 13
     and in_hand(tab)?.crop_at(Point(675, 575)) == :alfalfa
   expect field_count(tab) == 1 and whole_circles(tab, "alfalfa", 50) == 1
 
   // It's watered from due north of its center.
   expect outlines(tab, ".field").starts_with("M625 475A")
-  dab(tab, "Eraser", 200, 600, 500)
+  dab_at(tab, "Eraser", 200, 600, 500)
   expect in_hand(tab) == Painting {}
-  dab(tab, "Brush", 1200, 2000, 3000)
+  dab_at(tab, "Brush", 1200, 2000, 3000)
   expect in_hand(tab).map(painted_plots) == 448
 }
 
 test "the narrowest dab in the land's corner paints four plots, and grows nothing" with test_tabs {
   set_time_limit(2m)
   tab = still_desert()
-  dab(tab, "Brush", 200, 10, 10)
+  dab_at(tab, "Brush", 200, 10, 10)
   expect in_hand(tab).map(painted_plots) == 4
-    and totals(tab)[1] == "1.0 ha"
+    and painted_area(tab) == "1.0 ha"
     and field_count(tab) == 0
 }
 

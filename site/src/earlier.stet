@@ -7,8 +7,8 @@ import ./shelf { Entry, Place, Shelf, Turn }
 
 const key_prefix = "earlier/"
 
-data SavedEntry { turn: Turn, painting: SavedPainting }
-SavedEntry is Json { is_saved = true }
+pub data SavedEntry { turn: Turn, painting: SavedPainting }
+pub SavedEntry is Json { is_saved = true }
 
 // This isn't a slot, since one would go on showing a value that the browser had refused.
 var stored = read_shelf()
@@ -45,4 +45,4 @@ fn read_entry(place: Place) -> Entry? {
   Entry { turn: entry.turn, canvas: try entry.painting.unpack() }
 }
 
-fn key_of(place: Place) -> Text { "{key_prefix}{place}" }
+pub fn key_of(place: Place) -> Text { "{key_prefix}{place}" }

@@ -10,7 +10,10 @@ import ./painting { Painting }
 import ./samples { Sample }
 import ./saved
 import ./stroke { Stroke }
-import ./visitor { click, in_hand, let_it_plan, open_desert, open_page, open_painting, the_land }
+import ./visitor {
+  click, dab_by_space, in_hand, lay_road, let_it_plan, listed_names, open_desert, open_page,
+  open_painting, pick_circle, press_all, the_land, totals,
+}
 
 with test_tabs
 
@@ -35,22 +38,9 @@ fn start_from(tab: BrowserTab, replacement: Replacement) {
   }
 }
 
-// One dab of the brush, in the middle of the land.
-fn dab(tab: BrowserTab, paint: Crop) {
-  tab.click(paint.label)
-  for _ in 0..2 { tab.press_in(the_land(), "space") }
-}
-
-fn listed(tab: BrowserTab) -> List<Text> {
-  tab.click("Examples")
-  names = tab.texts(css(".earlier .name"))
-  tab.press("escape")
-  names
-}
-
 fn dab_and_clear(tab: BrowserTab, paints: [Crop]) {
   for paint in paints {
-    dab(tab, paint)
+    dab_by_space(tab, paint)
     tab.click("Clear")
   }
 }
@@ -74,16 +64,16 @@ test "examples aren't set aside, but one's own stroke and road are, and come bac
   expect tab.is_visible("Butterfly") and not tab.is_visible("Your earlier paintings")
   tab.press("escape")
 
-  dab(tab, :flax)
-  for key in ["r", "space", "right", "space"] { tab.press_in(the_land(), key) }
+  dab_by_space(tab, :flax)
+  press_all(tab, ["r", "space", "right", "space"])
 
   mine = in_hand(tab)
   expect mine?.roads.size == 1
   choose(tab, "Saguaro")
   tab.reload()
-  expect listed(tab) == ["Flax"]
+  expect listed_names(tab) == ["Flax"]
   bring_back(tab, 0)
-  expect in_hand(tab) == mine and listed(tab) == ["Flax"]
+  expect in_hand(tab) == mine and listed_names(tab) == ["Flax"]
   tab.click("Undo")
   expect in_hand(tab) == Sample.cactus.paint()
 }
@@ -94,26 +84,27 @@ test "a painting is listed once, later strokes make another, and every tab has t
   tab.click("Undo")
   first = in_hand(tab)
   tab.click("Clear")
-  expect listed(tab) == ["Flax"]
+  expect listed_names(tab) == ["Flax"]
 
   bring_back(tab, 0)
   tab.press_in(the_land(), "right")
   dab_and_clear(tab, [:chile])
-  expect listed(tab) == ["Chile and more", "Flax"] and listed(other_tab) == listed(tab)
+  expect listed_names(tab) == ["Chile and more", "Flax"]
+    and listed_names(other_tab) == listed_names(tab)
   bring_back(other_tab, 1)
   expect in_hand(tab) == first
   tab.click("Clear")
-  expect listed(other_tab) == ["Flax", "Chile and more"]
+  expect listed_names(other_tab) == ["Flax", "Chile and more"]
 }
 
 test "a sixth pushes out the oldest, but not the one that's being brought back" {
   tab = open_desert()
   dab_and_clear(tab, [:alfalfa, :lettuce, :sunflower, :marigold, :chile, :clover])
-  expect listed(tab) == ["Clover", "Chile", "Marigold", "Sunflower", "Lettuce"]
-  dab(tab, :flax)
+  expect listed_names(tab) == ["Clover", "Chile", "Marigold", "Sunflower", "Lettuce"]
+  dab_by_space(tab, :flax)
   bring_back(tab, 4)
   expect in_hand(tab)?.crop_at(Point(6000, 4000)) == :lettuce
-  expect listed(tab) == ["Flax", "Clover", "Chile", "Marigold", "Lettuce"]
+  expect listed_names(tab) == ["Flax", "Clover", "Chile", "Marigold", "Lettuce"]
 }
 
 test "bringing a painting back leaves the settings as they are" {
@@ -142,7 +133,7 @@ test "the menu gives the limit, and shows each painting's paint, roads and area"
 test "a painting that has only roads is listed by that name, with no area" {
   set_time_limit(2m)
   tab = open_desert()
-  visitor.lay_road(tab, [(1000, 2000), (5000, 2000)])
+  lay_road(tab, [(1000, 2000), (5000, 2000)])
   tab.click("Clear")
   tab.click("Examples")
   expect tab.texts(css(".earlier .name, .earlier small")) == ["Roads", "0.0 ha"]
@@ -175,7 +166,7 @@ test "a damaged entry is left out, and costs no other painting" {
   set_time_limit(2m)
   tab = open_desert()
   dab_and_clear(tab, [:alfalfa, :lettuce, :sunflower, :marigold, :chile])
-  dab(tab, :flax)
+  dab_by_space(tab, :flax)
   mine = in_hand(tab)
   sound = tab.stored(:local, key_of(2)) else panic("the third painting should be here")
   tab.store(
@@ -190,9 +181,9 @@ test "a damaged entry is left out, and costs no other painting" {
   )
 
   tab.reload()
-  expect in_hand(tab) == mine and listed(tab) == ["Chile", "Marigold", "Lettuce", "Alfalfa"]
+  expect in_hand(tab) == mine and listed_names(tab) == ["Chile", "Marigold", "Lettuce", "Alfalfa"]
   tab.click("Clear")
-  expect listed(tab) == ["Flax", "Chile", "Marigold", "Lettuce", "Alfalfa"]
+  expect listed_names(tab) == ["Flax", "Chile", "Marigold", "Lettuce", "Alfalfa"]
 }
 
 const question = "Your browser won't keep this painting"
@@ -202,7 +193,7 @@ test "if the browser has no room, nothing replaces the painting unless that's ag
   replacement = each<Replacement>(:clear, :example(:cactus), :earlier(0))
   tab = open_desert()
   dab_and_clear(tab, [:chile])
-  dab(tab, :flax)
+  dab_by_space(tab, :flax)
   let_it_plan()
   mine = in_hand(tab)
   tab.set_storage_full(true)
@@ -210,11 +201,11 @@ test "if the browser has no room, nothing replaces the painting unless that's ag
   start_from(tab, replacement)
   expect tab.is_visible(question)
   click(tab, "Cancel")
-  expect in_hand(tab) == mine and shows_flax(tab) and listed(tab) == ["Chile"]
+  expect in_hand(tab) == mine and shows_flax(tab) and listed_names(tab) == ["Chile"]
 
   start_from(tab, replacement)
   click(tab, "Replace it")
-  expect not shows_flax(tab) and listed(tab) == ["Chile"]
+  expect not shows_flax(tab) and listed_names(tab) == ["Chile"]
   click(tab, "Undo")
   expect shows_flax(tab)
 }
@@ -223,7 +214,7 @@ fn shows_flax(tab: BrowserTab) -> Bool { tab.count(css(".field.flax")) > 0 }
 
 test "the page's keys can't change the painting while the question is open" {
   tab = open_desert()
-  dab(tab, :flax)
+  dab_by_space(tab, :flax)
   tab.set_storage_full(true)
   tab.click("Clear")
   tab.press("ctrl+z")
@@ -237,31 +228,31 @@ test "a painting that's already in the list needs no room, and no question" {
   bring_back(tab, 1)
   tab.set_storage_full(true)
   click(tab, "Clear")
-  expect not tab.is_visible(question) and not shows_flax(tab) and listed(tab).has("Flax")
+  expect not tab.is_visible(question) and not shows_flax(tab) and listed_names(tab).has("Flax")
 }
 
 test "agreeing to lose one painting doesn't lose what another tab has painted since" {
   (tab, other_tab) = (open_desert(), open_page())
-  dab(tab, :flax)
+  dab_by_space(tab, :flax)
   tab.set_storage_full(true)
   tab.click("Clear")
   tab.set_storage_full(false)
-  dab(other_tab, :chile)
+  dab_by_space(other_tab, :chile)
   tab.click("Replace it")
-  expect in_hand(tab) == Painting {} and listed(tab) == ["Chile"]
+  expect in_hand(tab) == Painting {} and listed_names(tab) == ["Chile"]
 }
 
 test "a painting that the browser never saved is asked about too" {
   tab = open_desert()
   tab.set_storage_full(true)
-  dab(tab, :flax)
+  dab_by_space(tab, :flax)
   tab.click("Clear")
   expect tab.is_visible(question)
   click(tab, "Cancel")
   expect shows_flax(tab)
   tab.set_storage_full(false)
   tab.click("Clear")
-  expect listed(tab) == ["Flax"]
+  expect listed_names(tab) == ["Flax"]
 }
 
 test "a tab that missed another's changes loses neither its painting nor its list" {
@@ -277,7 +268,7 @@ test "a tab that missed another's changes loses neither its painting nor its lis
     is_heard: false,
   )
   tab.click("Clear")
-  expect listed(tab) == ["Chile", "Cotton"]
+  expect listed_names(tab) == ["Chile", "Cotton"]
   tab.click("Undo")
   expect in_hand(tab) == theirs.unpack()
 }
@@ -324,7 +315,7 @@ test "whatever replaces a painting, it can be brought back until newer ones push
   for _ in 0..20 {
     if chance.below(3) > 0 {
       paint = Crop.all[chance.below(Crop.all.size)]
-      dab(tab, paint)
+      dab_by_space(tab, paint)
       model.canvas.apply(Stroke { ink: :crop(paint), radius: 600, points: [Point(6000, 4000)] })
     }
 
@@ -346,7 +337,7 @@ test "whatever replaces a painting, it can be brought back until newer ones push
       :change_tabs => (tab, other_tab) = (other_tab, tab)
     }
 
-    expect in_hand(tab) == model.canvas and listed(tab).size == model.earlier.size
+    expect in_hand(tab) == model.canvas and listed_names(tab).size == model.earlier.size
   }
 
   // With bare desert in hand, bringing one back leaves the list as it is.
@@ -368,13 +359,12 @@ fn kept_long_ago(paint: Crop, rows: Int) -> Text {
     .replace("BARE", "{240 * (160 - rows)}")
 }
 
-fn totals(tab: BrowserTab) -> Text { tab.texts(css(".stats dd")).join(", ") }
-
 // The figures are those that the page gave then.
 test "paintings that were kept before there were planted circles open with the farms that they had" {
   set_time_limit(2m)
   tab = visitor.open_saved(kept_long_ago(:flax, 17))
-  expect totals(tab) == "52, 1,020.0 ha, 844.0 ha, 25.5 km" and in_hand(tab)?.circles.size == 0
+  expect totals(tab) == ["52", "1,020.0 ha", "844.0 ha", "25.5 km"]
+  expect in_hand(tab)?.circles.size == 0
 
   // Bringing one back sets aside the painting in hand, so the list is put back each time.
   var found = List<Text>()
@@ -388,7 +378,7 @@ test "paintings that were kept before there were planted circles open with the f
     bring_back(tab, position)
     let_it_plan()
     expect in_hand(tab)?.circles.size == 0
-    found.push(totals(tab))
+    found.push(totals(tab).join(", "))
   }
 
   expect found == [
@@ -407,12 +397,12 @@ test "two paintings that differ only in a planted circle are both kept, and both
   tab.press_in(the_land(), "space")
   let_it_plan()
   packed = totals(tab)
-  expect packed.starts_with("549, 9,600.0 ha, 8,686.7 ha")
+  expect packed[..3] == ["549", "9,600.0 ha", "8,686.7 ha"]
   plain = in_hand(tab)
   tab.click("Clear")
   tab.click("Undo")
-  visitor.pick_circle(tab, :m100)
-  for _ in 0..2 { tab.press_in(the_land(), "space") }
+  pick_circle(tab, :m100)
+  press_all(tab, ["space", "space"])
   expect in_hand(tab)?.plots == plain?.plots
   tab.click("Clear")
   tab.reload()
@@ -424,7 +414,7 @@ test "two paintings that differ only in a planted circle are both kept, and both
   bring_back(tab, 0)
   let_it_plan()
   expect in_hand(tab)?.circles == [helpers.circle_at(6025, 4025, :m100)]
-  for key in ["l", "left", "right"] { other_tab.press_in(the_land(), key) }
+  press_all(other_tab, ["l", "left", "right"])
   expect other_tab.texts(css(".hint"))
     == ["Lettuce, 3.1 ha. Its 100 m arm turns a full circle. Planted by hand."]
   bring_back(tab, 1)

@@ -3,7 +3,7 @@ import test_tabs { BrowserTab, css, wait }
 import ./helpers { painted_box }
 import ./studio { Tool }
 import ./visitor {
-  click, drag, field_count, open_desert, open_painting, pixels, point_at, the_land,
+  click, drag, field_count, open_desert, open_painting, pixels, point_at, press_all, the_land,
 }
 
 with test_tabs
@@ -69,7 +69,7 @@ test "the keys leave the painting just as the mouse does, with any tool, and wit
     for is_straight in [false, true] {
       tab.click(tool.label)
       if is_straight { tab.key_down("shift") }
-      for key in ["space", "right", "right", "down", "down"] { tab.press_in(the_land(), key) }
+      press_all(tab, ["space", "right", "right", "down", "down"])
       if tool != :fill { tab.press("space") }
       by_keys = tab.stored(:local, "painting")
       expect by_keys != before
@@ -95,7 +95,7 @@ test "zoomed in, the arrows don't take the brush out of sight" {
   tab = open_desert()
   tab.click("Pause")
   tab.press_in(the_frame(), "+")
-  for _ in 0..25 { tab.press_in(the_land(), "right") }
+  press_all(tab, ["right"; 25])
   wait(1s)
   expect brush_is_in_view(tab)
 }

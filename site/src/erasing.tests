@@ -11,7 +11,7 @@ import ./protractor { Spot, meters_to_nearest, spot_at }
 import ./saved
 import ./sector { Arm }
 import ./stroke { Stroke }
-import ./visitor { click, dab, in_hand, lay_road, let_it_plan, still_desert }
+import ./visitor { click, dab_at, in_hand, lay_road, let_it_plan, still_desert }
 
 // The gaps in roads that all run along one line from west to east, as the map draws them.
 fn gaps(tab: BrowserTab) -> List<(Int, Int)> {
@@ -35,12 +35,12 @@ test "a dab takes out just the road under it, on one side or on both" with test_
   lay_road(tab, [(1000, 2000), (11_000, 2000)])
   whole = in_hand(tab)
   tab.click("Mirror")
-  dab(tab, "Eraser", 200, 2370, 2000)
+  dab_at(tab, "Eraser", 200, 2370, 2000)
   expect gaps(tab) == [(2270, 2470), (9530, 9730)]
   click(tab, "Undo")
   expect gaps(tab) == [] and in_hand(tab) == whole
   tab.click("Mirror")
-  dab(tab, "Eraser", 200, 2370, 2000)
+  dab_at(tab, "Eraser", 200, 2370, 2000)
   expect gaps(tab) == [(2270, 2470)]
 }
 
@@ -54,7 +54,7 @@ test "the gaps match in roads that were drawn differently, before a reload" with
   tab.reload()
   let_it_plan()
   tab.click("Mirror")
-  dab(tab, "Eraser", 200, 1900, 3000)
+  dab_at(tab, "Eraser", 200, 1900, 3000)
   expect gaps(tab) == [(1800, 2000), (3000, 9000), (10_000, 10_200)]
 }
 

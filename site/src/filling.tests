@@ -6,7 +6,7 @@ import ./helpers { made_by, paint_box, painted_box, road_along }
 import ./painting { Painting }
 import ./protractor { Spot, meters_to_nearest, spot_at }
 import ./stroke { Stroke }
-import ./visitor { click, drag, expect_told, in_hand, lay_road, still_desert, totals }
+import ./visitor { click, drag, expect_told, in_hand, lay_road, painted_area, still_desert }
 
 fn fill_at(tab: BrowserTab, x: Int, y: Int) {
   tab.click("Fill")
@@ -19,7 +19,7 @@ test "a click just clear of a road floods the half on its own side" with test_ta
   tab = still_desert()
   lay_road(tab, [(10, road), (12_100, road)])
   fill_at(tab, 3000, clicked)
-  expect totals(tab)[1] == "4,800.0 ha"
+  expect painted_area(tab) == "4,800.0 ha"
   expect in_hand(tab)?.plots == painted_box(:alfalfa, 0, top, 12_000, top + 4000).plots
 }
 
@@ -29,7 +29,7 @@ test "a click on a road floods nothing, says why once, and is no step for Undo" 
   lay_road(tab, [(10, 4010), (12_100, 4010)])
   if each(false, true) { tab.click("Mirror") }
   fill_at(tab, 3000, 4010)
-  expect totals(tab)[1] == "0.0 ha"
+  expect painted_area(tab) == "0.0 ha"
   expect_told(tab, "That spot is on a road, so nothing was flooded there.")
   click(tab, "Undo")
   expect in_hand(tab) == Painting {}
@@ -108,8 +108,8 @@ test "with Mirror on, Fill on twin roads says so once, and beside them floods" w
   tab.click("Mirror")
   lay_road(tab, [(1000, 2000), (5000, 2000)])
   fill_at(tab, 9000, 2000)
-  expect totals(tab)[1] == "0.0 ha"
+  expect painted_area(tab) == "0.0 ha"
   expect_told(tab, "That spot is on a road, so nothing was flooded there.")
   fill_at(tab, 9000, 2045)
-  expect totals(tab)[1] == "9,600.0 ha" and tab.count(css(".toast")) == 0
+  expect painted_area(tab) == "9,600.0 ha" and tab.count(css(".toast")) == 0
 }

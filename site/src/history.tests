@@ -2,8 +2,8 @@
 import test_tabs { css }
 import ./helpers { painted_box }
 import ./visitor {
-  click, drag, field_count, let_it_plan, open_desert, open_page, open_painting, open_saved,
-  still_desert, the_land,
+  click, dab_by_space, drag, field_count, let_it_plan, open_desert, open_page, open_painting,
+  open_saved, still_desert,
 }
 
 with test_tabs
@@ -34,8 +34,7 @@ test "Undo takes back the last 200 changes, and no more" {
   tab = still_desert()
   tab.type("Brush width", "200")
   for number in 0..201 {
-    tab.click(if number % 2 == 0 { "Flax" } else { "Chile" })
-    for _ in 0..2 { tab.press_in(the_land(), "space") }
+    dab_by_space(tab, if number % 2 == 0 { :flax } else { :chile })
   }
 
   for _ in 0..200 {

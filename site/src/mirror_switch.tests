@@ -7,8 +7,9 @@ import ./painting { Painting }
 import ./picture
 import ./samples { Sample }
 import ./visitor {
-  click, dab, drag, expect_told, in_hand, lay_road, let_it_plan, open_page, outlines, pick_circle,
-  pixels, plant, point_at, rim, still_desert, stored_eastings, the_land, totals, whole_circles,
+  click, dab_at, drag, expect_told, in_hand, lay_road, let_it_plan, open_page, outlines,
+  pick_circle, pixels, plant, point_at, press_all, rim, still_desert, stored_eastings, the_land,
+  totals, whole_circles,
 }
 
 with test_tabs
@@ -58,7 +59,7 @@ test "a circle gets a twin, and the Eraser unplants both" {
   plant(tab, :m300, 2000, 2000)
   expect in_hand(tab)?.circles == [circle_at(2025, 2025, :m300), circle_at(9975, 2025, :m300)]
   expect whole_circles(tab, "chile", 300) == 2 and in_hand(tab).map(painted_plots) == 226
-  dab(tab, "Eraser", 200, 9975, 2025)
+  dab_at(tab, "Eraser", 200, 9975, 2025)
   expect stored_eastings(tab) == [] and in_hand(tab).map(painted_plots) == 200
 }
 
@@ -129,9 +130,9 @@ test "Fill floods each side's patch to its own edges, as one change" {
   set_time_limit(2m)
   tab = still_desert()
   tab.click("Flax")
-  dab(tab, "Brush", 1200, 2000, 3000)
+  dab_at(tab, "Brush", 1200, 2000, 3000)
   tab.click("Cotton")
-  dab(tab, "Brush", 2000, 10_000, 3000)
+  dab_at(tab, "Brush", 2000, 10_000, 3000)
   before = in_hand(tab)
   for control in ["Mirror", "Fill", "Chile"] { tab.click(control) }
   drag(tab, [(2000, 3000)])
@@ -163,9 +164,7 @@ test "a circle that's refused for its twin's sake says so" {
 test "the switch counts as it stands when the stroke is let go" {
   (tab, ends_on) = (still_desert(), each(true, false))
   if not ends_on { tab.press("m") }
-  for key in ["left", "left", "left", "left", "space", "m", "space"] {
-    tab.press_in(the_land(), key)
-  }
+  press_all(tab, ["left", "left", "left", "left", "space", "m", "space"])
 
   expect tab.is_checked("Mirror") == ends_on
   expect in_hand(tab).map(painted_plots) == if ends_on { 2 * 448 } else { 448 }
@@ -206,7 +205,7 @@ fn has_ring_at(tab: BrowserTab, x: Int) -> Bool {
 
 test "the ring and the stroke in hand show on both sides, for as long as Mirror is on" {
   tab = mirrored_desert()
-  for key in [each("b", "r", "e"), "left", "space", "left"] { tab.press_in(the_land(), key) }
+  press_all(tab, [each("b", "r", "e"), "left", "space", "left"])
   expect outlines(tab, ".wet-stroke") == "M5800 4000L5600 4000M6200 4000L6400 4000"
   expect has_ring_at(tab, 5600) and has_ring_at(tab, 6400)
   tab.press("m")
@@ -216,13 +215,13 @@ test "the ring and the stroke in hand show on both sides, for as long as Mirror 
 
 test "paint that's still wet stays as it was let go, whatever the switch does" {
   tab = mirrored_desert()
-  for key in ["left", "space", "space", "m"] { tab.press_in(the_land(), key) }
+  press_all(tab, ["left", "space", "space", "m"])
   expect outlines(tab, ".wet-stroke") == "M5800 4000L5800 4000M6200 4000L6200 4000"
 }
 
 test "Fill has a ring on both sides, but Look points at one place" {
   tab = mirrored_desert()
-  for key in ["f", "left"] { tab.press_in(the_land(), key) }
+  press_all(tab, ["f", "left"])
   expect has_ring_at(tab, 5800) and has_ring_at(tab, 6200)
   tab.press("l")
   expect has_ring_at(tab, 5800) and not has_ring_at(tab, 6200)

@@ -1,31 +1,24 @@
 // Page tests of a tab whose changes couldn't be saved, while another tab goes on painting.
-import json { Json }
+import json
 import random
 import test_tabs { BrowserTab, css, wait }
 import ./crop { Crop }
+import ./earlier { SavedEntry, key_of }
 import ./figures
 import ./geometry { Point }
 import ./helpers { painted_box }
 import ./painting { Painting }
-import ./saved { SavedPainting }
+import ./saved
 import ./stroke { Stroke }
 import ./visitor {
-  click, drag, in_hand, let_it_plan, open_desert, open_page, still_desert, the_land, totals,
+  click, drag, in_hand, let_it_plan, listed_with_areas, open_desert, open_page, painted_area,
+  press_all, still_desert,
 }
 
 with test_tabs
 
 fn says_unsaved(tab: BrowserTab) -> Bool {
   tab.has_text(css("body"), "Your changes couldn't be saved")
-}
-
-fn painted(tab: BrowserTab) -> Text { totals(tab)[1] }
-
-fn listed(tab: BrowserTab) -> List<Text> {
-  tab.click("Examples")
-  entries = tab.texts(css(".earlier .words"))
-  tab.press("escape")
-  entries
 }
 
 // It has two flax dabs, but only saved one. There's room again now.
@@ -46,7 +39,7 @@ fn parted_tabs() -> (BrowserTab, BrowserTab) {
   second = open_page()
   for control in ["Pause", "Chile"] { second.click(control) }
   drag(second, [(5000, 6000)])
-  expect first.count(css(".field.chile")) == 0 and painted(first) == "224.0 ha"
+  expect first.count(css(".field.chile")) == 0 and painted_area(first) == "224.0 ha"
   (first, second)
 }
 
@@ -58,7 +51,7 @@ test "Clear after a failed save sets aside both tabs' paintings, and asks nothin
   click(first, "Clear")
   expect in_hand(first) == Painting {} and not says_unsaved(first)
   for tab in [first, second] {
-    expect painted(tab) == "0.0 ha" and listed(tab) == [with_chile, "Flax 224.0 ha"]
+    expect painted_area(tab) == "0.0 ha" and listed_with_areas(tab) == [with_chile, "Flax 224.0 ha"]
   }
 }
 
@@ -68,8 +61,8 @@ test "a stroke or Undo after a failed save sets aside the other tab's painting" 
   (first, second) = parted_tabs()
   if is_undo { click(first, "Undo") } else { drag(first, [(10_000, 7000)]) }
   for tab in [first, second] {
-    expect painted(tab) == area and tab.count(css(".field.chile")) == 0
-    expect listed(tab) == [with_chile] and not says_unsaved(tab)
+    expect painted_area(tab) == area and tab.count(css(".field.chile")) == 0
+    expect listed_with_areas(tab) == [with_chile] and not says_unsaved(tab)
   }
 }
 
@@ -78,10 +71,10 @@ test "with the storage full again, the other tab's painting stays stored" {
   (first, second) = parted_tabs()
   first.set_storage_full(true)
   drag(first, [(10_000, 7000)])
-  expect says_unsaved(first) and painted(first) == "336.0 ha"
+  expect says_unsaved(first) and painted_area(first) == "336.0 ha"
   second.reload()
   let_it_plan()
-  expect painted(second) == "224.0 ha" and second.count(css(".field.chile")) > 0
+  expect painted_area(second) == "224.0 ha" and second.count(css(".field.chile")) > 0
 }
 
 test "a tab that's held back keeps its painting and its Undo, and saves once there's room" {
@@ -90,10 +83,12 @@ test "a tab that's held back keeps its painting and its Undo, and saves once the
   first.click("Dismiss")
   first.set_storage_full(true)
   click(first, "Undo")
-  expect says_unsaved(first) and painted(first) == "112.0 ha" and painted(second) == "224.0 ha"
+  expect says_unsaved(first)
+    and painted_area(first) == "112.0 ha"
+    and painted_area(second) == "224.0 ha"
   first.set_storage_full(false)
   click(first, "Redo")
-  expect second.count(css(".field.chile")) == 0 and listed(second) == [with_chile]
+  expect second.count(css(".field.chile")) == 0 and listed_with_areas(second) == [with_chile]
 }
 
 test "an unchanged example that another tab chose isn't set aside after a failed save" {
@@ -103,7 +98,7 @@ test "an unchanged example that another tab chose isn't set aside after a failed
   for control in ["Pause", "Examples", "Butterfly"] { click(second, control) }
   drag(first, [(10_000, 7000)])
   for tab in [first, second] {
-    expect painted(tab) == "336.0 ha" and listed(tab) == ["Flax 112.0 ha"]
+    expect painted_area(tab) == "336.0 ha" and listed_with_areas(tab) == ["Flax 112.0 ha"]
   }
 }
 
@@ -111,8 +106,8 @@ test "a tab that only missed another's save sets that painting aside too" {
   tab = still_desert()
   theirs = painted_box(:chile, 0, 0, 500, 500)
   tab.store(:local, "painting", json.encode(saved.pack(theirs)), is_heard: false)
-  for _ in 0..2 { tab.press_in(the_land(), "space") }
-  expect listed(tab) == ["Chile 25.0 ha"] and in_hand(tab) != theirs
+  press_all(tab, ["space", "space"])
+  expect listed_with_areas(tab) == ["Chile 25.0 ha"] and in_hand(tab) != theirs
 }
 
 test "the other tab's painting doesn't push out the one that's being brought back" {
@@ -120,22 +115,19 @@ test "the other tab's painting doesn't push out the one that's being brought bac
   (first, _) = parted_tabs()
   for turn in 0..5 {
     painting = saved.pack(painted_box(Crop.all[turn], 0, 0, 500, 500))
-    first.store(:local, "earlier/{turn}", json.encode(Listed { turn, painting }))
+    first.store(:local, key_of(turn), json.encode(SavedEntry { turn, painting }))
   }
 
   first.click("Examples")
   click(first, css(".earlier [role=menuitem]:last-child"))
-  expect listed(first)
+  expect listed_with_areas(first)
     == [with_chile, "Flax 224.0 ha", "Chile 25.0 ha", "Marigold 25.0 ha", "Alfalfa 25.0 ha"]
 }
-
-data Listed { turn: Int, painting: SavedPainting }
-Listed is Json
 
 // The list's last place is left to `set_room`.
 fn set_aside(tab: BrowserTab) -> List<Painting> {
   [0, 1, 2, 3].filter_map(place => {
-    json.decode<Listed>(try tab.stored(:local, "earlier/{place}")).painting.unpack()
+    json.decode<SavedEntry>(try tab.stored(:local, key_of(place))).painting.unpack()
   })
 }
 
@@ -151,8 +143,8 @@ fn set_room(tabs: [BrowserTab], room: Room) {
   }
 
   if room == :only_to_replace {
-    last = Listed { turn: 1 << 48, painting: saved.pack(Painting {}) }
-    tabs[0].store(:local, "earlier/4", json.encode(last))
+    last = SavedEntry { turn: 1 << 48, painting: saved.pack(Painting {}) }
+    tabs[0].store(:local, key_of(4), json.encode(last))
   }
 
   for tab in tabs { tab.set_storage_full(room == :no_room) }
@@ -197,7 +189,7 @@ fn change(tab: BrowserTab, edit model: TabModel, edit chance: random.Rng) -> Pai
   model.brush.x += 200
   paint = Crop.all.first_where(other => before.crop_at(model.brush) != other) else panic("ten")
   tab.click(paint.label)
-  for key in ["right", "space", "space"] { tab.press_in(the_land(), key) }
+  press_all(tab, ["right", "space", "space"])
   model.canvas.apply(Stroke { ink: :crop(paint), radius: 200, points: [model.brush] })
   none
 }
@@ -239,7 +231,7 @@ test "whichever saves fail, no tab's painting is lost, and nothing else is set a
         models[i] = TabModel { canvas: after, known: after, brush: models[i].brush }
       }
 
-      expect painted(tab) == "{figures.format(figures.painted_hectares(models[i].canvas))} ha"
+      expect painted_area(tab) == "{figures.format(figures.painted_hectares(models[i].canvas))} ha"
     }
   }
 }

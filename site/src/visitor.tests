@@ -1,6 +1,7 @@
 // What the page tests do as a visitor. Places on the land are in meters.
 import json
 import test_tabs { BrowserTab, css, open_blank_tab, wait }
+import ./crop { Crop }
 import ./helpers { circle_at, eastings }
 import ./painting { Painting }
 import ./saved { SavedPainting }
@@ -53,6 +54,16 @@ pub fn drag(tab: BrowserTab, path: [(Int, Int)]) {
   let_it_plan()
 }
 
+// Presses each key with the focus on the land. Unlike `drag`, this doesn't wait for the planner.
+pub fn press_all(tab: BrowserTab, keys: [Str]) {
+  for key in keys { tab.press_in(the_land(), key) }
+}
+
+pub fn press_and_plan(tab: BrowserTab, keys: [Str]) {
+  press_all(tab, keys)
+  let_it_plan()
+}
+
 pub fn field_count(tab: BrowserTab) -> Int { tab.count(css(".field")) }
 
 pub fn in_hand(tab: BrowserTab) -> Painting? {
@@ -76,7 +87,22 @@ pub fn still_desert() -> BrowserTab {
   tab
 }
 
+// The pivots, the painted area, the watered area and the tracks' length, as the page shows them.
 pub fn totals(tab: BrowserTab) -> List<Text> { tab.texts(css(".stats dd")) }
+
+pub fn painted_area(tab: BrowserTab) -> Text { totals(tab)[1] }
+
+// The names of the earlier paintings, from the newest.
+pub fn listed_names(tab: BrowserTab) -> List<Text> { read_menu(tab, ".earlier .name") }
+
+pub fn listed_with_areas(tab: BrowserTab) -> List<Text> { read_menu(tab, ".earlier .words") }
+
+fn read_menu(tab: BrowserTab, selector: Str) -> List<Text> {
+  tab.click("Examples")
+  found = tab.texts(css(selector))
+  tab.press("escape")
+  found
+}
 
 // The outline of a whole circle has no straight side.
 pub fn whole_circles(tab: BrowserTab, crop: Str, meters: Int) -> Int {
@@ -93,10 +119,16 @@ pub fn outlines(tab: BrowserTab, selector: Str) -> Text {
 
 pub fn rim(x: Int, y: Int, arm: Arm) -> Text { shapes.slice(circle_at(x, y, arm).whole(), 1.0) }
 
-pub fn dab(tab: BrowserTab, tool: Str, meters: Int, x: Int, y: Int) {
+pub fn dab_at(tab: BrowserTab, tool: Str, meters: Int, x: Int, y: Int) {
   tab.click(tool)
   tab.type("Brush width", "{meters}")
   drag(tab, [(x, y)])
+}
+
+// By keyboard, where the brush is. That's the middle of the land, until something moves it.
+pub fn dab_by_space(tab: BrowserTab, paint: Crop) {
+  tab.click(paint.label)
+  press_all(tab, ["space", "space"])
 }
 
 pub fn expect_told(tab: BrowserTab, notice: Str) {

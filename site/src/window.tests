@@ -1,6 +1,6 @@
 // Page tests of how the page fits its window, and of scrolling it by touch.
 import test_tabs { BoundingBox, BrowserTab, css, open_blank_tab }
-import ./visitor { let_it_plan, the_land, totals }
+import ./visitor { let_it_plan, painted_area, the_land }
 
 with test_tabs
 
@@ -60,7 +60,7 @@ test "on a phone the land fits, and swipes get to the Eraser and back without pa
   swipe_to(tab, window, "Eraser")
   swipe_to(tab, window, "Undo")
   let_it_plan()
-  expect totals(tab)[1] == "6,306.0 ha" and tab.is_disabled("Undo")
+  expect painted_area(tab) == "6,306.0 ha" and tab.is_disabled("Undo")
 }
 
 test "where there's room, the land is as large as the page lets it be" {
