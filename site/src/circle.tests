@@ -39,14 +39,14 @@ test "a road cuts a circle, which still counts as whole" {
   expect circle_at(6025, 4225, :m100).refusal([], roads) == :no_opening
 }
 
-test "of two openings as wide, it takes the one that starts sooner from the east" {
+test "of two openings as wide, a circle takes the one that starts sooner from the east" {
   roads = [road(5000, 4375, 7000, 4375), road(5000, 3675, 7000, 3675)]
   expect circle_at(6025, 4025, :m400).area_among(roads)?.sweep == Sweep { first: 9, count: 6 }
 }
 
 type StubSteps = Int where 1 <= it <= 9
 
-test "it takes the opening that's found by trying every sweep from the widest" (
+test "a circle takes the opening that's found by trying every sweep from the widest" (
   stubs: [(Wedge, StubSteps); 3],
   arm: Arm,
 ) {

@@ -152,7 +152,7 @@ test "erasing part of a road costs no circle beside it any of its sweep" (
 
 // Cut at the nearest meter, the first road would unplant a circle. The others have a circle as near
 // as can be on each side, so that no one move of the cut will do.
-test "nor does it where the circles leave no room at all" {
+test "erasing costs no circle any of its sweep, even where the circles leave no room at all" {
   (from, to, arm, spot) = each(
     (Point(3710, 3597), Point(2741, 2502), Arm.m100, Point(3359, 3200)),
     (Point(3759, 2713), Point(3354, 2560), Arm.m150, Point(3587, 2648)),

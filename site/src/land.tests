@@ -14,7 +14,7 @@ test "a segment crosses plots in its own order, and none that it only touches at
   expect crossed(-100, -100, -100, 500) == []
 }
 
-test "it crosses every plot that it's inside, in order, and no plot that it misses" (
+test "a segment crosses every plot that it's inside, in order, and no plot that it misses" (
   ends: [(u8, u8); 2],
 ) {
   [from, to] = ends.map(((x, y)) => Point(5 * Int(x) - 100, 5 * Int(y) - 100)) else panic("two")

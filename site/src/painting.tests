@@ -83,7 +83,7 @@ test "a road is laid wherever its stroke is on the land" (from: (i16, i16), to: 
   expect_it_paved(Point(from.0, from.1), Point(to.0, to.1))
 }
 
-test "so is one that only cuts across a corner" {
+test "a road is laid even if it only cuts across a corner of the land" {
   expect_it_paved(Point(-5, 200), Point(200, -5))
   expect_it_paved(Point(12_005, 200), Point(11_800, -5))
   expect_it_paved(Point(-5, 7800), Point(200, 8005))

@@ -90,7 +90,10 @@ fn expect_well_packed(planned: Farm) {
 
 type PlotsBack = Int where 0 <= it <= 4
 
-test "so it is in a bow tie, where one pivot has two openings" (west: PlotsBack, north: PlotsBack) {
+test "no room is left over in a bow tie, where one pivot has two openings" (
+  west: PlotsBack,
+  north: PlotsBack,
+) {
   set_time_limit(2m)
   var canvas = quarter_disc()
   paint_box(edit canvas, :lettuce, 6000 - 50 * west, 4000 - 50 * north, 6850, 4850)

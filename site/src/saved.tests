@@ -10,7 +10,7 @@ test "each example reads back as it was" (sample: Sample) {
   expect read_back(sample.paint()) == sample.paint()
 }
 
-test "so does a stroke that runs far off the land" (ink: Ink, path: [(i16, i16); 2]) {
+test "a stroke that runs far off the land reads back as it was" (ink: Ink, path: [(i16, i16); 2]) {
   var canvas = Painting {}
   canvas.apply(Stroke {
     ink,

@@ -40,7 +40,7 @@ test "bare desert or an example is worth keeping once it has a speck or a road o
   expect not is_worth_keeping(plain) and is_worth_keeping(specked) and is_worth_keeping(paved)
 }
 
-test "so is an example that differs only in a planted circle" {
+test "an example that differs only in a planted circle is worth keeping" {
   var planted = Sample.sunrise.paint()
   planted.plant(helpers.circle_at(6025, 3525, :m100), :sunflower)
   expect planted.plots == Sample.sunrise.paint().plots and is_worth_keeping(planted)

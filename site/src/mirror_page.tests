@@ -179,7 +179,7 @@ test "M works while the switch has the focus, and is in the list of keys" {
   expect tab.is_visible("Mirror on or off")
 }
 
-test "on a phone, a finger can turn it on and paint both sides" {
+test "on a phone, a finger can turn Mirror on and paint both sides" {
   set_time_limit(2m)
   tab = still_desert()
   tab.resize(360, 740)

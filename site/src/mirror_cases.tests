@@ -1,7 +1,10 @@
+// Mirrored strokes whose answers were worked out by hand.
 import ./circle { Refusal }
+import ./geometry { Point, Segment }
 import ./helpers {
   circle_at, eastings, made_by, paint_box, painted_box, painted_plots, road_along, stroke_along,
 }
+import ./mirror
 import ./painting { Painting }
 import ./stroke { Ink, Stroke }
 
@@ -110,20 +113,23 @@ test "a road doesn't unplant just one of two twins that stand by roads drawn ali
   expect canvas.circles.size != 1
 }
 
-test "an eraser that only grazes such roads leaves them alike" {
+test "an eraser that only grazes roads drawn alike by hand leaves them matching" {
   var canvas = paved_by_hand((1000, 4000), (5000, 4007))
   canvas.apply(mirrored(:eraser, 1500, [(3100, each(2502..2508))]))
   for road in canvas.roads {
     for end in [road.from, road.to] {
-      expect canvas.roads.any(other => other.passes_within(5, spot(end)))
+      expect canvas.roads.any(other => other.passes_within(5, mirror.spot(end)))
     }
   }
 }
 
 test "the eraser leaves exact twins of pieces that run opposite ways" (x: u8, y: u8, gone: u8) {
   piece = Segment { from: Point(5900, 1000), to: Point(5901 + Int(x), 1000 + Int(y) / 2) }
-  var canvas = Painting { roads: [piece, Segment { from: spot(piece.to), to: spot(piece.from) }] }
+  var canvas = Painting {
+    roads: [piece, Segment { from: mirror.spot(piece.to), to: mirror.spot(piece.from) }],
+  }
+
   canvas.apply(mirrored(:eraser, 100, [(5750 + Int(gone), 1000)]))
   ends = canvas.roads.flat_map(road => [road.from, road.to])
-  expect ends.all(end => ends.has(spot(end)))
+  expect ends.all(end => ends.has(mirror.spot(end)))
 }

@@ -195,7 +195,10 @@ fn roads_are_alike(canvas: Painting, meters: F64, parts: Int = 20) -> Bool {
     .all(spot => meters_to_nearest(spot, canvas.roads) <= meters)
 }
 
-test "so do sides whose roads were drawn alike by hand" (seed: u64, is_at_the_edge: Bool) {
+test "sides whose roads were drawn alike by hand still match after any mirrored move" (
+  seed: u64,
+  is_at_the_edge: Bool,
+) {
   set_time_limit(2m)
   var chance = random.new(seed), canvas = Painting {}
   west = if is_at_the_edge { -200 } else { 4800 }
