@@ -1,5 +1,8 @@
-// What a stroke of the Eraser leaves of the roads.
+// What a stroke of the Eraser leaves of the roads. `rub_out` goes through the pieces of road, and
+// `cut_like_its_twin` chooses the side to cut each on. `cut_alone` finds the stretches of one piece
+// that the Eraser misses, and `place_ends` turns each of those into a *stub*, in whole meters.
 import ./geometry { Point, Segment, dot }
+import ./land
 import ./mirror
 import ./paving
 import ./sector { Sector }
@@ -24,11 +27,11 @@ fn ways_within(meters: Int) -> List<Point> {
   ways.sorted_by(way => dot(way, way))
 }
 
-// If it's mirrored, `path` has the twins too. `planted` is what the planted circles water.
-pub data Eraser { path: List<Segment>, radius: Int, is_mirrored: Bool, planted: List<Sector> }
+// If it's mirrored, `path` has the twins too. `watered` is what the planted circles water.
+pub data Eraser { path: List<Segment>, radius: Int, is_mirrored: Bool, watered: List<Sector> }
 
 pub fn Eraser.rub_out(self, roads: [Segment]) -> List<Segment> {
-  claim every area in @planted {
+  claim every area in @watered {
     if every road in roads { area.clears(road) } {
       every road in result { area.clears(road) }
     }
@@ -36,10 +39,10 @@ pub fn Eraser.rub_out(self, roads: [Segment]) -> List<Segment> {
 
   claim if @is_mirrored and roads_match_exactly(roads) { roads_match_exactly(result) }
 
-  left = roads.flat_map(road => @leavings(road))
+  left = roads.flat_map(road => @cut_like_its_twin(road))
   prove every road in roads {
     if @is_mirrored and roads_match_exactly(roads) {
-      every stub in @leavings(road) { left.has(mirror.segment(stub)) }
+      every stub in @cut_like_its_twin(road) { left.has(mirror.segment(stub)) }
     }
   } by {
     if @is_mirrored and roads_match_exactly(roads) {
@@ -53,33 +56,39 @@ pub fn Eraser.rub_out(self, roads: [Segment]) -> List<Segment> {
 
 proof fn twins_leave_twins(eraser: Eraser, road: Segment) {
   require eraser.is_mirrored
-  require eraser.leavings(road) returns _ and eraser.leavings(mirror.segment(road)) returns _
-  claim every stub in eraser.leavings(road) {
-    eraser.leavings(mirror.segment(road)).has(mirror.segment(stub))
+  require eraser.cut_like_its_twin(road) returns _
+    and eraser.cut_like_its_twin(mirror.segment(road)) returns _
+  claim every stub in eraser.cut_like_its_twin(road) {
+    eraser.cut_like_its_twin(mirror.segment(road)).has(mirror.segment(stub))
   }
 }
 
 // Of a piece and its twin, only the western one is ever cut, so that rounding can't tell them
 // apart.
-fn Eraser.leavings(self, road: Segment) -> List<Segment> {
-  claim every stub in result { is_as_clear(@planted, road, stub) }
+fn Eraser.cut_like_its_twin(self, road: Segment) -> List<Segment> {
+  claim every stub in result { are_spared(@watered, road, stub) }
 
-  if not @is_mirrored { return @cut(road) }
+  if not @is_mirrored { return @cut_alone(road) }
 
   twin = mirror.segment(road)
-  if twin == road { return mirror.with_twins(@cut(road)) }
-  if westness(road) > westness(twin) { return @cut(road) }
-  @cut(twin).map(stub => mirror.segment(stub))
+  if twin == road { return mirror.with_twins(@cut_alone(road)) }
+  if is_west_of_its_twin(road) { return @cut_alone(road) }
+  @cut_alone(twin).map(stub => mirror.segment(stub))
 }
 
-// This goes by where a piece is and how it leans, before which way it was drawn.
-fn westness(road: Segment) -> (Int, Int, Int) {
+// Of two twins, this is true of just one. If they cross at the middle of the land, it's the one
+// whose north end is further west. If they lie on each other, it's the one that was drawn from the
+// west.
+fn is_west_of_its_twin(road: Segment) -> Bool {
+  twice_its_middle = road.from.x + road.to.x
+  if twice_its_middle != land.width { return twice_its_middle < land.width }
+
   way = road.to.minus(road.from)
-  (-road.from.x - road.to.x, way.x * way.y, way.x)
+  if way.y < 0 { way.x < 0 } else { way.x > 0 }
 }
 
-fn Eraser.cut(self, road: Segment) -> List<Segment> {
-  claim every stub in result { is_harmless(self, road, stub) }
+fn Eraser.cut_alone(self, road: Segment) -> List<Segment> {
+  claim every stub in result { are_both_sides_spared(self, road, stub) }
 
   near = @path.filter(line => road.comes_within(@radius, line))
   if near.is_empty() { return [road] }
@@ -91,7 +100,7 @@ fn Eraser.cut(self, road: Segment) -> List<Segment> {
   var stubs = List<Segment>(), first = 0
   for end in 0..=steps.count {
     if end < steps.count and not is_gone[end] { continue }
-    if first < end { stubs.append(@stubs_of(road, steps, first, end)) }
+    if first < end { stubs.append(@place_ends(road, steps, first, end)) }
     first = end + 1
   }
 
@@ -101,8 +110,8 @@ fn Eraser.cut(self, road: Segment) -> List<Segment> {
 // The check for roads goes by a piece's ends, so a shorter piece can fail it where the whole one
 // passed. That mustn't cost a planted circle its opening, so the cut is moved a little until it
 // passes. With a circle on each side there may be no such move, and then each half gets its own.
-fn Eraser.stubs_of(self, road: Segment, steps: Steps, first: Int, end: Int) -> List<Segment> {
-  claim every stub in result { is_harmless(self, road, stub) }
+fn Eraser.place_ends(self, road: Segment, steps: Steps, first: Int, end: Int) -> List<Segment> {
+  claim every stub in result { are_both_sides_spared(self, road, stub) }
 
   for nudge in nudges {
     stub = Segment {
@@ -111,35 +120,37 @@ fn Eraser.stubs_of(self, road: Segment, steps: Steps, first: Int, end: Int) -> L
     }
 
     if stub.from == stub.to or not paving.keeps(stub, @is_mirrored) { return [] }
-    if @spares_circles(road, stub) { return [stub] }
+    if @spares_both_sides(road, stub) { return [stub] }
   }
 
   if end - first < 2 { return [] }
   middle = (first + end) / 2
-  @stubs_of(road, steps, first, middle) + @stubs_of(road, steps, middle, end)
+  @place_ends(road, steps, first, middle) + @place_ends(road, steps, middle, end)
 }
 
-fn Eraser.spares_circles(self, road: Segment, stub: Segment) -> Bool {
-  claim if result { is_harmless(self, road, stub) }
+// With Mirror on, the stub's twin will be laid too.
+fn Eraser.spares_both_sides(self, road: Segment, stub: Segment) -> Bool {
+  claim if result { are_both_sides_spared(self, road, stub) }
 
-  spares(@planted, road, stub)
-    and (not @is_mirrored or spares(@planted, mirror.segment(road), mirror.segment(stub)))
+  spares(@watered, road, stub)
+    and (not @is_mirrored or spares(@watered, mirror.segment(road), mirror.segment(stub)))
 }
 
-fn spares(planted: [Sector], road: Segment, stub: Segment) -> Bool {
-  claim if result { is_as_clear(planted, road, stub) }
-
-  planted.all(area => area.clears(stub) or not area.clears(road))
-}
-
-spec fn is_harmless(eraser: Eraser, road: Segment, stub: Segment) -> Bool {
-  is_as_clear(eraser.planted, road, stub)
+spec fn are_both_sides_spared(eraser: Eraser, road: Segment, stub: Segment) -> Bool {
+  are_spared(eraser.watered, road, stub)
     and (not eraser.is_mirrored
-      or is_as_clear(eraser.planted, mirror.segment(road), mirror.segment(stub)))
+      or are_spared(eraser.watered, mirror.segment(road), mirror.segment(stub)))
 }
 
-spec fn is_as_clear(planted: [Sector], road: Segment, stub: Segment) -> Bool {
-  stub == road or every area in planted {
+// Whether the stub is clear of each of these areas that the whole road was clear of.
+fn spares(watered: [Sector], road: Segment, stub: Segment) -> Bool {
+  claim if result { are_spared(watered, road, stub) }
+
+  watered.all(area => area.clears(stub) or not area.clears(road))
+}
+
+spec fn are_spared(watered: [Sector], road: Segment, stub: Segment) -> Bool {
+  stub == road or every area in watered {
     if area.clears(road) { area.clears(stub) }
   }
 }

@@ -125,7 +125,7 @@ fn Painting.erase_roads(edit self, stroke: Stroke) {
     path: if stroke.is_mirrored { mirror.with_twins(stroke.segments()) } else { stroke.segments() },
     radius: stroke.radius,
     is_mirrored: stroke.is_mirrored,
-    planted: @circles.filter_map(planted => planted.area_among(@roads)),
+    watered: @circles.filter_map(planted => planted.area_among(@roads)),
   }
 
   left = in_hand.rub_out(@roads)
