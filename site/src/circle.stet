@@ -29,8 +29,7 @@ pub fn Circle.whole(self) -> Sector {
 pub fn Circle.plots(self) -> List<Plot> {
   claim every plot: Plot { result.has(plot) == is_under(self, plot) }
 
-  center = land.middle_of(@plot)
-  land.plots_along(Segment { from: center, to: center }, @arm.meters)
+  land.plots_in_disc(land.middle_of(@plot), @arm.meters)
 }
 
 // What it waters among these roads, or none if they leave it no opening of its least sweep.

@@ -1,5 +1,5 @@
 // The stretch of desert that's painted on. It's a grid of square plots, numbered row by row.
-import ./geometry { Point, Segment }
+import ./geometry { Point, Segment, distance_squared }
 
 pub const plot_meters = 50
 pub const columns = 240
@@ -41,42 +41,62 @@ pub fn neighbors(plot: Plot) -> List<Plot> {
 }
 
 // The plot that this spot is in, and the eight round that one, as far as they're on the land.
-pub fn plots_round(spot: Point) -> List<Plot> {
+pub fn nine_plots_at(spot: Point) -> List<Plot> {
   middle = middle_of(plot_at(spot) else return [])
-  plots_along(Segment { from: middle, to: middle }, plot_meters * 3 / 2)
+  var plots = List<Plot>()
+  for south in -1..=1 {
+    for east in -1..=1 {
+      plots.push(plot_at(middle.plus(Point(east, south).times(plot_meters))) else continue)
+    }
+  }
+
+  plots
 }
 
 // The plots whose middles are no further than `reach` from the segment.
 pub fn plots_along(segment: Segment, reach: Int) -> List<Plot> {
-  claim every plot: Plot {
-    if segment.from == segment.to and reach >= 0 {
-      result.has(plot) == is_near(segment.from, reach, plot)
-    }
-  }
+  // A dab's segment has no length.
+  if segment.from == segment.to { return plots_in_disc(segment.from, reach) }
 
   (left, right) = span(segment.from.x, segment.to.x, reach, columns)
   (top, bottom) = span(segment.from.y, segment.to.y, reach, rows)
+  var plots = List<Plot>()
+  for row in top..bottom {
+    for column in left..right {
+      plot = row * columns + column
+      if segment.passes_within(reach, middle_of(plot)) { plots.push(plot) }
+    }
+  }
+
+  plots
+}
+
+// The plots whose middles are inside the disc, or on its rim.
+pub fn plots_in_disc(center: Point, radius: Int) -> List<Plot> {
+  require radius >= 0
+  claim every plot: Plot { result.has(plot) == is_near(center, radius, plot) }
+
+  (left, right) = span(center.x, center.x, radius, columns)
+  (top, bottom) = span(center.y, center.y, radius, rows)
   prove every plot: Plot {
-    if segment.from == segment.to and reach >= 0 and is_near(segment.from, reach, plot) {
+    if is_near(center, radius, plot) {
       left <= plot % columns < right and top <= plot / columns < bottom
     }
   } by {
-    near_is_in_its_square(segment.from, reach, plot)
+    near_is_in_its_square(center, radius, plot)
   }
 
   var plots = List<Plot>()
   for row in top..bottom {
     for column in left..right {
       invariant every plot: Plot {
-        if segment.from == segment.to and reach >= 0 {
-          plots.has(plot)
-            == ((plot / columns < row or (plot / columns == row and plot % columns < column))
-              and is_near(segment.from, reach, plot))
-        }
+        plots.has(plot)
+          == ((plot / columns < row or (plot / columns == row and plot % columns < column))
+            and is_near(center, radius, plot))
       }
 
       plot = row * columns + column
-      if segment.passes_within(reach, middle_of(plot)) { plots.push(plot) }
+      if distance_squared(middle_of(plot), center) <= radius * radius { plots.push(plot) }
     }
   }
 
@@ -137,5 +157,8 @@ test "a plot is found at its own middle" (plot: Plot) { expect plot_at(middle_of
 
 expect middle_of(241) == Point(75, 75)
 expect plot_at(Point(-1, 0)) is none and plot_at(Point(0, 8000)) is none
+expect nine_plots_at(Point(99, 50)) == [0, 1, 2, 240, 241, 242, 480, 481, 482]
+expect nine_plots_at(Point(11_999, 0)) == [238, 239, 478, 479] and nine_plots_at(Point(-1, 0)) == []
+expect plots_in_disc(Point(25, 25), 50) == [0, 1, 240]
 expect plots_along(Segment { from: Point(25, 25), to: Point(25, 25) }, 50) == [0, 1, 240]
 expect plots_along(Segment { from: Point(-900, 25), to: Point(-300, 25) }, 50).is_empty()

@@ -1,5 +1,5 @@
 import random
-import ./geometry { Point, Segment }
+import ./geometry { Point }
 import ./helpers { paint_box, painted_box }
 import ./planner { plan }
 import ./protractor { fan_of }
@@ -94,7 +94,7 @@ test "by protractor, no crop covers 3% more of a field than its own" (
 ) {
   set_time_limit(2m)
   var canvas = Painting {}, chance = random.new(seed)
-  for plot in land.plots_along(Segment { from: circle.center, to: circle.center }, 500) {
+  for plot in land.plots_in_disc(circle.center, 500) {
     canvas.plots[plot] = paints[chance.below(3)]
   }
 

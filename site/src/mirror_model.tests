@@ -89,7 +89,7 @@ fn slow_mirrored(before: Painting, move: Move) -> Painting {
         }
       }
     }
-    :draw(stroke) if stroke.ink is :circles(paint, arm) => for plot in stroke.plots() {
+    :draw(stroke) if stroke.ink is :circles(paint, arm) => for plot in stroke.planting_sites() {
       (ours, twin) = (Circle { plot, arm }, Circle { plot: flipped_plot(plot), arm })
       if ours.refusal(after.circles, after.roads) is none
           and twin.refusal(after.circles + [ours], after.roads) is none {

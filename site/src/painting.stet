@@ -66,7 +66,7 @@ pub fn Painting.apply(edit self, stroke: Stroke) {
 
   match stroke.ink {
     :crop(chosen) => @cover(stroke, chosen)
-    :circles(chosen, arm) => for plot in stroke.plots() {
+    :circles(chosen, arm) => for plot in stroke.planting_sites() {
       invariant every planted in old @circles { @circles.has(planted) }
 
       next = Circle { plot, arm }

@@ -1,6 +1,5 @@
 // Chooses where the pivots go. The same survey always gives the same farm.
 import ./farm { Farm, has_room }
-import ./geometry { Segment }
 import ./land { Plot }
 import ./sector { Arm, Sector, spoke }
 import ./survey { Survey }
@@ -47,7 +46,7 @@ fn candidates(ground: Survey, arm: Arm, watered: WateredPlots) -> List<(Plot, Se
 type WateredPlots { is_wet: List<Bool> = List.filled(land.plot_count, false) }
 
 fn WateredPlots.add(edit self, area: Sector) {
-  for plot in land.plots_along(Segment { from: area.center, to: area.center }, area.arm.meters) {
+  for plot in land.plots_in_disc(area.center, area.arm.meters) {
     if area.waters(land.middle_of(plot)) { @is_wet[plot] = true }
   }
 }

@@ -1,6 +1,6 @@
 import ./figures
 import ./geometry { Point }
-import ./helpers { circle_at, made_by, paint_box, painted_box, plot_under }
+import ./helpers { circle_at, made_by, paint_box, painted_box }
 import ./painting { Painting }
 import ./stroke { Ink, Stroke }
 
@@ -24,7 +24,7 @@ const quarter_slice = Sector {
 fn quarter_disc() -> Painting {
   var canvas = Painting {}
   center = quarter_slice.center
-  for plot in plots_round(plot_under(center), 330) {
+  for plot in land.plots_in_disc(center, 330) {
     middle = land.middle_of(plot)
     if middle.x <= center.x and middle.y <= center.y { canvas.plots[plot] = :lettuce }
   }
@@ -154,16 +154,12 @@ test "no field reaches more than 75 m past its own paint" (
     // A planted circle's rim is its only paint edge.
     if field.is_planted { continue }
     home = canvas.plots[field.plot]
-    for plot in plots_round(field.plot, field.area.arm.meters) {
+    for plot in land.plots_in_disc(field.area.center, field.area.arm.meters) {
       if not is_plainly_inside(field.area, land.middle_of(plot)) { continue }
-      nearby = plots_round(plot, 75).map(other => canvas.plots[other])
+      nearby = land.plots_in_disc(land.middle_of(plot), 75).map(other => canvas.plots[other])
       expect nearby.any(paint => paint is not none and (paint == home or not stops_at_colors))
     }
   }
-}
-
-fn plots_round(plot: Plot, meters: Int) -> List<Plot> {
-  land.plots_along(Segment { from: land.middle_of(plot), to: land.middle_of(plot) }, meters)
 }
 
 // README.md gives this as the most bare desert that has been seen in a field.

@@ -4,7 +4,7 @@ part of painting
 // The circles that this stroke would plant, in order along it, with any twin after its own.
 pub fn Painting.circles_along(self, stroke: Stroke, arm: Arm) -> List<Circle> {
   var added = List<Circle>()
-  for plot in stroke.plots() {
+  for plot in stroke.planting_sites() {
     next = Circle { plot, arm }
     if refusal_for(stroke, next, added, []) is none
         and refusal_for(stroke, next, @circles, @roads) is none {
@@ -19,7 +19,7 @@ pub fn Painting.circles_along(self, stroke: Stroke, arm: Arm) -> List<Circle> {
 // Each reason that a stroke which plants nothing meets, in order along it.
 pub fn Painting.refusals_along(self, stroke: Stroke, arm: Arm) -> List<Refusal> {
   var met = List<Refusal>()
-  for plot in stroke.plots() {
+  for plot in stroke.planting_sites() {
     if refusal_for(stroke, Circle { plot, arm }, @circles, @roads) is some(why)
         and not met.has(why) {
       met.push(why)

@@ -60,7 +60,7 @@ fn follow(edit standing: List<Circle>, stroke: Stroke, roads: [Segment]) {
     :crop(_) => {}
     :eraser => standing.retain(planted => not is_erased(planted, stroke))
     :road => standing.retain(planted => area_by_open_wedges(planted, roads) is not none)
-    :circles(_, arm) => for plot in stroke.plots() {
+    :circles(_, arm) => for plot in stroke.planting_sites() {
       (planted, center) = (Circle { plot, arm }, land.middle_of(plot))
       is_clear = standing.all(
         other => meters_between(other.plot, plot) >= F64(other.arm.meters + arm.meters) - 0.001

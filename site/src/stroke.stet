@@ -35,8 +35,9 @@ pub fn Stroke.segments(self) -> List<Segment> {
   segments
 }
 
-// In order along the stroke. A plot comes up again each time that the stroke is back on it.
-pub fn Stroke.plots(self) -> List<Plot> {
+// Where Circle tries to plant: the plots that the stroke's own line runs through, in order. A plot
+// comes up again each time that the stroke is back on it.
+pub fn Stroke.planting_sites(self) -> List<Plot> {
   @segments().flat_map(segment => land.plots_crossed(segment))
 }
 
@@ -44,5 +45,5 @@ pub fn Stroke.plots(self) -> List<Plot> {
 // circle, which those under the narrowest brush may not.
 pub fn Stroke.covered_plots(self) -> List<Plot> {
   start = @points.first() else return []
-  land.plots_round(start) + @segments().flat_map(segment => land.plots_along(segment, @radius))
+  land.nine_plots_at(start) + @segments().flat_map(segment => land.plots_along(segment, @radius))
 }
