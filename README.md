@@ -222,7 +222,7 @@ Of planting (site/src/circle.stet and painting.stet), it's proved that:
 - A road unplants just those that are left no opening, and the Eraser just those that are left with
   a bare plot.
 
-Of Mirror (site/src/symmetry.stet and painting.stet), part of rule 5 is proved:
+Of Mirror (site/src/proofs/symmetry.stet and painting.stet), part of rule 5 is proved:
 
 - Sides that match still do after a mirrored stroke of Brush, Circle or Eraser, or a mirrored Fill.
 - After a mirrored Road, their paint and roads still match.
@@ -279,7 +279,7 @@ All the code is in site/src.
 | Part | Files |
 |-|-|
 | The rules | farm, scene, circle, survey, sector, majority, geometry |
-| Only for the proofs | reach, spacing, room, axes, symmetry, proofs/survey |
+| Only for the proofs | Everything in proofs/ |
 | Laying out | planner, tracks and layout, which run as Wasm in a worker |
 | The painting | land, crop, painting, patch, eraser, steps, mirror, matching, samples, saved, shelf |
 | Working out what to draw | shapes, watering, seasons, shades, figures, sight |

@@ -2,7 +2,7 @@
 import ./geometry { Point, Segment }
 import ./land { Plot }
 import ./mirror
-import ./reach { is_left_by, is_widest_left, sector_at }
+import ./proofs/reach { is_left_by, is_widest_left, sector_at }
 import ./sector { Arm, Sector, Sweep, circles_are_apart, full_turn }
 import ./survey
 

@@ -5,9 +5,9 @@ import ./geometry { Point, Segment, dot }
 import ./land
 import ./mirror
 import ./paving
+import ./proofs/symmetry { roads_match_exactly }
 import ./sector { Sector }
 import ./steps { Steps }
-import ./symmetry { roads_match_exactly }
 
 // A cut is rounded to the meter, so the same stroke again may just touch it. That takes out
 // nothing.

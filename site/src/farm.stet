@@ -1,24 +1,25 @@
-// A farm, and the rules that it always keeps. planner.stet chooses where to build, but its only way
+// A farm, and the rules that its fields keep. planner.stet chooses where to build, but its only way
 // to build is `Farm.build_at`, so no choice of its can break them.
 import ./circle { Circle }
 import ./crop { Crop }
 import ./geometry { Point, Segment }
 import ./land { Plot }
 import ./majority { is_most_painted, most_painted }
-import ./reach { is_widest_left, may_take, outranks, sector_at }
-import ./room { leave_room }
+import ./proofs/reach { is_widest_left, may_take, outranks, sector_at }
+import ./proofs/room { leave_room }
+import ./proofs/spacing { Share, is_on_road }
 import ./sector { Arm, Sector, Sweep, are_apart, is_watered }
-import ./spacing { Share, is_on_road }
 import ./survey { Survey }
 
 // The pivot stands in the middle of `plot`.
 pub data Field { plot: Plot, area: Sector, crop: Crop, is_planted: Bool = false }
 
 pub type Farm { pub readonly survey: Survey, pub readonly fields: List<Field> }
-  claim keeps_the_rules(@survey, @fields)
+  claim fields_keep_their_rules(@survey, @fields)
 
-// The rules in README.md.
-pub spec fn keeps_the_rules(ground: Survey, fields: [Field]) -> Bool {
+// README.md's rules 1 to 3, and that each planted circle is a field. The rules for strokes are
+// claims in painting.stet, and those for earlier paintings are in shelf.stet.
+pub spec fn fields_keep_their_rules(ground: Survey, fields: [Field]) -> Bool {
   keep_their_distance(ground, fields)
     and stand_as_planted(ground, fields)
     and have_the_longest_arms(ground, fields)
@@ -189,7 +190,7 @@ pub proof fn no_spot_is_watered_twice(
   later: Int,
   spot: Point,
 ) {
-  require keeps_the_rules(ground, fields)
+  require fields_keep_their_rules(ground, fields)
   require 0 <= earlier < later < fields.size
   claim not (is_watered(fields[earlier].area, spot) and is_watered(fields[later].area, spot))
 
@@ -197,7 +198,7 @@ pub proof fn no_spot_is_watered_twice(
 }
 
 pub proof fn no_center_has_two_fields(ground: Survey, fields: [Field], earlier: Int, later: Int) {
-  require keeps_the_rules(ground, fields)
+  require fields_keep_their_rules(ground, fields)
   require 0 <= earlier < later < fields.size
   claim fields[earlier].area.center != fields[later].area.center
 
@@ -212,7 +213,7 @@ pub proof fn no_road_is_watered(
   share: Share,
   spot: Point,
 ) {
-  require keeps_the_rules(ground, fields)
+  require fields_keep_their_rules(ground, fields)
   require fields.has(field) and ground.painting.roads.has(road)
   require is_on_road(road, share, spot)
   claim not is_watered(field.area, spot)

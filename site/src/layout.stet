@@ -1,5 +1,5 @@
 // The fields and tracks for one painting. This module is built as Wasm, and runs in a worker.
-import ./farm { Field, keeps_the_rules }
+import ./farm { Field, fields_keep_their_rules }
 import ./geometry { Segment }
 import ./planner
 import ./survey { Survey }
@@ -9,7 +9,7 @@ pub data Layout { survey: Survey, fields: List<Field> = [], tracks: List<Segment
 
 export fn lay_out(ground: Survey) -> Layout {
   claim identical(result.survey, ground)
-  claim keeps_the_rules(result.survey, result.fields)
+  claim fields_keep_their_rules(result.survey, result.fields)
 
   planned = planner.plan(ground)
   Layout {

@@ -9,8 +9,8 @@ import ./land { Plot }
 import ./mirror
 import ./painting { Painting }
 import ./patch
+import ./proofs/symmetry { roads_match_exactly }
 import ./steps { Steps }
-import ./symmetry { roads_match_exactly }
 
 // Rounding can put each side's pieces a meter or so off the line that was drawn.
 const leeway = 3

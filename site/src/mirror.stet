@@ -1,7 +1,7 @@
 // Twins, which face each other across the north-south line through the middle of the land.
 import ./geometry { Point, Segment }
 import ./land { Plot }
-import ./symmetry { roads_match_exactly }
+import ./proofs/symmetry { roads_match_exactly }
 
 pub fn spot(original: Point) -> Point { Point(land.width - original.x, original.y) }
 

@@ -9,9 +9,9 @@ import ./matching
 import ./mirror
 import ./patch
 import ./paving
+import ./proofs/symmetry { paint_matches, roads_match_exactly, sides_match_exactly }
 import ./sector { Arm }
 import ./stroke { Stroke }
-import ./symmetry { paint_matches, roads_match_exactly, sides_match_exactly }
 
 part planting, filling
 

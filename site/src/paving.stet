@@ -2,8 +2,8 @@
 import ./geometry { Segment, distance }
 import ./land
 import ./mirror
+import ./proofs/symmetry { roads_match_exactly }
 import ./stroke { Stroke }
-import ./symmetry { roads_match_exactly }
 
 // Roads are kept in short pieces, so that most are quickly seen to be far from a field.
 const longest_piece = 300

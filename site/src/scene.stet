@@ -1,5 +1,5 @@
-// All that the map shows, with the rules that it keeps.
-import ./farm { keeps_the_rules }
+// All that the map shows, with the rules that its fields keep.
+import ./farm { fields_keep_their_rules }
 import ./layout { Layout, lay_out }
 import ./painting { Painting }
 import ./survey { Survey }
@@ -8,7 +8,7 @@ import ./watering { Pivot, schedule }
 // Only plain data can come out of Wasm, so a Layout can't have claims of its own. This type gives
 // it those of a farm, and no other file can make one or change its parts.
 pub type Scene { pub readonly laid_out: Layout, pub readonly pivots: List<Pivot> }
-  claim keeps_the_rules(@laid_out.survey, @laid_out.fields)
+  claim fields_keep_their_rules(@laid_out.survey, @laid_out.fields)
   // The pivots, which are what's drawn, water exactly those fields.
   claim @pivots.map(pivot => pivot.field) == @laid_out.fields
 

@@ -1,9 +1,9 @@
 // The circle or pie slice that one sprinkler arm waters, and the checks that keep it off roads and
-// off its neighbors. spacing.stet proves that those checks are enough, and room.stet that they
-// don't refuse too much.
+// off its neighbors. proofs/spacing.stet proves that those checks are enough, and proofs/room.stet
+// that they don't refuse too much.
 import ./geometry { Point, Segment, cross, distance_squared, separates }
-import ./room
-import ./spacing
+import ./proofs/room
+import ./proofs/spacing
 
 // These are the only arms that there are, from the longest to the shortest. A short arm isn't worth
 // building for a thin slice, so each has to be able to sweep `fewest_wedges`, out of a turn's 24.

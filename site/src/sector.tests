@@ -53,9 +53,9 @@ test "the end of a road counts, and so does one that's wholly inside a circle" {
   expect not sector_at(0, 0).clears(Segment { from: Point(200, 20), to: Point(200, 20) })
 }
 
-// A check that refused too much would let a short arm in where a long one had room. room.stet
-// proves a limit on that by triangles, and the tests from here on measure it from the fields
-// themselves.
+// A check that refused too much would let a short arm in where a long one had room.
+// proofs/room.stet proves a limit on that by triangles, and the tests from here on measure it from
+// the fields themselves.
 fn samples_of(area: Sector) -> List<Point> {
   var spots: List<Point> = [area.center]
   for degrees in 15 * area.sweep.first..=15 * area.sweep.end() by 5 {

@@ -3,7 +3,7 @@ import ./crop { Crop }
 import ./geometry { Point, Segment }
 import ./land { Plot }
 import ./painting { Painting }
-import ./reach {
+import ./proofs/reach {
   is_at_home, is_free, is_left_by, is_over_paint, is_widest_left, may_take, outranks, sector_at,
   starting_sooner, stopping_later,
 }

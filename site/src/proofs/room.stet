@@ -1,11 +1,11 @@
 // Proves that the checks in sector.stet don't refuse too much, which would let a short arm in where
 // a long one had room. Nothing in this file runs.
+import ../geometry { Point, Segment, along, generous_length, separates }
+import ../sector { Sector, is_beyond_a_side, road_half_width, spoke, triangle_clears }
 import ./axes {
   Triangle, Way, advances, inner, is_foremost, is_square_at, nearest_corners, outer, parts,
   reversed, settled, square_to, way,
 }
-import ./geometry { Point, Segment, along, generous_length, separates }
-import ./sector { Sector, is_beyond_a_side, road_half_width, spoke, triangle_clears }
 
 // From the middle of a road to 7 m past its edge.
 const road_berth = 47

@@ -1,11 +1,11 @@
 // What it is for the two sides of the land to match exactly, as they do if all was done with Mirror
 // on. README.md lets roads match more loosely, which is in matching.stet. Nothing in this file
 // runs.
-import ./circle { Circle }
-import ./geometry { Point, Segment }
-import ./land { Plot }
-import ./mirror
-import ./painting { Painting, Plots }
+import ../circle { Circle }
+import ../geometry { Point, Segment }
+import ../land { Plot }
+import ../mirror
+import ../painting { Painting, Plots }
 
 pub spec fn sides_match_exactly(canvas: Painting) -> Bool {
   paint_matches(canvas.plots)

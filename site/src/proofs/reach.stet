@@ -1,10 +1,10 @@
-// How far an arm may turn, in README.md's words. survey.stet is proved to work this out, and
+// How far an arm may turn, in README.md's words. ../survey.stet is proved to work this out, and
 // nothing in this file runs.
-import ./geometry { Point, Segment }
-import ./land { Plot }
+import ../geometry { Point, Segment }
+import ../land { Plot }
+import ../sector { Arm, Sector, Sweep, full_turn, spoke }
+import ../survey { Survey }
 import ./room { gives_berth }
-import ./sector { Arm, Sector, Sweep, full_turn, spoke }
-import ./survey { Survey }
 
 // The other claims take these figures from the code, so this holds them to README.md's.
 claim every arm: Arm { arm.meters is 400 | 300 | 200 | 150 | 100 | 50 }

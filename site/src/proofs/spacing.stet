@@ -1,7 +1,7 @@
 // Proves that the checks in sector.stet are enough: that sectors which pass them never water the
 // same spot, or a spot on a road. Nothing in this file runs.
-import ./geometry { Point, Segment, Strip, along, is_at_most, lies_between }
-import ./sector {
+import ../geometry { Point, Segment, Strip, along, is_at_most, lies_between }
+import ../sector {
   Sector, are_apart, circles_are_apart, is_in_circle, is_in_wedge, is_watered, road_half_width,
   spoke, triangle_clears,
 }

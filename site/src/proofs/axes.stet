@@ -1,7 +1,7 @@
 // The separating axis theorem: if a straight strip in any direction parts two triangles, then one
 // that's as wide lies along a side, or square to the way between two corners. Those are the only
 // strips that sector.stet tries. Nothing in this file runs.
-import ./geometry { Point }
+import ../geometry { Point }
 import ./spacing
 
 // A direction or an offset, whose numbers have no limit.
