@@ -1,8 +1,8 @@
 import colors
 import test_tabs { css }
-import ./helpers { made_by, stroke_along }
 import ./painting { Painting }
-import ./visitor { drag, open_desert, open_painting, point_at }
+import ./testing/helpers { made_by, stroke_along }
+import ./testing/visitor { drag, open_desert, open_painting, point_at }
 
 with test_tabs
 

@@ -1,6 +1,6 @@
 import test_tabs { css, wait }
-import ./helpers
-import ./visitor {
+import ./testing/helpers
+import ./testing/visitor {
   click, drag, field_count, let_it_plan, open_desert, open_page, pixels, point_at, the_land,
 }
 

@@ -1,6 +1,6 @@
 import random
-import ./helpers { circle_at }
 import ./sector { Wedge, spoke }
+import ./testing/helpers { circle_at }
 
 fn road(x: Int, y: Int, to_x: Int, to_y: Int) -> Segment {
   Segment { from: Point(x, y), to: Point(to_x, to_y) }

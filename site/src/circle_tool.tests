@@ -1,8 +1,8 @@
 // Page tests of planting circles by hand.
 import test_tabs { BrowserTab, css }
-import ./helpers { circle_at, painted_box, painted_plots }
-import ./picture
-import ./visitor {
+import ./testing/helpers { circle_at, painted_box, painted_plots }
+import ./testing/picture
+import ./testing/visitor {
   click, dab_at, drag, expect_told, field_count, in_hand, lay_road, let_it_plan, open_desert,
   open_painting, outlines, pick_circle, pixels, plant, point_at, press_all, rim, still_desert,
   stored_eastings, the_land, totals, whole_circles,

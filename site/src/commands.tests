@@ -1,6 +1,6 @@
 import test_tabs { BrowserTab, css }
-import ./helpers
-import ./visitor { field_count, let_it_plan, open_desert, press_and_plan, the_land }
+import ./testing/helpers
+import ./testing/visitor { field_count, let_it_plan, open_desert, press_and_plan, the_land }
 
 with test_tabs
 

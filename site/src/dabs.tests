@@ -1,14 +1,14 @@
 // The least that a stroke of the Brush or the Eraser covers.
 import test_tabs
 import ./geometry { Point }
-import ./helpers { painted_plots, plot_under }
 import ./land
 import ./mirror
 import ./painting { Painting }
-import ./protractor { meters_to_nearest, spot_at }
 import ./stroke { Stroke }
 import ./survey { Survey }
-import ./visitor {
+import ./testing/helpers { painted_plots, plot_under }
+import ./testing/protractor { meters_to_nearest, spot_at }
+import ./testing/visitor {
   dab_at, field_count, in_hand, outlines, painted_area, still_desert, whole_circles,
 }
 

@@ -5,12 +5,12 @@ import random
 import test_tabs { BrowserTab, css, role }
 import ./crop { Crop }
 import ./geometry { Point, Segment }
-import ./helpers { painted_box }
 import ./painting { Painting }
 import ./samples { Sample }
 import ./saved
 import ./stroke { Stroke }
-import ./visitor {
+import ./testing/helpers { painted_box }
+import ./testing/visitor {
   click, dab_by_space, in_hand, lay_road, let_it_plan, listed_names, open_desert, open_page,
   open_painting, pick_circle, press_all, the_land, totals,
 }

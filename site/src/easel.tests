@@ -1,8 +1,8 @@
 // Page tests of where the brush is, and of who may move it.
 import test_tabs { BrowserTab, css, wait }
-import ./helpers { painted_box }
 import ./studio { Tool }
-import ./visitor {
+import ./testing/helpers { painted_box }
+import ./testing/visitor {
   click, drag, field_count, open_desert, open_painting, pixels, point_at, press_all, the_land,
 }
 

@@ -3,15 +3,15 @@ import random
 import test_tabs { BrowserTab }
 import ./circle { Circle }
 import ./geometry { Point, Segment }
-import ./helpers { line, made_by, road_along }
 import ./land
 import ./mirror
 import ./painting { Painting }
-import ./protractor { Spot, meters_to_nearest, spot_at }
 import ./saved
 import ./sector { Arm }
 import ./stroke { Stroke }
-import ./visitor { click, dab_at, in_hand, lay_road, let_it_plan, still_desert }
+import ./testing/helpers { line, made_by, road_along }
+import ./testing/protractor { Spot, meters_to_nearest, spot_at }
+import ./testing/visitor { click, dab_at, in_hand, lay_road, let_it_plan, still_desert }
 
 // The gaps in roads that all run along one line from west to east, as the map draws them.
 fn gaps(tab: BrowserTab) -> List<(Int, Int)> {

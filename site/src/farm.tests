@@ -1,5 +1,5 @@
-import ./helpers { painted_box, plot_under }
 import ./sector { Wedge, spoke }
+import ./testing/helpers { painted_box, plot_under }
 
 fn open_farm(arms: [Arm]) -> Farm {
   Farm(Survey { painting: painted_box(:flax, 0, 0, 6000, 6000), arms })

@@ -2,11 +2,11 @@
 import random
 import test_tabs { BrowserTab, css }
 import ./geometry { Point }
-import ./helpers { made_by, paint_box, painted_box, road_along }
 import ./painting { Painting }
-import ./protractor { Spot, meters_to_nearest, spot_at }
 import ./stroke { Stroke }
-import ./visitor { click, drag, expect_told, in_hand, lay_road, painted_area, still_desert }
+import ./testing/helpers { made_by, paint_box, painted_box, road_along }
+import ./testing/protractor { Spot, meters_to_nearest, spot_at }
+import ./testing/visitor { click, drag, expect_told, in_hand, lay_road, painted_area, still_desert }
 
 fn fill_at(tab: BrowserTab, x: Int, y: Int) {
   tab.click("Fill")

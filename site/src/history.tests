@@ -1,7 +1,7 @@
 // Page tests of Undo, and of keeping the painting between visits.
 import test_tabs { css }
-import ./helpers { painted_box }
-import ./visitor {
+import ./testing/helpers { painted_box }
+import ./testing/visitor {
   click, dab_by_space, drag, field_count, let_it_plan, open_desert, open_page, open_painting,
   open_saved, still_desert,
 }

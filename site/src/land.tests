@@ -1,4 +1,4 @@
-import ./protractor { Spot, spot_at }
+import ./testing/protractor { Spot, spot_at }
 
 fn crossed(x: Int, y: Int, to_x: Int, to_y: Int) -> List<Plot> {
   plots_crossed(Segment { from: Point(x, y), to: Point(to_x, to_y) })

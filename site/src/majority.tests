@@ -1,11 +1,11 @@
 import random
 import ./geometry { Point }
-import ./helpers { paint_box, painted_box }
 import ./planner { plan }
-import ./protractor { fan_of }
 import ./sector { Arm, Sweep, full_turn }
 import ./stroke { Stroke }
 import ./survey { Survey }
+import ./testing/helpers { paint_box, painted_box }
+import ./testing/protractor { fan_of }
 
 const circle = Sector { center: Point(1025, 1025), arm: :m400, sweep: full_turn }
 

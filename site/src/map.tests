@@ -2,16 +2,16 @@
 import colors
 import test_tabs { wait }
 import ./farm { Field }
-import ./helpers { crop_most_like }
 import ./layout { Layout, lay_out }
-import ./picture { Mark, with_class }
-import ./protractor { Fan, Spot, fan_of, spot_at }
 import ./samples { Sample }
 import ./seasons { Season, time_of_year }
 import ./sector { Arm }
 import ./survey { Survey }
-import ./tracing { Trace, rounding }
-import ./visitor { open_page }
+import ./testing/helpers { crop_most_like }
+import ./testing/picture { Mark, with_class }
+import ./testing/protractor { Fan, Spot, fan_of, spot_at }
+import ./testing/tracing { Trace, rounding }
+import ./testing/visitor { open_page }
 
 with test_tabs
 

@@ -1,12 +1,12 @@
 // Mirrored strokes whose answers were worked out by hand.
 import ./circle { Refusal }
 import ./geometry { Point, Segment }
-import ./helpers {
-  circle_at, eastings, made_by, paint_box, painted_box, painted_plots, road_along, stroke_along,
-}
 import ./mirror
 import ./painting { Painting }
 import ./stroke { Ink, Stroke }
+import ./testing/helpers {
+  circle_at, eastings, made_by, paint_box, painted_box, painted_plots, road_along, stroke_along,
+}
 
 fn mirrored(ink: Ink, radius: Int, path: [(Int, Int)]) -> Stroke {
   Stroke { ..stroke_along(ink, radius, path), is_mirrored: true }

@@ -4,13 +4,13 @@ import random
 import ./circle { Circle }
 import ./crop { Crop }
 import ./geometry { Point, Segment }
-import ./helpers { plot_under }
 import ./land { Plot }
 import ./painting { Painting }
-import ./protractor { Spot, meters_to_nearest, spot_at }
 import ./saved { SavedPainting }
 import ./sector { Arm }
 import ./stroke { Ink, Stroke }
+import ./testing/helpers { plot_under }
+import ./testing/protractor { Spot, meters_to_nearest, spot_at }
 
 type Move = draw(Stroke) | fill(Point, Crop)
 

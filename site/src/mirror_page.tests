@@ -1,12 +1,12 @@
 // Page tests of painting both sides at once.
 import test_tabs { BrowserTab, css, wait }
 import ./geometry { Segment }
-import ./helpers { circle_at, painted_plots }
 import ./mirror
 import ./painting { Painting }
-import ./picture
 import ./samples { Sample }
-import ./visitor {
+import ./testing/helpers { circle_at, painted_plots }
+import ./testing/picture
+import ./testing/visitor {
   click, dab_at, drag, expect_told, in_hand, lay_road, let_it_plan, open_page, outlines,
   pick_circle, pixels, plant, point_at, press_all, rim, still_desert, stored_eastings, the_land,
   totals, whole_circles,

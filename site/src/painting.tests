@@ -1,5 +1,5 @@
-import ./helpers { circle_at, eastings, line }
-import ./protractor { spot_at }
+import ./testing/helpers { circle_at, eastings, line }
+import ./testing/protractor { spot_at }
 
 test "a dab paints the plots whose middles it covers" {
   var painting = Painting {}

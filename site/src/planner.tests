@@ -1,8 +1,8 @@
 import ./figures
 import ./geometry { Point }
-import ./helpers { circle_at, made_by, paint_box, painted_box }
 import ./painting { Painting }
 import ./stroke { Ink, Stroke }
+import ./testing/helpers { circle_at, made_by, paint_box, painted_box }
 
 test "bare desert gets no pivots" {
   expect plan(Survey { painting: Painting {} }).fields.is_empty()

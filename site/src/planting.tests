@@ -7,11 +7,11 @@ import ./geometry { Point, Segment }
 import ./land
 import ./painting { Painting }
 import ./planner
-import ./protractor { spot_at }
 import ./saved { SavedPainting }
 import ./sector { Arm, Sector, Sweep }
 import ./stroke { Ink, Stroke }
 import ./survey { Survey }
+import ./testing/protractor { spot_at }
 
 // All the painting is done this near to the northwest corner.
 const extent = 1500

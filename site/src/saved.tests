@@ -1,6 +1,6 @@
-import ./helpers { circle_at, painted_box }
 import ./samples { Sample }
 import ./stroke { Ink, Stroke }
+import ./testing/helpers { circle_at, painted_box }
 
 fn read_back(canvas: Painting) -> Painting? {
   (try json.try_decode<SavedPainting>(json.encode(pack(canvas)))).unpack()

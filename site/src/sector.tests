@@ -1,5 +1,5 @@
-import ./protractor { gap_between, gap_to_middle }
 import ./shapes { toward }
+import ./testing/protractor { gap_between, gap_to_middle }
 
 const south_half = Sweep { first: 0, count: 12 }
 const north_half = Sweep { first: 12, count: 12 }

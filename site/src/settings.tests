@@ -1,6 +1,6 @@
 import test_tabs { css }
-import ./helpers { paint_box, painted_box }
-import ./visitor { click, let_it_plan, open_painting }
+import ./testing/helpers { paint_box, painted_box }
+import ./testing/visitor { click, let_it_plan, open_painting }
 
 with test_tabs
 

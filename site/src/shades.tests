@@ -1,10 +1,10 @@
 import colors
 import ./crop { Crop }
 import ./farm { Field }
-import ./helpers { crop_most_like }
 import ./land
 import ./seasons { lightened, time_of_year }
 import ./sector { Sector, full_turn }
+import ./testing/helpers { crop_most_like }
 
 fn darkest_and_lightest() -> (F64, F64) {
   var darkest = 0.0, lightest = 0.0

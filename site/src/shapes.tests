@@ -1,7 +1,7 @@
-import ./helpers { painted_box }
-import ./protractor { fan_of }
 import ./sector { Arm }
-import ./tracing { traces }
+import ./testing/helpers { painted_box }
+import ./testing/protractor { fan_of }
+import ./testing/tracing { traces }
 
 const half_circle = Sector {
   center: Point(1000, 2000),

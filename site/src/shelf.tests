@@ -1,6 +1,6 @@
 import ./crop { Crop }
 import ./geometry { Point, Segment }
-import ./helpers { painted_box }
+import ./testing/helpers { painted_box }
 
 fn speck(paint: Crop) -> Painting { painted_box(paint, 0, 0, 50, 50) }
 

@@ -1,6 +1,6 @@
 import test_tabs { css }
-import ./picture { with_class }
-import ./visitor { field_count, open_desert, open_page }
+import ./testing/picture { with_class }
+import ./testing/visitor { field_count, open_desert, open_page }
 
 with test_tabs
 

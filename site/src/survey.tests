@@ -1,5 +1,5 @@
 import ./geometry { Segment }
-import ./helpers { paint_box, painted_box, plot_under }
+import ./testing/helpers { paint_box, painted_box, plot_under }
 
 fn square() -> Survey {
   Survey { painting: painted_box(:flax, 1000, 1000, 3000, 3000) }

@@ -6,11 +6,11 @@ import ./crop { Crop }
 import ./earlier { SavedEntry, key_of }
 import ./figures
 import ./geometry { Point }
-import ./helpers { painted_box }
 import ./painting { Painting }
 import ./saved
 import ./stroke { Stroke }
-import ./visitor {
+import ./testing/helpers { painted_box }
+import ./testing/visitor {
   click, drag, in_hand, let_it_plan, listed_with_areas, open_desert, open_page, painted_area,
   press_all, still_desert,
 }

@@ -1,6 +1,6 @@
 // Page tests of how the page fits its window, and of scrolling it by touch.
 import test_tabs { BoundingBox, BrowserTab, css, open_blank_tab }
-import ./visitor { let_it_plan, painted_area, the_land }
+import ./testing/visitor { let_it_plan, painted_area, the_land }
 
 with test_tabs
 

@@ -1,12 +1,12 @@
 // What the page tests do as a visitor. Places on the land are in meters.
 import json
 import test_tabs { BrowserTab, css, open_blank_tab, wait }
-import ./crop { Crop }
+import ../crop { Crop }
+import ../painting { Painting }
+import ../saved { SavedPainting }
+import ../sector { Arm }
+import ../shapes
 import ./helpers { circle_at, eastings }
-import ./painting { Painting }
-import ./saved { SavedPainting }
-import ./sector { Arm }
-import ./shapes
 
 pub fn open_page() -> BrowserTab { load(open_blank_tab()) }
 

@@ -1,13 +1,13 @@
 // Builds paintings and reads them, for any test. What a test does on the page is in visitor.tests.
 import colors { Color }
-import ./circle { Circle }
-import ./crop { Crop }
-import ./geometry { Point }
-import ./land
-import ./painting { Painting }
-import ./seasons { TimeOfYear }
-import ./sector { Arm }
-import ./stroke { Ink, Stroke }
+import ../circle { Circle }
+import ../crop { Crop }
+import ../geometry { Point }
+import ../land
+import ../painting { Painting }
+import ../seasons { TimeOfYear }
+import ../sector { Arm }
+import ../stroke { Ink, Stroke }
 
 // Paints a rectangle, whose sides are given in meters.
 pub fn paint_box(edit canvas: Painting, paint: Crop, left: Int, top: Int, right: Int, bottom: Int) {

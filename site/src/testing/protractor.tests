@@ -1,6 +1,6 @@
 // Measures fields by angles and square roots, and so shares none of the code's whole-meter checks.
-import ./geometry { Point, Segment }
-import ./sector { Sector, spoke }
+import ../geometry { Point, Segment }
+import ../sector { Sector, spoke }
 
 pub data Spot { x: F64, y: F64 }
 
