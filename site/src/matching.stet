@@ -2,13 +2,13 @@
 // different pieces, and rounded differently. A painter can't see that, so they count as matching.
 //
 // Where that difference alone would part the sides, Mirror makes up for it. There are three cases,
-// and a function here for each: `mend_after_road`, `mend_after_eraser` and `patches_under`.
+// and a function here for each: `mend_after_road`, `mend_after_eraser` and `flood_alike`.
 import ./circle { Circle, can_all_stand, with_openings }
-import ./geometry { Point, Segment }
+import ./crop { Crop }
+import ./geometry { Segment }
 import ./land { Plot }
 import ./mirror
 import ./painting { Painting }
-import ./patch
 import ./proofs/symmetry { roads_match_exactly }
 import ./steps { Steps }
 
@@ -39,16 +39,18 @@ pub fn mend_after_eraser(edit canvas: Painting, roads_before: [Segment]) {
   if canvas.circles.all(planted => planted.area_among(evened) is not none) { canvas.roads = evened }
 }
 
-// The patches that a mirrored Fill floods, under the spot and under its twin. Either is none if
-// it's on a road. Roads that are a meter apart can hold back different plots, so on sides that
-// match, the second is just the mirror image of the first.
-pub fn patches_under(canvas: Painting, spot: Point) -> (List<Plot>?, List<Plot>?) {
-  (ours, turned) = (patch.under(canvas, spot), turned_over(canvas))
-  sides_match = turned.plots == canvas.plots and roads_match(canvas.roads)
+// Roads that are a meter apart can hold back different plots. So on sides that match, Fill floods
+// the patch that's clicked and its mirror image, and doesn't look for the twin's own.
+pub fn flood_alike(edit canvas: Painting, clicked: [Plot], paint: Crop) {
+  for plot in clicked {
+    canvas.plots[plot] = paint
+    canvas.plots[mirror.plot(plot)] = paint
+  }
+}
 
-  // The twin's patch is found on the land turned over, so that it's at the twin of the spot's plot.
-  theirs = if sides_match { ours } else { patch.under(turned, spot) }
-  (ours, theirs.map(plots => plots.map(mirror.plot)))
+// Whether Fill should do that. `turned` is the painting with east and west changed round.
+pub fn sides_match(canvas: Painting, turned: Painting) -> Bool {
+  turned.plots == canvas.plots and roads_match(canvas.roads)
 }
 
 // Whether each center line on the land has another within `leeway` of its twin.
@@ -79,12 +81,4 @@ fn evened_out(roads: [Segment]) -> List<Segment> {
 // A painting's circles are in the order of their plots.
 fn all_have_twins(circles: [Circle]) -> Bool {
   circles.map(planted => planted.twin()).sorted_by(twin => twin.plot) == circles
-}
-
-// The paint and the roads, with east and west changed round.
-fn turned_over(canvas: Painting) -> Painting {
-  Painting {
-    plots: List.filled_by(land.plot_count, plot => canvas.plots[mirror.plot(plot)]),
-    roads: canvas.roads.map(mirror.segment),
-  }
 }
