@@ -67,8 +67,6 @@ pub fn Painting.apply(edit self, stroke: Stroke) {
   match stroke.ink {
     :crop(chosen) => @cover(stroke, chosen)
     :circles(chosen, arm) => for plot in stroke.planting_sites() {
-      invariant every planted in old @circles { @circles.has(planted) }
-
       next = Circle { plot, arm }
       if stroke.is_mirrored { @plant_with_twin(next, chosen) } else { @plant(next, chosen) }
     }
@@ -91,13 +89,7 @@ fn Painting.paint_plots(edit self, chosen: [Plot], paint: Crop) {
     @plots[plot] == if chosen.has(plot) { some(paint) } else { (old @plots)[plot] }
   }
 
-  for done, plot in chosen {
-    invariant every other: Plot {
-      @plots[other] == if chosen[..done].has(other) { some(paint) } else { (old @plots)[other] }
-    }
-
-    @plots[plot] = paint
-  }
+  for plot in chosen { @plots[plot] = paint }
 }
 
 fn Painting.cover(edit self, stroke: Stroke, paint: Crop?) {
